@@ -1,0 +1,76 @@
+import ./layout { Gate, Motor, Track }
+
+const plain = Roller { track: 0, at: 0, motor: 0 }
+
+fn bench(acceleration: Int = 0, swing_time: Int = 0) -> Mechanism {
+  Mechanism(Layout {
+    tracks: [Track { length: 1000, ahead: :gate(0) }],
+    rollers: [plain],
+    motors: [Motor { acceleration }],
+    gates: [Gate { off: :wall, on: :into(0), swing_time }],
+    tray_count: 0,
+  })
+}
+
+fn Mechanism.speeds(edit self, ticks: Size) -> List<Int> {
+  List.filled_by(ticks, _ => {
+    @tick()
+    @speed_of(plain)
+  })
+}
+
+fn Mechanism.time_to_settle(edit self) -> Int {
+  var ticks = 0
+  while @way_through(0) is none {
+    @tick()
+    ticks += 1
+  }
+
+  ticks
+}
+
+test "a motor ramps to its speed, and through zero when it's reversed" {
+  var mechanism = bench(acceleration: 40)
+  mechanism.set_motor(0, 100)
+  expect mechanism.speeds(4) == [40, 80, 100, 100]
+  mechanism.set_motor(0, -30)
+  expect mechanism.speeds(5) == [60, 20, -20, -30, -30]
+}
+
+test "a motor with no ramp changes speed at once" {
+  var mechanism = bench()
+  mechanism.set_motor(0, -max_speed)
+  expect mechanism.speeds(1) == [-max_speed]
+}
+
+test "one-way and pick rollers don't drive backward" {
+  var mechanism = bench()
+  mechanism.set_motor(0, -100)
+  mechanism.tick()
+  expect mechanism.speed_of(Roller { ..plain, kind: each(:one_way, :pick(0)) }) == 0
+}
+
+test "a gate leads nowhere while it swings, and repeating the command doesn't delay it" {
+  var mechanism = bench(swing_time: 5)
+  expect mechanism.way_through(0) == some(:wall)
+  mechanism.set_gate(0, true)
+  mechanism.tick()
+  mechanism.set_gate(0, true)
+  expect mechanism.time_to_settle() == 4 and mechanism.way_through(0) == some(:into(0))
+}
+
+test "a gate that turns back takes as long as it had swung" {
+  var mechanism = bench(swing_time: 5)
+  mechanism.set_gate(0, true)
+  for _ in 0..2 { mechanism.tick() }
+  mechanism.set_gate(0, false)
+  expect mechanism.time_to_settle() == 2 and mechanism.way_through(0) == some(:wall)
+}
+
+test "bad commands are refused" {
+  var mechanism = bench()
+  expect mechanism.set_motor(1, 0) fails :no_such_motor
+  expect mechanism.set_motor(0, each(-max_speed - 1, max_speed + 1)) fails :bad_speed
+  expect mechanism.set_gate(-1, true) fails :no_such_gate
+  expect mechanism == bench()
+}

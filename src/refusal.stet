@@ -1,0 +1,9 @@
+// Why a command was refused. A refused command changes nothing.
+pub table Refusal | words: Str {
+  no_such_motor   | "there's no such motor"
+  no_such_gate    | "there's no such gate"
+  bad_speed       | "the speed is out of range"
+}
+
+// Returns the reason in words. The text is a constant, so don't free it.
+export fn Refusal.message(self) -> Str { @words }
