@@ -1,0 +1,117 @@
+// The tracks that one sheet lies on, laid end to end as a line. A position on that line grows
+// toward the sheet's head, which is the edge that led when it was picked. So a sheet that reverses
+// keeps its head and tail, and its positions just get smaller.
+
+import ./layout { Layout, Way }
+import ./mechanism { Mechanism }
+
+// The positions of a sheet's two edges. It covers both of them, and everything between.
+pub data Span { tail: Int, head: Int }
+
+// Where an edge is.
+pub type Spot = on_track(TrackSpot) | over_tray(Int)
+pub data TrackSpot { track: Int, at: Int }
+
+// What an edge can run into: the wall at an end of a track, or a gate that's swinging.
+pub type Obstacle = wall(Int) | gate(Int)
+
+// A track's place on the line. It's forward if the track's end is toward the sheet's head.
+pub data Leg { track: Int, start: Int, length: Int, is_forward: Bool }
+
+fn Leg.end(self) -> Int { @start + @length }
+
+// Converts a position on the track to one on the line.
+pub fn Leg.to_line(self, at: Int) -> Int {
+  if @is_forward { @start + at } else { @end() - at }
+}
+
+fn Leg.to_track(self, position: Int) -> Int {
+  if @is_forward { position - @start } else { @end() - position }
+}
+
+pub type Route {
+  // In order from tail to head. There's always at least one.
+  pub readonly legs: List<Leg>,
+  // The trays that the edges hang over, beyond the first and the last leg.
+  pub readonly tail_tray: Int?,
+  pub readonly head_tray: Int? = none,
+}
+
+// The route of a sheet that lies in a tray, with its head at the start of a track, at position 0.
+pub fn Route.new(layout: Layout, tray: Int, track: Int) -> Route {
+  leg = Leg { track, start: 0, length: layout.tracks[track].length, is_forward: true }
+  Route { legs: [leg], tail_tray: tray }
+}
+
+pub fn Route.start(self) -> Int { @legs[0].start }
+pub fn Route.end(self) -> Int { @legs[@legs.size - 1].end() }
+
+// Adds the tracks that the edges have reached, by the way that the gates are set now. A track
+// that's already under the sheet stays, so a gate can be moved for the next sheet.
+pub fn Route.reach(edit self, mechanism: Mechanism, span: Span) fails Obstacle {
+  while @head_tray is none and span.head >= @end() {
+    last = @legs[@legs.size - 1]
+    match exit(mechanism, last.track, by_end: last.is_forward) {
+      :tray(tray) => @head_tray = tray
+      :track(track, length, by_start) => {
+        @legs.push(Leg { track, start: last.end(), length, is_forward: by_start })
+      }
+    }
+  }
+
+  while @tail_tray is none and span.tail <= @start() {
+    first = @legs[0]
+    match exit(mechanism, first.track, by_end: not first.is_forward) {
+      :tray(tray) => @tail_tray = tray
+      :track(track, length, by_start) => {
+        @legs.insert(0, Leg {
+          track,
+          start: first.start - length,
+          length,
+          is_forward: not by_start,
+        })
+      }
+    }
+  }
+}
+
+// What lies beyond an end of a track. Another track comes with its length, and whether it's entered
+// by its start.
+type Beyond = tray(Int) | track(Int, Int, Bool)
+
+fn exit(mechanism: Mechanism, track: Int, by_end: Bool) -> Beyond fails Obstacle {
+  tracks = mechanism.layout.tracks
+  var way = if by_end { tracks[track].ahead } else { tracks[track].behind }
+  if way is :gate(gate) { way = mechanism.way_through(gate) else fail :gate(gate) }
+
+  match way {
+    :wall => fail :wall(track)
+    :into(next) => :track(next, tracks[next].length, true)
+    :back_into(next) => :track(next, tracks[next].length, false)
+    :tray(tray) => :tray(tray)
+    :gate(_) => panic("a checked layout has no gate that leads to a gate")
+  }
+}
+
+// Forgets the tracks and trays that the sheet has left. If it reverses, it then goes by the layout,
+// and not by the way that it came, which is how it gets into a turnover loop.
+pub fn Route.trim(edit self, span: Span) {
+  if span.tail > @start() { @tail_tray = none }
+  if span.head < @end() { @head_tray = none }
+  while @legs.size > 1 and span.tail > @legs[0].end() { @legs.remove(0) }
+  while @legs.size > 1 and span.head < @legs[@legs.size - 1].start { _ = @legs.pop() }
+}
+
+pub fn Route.covers(self, span: Span, track: Int, at: Int) -> Bool {
+  @legs.any(leg => leg.track == track and span.tail <= leg.to_line(at) <= span.head)
+}
+
+// The position has to be under the sheet.
+pub fn Route.spot_at(self, position: Int) -> Spot {
+  if @legs.last_where(leg => leg.start <= position <= leg.end()) is some(leg) {
+    return :on_track(TrackSpot { track: leg.track, at: leg.to_track(position) })
+  }
+
+  tray = if position < @start() { @tail_tray } else { @head_tray }
+  :over_tray(tray else panic("a sheet only leaves its tracks to hang over a tray"))
+}
