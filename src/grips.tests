@@ -1,0 +1,57 @@
+const length = 1000
+
+// Plain rollers, from their positions and their accounts of the tail.
+fn held(pairs: [(Int, Int)]) -> List<Grip> {
+  List.filled_by(pairs.size, roller => Grip { roller, at: pairs[roller].0, tail: pairs[roller].1 })
+}
+
+fn after_letting_go(pairs: [(Int, Int)]) -> List<(Int, Int)> {
+  var grips = held(pairs)
+  let_go(edit grips, length)
+  grips.map(grip => (grip.at, grip.tail))
+}
+
+test "rollers may differ by the slack, in either direction, and no more" {
+  sign = each(-1, 1)
+  expect find_quarrel(held([(100, 0), (500, sign * 30)]), 30) is none
+  expect find_quarrel(held([(100, 0), (500, sign * 31)]), 30) is not none
+}
+
+test "a middle roller can disagree while the outer ones agree" {
+  found = find_quarrel(held([(100, 0), (300, 31), (500, 0)]), 30) else panic("no quarrel")
+  expect found.faster.roller == 1
+}
+
+test "small differences add up along the sheet" {
+  expect find_quarrel(held([(100, 40), (300, 20), (500, 0)]), 30) is not none
+}
+
+test "a flat sheet is let go when its edge has passed the roller" {
+  expect after_letting_go([(100, 100), (500, 100)]) == [(100, 100), (500, 100)]
+  expect after_letting_go([(100, 101), (500, 101)]) == [(500, 101)]
+  expect after_letting_go([(100, -500), (500, -500)]) == [(100, -500), (500, -500)]
+  expect after_letting_go([(100, -501), (500, -501)]) == [(100, -501)]
+}
+
+test "a bowed sheet's edge rests on the roller that fed it out" {
+  expect after_letting_go([(100, 105), (500, 80)]) == [(100, 100), (500, 80)]
+  expect after_letting_go([(100, -480), (500, -505)]) == [(100, -480), (500, -500)]
+}
+
+test "a tight sheet's edge springs on as it's let go" {
+  expect after_letting_go([(100, 100), (500, 120)]) == [(500, 120)]
+  expect after_letting_go([(100, -520), (500, -500)]) == [(100, -520)]
+}
+
+test "one-way rollers are pulled forward, but not pushed or pulled back" {
+  var grips = held([(100, 0), (200, 0), (300, 9), (400, 0), (500, -9)])
+  for i in [0, 1, 3] { grips[i].is_one_way = true }
+
+  // The same rollers, for a sheet that goes through them tail first.
+  var mirrored = grips.reversed().map(grip => Grip { ..grip, tail: -grip.tail, is_forward: false })
+
+  pull_through(edit grips)
+  pull_through(edit mirrored)
+  expect grips.map(grip => grip.tail) == [9, 9, 9, 0, -9]
+  expect mirrored.map(grip => grip.tail) == [9, 0, -9, -9, -9]
+}
