@@ -1,0 +1,133 @@
+// A length of paper in the path, and what a millisecond does to it.
+
+import ./grips { Grip, Quarrel, find_quarrel, let_go, pull_through, span_of }
+import ./layout { Layout }
+import ./mechanism { Mechanism }
+import ./route { Leg, Route, Span }
+
+// The two rollers that disagreed. The head is the edge that led when the sheet was picked.
+pub data RollerPair { tail_side: Int, head_side: Int }
+
+// Why a sheet jammed.
+pub type Cause =
+  // Two rollers pushed more than its slack together.
+  | crumpled(RollerPair)
+  // Two rollers pulled it apart by more than its slack.
+  | torn(RollerPair)
+  // It reached a wall at an end of this track.
+  | hit_wall(Int)
+  // It reached this gate while that was swinging.
+  | hit_gate(Int)
+  // It left one roller without reaching another, and most of it wasn't over a tray.
+  | stranded
+
+// How a sheet falls into a tray.
+pub data Landing { tray: Int, is_turned_over: Bool }
+
+pub type Ribbon {
+  pub readonly length: Int,
+  pub readonly slack: Size,
+  pub readonly span: Span,
+  pub readonly route: Route,
+  // Every roller that's on the paper. Only a ribbon that has jammed or landed can have none.
+  grips: List<Grip>,
+}
+
+// Paper that's still in a tray, with its head in the tray's pick roller.
+pub fn Ribbon.new(layout: Layout, tray: Int, roller: Int, length: Int, slack: Size) -> Ribbon {
+  Ribbon {
+    length,
+    slack,
+    span: Span { tail: -length, head: 0 },
+    route: Route(layout, tray, layout.rollers[roller].track),
+    grips: [Grip { roller, at: 0, tail: -length, is_one_way: true }],
+  }
+}
+
+// Moves the paper for a millisecond, and returns its landing if it has left the path. After a
+// landing or a jam it can't be moved again.
+pub fn Ribbon.advance(edit self, mechanism: Mechanism) -> Landing? fails Cause {
+  for edit grip in @grips {
+    speed = mechanism.speed_of(mechanism.layout.rollers[grip.roller])
+    grip.tail += if grip.is_forward { speed } else { -speed }
+  }
+
+  pull_through(edit @grips)
+  let_go(edit @grips, @length)
+  if find_quarrel(@grips, @slack) is some(quarrel) { fail damage(quarrel) }
+
+  before = @span
+  @move_to(mechanism, span_of(@grips, @length))
+  @hand_over(mechanism.layout, before)
+  if @grips.is_empty() { @landing() else fail :stranded } else { none }
+}
+
+fn damage(quarrel: Quarrel) -> Cause {
+  Quarrel { faster, slower } = quarrel
+  if faster.at < slower.at {
+    :crumpled(RollerPair { tail_side: faster.roller, head_side: slower.roller })
+  } else {
+    :torn(RollerPair { tail_side: slower.roller, head_side: faster.roller })
+  }
+}
+
+// If an edge would run into something, the paper stays where it was.
+fn Ribbon.move_to(edit self, mechanism: Mechanism, span: Span) fails Cause {
+  @route.reach(mechanism, span) catch obstacle {
+    @route.trim(@span)
+    match obstacle {
+      :wall(track) => fail :hit_wall(track)
+      :gate(gate) => fail :hit_gate(gate)
+    }
+  }
+
+  @route.trim(span)
+  @span = span
+}
+
+// Gives the paper to the rollers that its edges have just reached, and takes it from the last of
+// the others if an edge has passed that.
+fn Ribbon.hand_over(edit self, layout: Layout, before: Span) {
+  span = @span
+  @grips.retain(grip => span.tail <= grip.at <= span.head)
+
+  for leg in @route.legs {
+    for number, roller in layout.rollers {
+      if roller.track != leg.track { continue }
+
+      at = leg.to_line(roller.at)
+      is_at_head = before.head < at <= span.head
+      if not is_at_head and not span.tail <= at < before.tail { continue }
+
+      grip = Grip {
+        roller: number,
+        at,
+        tail: if is_at_head { span.head - @length } else { span.tail },
+        is_forward: leg.is_forward,
+        is_one_way: roller.kind is not :plain,
+      }
+
+      @grips.insert(@grips.count(other => other.at <= at), grip)
+    }
+  }
+}
+
+// Paper that no roller holds tips into a tray if more than half of it hangs over that.
+fn Ribbon.landing(self) -> Landing? {
+  legs = @route.legs
+  twice_middle = @span.tail + @span.head
+  if twice_middle > 2 * @route.end() { return land_from(legs[legs.size - 1], @route.head_tray) }
+  if twice_middle < 2 * @route.start() { return land_from(legs[0], @route.tail_tray) }
+  none
+}
+
+// Paper that has been through a turnover loop lies with its head toward the start of its track.
+fn land_from(leg: Leg, tray: Int?) -> Landing {
+  Landing {
+    tray: tray else panic("a sheet only leaves its tracks to hang over a tray"),
+    is_turned_over: not leg.is_forward,
+  }
+}
+
+// Returns whether the paper is over a spot on a track.
+pub fn Ribbon.covers(self, track: Int, at: Int) -> Bool { @route.covers(@span, track, at) }
