@@ -1,1 +1,89 @@
-// Moves sheets through an imaginary printer, for a driver's tests in C.
+// Moves sheets through an imaginary printer, for a driver's tests in C. The caller describes a
+// paper path, sends motor and gate commands, and lets time pass. Nothing here reads a clock or a
+// random number, so the same calls always give the same results.
+//
+// Distances are in micrometers, times in milliseconds and speeds in millimeters a second.
+
+import ./src/layout { BadLayout, Layout }
+import ./src/mechanism { Mechanism }
+import ./src/refusal { Refusal }
+import ./src/stock { Jam, Paper, StackedSheet, Stock }
+
+// A sensor that became blocked or clear during the millisecond that ended at `time`.
+pub data SensorChange { time: Int, sensor: Int, is_blocked: Bool }
+
+pub type Printer {
+  mechanism: Mechanism,
+  stock: Stock,
+  time: Int = 0,
+  // Whether each sensor was blocked, as of the last change that was returned for it.
+  reported: List<Bool>,
+}
+
+// Builds a printer at time 0, with its trays empty, its motors stopped and its gates off. It keeps
+// its own copy of the layout.
+export fn Printer.new(layout: Layout) -> Printer fails BadLayout {
+  mechanism = Mechanism(layout)
+  Printer {
+    mechanism,
+    stock: Stock(layout.tray_count),
+    reported: List.filled(layout.sensors.size, false),
+  }
+}
+
+// Puts from 1 to `max_count` new sheets on top of a tray, and returns the number of the uppermost.
+// The ones below it have the next numbers, so they're picked in order.
+export fn Printer.load(edit self, tray: Int, count: Int, paper: Paper) -> Int fails Refusal {
+  @stock.load(tray, count, paper)
+}
+
+// Tells a motor to run at a speed of up to `max_speed`, which is negative for reverse.
+export fn Printer.set_motor(edit self, motor: Int, speed: Int) fails Refusal {
+  @mechanism.set_motor(motor, speed)
+}
+
+// Tells a gate to swing on or off.
+export fn Printer.set_gate(edit self, gate: Int, is_on: Bool) fails Refusal {
+  @mechanism.set_gate(gate, is_on)
+}
+
+// Lets some milliseconds pass, and returns the sensors' changes, in order of time and then of
+// sensor. A jam isn't among them, since a driver has to notice that for itself.
+export fn Printer.advance(edit self, duration: Int) -> List<SensorChange> fails Refusal {
+  if duration < 0 { fail :bad_duration }
+
+  var changes = List<SensorChange>()
+  for _ in 0..duration {
+    @time += 1
+    @mechanism.tick()
+    @stock.tick(@mechanism, @time)
+    @report(edit changes)
+  }
+
+  changes
+}
+
+fn Printer.report(edit self, edit changes: List<SensorChange>) {
+  for sensor, spot in @mechanism.layout.sensors {
+    is_blocked = @stock.covers(spot.track, spot.at)
+    if is_blocked != @reported[sensor] {
+      @reported[sensor] = is_blocked
+      changes.push(SensorChange { time: @time, sensor, is_blocked })
+    }
+  }
+}
+
+// Returns how many milliseconds have passed.
+export fn Printer.now(self) -> Int { @time }
+
+// Returns whether any sheet covers a sensor now.
+export fn Printer.is_blocked(self, sensor: Int) -> Bool fails Refusal {
+  spot = @mechanism.layout.sensors.get(sensor) else fail :no_such_sensor
+  @stock.covers(spot.track, spot.at)
+}
+
+// Returns the sheets in a tray, from the bottom up.
+export fn Printer.stack(self, tray: Int) -> List<StackedSheet> fails Refusal { @stock.stack(tray) }
+
+// Returns the jams that are in the path, in the order that their sheets were picked.
+export fn Printer.jams(self) -> List<Jam> { @stock.path.filter_map(feed => feed.jam) }

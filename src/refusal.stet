@@ -2,7 +2,12 @@
 pub table Refusal | words: Str {
   no_such_motor   | "there's no such motor"
   no_such_gate    | "there's no such gate"
+  no_such_tray    | "there's no such tray"
+  no_such_sensor  | "there's no such sensor"
   bad_speed       | "the speed is out of range"
+  bad_duration    | "the duration is negative"
+  bad_count       | "the number of sheets is out of range"
+  bad_paper       | "the paper's length or slack is out of range"
 }
 
 // Returns the reason in words. The text is a constant, so don't free it.

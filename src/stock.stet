@@ -1,0 +1,110 @@
+// Keeps all the sheets, and is the only module that can take one from place to place. Sheets are
+// numbered from 0 in the order that they were loaded.
+
+import ./layout { max_count, max_length }
+import ./mechanism { Mechanism }
+import ./refusal { Refusal }
+import ./ribbon { Cause, Landing, Ribbon }
+
+// The shortest sheet. Even at its most bowed, it's longer than a millisecond's travel.
+export const min_sheet_length = 20_000
+
+// A kind of paper.
+pub data Paper {
+  length: Int,
+  // How far rollers may push it together or pull it apart before it jams. It's at most half of the
+  // length.
+  slack: Int,
+}
+
+// A sheet in a stack.
+pub data StackedSheet {
+  sheet: Int,
+  // Whether it has been turned over an odd number of times since it was loaded.
+  is_turned_over: Bool,
+}
+
+type Sheet { length: Int, slack: Size, is_turned_over: Bool = false }
+
+// When and why paper jammed.
+pub data Jam { sheet: Int, time: Int, cause: Cause }
+
+// What one pick has put in the path.
+pub data Feed { sheets: List<Int>, ribbon: Ribbon, jam: Jam? = none }
+
+pub type Stock {
+  sheets: List<Sheet> = [],
+  // Each tray's sheets, from the bottom up.
+  trays: List<List<Int>>,
+  // In the order that they were picked.
+  pub readonly path: List<Feed> = [],
+}
+
+pub fn Stock.new(tray_count: Size) -> Stock { Stock { trays: List.filled(tray_count, []) } }
+
+// Puts new sheets on top of a tray, with the first of them uppermost, and returns its number.
+pub fn Stock.load(edit self, tray: Int, count: Int, paper: Paper) -> Int fails Refusal {
+  if not 0 <= tray < @trays.size { fail :no_such_tray }
+  if not 1 <= count <= max_count { fail :bad_count }
+  if not min_sheet_length <= paper.length <= max_length { fail :bad_paper }
+  if not 0 <= paper.slack <= paper.length / 2 { fail :bad_paper }
+
+  first = @sheets.size
+  @sheets.grow_by(count, Sheet { length: paper.length, slack: paper.slack })
+  for sheet in reverse first..first + count { @trays[tray].push(sheet) }
+  first
+}
+
+pub fn Stock.stack(self, tray: Int) -> List<StackedSheet> fails Refusal {
+  stack = @trays.get(tray) else fail :no_such_tray
+  stack.map(sheet => StackedSheet { sheet, is_turned_over: @sheets[sheet].is_turned_over })
+}
+
+// Returns whether any sheet is over a spot on a track.
+pub fn Stock.covers(self, track: Int, at: Int) -> Bool {
+  @path.any(feed => feed.ribbon.covers(track, at))
+}
+
+// Runs the paper for the millisecond that ends at `now`.
+pub fn Stock.tick(edit self, mechanism: Mechanism, now: Int) {
+  for number, roller in mechanism.layout.rollers {
+    :pick(tray) = roller.kind else continue
+    if mechanism.speed_of(roller) > 0 and not @covers(roller.track, roller.at) {
+      @pick(mechanism, tray, number)
+    }
+  }
+
+  var index = 0
+  while index < @path.size {
+    if @path[index].advance(mechanism, now) is some(landing) {
+      @land(index, landing)
+    } else {
+      index += 1
+    }
+  }
+}
+
+fn Stock.pick(edit self, mechanism: Mechanism, tray: Int, roller: Int) {
+  top = @trays[tray].pop() else return
+  ribbon = Ribbon(mechanism.layout, tray, roller, @sheets[top].length, @sheets[top].slack)
+  @path.push(Feed { sheets: [top], ribbon })
+}
+
+fn Feed.advance(edit self, mechanism: Mechanism, now: Int) -> Landing? {
+  if @jam is not none { return none }
+
+  @ribbon.advance(mechanism) catch cause {
+    @jam = Jam { sheet: @sheets[0], time: now, cause }
+    none
+  }
+}
+
+fn Stock.land(edit self, index: Int, landing: Landing) {
+  feed = @path.remove(index)
+  @trays[landing.tray].extend(feed.sheets)
+  if landing.is_turned_over {
+    for sheet in feed.sheets {
+      @sheets[sheet].is_turned_over = not @sheets[sheet].is_turned_over
+    }
+  }
+}

@@ -1,0 +1,93 @@
+import /paper { Printer, SensorChange }
+import /src/layout { BadLayout, Layout, max_count, max_length }
+import /src/stock { Jam, Paper, StackedSheet, min_sheet_length }
+import ./office {
+  a4, feed_sensor, main_motor, mm, office, office_layout, pick, pick_motor, print_sensor, sheets_in,
+  spur_motor, spur_sensor, times,
+}
+
+test "a sheet blocks each sensor for its length, and ends in the stack" {
+  var printer = office(2)
+  pick(edit printer)
+  expect printer.advance(10_000) == [
+    SensorChange { time: 1200, sensor: feed_sensor, is_blocked: true },
+    SensorChange { time: 3000, sensor: print_sensor, is_blocked: true },
+    SensorChange { time: 4171, sensor: feed_sensor, is_blocked: false },
+    SensorChange { time: 5971, sensor: print_sensor, is_blocked: false },
+  ]
+
+  expect printer.now() == 11_000 and sheets_in(printer, 0) == [1]
+  expect printer.stack(1) == [StackedSheet { sheet: 0, is_turned_over: false }]
+}
+
+test "a pick roller that's left running feeds the whole tray, newest load first" {
+  var printer = office(2)
+  expect printer.load(0, 2, a4) == 2
+  printer.set_motor(pick_motor, 100)
+  _ = printer.advance(20_000)
+  expect sheets_in(printer, 0) == [] and sheets_in(printer, 1) == [2, 3, 0, 1]
+}
+
+test "a sheet that goes round the loop passes the print sensor twice, and lands turned over" {
+  var printer = office(1)
+  printer.set_gate(0, true)
+  pick(edit printer)
+  first_side = printer.advance(6571)
+  expect times(first_side, print_sensor) == [3000, 5971]
+  expect times(first_side, spur_sensor) == [4600, 7571]
+
+  printer.set_gate(0, false)
+  printer.set_motor(spur_motor, -100)
+  second_side = printer.advance(20_000)
+  expect times(second_side, spur_sensor) == [7572, 10_543]
+  expect times(second_side, print_sensor) == [14_172, 17_143]
+  expect printer.stack(1) == [StackedSheet { sheet: 0, is_turned_over: true }]
+}
+
+test "a sheet that's reversed too early jams, and keeps its sensor blocked" {
+  var printer = office(1)
+  printer.set_gate(0, true)
+  pick(edit printer)
+  _ = printer.advance(5000)
+  printer.set_motor(spur_motor, -100)
+  expect printer.advance(10_000) == [] and printer.is_blocked(spur_sensor)
+  expect printer.jams() is [Jam { sheet: 0, time: 6026, cause: :crumpled(_) }]
+}
+
+test "a gate that's moved too late jams the sheet" {
+  var printer = office(1)
+  pick(edit printer)
+  _ = printer.advance(3451)
+  printer.set_gate(0, true)
+  _ = printer.advance(100)
+  expect printer.jams() == [Jam { sheet: 0, time: 4500, cause: :hit_gate(0) }]
+}
+
+test "bad arguments are refused, and change nothing" {
+  var printer = office(1)
+  expect printer.load(each(-1, 2), 1, a4) fails :no_such_tray
+  expect printer.load(0, each(0, max_count + 1), a4) fails :bad_count
+  expect printer.load(0, 1, Paper {
+    length: each(min_sheet_length - 1, max_length + 1),
+    slack: 0,
+  }) fails :bad_paper
+
+  expect printer.load(0, 1, Paper {
+    length: 100 * mm,
+    slack: each(-1, 50 * mm + 1),
+  }) fails :bad_paper
+
+  expect printer.set_motor(main_motor, Int.min_value()) fails :bad_speed
+  expect printer.advance(-1) fails :bad_duration
+  expect printer.is_blocked(3) fails :no_such_sensor
+  expect printer.stack(2) fails :no_such_tray
+  expect printer == office(1)
+}
+
+test "a flawed layout makes no printer" {
+  expect Printer(Layout { ..office_layout(), tray_count: 1 }) fails BadLayout {
+    part: :track,
+    number: 2,
+    flaw: :bad_way,
+  }
+}
