@@ -7,7 +7,7 @@
 import ./src/layout { BadLayout, Layout }
 import ./src/mechanism { Mechanism }
 import ./src/refusal { Refusal }
-import ./src/stock { Jam, Paper, StackedSheet, Stock }
+import ./src/stock { Jam, Paper, Place, StackedSheet, Stock }
 
 // A sensor that became blocked or clear during the millisecond that ended at `time`.
 pub data SensorChange { time: Int, sensor: Int, is_blocked: Bool }
@@ -87,3 +87,37 @@ export fn Printer.stack(self, tray: Int) -> List<StackedSheet> fails Refusal { @
 
 // Returns the jams that are in the path, in the order that their sheets were picked.
 export fn Printer.jams(self) -> List<Jam> { @stock.path.filter_map(feed => feed.jam) }
+
+// Returns where a sheet is, and if it's in the path, where both of its edges are.
+export fn Printer.locate(self, sheet: Int) -> Place fails Refusal { @stock.locate(sheet) }
+
+// Returns the doors to open to clear every jam, in order. It includes any that are already open.
+export fn Printer.doors_to_open(self) -> List<Int> {
+  var doors = Set<Int>()
+  for feed in @stock.path {
+    if feed.jam is not none { doors.extend(feed.ribbon.doors(@mechanism.layout)) }
+  }
+
+  doors.keys().sorted()
+}
+
+// Returns the doors to open to remove one sheet from the path, jammed or not, in order.
+export fn Printer.doors_over(self, sheet: Int) -> List<Int> fails Refusal {
+  feed = @stock.path[@stock.find_feed(sheet)]
+  Set.of(feed.ribbon.doors(@mechanism.layout)).keys().sorted()
+}
+
+// Opens or closes a door. The motors stand still while any door is open, and go back to the speeds
+// that they were last given once all are closed.
+export fn Printer.set_door(edit self, door: Int, is_open: Bool) fails Refusal {
+  @mechanism.set_door(door, is_open)
+}
+
+// Takes a sheet out of the path by hand. Every door over it has to be open. A sensor that this
+// clears is reported in the next millisecond.
+export fn Printer.remove_sheet(edit self, sheet: Int) fails Refusal {
+  @stock.remove_sheet(@mechanism, sheet)
+}
+
+// Takes all the sheets out of a tray by hand.
+export fn Printer.empty_tray(edit self, tray: Int) fails Refusal { @stock.empty_tray(tray) }

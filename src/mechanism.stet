@@ -12,7 +12,12 @@ type Speed = Int where -max_speed <= it <= max_speed
 type MotorState { wanted: Speed = 0, speed: Speed = 0 }
 type GateState { is_on: Bool = false, time_to_go: Int = 0 }
 
-pub type Mechanism { pub readonly layout: Layout, motors: List<MotorState>, gates: List<GateState> }
+pub type Mechanism {
+  pub readonly layout: Layout,
+  motors: List<MotorState>,
+  gates: List<GateState>,
+  pub readonly open_doors: Set<Int> = Set(),
+}
 
 pub fn Mechanism.new(take layout: Layout) -> Mechanism {
   layout.check()
@@ -34,12 +39,18 @@ pub fn Mechanism.set_gate(edit self, gate: Int, is_on: Bool) fails Refusal {
   state = GateState { is_on, time_to_go: @layout.gates[gate].swing_time - state.time_to_go }
 }
 
-// Runs the motors and gates for a millisecond.
+pub fn Mechanism.set_door(edit self, door: Int, is_open: Bool) fails Refusal {
+  if not 0 <= door < @layout.door_count { fail :no_such_door }
+  if is_open { @open_doors.add(door) } else { _ = @open_doors.swap_remove(door) }
+}
+
+// Runs the motors and gates for a millisecond. An open door cuts the motors' power.
 pub fn Mechanism.tick(edit self) {
   for motor, edit state in @motors {
     limit = @layout.motors[motor].acceleration
     change = state.wanted - state.speed
     state.speed += if limit == 0 { change } else { change.clamp(-limit, limit) }
+    if not @open_doors.is_empty() { state.speed = 0 }
   }
 
   for edit state in @gates {

@@ -4,10 +4,14 @@ pub table Refusal | words: Str {
   no_such_gate    | "there's no such gate"
   no_such_tray    | "there's no such tray"
   no_such_sensor  | "there's no such sensor"
+  no_such_door    | "there's no such door"
+  no_such_sheet   | "there's no such sheet"
   bad_speed       | "the speed is out of range"
   bad_duration    | "the duration is negative"
   bad_count       | "the number of sheets is out of range"
   bad_paper       | "the paper's length or slack is out of range"
+  not_in_path     | "the sheet isn't in the path"
+  door_closed     | "a door over the sheet is closed"
 }
 
 // Returns the reason in words. The text is a constant, so don't free it.

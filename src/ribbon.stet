@@ -131,3 +131,8 @@ fn land_from(leg: Leg, tray: Int?) -> Landing {
 
 // Returns whether the paper is over a spot on a track.
 pub fn Ribbon.covers(self, track: Int, at: Int) -> Bool { @route.covers(@span, track, at) }
+
+// Returns the door of each track that the paper lies on, so one may be there twice.
+pub fn Ribbon.doors(self, layout: Layout) -> List<Int> {
+  @route.legs.map(leg => layout.tracks[leg.track].door)
+}

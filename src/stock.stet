@@ -5,6 +5,7 @@ import ./layout { max_count, max_length }
 import ./mechanism { Mechanism }
 import ./refusal { Refusal }
 import ./ribbon { Cause, Landing, Ribbon }
+import ./route { Spot }
 
 // The shortest sheet. Even at its most bowed, it's longer than a millisecond's travel.
 export const min_sheet_length = 20_000
@@ -26,6 +27,12 @@ pub data StackedSheet {
 
 type Sheet { length: Int, slack: Size, is_turned_over: Bool = false }
 
+// The head is the edge that led when the sheet was picked.
+pub data Edges { head: Spot, tail: Spot }
+
+// Where a sheet is. It's in the path from when it's picked until the last roller lets go of it.
+pub type Place = in_tray(Int) | in_path(Edges) | removed
+
 // When and why paper jammed.
 pub data Jam { sheet: Int, time: Int, cause: Cause }
 
@@ -38,6 +45,7 @@ pub type Stock {
   trays: List<List<Int>>,
   // In the order that they were picked.
   pub readonly path: List<Feed> = [],
+  removed: List<Int> = [],
 }
 
 pub fn Stock.new(tray_count: Size) -> Stock { Stock { trays: List.filled(tray_count, []) } }
@@ -58,6 +66,36 @@ pub fn Stock.load(edit self, tray: Int, count: Int, paper: Paper) -> Int fails R
 pub fn Stock.stack(self, tray: Int) -> List<StackedSheet> fails Refusal {
   stack = @trays.get(tray) else fail :no_such_tray
   stack.map(sheet => StackedSheet { sheet, is_turned_over: @sheets[sheet].is_turned_over })
+}
+
+pub fn Stock.empty_tray(edit self, tray: Int) fails Refusal {
+  if not 0 <= tray < @trays.size { fail :no_such_tray }
+  @removed.append(replace(edit @trays[tray], []))
+}
+
+pub fn Stock.locate(self, sheet: Int) -> Place fails Refusal {
+  if not 0 <= sheet < @sheets.size { fail :no_such_sheet }
+
+  if @path.first_where(feed => feed.sheets.has(sheet)) is some(feed) {
+    route = feed.ribbon.route
+    span = feed.ribbon.span
+    return :in_path(Edges { head: route.spot_at(span.head), tail: route.spot_at(span.tail) })
+  }
+
+  if @trays.find_where(stack => stack.has(sheet)) is some(tray) { :in_tray(tray) } else { :removed }
+}
+
+// Returns the position in the path of the feed that a sheet is in.
+pub fn Stock.find_feed(self, sheet: Int) -> Size fails Refusal {
+  if not 0 <= sheet < @sheets.size { fail :no_such_sheet }
+  @path.find_where(feed => feed.sheets.has(sheet)) else fail :not_in_path
+}
+
+pub fn Stock.remove_sheet(edit self, mechanism: Mechanism, sheet: Int) fails Refusal {
+  index = @find_feed(sheet)
+  doors = @path[index].ribbon.doors(mechanism.layout)
+  if doors.any(door => not mechanism.open_doors.has(door)) { fail :door_closed }
+  @removed.append(@path.remove(index).sheets)
 }
 
 // Returns whether any sheet is over a spot on a track.

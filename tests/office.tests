@@ -7,6 +7,7 @@
 
 import /paper { Printer, SensorChange }
 import /src/layout { Gate, Layout, Motor, Roller, Sensor, Track }
+import /src/route { Spot, TrackSpot }
 import /src/stock { Paper }
 
 pub const mm = 1000
@@ -75,3 +76,5 @@ pub fn times(changes: [SensorChange], sensor: Int) -> List<Int> {
 pub fn sheets_in(printer: Printer, tray: Int) -> List<Int> {
   printer.stack(tray).map(stacked => stacked.sheet)
 }
+
+pub fn on(track: Int, at: Int) -> Spot { :on_track(TrackSpot { track, at }) }

@@ -1,0 +1,85 @@
+import /paper { Printer, SensorChange }
+import /src/stock { Edges }
+import ./office { feed_sensor, main_motor, mm, office, on, pick, print_motor, sheets_in }
+
+// Sheet 0 crumples against the stopped print rollers, under doors 0 and 1.
+fn jammed() -> Printer {
+  var printer = office(3)
+  printer.set_motor(print_motor, 0)
+  pick(edit printer)
+  _ = printer.advance(2000)
+  printer
+}
+
+test "a jammed sheet stays where it is, whatever the motors do" {
+  var printer = jammed()
+  place = printer.locate(0)
+  expect place == :in_path(Edges { head: on(1, 50 * mm), tail: :over_tray(0) })
+
+  printer.set_motor(print_motor, 100)
+  printer.set_motor(main_motor, each(-100, 100))
+  pick(edit printer)
+  expect printer.locate(0) == place and sheets_in(printer, 0) == [2, 1]
+}
+
+test "a jam is cleared by opening all of its doors, and printing then goes on" {
+  var printer = jammed()
+  expect printer.doors_to_open() == [0, 1]
+
+  first = each(0, 1)
+  printer.set_door(first, true)
+  expect printer.remove_sheet(0) fails :door_closed
+  printer.set_door(1 - first, true)
+  printer.remove_sheet(0)
+
+  expect printer.locate(0) == :removed and printer.jams() == [] and printer.doors_to_open() == []
+  expect not printer.is_blocked(feed_sensor)
+  expect printer.advance(5) == [SensorChange { time: 3001, sensor: feed_sensor, is_blocked: false }]
+
+  for door in [0, 1] { printer.set_door(door, false) }
+  printer.set_motor(print_motor, 100)
+  pick(edit printer)
+  _ = printer.advance(10_000)
+  expect printer.locate(1) == :in_tray(1) and printer.locate(2) == :in_tray(0)
+}
+
+test "an open door stops the paper, and closing it starts the paper again" {
+  var printer = office(1)
+  pick(edit printer)
+  printer.set_door(3, true)
+  _ = printer.advance(500)
+  expect printer.locate(0) == :in_path(Edges { head: on(0, 100 * mm), tail: :over_tray(0) })
+
+  printer.set_door(3, false)
+  _ = printer.advance(2500)
+  expect printer.locate(0) == :in_path(Edges { head: on(1, 200 * mm), tail: on(0, 53 * mm) })
+}
+
+test "a sheet that isn't jammed can be removed too" {
+  var printer = office(1)
+  pick(edit printer)
+  _ = printer.advance(3600)
+  expect printer.doors_to_open() == [] and printer.doors_over(0) == [1, 2]
+
+  for door in [1, 2] { printer.set_door(door, true) }
+  printer.remove_sheet(0)
+  expect printer.locate(0) == :removed
+}
+
+test "emptying a tray leaves the sheet that's partly out of it" {
+  var printer = jammed()
+  printer.empty_tray(0)
+  expect printer.locate(0) is :in_path(_) and printer.locate(1) == :removed
+  expect sheets_in(printer, 0) == []
+}
+
+test "a hand can't reach what isn't there" {
+  var printer = jammed()
+  expect printer.set_door(each(-1, 4), true) fails :no_such_door
+  expect printer.remove_sheet(each(-1, 3)) fails :no_such_sheet
+  expect printer.remove_sheet(1) fails :not_in_path
+  expect printer.doors_over(1) fails :not_in_path
+  expect printer.locate(3) fails :no_such_sheet
+  expect printer.empty_tray(2) fails :no_such_tray
+  expect printer == jammed()
+}
