@@ -20,6 +20,8 @@ pub type Cause =
   | hit_gate(Int)
   // It left one roller without reaching another, and most of it wasn't over a tray.
   | stranded
+  // It touched this sheet, which had already jammed.
+  | piled_up(Int)
 
 // How a sheet falls into a tray.
 pub data Landing { tray: Int, is_turned_over: Bool }
@@ -131,6 +133,10 @@ fn land_from(leg: Leg, tray: Int?) -> Landing {
 
 // Returns whether the paper is over a spot on a track.
 pub fn Ribbon.covers(self, track: Int, at: Int) -> Bool { @route.covers(@span, track, at) }
+
+pub fn Ribbon.touches(self, other: Ribbon) -> Bool {
+  @route.legs.any(leg => other.route.legs.any(theirs => leg.overlaps(@span, theirs, other.span)))
+}
 
 // Returns the door of each track that the paper lies on, so one may be there twice.
 pub fn Ribbon.doors(self, layout: Layout) -> List<Int> {

@@ -29,6 +29,22 @@ fn Leg.to_track(self, position: Int) -> Int {
   if @is_forward { position - @start } else { @end() - position }
 }
 
+// Returns the lowest and highest positions on the track that a sheet covers.
+fn Leg.stretch(self, span: Span) -> (Int, Int) {
+  near_tail = @to_track(max(span.tail, @start))
+  near_head = @to_track(min(span.head, @end()))
+  if @is_forward { (near_tail, near_head) } else { (near_head, near_tail) }
+}
+
+// Returns whether two sheets cover any of the same spots, on a leg of each.
+pub fn Leg.overlaps(self, span: Span, other: Leg, other_span: Span) -> Bool {
+  if @track != other.track { return false }
+
+  (low, high) = @stretch(span)
+  (other_low, other_high) = other.stretch(other_span)
+  max(low, other_low) <= min(high, other_high)
+}
+
 pub type Route {
   // In order from tail to head. There's always at least one.
   pub readonly legs: List<Leg>,

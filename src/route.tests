@@ -77,3 +77,12 @@ test "a gate is read when an edge reaches it, and again if the edge draws back" 
   route.move_to(mechanism, 700, 1200)
   expect route.spot_at(1200) == :over_tray(1)
 }
+
+test "sheets that face opposite ways on a track overlap if they share a spot" {
+  forward = Leg { track: 0, start: 0, length: 1000, is_forward: true }
+  backward = Leg { track: 0, start: 5000, length: 1000, is_forward: false }
+  span = Span { tail: -50, head: 400 }
+  expect forward.overlaps(span, backward, Span { tail: 4000, head: 5600 })
+  expect not forward.overlaps(span, backward, Span { tail: 4000, head: 5599 })
+  expect not forward.overlaps(span, Leg { ..forward, track: 1 }, span)
+}

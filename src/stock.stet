@@ -120,6 +120,24 @@ pub fn Stock.tick(edit self, mechanism: Mechanism, now: Int) {
       index += 1
     }
   }
+
+  @pile_up(now)
+}
+
+// Sheets that are moving slide over each other, but a jammed one stops any that touches it.
+fn Stock.pile_up(edit self, now: Int) {
+  var jammed = List<Size>()
+  for index, feed in @path {
+    if feed.jam is not none { jammed.push(index) }
+  }
+
+  for index in 0..@path.size {
+    if @path[index].jam is not none { continue }
+
+    other = jammed.first_where(at => @path[at].ribbon.touches(@path[index].ribbon)) else continue
+    cause = Cause.piled_up(@path[other].sheets[0])
+    @path[index].jam = Jam { sheet: @path[index].sheets[0], time: now, cause }
+  }
 }
 
 fn Stock.pick(edit self, mechanism: Mechanism, tray: Int, roller: Int) {

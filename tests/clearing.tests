@@ -1,5 +1,5 @@
 import /paper { Printer, SensorChange }
-import /src/stock { Edges }
+import /src/stock { Edges, Jam }
 import ./office { feed_sensor, main_motor, mm, office, on, pick, print_motor, sheets_in }
 
 // Sheet 0 crumples against the stopped print rollers, under doors 0 and 1.
@@ -82,4 +82,30 @@ test "a hand can't reach what isn't there" {
   expect printer.locate(3) fails :no_such_sheet
   expect printer.empty_tray(2) fails :no_such_tray
   expect printer == jammed()
+}
+
+test "a sheet that runs into a jam joins it, and adds its own doors" {
+  var printer = office(2)
+  printer.set_gate(0, true)
+  pick(edit printer)
+  _ = printer.advance(7500)
+  expect printer.jams() == [Jam { sheet: 0, time: 7971, cause: :stranded }]
+  expect printer.doors_to_open() == [2]
+
+  // The first sheet's tail is 50.1 mm into the spur, which is 500.1 mm from the tray.
+  pick(edit printer)
+  _ = printer.advance(10_000)
+  expect printer.jams().last() == Jam { sheet: 1, time: 8500 + 5001, cause: :piled_up(0) }
+  expect printer.doors_to_open() == [1, 2]
+}
+
+test "a sheet passes a jam that's on another track" {
+  var printer = office(2)
+  printer.set_gate(0, true)
+  pick(edit printer)
+  _ = printer.advance(7500)
+  printer.set_gate(0, false)
+  pick(edit printer)
+  _ = printer.advance(10_000)
+  expect printer.jams().size == 1 and sheets_in(printer, 1) == [1]
 }
