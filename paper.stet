@@ -4,6 +4,7 @@
 //
 // Distances are in micrometers, times in milliseconds and speeds in millimeters a second.
 
+import ./src/faults { Faults, Slip }
 import ./src/layout { BadLayout, Layout }
 import ./src/mechanism { Mechanism }
 import ./src/refusal { Refusal }
@@ -15,6 +16,7 @@ pub data SensorChange { time: Int, sensor: Int, is_blocked: Bool }
 pub type Printer {
   mechanism: Mechanism,
   stock: Stock,
+  faults: Faults = Faults(),
   time: Int = 0,
   // Whether each sensor was blocked, as of the last change that was returned for it.
   reported: List<Bool>,
@@ -47,6 +49,17 @@ export fn Printer.set_gate(edit self, gate: Int, is_on: Bool) fails Refusal {
   @mechanism.set_gate(gate, is_on)
 }
 
+// Makes a roller slip on a sheet, from the next time that it turns on that sheet. Slips for the
+// same sheet and roller follow one another, so one of 0 percent delays the next.
+export fn Printer.inject_slip(edit self, slip: Slip) fails Refusal {
+  if not @stock.has_sheet(slip.sheet) { fail :no_such_sheet }
+  if not 0 <= slip.roller < @mechanism.layout.rollers.size { fail :no_such_roller }
+  if not 0 <= slip.percent <= 100 { fail :bad_percent }
+  if slip.duration < 0 { fail :bad_duration }
+
+  @faults.add_slip(slip)
+}
+
 // Lets some milliseconds pass, and returns the sensors' changes, in order of time and then of
 // sensor. A jam isn't among them, since a driver has to notice that for itself.
 export fn Printer.advance(edit self, duration: Int) -> List<SensorChange> fails Refusal {
@@ -56,7 +69,7 @@ export fn Printer.advance(edit self, duration: Int) -> List<SensorChange> fails 
   for _ in 0..duration {
     @time += 1
     @mechanism.tick()
-    @stock.tick(@mechanism, @time)
+    @stock.tick(@mechanism, edit @faults, @time)
     @report(edit changes)
   }
 

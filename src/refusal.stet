@@ -6,10 +6,12 @@ pub table Refusal | words: Str {
   no_such_sensor  | "there's no such sensor"
   no_such_door    | "there's no such door"
   no_such_sheet   | "there's no such sheet"
+  no_such_roller  | "there's no such roller"
   bad_speed       | "the speed is out of range"
   bad_duration    | "the duration is negative"
   bad_count       | "the number of sheets is out of range"
   bad_paper       | "the paper's length or slack is out of range"
+  bad_percent     | "the percentage is out of range"
   not_in_path     | "the sheet isn't in the path"
   door_closed     | "a door over the sheet is closed"
 }

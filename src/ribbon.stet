@@ -47,10 +47,12 @@ pub fn Ribbon.new(layout: Layout, tray: Int, roller: Int, length: Int, slack: Si
 }
 
 // Moves the paper for a millisecond, and returns its landing if it has left the path. After a
-// landing or a jam it can't be moved again.
-pub fn Ribbon.advance(edit self, mechanism: Mechanism) -> Landing? fails Cause {
+// landing or a jam it can't be moved again. `after_slip` takes a roller and its speed, and returns
+// how much of that speed reaches the paper.
+pub fn Ribbon.advance(edit self, mechanism: Mechanism, after_slip: fn(Int, Int) -> Int) -> Landing?
+    fails Cause {
   for edit grip in @grips {
-    speed = mechanism.speed_of(mechanism.layout.rollers[grip.roller])
+    speed = after_slip(grip.roller, mechanism.speed_of(mechanism.layout.rollers[grip.roller]))
     grip.tail += if grip.is_forward { speed } else { -speed }
   }
 

@@ -1,6 +1,7 @@
 // Keeps all the sheets, and is the only module that can take one from place to place. Sheets are
 // numbered from 0 in the order that they were loaded.
 
+import ./faults { Faults }
 import ./layout { max_count, max_length }
 import ./mechanism { Mechanism }
 import ./refusal { Refusal }
@@ -63,6 +64,8 @@ pub fn Stock.load(edit self, tray: Int, count: Int, paper: Paper) -> Int fails R
   first
 }
 
+pub fn Stock.has_sheet(self, sheet: Int) -> Bool { 0 <= sheet < @sheets.size }
+
 pub fn Stock.stack(self, tray: Int) -> List<StackedSheet> fails Refusal {
   stack = @trays.get(tray) else fail :no_such_tray
   stack.map(sheet => StackedSheet { sheet, is_turned_over: @sheets[sheet].is_turned_over })
@@ -74,7 +77,7 @@ pub fn Stock.empty_tray(edit self, tray: Int) fails Refusal {
 }
 
 pub fn Stock.locate(self, sheet: Int) -> Place fails Refusal {
-  if not 0 <= sheet < @sheets.size { fail :no_such_sheet }
+  if not @has_sheet(sheet) { fail :no_such_sheet }
 
   if @path.first_where(feed => feed.sheets.has(sheet)) is some(feed) {
     route = feed.ribbon.route
@@ -87,7 +90,7 @@ pub fn Stock.locate(self, sheet: Int) -> Place fails Refusal {
 
 // Returns the position in the path of the feed that a sheet is in.
 pub fn Stock.find_feed(self, sheet: Int) -> Size fails Refusal {
-  if not 0 <= sheet < @sheets.size { fail :no_such_sheet }
+  if not @has_sheet(sheet) { fail :no_such_sheet }
   @path.find_where(feed => feed.sheets.has(sheet)) else fail :not_in_path
 }
 
@@ -104,7 +107,7 @@ pub fn Stock.covers(self, track: Int, at: Int) -> Bool {
 }
 
 // Runs the paper for the millisecond that ends at `now`.
-pub fn Stock.tick(edit self, mechanism: Mechanism, now: Int) {
+pub fn Stock.tick(edit self, mechanism: Mechanism, edit faults: Faults, now: Int) {
   for number, roller in mechanism.layout.rollers {
     :pick(tray) = roller.kind else continue
     if mechanism.speed_of(roller) > 0 and not @covers(roller.track, roller.at) {
@@ -114,7 +117,7 @@ pub fn Stock.tick(edit self, mechanism: Mechanism, now: Int) {
 
   var index = 0
   while index < @path.size {
-    if @path[index].advance(mechanism, now) is some(landing) {
+    if @path[index].advance(mechanism, edit faults, now) is some(landing) {
       @land(index, landing)
     } else {
       index += 1
@@ -146,10 +149,13 @@ fn Stock.pick(edit self, mechanism: Mechanism, tray: Int, roller: Int) {
   @path.push(Feed { sheets: [top], ribbon })
 }
 
-fn Feed.advance(edit self, mechanism: Mechanism, now: Int) -> Landing? {
+fn Feed.advance(edit self, mechanism: Mechanism, edit faults: Faults, now: Int) -> Landing? {
   if @jam is not none { return none }
 
-  @ribbon.advance(mechanism) catch cause {
+  @ribbon.advance(
+    mechanism,
+    (roller, speed) => faults.apply_slip(@sheets[0], roller, speed),
+  ) catch cause {
     @jam = Jam { sheet: @sheets[0], time: now, cause }
     none
   }

@@ -1,0 +1,36 @@
+// The faults that a test has injected, and that haven't yet played out. Each is tied to a sheet and
+// not to a time, so that it strikes at the same place however the driver's timing changes.
+
+// A roller's loss of grip on one sheet.
+pub data Slip {
+  sheet: Int,
+  roller: Int,
+  // How much of the roller's speed is lost, from 0 to 100. What's left is rounded toward 0.
+  percent: Int,
+  // How long it lasts. Only the time in which the roller turns on the sheet counts.
+  duration: Int,
+}
+
+pub type Faults {
+  // The slips for each sheet and roller, which happen one after another. No queue is empty.
+  slips: Map<(Int, Int), Deque<Slip>> = Map(),
+}
+
+pub fn Faults.new() -> Faults { Faults {} }
+
+pub fn Faults.add_slip(edit self, slip: Slip) {
+  if slip.duration == 0 { return }
+  @slips.get_or_insert((slip.sheet, slip.roller), Deque()).push_back(slip)
+}
+
+// Returns the speed that a roller passes on to a sheet, and uses up a millisecond of any slip.
+pub fn Faults.apply_slip(edit self, sheet: Int, roller: Int, speed: Int) -> Int {
+  if speed == 0 { return 0 }
+
+  edit queue = @slips.get((sheet, roller)) else return speed
+  percent = queue[0].percent
+  queue[0].duration -= 1
+  if queue[0].duration == 0 { _ = queue.pop_front() }
+  if queue.is_empty() { _ = @slips.swap_remove((sheet, roller)) }
+  speed * (100 - percent) / 100
+}

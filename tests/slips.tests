@@ -1,0 +1,58 @@
+import /src/faults { Slip }
+import /src/ribbon { RollerPair }
+import /src/stock { Jam }
+import ./office { feed_sensor, office, pick, pick_motor, print_sensor, sheets_in, times }
+
+test "a slip at the pick roller makes only its own sheet late" {
+  var printer = office(2)
+  printer.inject_slip(Slip { sheet: 1, roller: 0, percent: 50, duration: 400 })
+  printer.set_motor(pick_motor, 100)
+  expect times(printer.advance(20_000), feed_sensor) == [1200, 4171, 4171 + 200, 7342]
+  expect sheets_in(printer, 1) == [0, 1]
+}
+
+test "a slip isn't used up while the motor is stopped, so a failed pick can be tried again" {
+  var printer = office(1)
+  printer.inject_slip(Slip { sheet: 0, roller: 0, percent: 100, duration: 1000 })
+  pick(edit printer)
+  expect printer.advance(5000) == []
+
+  pick(edit printer)
+  expect times(printer.advance(10_000), feed_sensor) == [7200, 10_171]
+}
+
+test "a slip between other rollers jams the sheet once it has lost more than the slack" {
+  duration = each(50, 51)
+  var printer = office(1)
+  printer.inject_slip(Slip { sheet: 0, roller: 2, percent: 100, duration })
+  pick(edit printer)
+  changes = printer.advance(10_000)
+
+  if duration == 50 {
+    expect times(changes, print_sensor) == [3050, 6021] and sheets_in(printer, 1) == [0]
+  } else {
+    expect printer.jams()
+      is [Jam { sheet: 0, time: 2051, cause: :crumpled(RollerPair { head_side: 2, .. }) }]
+  }
+}
+
+test "slips follow one another, so a roller can begin to slip partway along a sheet" {
+  var printer = office(1)
+  for (percent, duration) in [(0, 1500), (100, 0), (10, 9999)] {
+    printer.inject_slip(Slip { sheet: 0, roller: 1, percent, duration })
+  }
+
+  pick(edit printer)
+  _ = printer.advance(10_000)
+  expect printer.jams() is [Jam { time: 3001, cause: :torn(RollerPair { head_side: 2, .. }), .. }]
+}
+
+test "a bad slip is refused" {
+  var printer = office(1)
+  slip = Slip { sheet: 0, roller: 0, percent: 50, duration: 10 }
+  expect printer.inject_slip(Slip { ..slip, sheet: each(-1, 1) }) fails :no_such_sheet
+  expect printer.inject_slip(Slip { ..slip, roller: each(-1, 8) }) fails :no_such_roller
+  expect printer.inject_slip(Slip { ..slip, percent: each(-1, 101) }) fails :bad_percent
+  expect printer.inject_slip(Slip { ..slip, duration: -1 }) fails :bad_duration
+  expect printer == office(1)
+}
