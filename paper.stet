@@ -60,6 +60,17 @@ export fn Printer.inject_slip(edit self, slip: Slip) fails Refusal {
   @faults.add_slip(slip)
 }
 
+// Makes a sheet that's in a tray drag along the one below it, if there is one when it's next
+// picked. That one's head will be `lag` behind its own, which is from 0 to less than its length.
+// They cling together until they land, jam or are removed together. If the lower one has a double
+// feed too, three sheets go.
+export fn Printer.inject_double_feed(edit self, sheet: Int, lag: Int) fails Refusal {
+  if @stock.locate(sheet) is not :in_tray(_) { fail :not_in_tray }
+  if not 0 <= lag < @stock.length_of(sheet) { fail :bad_lag }
+
+  @faults.add_double_feed(sheet, lag)
+}
+
 // Lets some milliseconds pass, and returns the sensors' changes, in order of time and then of
 // sensor. A jam isn't among them, since a driver has to notice that for itself.
 export fn Printer.advance(edit self, duration: Int) -> List<SensorChange> fails Refusal {
@@ -126,8 +137,8 @@ export fn Printer.set_door(edit self, door: Int, is_open: Bool) fails Refusal {
   @mechanism.set_door(door, is_open)
 }
 
-// Takes a sheet out of the path by hand. Every door over it has to be open. A sensor that this
-// clears is reported in the next millisecond.
+// Takes a sheet out of the path by hand, along with any that cling to it. Every door over them has
+// to be open. A sensor that this clears is reported in the next millisecond.
 export fn Printer.remove_sheet(edit self, sheet: Int) fails Refusal {
   @stock.remove_sheet(@mechanism, sheet)
 }

@@ -14,6 +14,8 @@ pub data Slip {
 pub type Faults {
   // The slips for each sheet and roller, which happen one after another. No queue is empty.
   slips: Map<(Int, Int), Deque<Slip>> = Map(),
+  // For each sheet that will drag another with it, how far behind that one will be.
+  double_feeds: Map<Int, Int> = Map(),
 }
 
 pub fn Faults.new() -> Faults { Faults {} }
@@ -23,14 +25,24 @@ pub fn Faults.add_slip(edit self, slip: Slip) {
   @slips.get_or_insert((slip.sheet, slip.roller), Deque()).push_back(slip)
 }
 
-// Returns the speed that a roller passes on to a sheet, and uses up a millisecond of any slip.
-pub fn Faults.apply_slip(edit self, sheet: Int, roller: Int, speed: Int) -> Int {
+// Returns the speed that a roller passes on to some sheets that move as one, and uses up a
+// millisecond of their slips. If several of them slip, the worst counts.
+pub fn Faults.apply_slips(edit self, sheets: [Int], roller: Int, speed: Int) -> Int {
   if speed == 0 { return 0 }
 
-  edit queue = @slips.get((sheet, roller)) else return speed
-  percent = queue[0].percent
-  queue[0].duration -= 1
-  if queue[0].duration == 0 { _ = queue.pop_front() }
-  if queue.is_empty() { _ = @slips.swap_remove((sheet, roller)) }
+  var percent = 0
+  for sheet in sheets {
+    edit queue = @slips.get((sheet, roller)) else continue
+    percent = max(percent, queue[0].percent)
+    queue[0].duration -= 1
+    if queue[0].duration == 0 { _ = queue.pop_front() }
+    if queue.is_empty() { _ = @slips.swap_remove((sheet, roller)) }
+  }
+
   speed * (100 - percent) / 100
 }
+
+pub fn Faults.add_double_feed(edit self, sheet: Int, lag: Int) { @double_feeds[sheet] = lag }
+
+// Uses up a sheet's double feed, if it has one, and returns its lag.
+pub fn Faults.take_double_feed(edit self, sheet: Int) -> Int? { @double_feeds.swap_remove(sheet) }

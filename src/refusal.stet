@@ -12,6 +12,8 @@ pub table Refusal | words: Str {
   bad_count       | "the number of sheets is out of range"
   bad_paper       | "the paper's length or slack is out of range"
   bad_percent     | "the percentage is out of range"
+  bad_lag         | "the lag isn't within the sheet's length"
+  not_in_tray     | "the sheet isn't in a tray"
   not_in_path     | "the sheet isn't in the path"
   door_closed     | "a door over the sheet is closed"
 }

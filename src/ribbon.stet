@@ -1,9 +1,10 @@
-// A length of paper in the path, and what a millisecond does to it.
+// A length of paper in the path, and what a millisecond does to it. It's one sheet, or the sheets
+// of a double feed, which cling together and move as one.
 
 import ./grips { Grip, Quarrel, find_quarrel, let_go, pull_through, span_of }
 import ./layout { Layout }
 import ./mechanism { Mechanism }
-import ./route { Leg, Route, Span }
+import ./route { Route, Span, Spot }
 
 // The two rollers that disagreed. The head is the edge that led when the sheet was picked.
 pub data RollerPair { tail_side: Int, head_side: Int }
@@ -24,7 +25,7 @@ pub type Cause =
   | piled_up(Int)
 
 // How a sheet falls into a tray.
-pub data Landing { tray: Int, is_turned_over: Bool }
+pub data Landing { tray: Int, is_head_first: Bool, is_turned_over: Bool }
 
 pub type Ribbon {
   pub readonly length: Int,
@@ -118,19 +119,27 @@ fn Ribbon.hand_over(edit self, layout: Layout, before: Span) {
 
 // Paper that no roller holds tips into a tray if more than half of it hangs over that.
 fn Ribbon.landing(self) -> Landing? {
-  legs = @route.legs
   twice_middle = @span.tail + @span.head
-  if twice_middle > 2 * @route.end() { return land_from(legs[legs.size - 1], @route.head_tray) }
-  if twice_middle < 2 * @route.start() { return land_from(legs[0], @route.tail_tray) }
-  none
-}
+  if 2 * @route.start() <= twice_middle <= 2 * @route.end() { return none }
 
-// Paper that has been through a turnover loop lies with its head toward the start of its track.
-fn land_from(leg: Leg, tray: Int?) -> Landing {
+  is_head_first = twice_middle > 2 * @route.end()
+  tray = if is_head_first { @route.head_tray } else { @route.tail_tray }
+  leg = @route.legs[if is_head_first { @route.legs.size - 1 } else { 0 }]
   Landing {
     tray: tray else panic("a sheet only leaves its tracks to hang over a tray"),
+    is_head_first,
+    // Paper that has been through a turnover loop lies with its head toward its track's start.
     is_turned_over: not leg.is_forward,
   }
+}
+
+// Returns where the paper is at a distance behind its head. Any bow is spread evenly along it.
+pub fn Ribbon.spot_at(self, distance: Int) -> Spot {
+  require 0 <= distance <= @length
+
+  along_path = distance.mul_div(@span.head - @span.tail, @length, :half_even)
+    else panic("it's within the span")
+  @route.spot_at(@span.head - along_path)
 }
 
 // Returns whether the paper is over a spot on a track.

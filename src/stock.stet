@@ -2,7 +2,7 @@
 // numbered from 0 in the order that they were loaded.
 
 import ./faults { Faults }
-import ./layout { max_count, max_length }
+import ./layout { Layout, max_count, max_length }
 import ./mechanism { Mechanism }
 import ./refusal { Refusal }
 import ./ribbon { Cause, Landing, Ribbon }
@@ -34,11 +34,18 @@ pub data Edges { head: Spot, tail: Spot }
 // Where a sheet is. It's in the path from when it's picked until the last roller lets go of it.
 pub type Place = in_tray(Int) | in_path(Edges) | removed
 
-// When and why paper jammed.
+// When and why paper jammed. A double feed has one jam, which names its first sheet.
 pub data Jam { sheet: Int, time: Int, cause: Cause }
 
 // What one pick has put in the path.
-pub data Feed { sheets: List<Int>, ribbon: Ribbon, jam: Jam? = none }
+pub data Feed {
+  // The sheet that was picked, and then any that it dragged along.
+  sheets: List<Int>,
+  // How far each sheet's head is behind the ribbon's.
+  lags: List<Int>,
+  ribbon: Ribbon,
+  jam: Jam? = none,
+}
 
 pub type Stock {
   sheets: List<Sheet> = [],
@@ -66,6 +73,8 @@ pub fn Stock.load(edit self, tray: Int, count: Int, paper: Paper) -> Int fails R
 
 pub fn Stock.has_sheet(self, sheet: Int) -> Bool { 0 <= sheet < @sheets.size }
 
+pub fn Stock.length_of(self, sheet: Int) -> Int { @sheets[sheet].length }
+
 pub fn Stock.stack(self, tray: Int) -> List<StackedSheet> fails Refusal {
   stack = @trays.get(tray) else fail :no_such_tray
   stack.map(sheet => StackedSheet { sheet, is_turned_over: @sheets[sheet].is_turned_over })
@@ -79,10 +88,10 @@ pub fn Stock.empty_tray(edit self, tray: Int) fails Refusal {
 pub fn Stock.locate(self, sheet: Int) -> Place fails Refusal {
   if not @has_sheet(sheet) { fail :no_such_sheet }
 
-  if @path.first_where(feed => feed.sheets.has(sheet)) is some(feed) {
-    route = feed.ribbon.route
-    span = feed.ribbon.span
-    return :in_path(Edges { head: route.spot_at(span.head), tail: route.spot_at(span.tail) })
+  for feed in @path {
+    lag = feed.lags[feed.sheets.find(sheet) else continue]
+    head = feed.ribbon.spot_at(lag)
+    return :in_path(Edges { head, tail: feed.ribbon.spot_at(lag + @length_of(sheet)) })
   }
 
   if @trays.find_where(stack => stack.has(sheet)) is some(tray) { :in_tray(tray) } else { :removed }
@@ -111,7 +120,7 @@ pub fn Stock.tick(edit self, mechanism: Mechanism, edit faults: Faults, now: Int
   for number, roller in mechanism.layout.rollers {
     :pick(tray) = roller.kind else continue
     if mechanism.speed_of(roller) > 0 and not @covers(roller.track, roller.at) {
-      @pick(mechanism, tray, number)
+      @pick(mechanism.layout, edit faults, tray, number)
     }
   }
 
@@ -143,10 +152,20 @@ fn Stock.pile_up(edit self, now: Int) {
   }
 }
 
-fn Stock.pick(edit self, mechanism: Mechanism, tray: Int, roller: Int) {
-  top = @trays[tray].pop() else return
-  ribbon = Ribbon(mechanism.layout, tray, roller, @sheets[top].length, @sheets[top].slack)
-  @path.push(Feed { sheets: [top], ribbon })
+fn Stock.pick(edit self, layout: Layout, edit faults: Faults, tray: Int, roller: Int) {
+  stack = @trays[tray]
+  var lags = List<Int>(), lag = 0, length = 0, slack: Size = max_length
+  for _, sheet in reverse stack {
+    lags.push(lag)
+    length = max(length, lag + @sheets[sheet].length)
+    slack = min(slack, @sheets[sheet].slack)
+    lag += faults.take_double_feed(sheet) else break
+  }
+
+  if lags.is_empty() { return }
+
+  sheets = @trays[tray].split_off(stack.size - lags.size).reversed()
+  @path.push(Feed { sheets, lags, ribbon: Ribbon(layout, tray, roller, length, slack) })
 }
 
 fn Feed.advance(edit self, mechanism: Mechanism, edit faults: Faults, now: Int) -> Landing? {
@@ -154,7 +173,7 @@ fn Feed.advance(edit self, mechanism: Mechanism, edit faults: Faults, now: Int) 
 
   @ribbon.advance(
     mechanism,
-    (roller, speed) => faults.apply_slip(@sheets[0], roller, speed),
+    (roller, speed) => faults.apply_slips(@sheets, roller, speed),
   ) catch cause {
     @jam = Jam { sheet: @sheets[0], time: now, cause }
     none
@@ -163,7 +182,9 @@ fn Feed.advance(edit self, mechanism: Mechanism, edit faults: Faults, now: Int) 
 
 fn Stock.land(edit self, index: Int, landing: Landing) {
   feed = @path.remove(index)
-  @trays[landing.tray].extend(feed.sheets)
+  @trays[landing.tray].extend(
+    if landing.is_head_first { feed.sheets } else { feed.sheets.reversed() }
+  )
   if landing.is_turned_over {
     for sheet in feed.sheets {
       @sheets[sheet].is_turned_over = not @sheets[sheet].is_turned_over
