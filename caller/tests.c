@@ -1,0 +1,114 @@
+// Tests of the driver, and of the library as C sees it.
+#include <stdlib.h>
+#include <string.h>
+#include "office.h"
+
+#define EXPECT(condition) expect(condition, #condition, __LINE__)
+
+static void expect(bool is_true, const char *condition, int line) {
+  if (is_true) return;
+  fprintf(stderr, "tests.c:%d: expected %s\n", line, condition);
+  exit(1);
+}
+
+static bool is_in_tray(const paper_Printer *printer, int64_t sheet, int64_t tray) {
+  paper_Place place = MUST(paper_Printer_locate(printer, sheet)).ok;
+  return place.kind == paper_Place_in_tray && place.in_tray == tray;
+}
+
+static void test_a_job_is_stacked_in_order(void) {
+  paper_Printer printer = new_office_printer(4);
+  for (int i = 0; i < 4; i++) EXPECT(print_sheet(&printer, i % 2 == 1, NULL) == PRINTED);
+  EXPECT(print_sheet(&printer, false, NULL) == NOT_FED);
+
+  paper_StackedSheetList stack = MUST(paper_Printer_stack(&printer, OUTPUT_TRAY)).ok;
+  EXPECT(stack.size == 4);
+  for (int i = 0; i < 4; i++) EXPECT(stack.data[i].sheet == i && stack.data[i].is_turned_over == (i % 2 == 1));
+  paper_drop_StackedSheetList(&stack);
+  paper_drop_Printer(&printer);
+}
+
+static void test_a_failed_pick_can_be_tried_again(void) {
+  paper_Printer printer = new_office_printer(1);
+  paper_Slip slip = {.sheet = 0, .roller = PICK_ROLLER, .percent = 100, .duration = 900};
+  MUST(paper_Printer_inject_slip(&printer, &slip));
+  EXPECT(print_sheet(&printer, false, NULL) == NOT_FED);
+  EXPECT(print_sheet(&printer, false, NULL) == PRINTED && is_in_tray(&printer, 0, OUTPUT_TRAY));
+  paper_drop_Printer(&printer);
+}
+
+static void test_a_double_feed_is_noticed_and_sent_out(void) {
+  paper_Printer printer = new_office_printer(3);
+  MUST(paper_Printer_inject_double_feed(&printer, 0, MM(20)));
+  EXPECT(print_sheet(&printer, true, NULL) == DOUBLE_FED);
+  EXPECT(is_in_tray(&printer, 1, OUTPUT_TRAY) && is_in_tray(&printer, 2, INPUT_TRAY));
+  paper_drop_Printer(&printer);
+}
+
+// Jams a sheet at a roller, checks that printing can go on once it's cleared, and returns the jam.
+static paper_Jam jam_and_recover(int roller) {
+  paper_Printer printer = new_office_printer(2);
+  paper_Slip slip = {.sheet = 0, .roller = roller, .percent = 50, .duration = 100};
+  MUST(paper_Printer_inject_slip(&printer, &slip));
+  EXPECT(print_sheet(&printer, true, NULL) != PRINTED);
+
+  paper_JamList jams = paper_Printer_jams(&printer);
+  EXPECT(jams.size == 1);
+  paper_Jam jam = jams.data[0];
+  paper_drop_JamList(&jams);
+
+  paper_NothingOrRefusal early = paper_Printer_remove_sheet(&printer, 0);
+  EXPECT(early.kind == paper_NothingOrRefusal_failed && early.failed == paper_Refusal_door_closed);
+  clear_jams(&printer);
+  EXPECT(MUST(paper_Printer_locate(&printer, 0)).ok.kind == paper_Place_removed);
+  EXPECT(print_sheet(&printer, true, NULL) == PRINTED && is_in_tray(&printer, 1, OUTPUT_TRAY));
+  paper_drop_Printer(&printer);
+  return jam;
+}
+
+static void test_a_slip_at_any_roller_jams_the_same_way_every_time(void) {
+  for (int roller = FEED_ROLLER; roller < ROLLER_COUNT; roller++) {
+    paper_Jam first = jam_and_recover(roller), second = jam_and_recover(roller);
+    EXPECT(first.cause.kind == paper_Cause_crumpled && second.cause.kind == paper_Cause_crumpled);
+    EXPECT(first.cause.crumpled.head_side == roller || first.cause.crumpled.tail_side == roller);
+    EXPECT(first.time == second.time);
+  }
+}
+
+static void test_mistakes_come_back_as_errors(void) {
+  paper_Track track = {.length = MM(100), .ahead = {.kind = paper_Way_into, .into = 1}};
+  paper_Layout layout = {.tracks = {.data = &track, .size = 1}, .door_count = 1};
+  paper_PrinterOrBadLayout made = paper_Printer_new(&layout);
+  EXPECT(made.kind == paper_PrinterOrBadLayout_failed && made.failed.flaw == paper_Flaw_bad_way);
+  paper_Text message = paper_BadLayout_message(&made.failed);
+  EXPECT(message.size > 13 && memcmp(message.data, "track 0 leads", 13) == 0);
+  paper_drop_Text(&message);
+
+  paper_Printer printer = new_office_printer(1);
+  paper_NothingOrRefusal result = paper_Printer_set_motor(&printer, MAIN_MOTOR, INT64_MAX);
+  EXPECT(result.kind == paper_NothingOrRefusal_failed && result.failed == paper_Refusal_bad_speed);
+  paper_drop_Printer(&printer);
+}
+
+static void test_the_largest_load_runs_through_at_top_speed(void) {
+  paper_Printer printer = new_office_printer(paper_max_count);
+  for (int motor = 0; motor < MOTOR_COUNT; motor++) MUST(paper_Printer_set_motor(&printer, motor, paper_max_speed));
+  paper_SensorChangeList changes = MUST(paper_Printer_advance(&printer, 61 * paper_max_count)).ok;
+  paper_drop_SensorChangeList(&changes);
+
+  paper_StackedSheetList stack = MUST(paper_Printer_stack(&printer, OUTPUT_TRAY)).ok;
+  EXPECT(stack.size == paper_max_count);
+  for (int i = 0; i < paper_max_count; i++) EXPECT(stack.data[i].sheet == i);
+  paper_drop_StackedSheetList(&stack);
+  paper_drop_Printer(&printer);
+}
+
+int main(void) {
+  test_a_job_is_stacked_in_order();
+  test_a_failed_pick_can_be_tried_again();
+  test_a_double_feed_is_noticed_and_sent_out();
+  test_a_slip_at_any_roller_jams_the_same_way_every_time();
+  test_mistakes_come_back_as_errors();
+  test_the_largest_load_runs_through_at_top_speed();
+  puts("All of the C tests passed.");
+}
