@@ -1,0 +1,112 @@
+// Compares the printer with plain models of a straight path, which use none of its code.
+
+import /paper { Printer, SensorChange }
+import /src/layout { Layout, Motor, Roller, RollerKind, Sensor, Track }
+import /src/stock { Paper }
+import ./office { mm, sheets_in }
+
+// Three tracks of 20 mm, with a roller every 15 mm. The sensors include ones at both ends, at a
+// joint and at a roller.
+const sensors_mm = [0, 20, 30, 47, 60]
+
+fn straight(motor_of: fn(Int) -> Int) -> Printer {
+  Printer(Layout {
+    tracks: [
+      Track { length: 20 * mm, ahead: :into(1) },
+      Track { length: 20 * mm, ahead: :into(2), behind: :back_into(0) },
+      Track { length: 20 * mm, ahead: :tray(1), behind: :back_into(1) },
+    ],
+    rollers: List.filled_by(5, i => {
+      track = min(i * 15 / 20, 2)
+      kind = if i == 0 { RollerKind.pick(0) } else { :plain }
+      Roller { track, at: (i * 15 - track * 20) * mm, motor: motor_of(i), kind }
+    }),
+    sensors: sensors_mm.map(at => Sensor {
+      track: min(at / 20, 2),
+      at: (at - min(at / 20, 2) * 20) * mm,
+    }),
+    motors: [Motor {}, Motor {}],
+    tray_count: 2,
+  })
+}
+
+type Speed = Int where 1 <= it <= 5000
+type Length = Int where 20_000 <= it <= 50_000
+type Lag = Int where 0 <= it < 20_000
+type Wait = Int where 0 <= it <= 60
+
+type Sheets = List<(Length, Lag?)> where it.size <= 6
+type Runs = List<(Speed, Wait)> where it.size <= 8
+
+// With one motor, the paper is like a row of marks on one belt.
+test "sensors follow every sheet's edges when one motor drives everything" (
+  sheets: Sheets,
+  runs: Runs,
+) {
+  var printer = straight(_ => 0)
+  var waiting = List<(Int, Lag?)>()
+  for (length, lag) in sheets {
+    sheet = printer.load(0, 1, Paper { length, slack: 0 })
+    if lag is some(behind) { printer.inject_double_feed(sheet, behind) }
+    waiting.push((length, lag))
+  }
+
+  var edges = List<(Int, Int)>(), blocked = [false; 5], time = 0
+  for (speed, wait) in runs + [(5000, 60), (5000, 60)] {
+    var expected = List<SensorChange>()
+    for _ in 0..wait {
+      if edges.all(((tail, _)) => tail > 0) {
+        var head = 0
+        while waiting.pop() is some((length, lag)) {
+          edges.push((head - length, head))
+          head -= lag else break
+        }
+      }
+
+      time += 1
+      edges = edges.map(((tail, head)) => (tail + speed, head + speed))
+      for sensor, at in sensors_mm {
+        is_blocked = edges.any(((tail, head)) => tail <= at * mm <= head)
+        if is_blocked != blocked[sensor] {
+          expected.push(SensorChange { time, sensor, is_blocked })
+        }
+
+        blocked[sensor] = is_blocked
+      }
+    }
+
+    printer.set_motor(0, speed)
+    expect printer.advance(wait) == expected
+  }
+
+  expect sheets_in(printer, 1) == List.filled_by(sheets.size, i => sheets.size - 1 - i)
+}
+
+type Walking = Int where 100 <= it <= 400
+type Slack = Int where 0 <= it <= 10_000
+
+// A sheet of 100 mm lies across every roller. Then the last two take a speed of their own, and the
+// sheet has 40 mm to go before its tail leaves the tray.
+test "two speeds jam a sheet in the first millisecond that they differ by more than its slack" (
+  rear: Walking,
+  front: Walking,
+  slack: Slack,
+) {
+  var printer = straight(roller => if roller < 3 { 0 } else { 1 })
+  _ = printer.load(0, 1, Paper { length: 100 * mm, slack })
+  for motor in [0, 1] { printer.set_motor(motor, 1000) }
+  _ = printer.advance(60)
+
+  printer.set_motor(0, rear)
+  printer.set_motor(1, front)
+  _ = printer.advance(100)
+
+  difference = (rear - front).abs()
+  if difference * 100 <= slack {
+    expect printer.jams() == []
+  } else {
+    [jam] = printer.jams() else panic("there should be one jam")
+    expect jam.time == 60 + slack / difference + 1
+    expect if rear > front { jam.cause is :crumpled(_) } else { jam.cause is :torn(_) }
+  }
+}
