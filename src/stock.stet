@@ -55,6 +55,16 @@ pub type Stock {
   pub readonly path: List<Feed> = [],
   removed: List<Int> = [],
 }
+  // Every sheet is in exactly one tray, in the path or removed by hand, and no other sheet is.
+  claim every sheet: Int {
+    @trays.sum(stack => stack.count_of(sheet))
+        + @path.sum(feed => feed.sheets.count_of(sheet))
+        + @removed.count_of(sheet)
+      == if 0 <= sheet < @sheets.size { 1 } else { 0 }
+  }
+  // Only a hand takes a sheet out of the printer, and only loading changes how many there are.
+  claim every method except [remove_sheet, empty_tray] { @removed == old @removed }
+  claim every method except [load] { @sheets.size == old @sheets.size }
 
 pub fn Stock.new(tray_count: Size) -> Stock { Stock { trays: List.filled(tray_count, []) } }
 
@@ -86,6 +96,15 @@ pub fn Stock.empty_tray(edit self, tray: Int) fails Refusal {
 }
 
 pub fn Stock.locate(self, sheet: Int) -> Place fails Refusal {
+  claim fails == not @has_sheet(sheet)
+  claim if succeeds {
+    match result {
+      :in_tray(tray) => 0 <= tray < @trays.size and @trays[tray].has(sheet)
+      :in_path(_) => @path.any(feed => feed.sheets.has(sheet))
+      :removed => @removed.has(sheet)
+    }
+  }
+
   if not @has_sheet(sheet) { fail :no_such_sheet }
 
   for feed in @path {
