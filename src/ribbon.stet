@@ -35,6 +35,8 @@ pub type Ribbon {
   // Every roller that's on the paper. Only a ribbon that has jammed or landed can have none.
   grips: List<Grip>,
 }
+  // Paper is never squeezed or stretched by more than its slack, even in a jam.
+  claim (@span.head - @span.tail - @length).abs() <= @slack
 
 // Paper that's still in a tray, with its head in the tray's pick roller.
 pub fn Ribbon.new(layout: Layout, tray: Int, roller: Int, length: Int, slack: Size) -> Ribbon {
@@ -52,6 +54,20 @@ pub fn Ribbon.new(layout: Layout, tray: Int, roller: Int, length: Int, slack: Si
 // how much of that speed reaches the paper.
 pub fn Ribbon.advance(edit self, mechanism: Mechanism, after_slip: fn(Int, Int) -> Int) -> Landing?
     fails Cause {
+  // Paper only keeps moving while all the rollers on it agree to within its slack.
+  claim if succeeds {
+    every a in @grips {
+      every b in @grips { a.tail - b.tail <= @slack }
+    }
+  }
+
+  // It's only damaged if two of them don't.
+  claim if fails :crumpled(_) | :torn(_) {
+    any a in @grips {
+      any b in @grips { a.tail - b.tail > @slack }
+    }
+  }
+
   for edit grip in @grips {
     speed = after_slip(grip.roller, mechanism.speed_of(mechanism.layout.rollers[grip.roller]))
     grip.tail += if grip.is_forward { speed } else { -speed }
@@ -78,6 +94,8 @@ fn damage(quarrel: Quarrel) -> Cause {
 
 // If an edge would run into something, the paper stays where it was.
 fn Ribbon.move_to(edit self, mechanism: Mechanism, span: Span) fails Cause {
+  proved require (span.head - span.tail - @length).abs() <= @slack
+
   @route.reach(mechanism, span) catch obstacle {
     @route.trim(@span)
     match obstacle {
@@ -93,6 +111,11 @@ fn Ribbon.move_to(edit self, mechanism: Mechanism, span: Span) fails Cause {
 // Gives the paper to the rollers that its edges have just reached, and takes it from the last of
 // the others if an edge has passed that.
 fn Ribbon.hand_over(edit self, layout: Layout, before: Span) {
+  // A new roller takes the edge as it finds it, and so brings no disagreement of its own.
+  claim every grip in @grips {
+    (old @grips).has(grip) or grip.tail == @span.tail or grip.tail == @span.head - @length
+  }
+
   span = @span
   @grips.retain(grip => span.tail <= grip.at <= span.head)
 
