@@ -21,6 +21,18 @@ pub type Printer {
   // Whether each sensor was blocked, as of the last change that was returned for it.
   reported: List<Bool>,
 }
+  claim @reported.size == @mechanism.layout.sensors.size
+
+// Whether a sensor is between the edges of any paper in the path.
+spec fn Printer.is_covered(self, sensor: Int) -> Bool {
+  spot = @mechanism.layout.sensors.get(sensor) else return false
+  any feed in @stock.path {
+    any leg in feed.ribbon.route.legs {
+      position = leg.start + if leg.is_forward { spot.at } else { leg.length - spot.at }
+      leg.track == spot.track and feed.ribbon.span.tail <= position <= feed.ribbon.span.head
+    }
+  }
+}
 
 // Builds a printer at time 0, with its trays empty, its motors stopped and its gates off. It keeps
 // its own copy of the layout.
@@ -81,13 +93,31 @@ export fn Printer.advance(edit self, duration: Int) -> List<SensorChange> fails 
     @time += 1
     @mechanism.tick()
     @stock.tick(@mechanism, edit @faults, @time)
-    @report(edit changes)
+    changes.append(@report())
   }
 
   changes
 }
 
-fn Printer.report(edit self, edit changes: List<SensorChange>) {
+// Returns how the sensors have changed since the last call.
+fn Printer.report(edit self) -> List<SensorChange> {
+  claim every sensor, is_blocked in @reported { is_blocked == @is_covered(sensor) }
+
+  // Only real changes are reported, so a signal isn't broken while any sheet covers its sensor.
+  claim every change in result {
+    change.time == @time
+      and change.is_blocked == @is_covered(change.sensor)
+      and (old @reported).get(change.sensor) == not change.is_blocked
+  }
+
+  // And none is missed.
+  claim every sensor, was_blocked in old @reported {
+    if was_blocked != @is_covered(sensor) {
+      any change in result { change.sensor == sensor }
+    }
+  }
+
+  var changes = List<SensorChange>()
   for sensor, spot in @mechanism.layout.sensors {
     is_blocked = @stock.covers(spot.track, spot.at)
     if is_blocked != @reported[sensor] {
@@ -95,6 +125,8 @@ fn Printer.report(edit self, edit changes: List<SensorChange>) {
       changes.push(SensorChange { time: @time, sensor, is_blocked })
     }
   }
+
+  changes
 }
 
 // Returns how many milliseconds have passed.
@@ -102,6 +134,9 @@ export fn Printer.now(self) -> Int { @time }
 
 // Returns whether any sheet covers a sensor now.
 export fn Printer.is_blocked(self, sensor: Int) -> Bool fails Refusal {
+  claim fails == not 0 <= sensor < @mechanism.layout.sensors.size
+  claim if succeeds { result == @is_covered(sensor) }
+
   spot = @mechanism.layout.sensors.get(sensor) else fail :no_such_sensor
   @stock.covers(spot.track, spot.at)
 }
