@@ -22,6 +22,10 @@ pub type Printer {
   reported: List<Bool>,
 }
   claim @reported.size == @mechanism.layout.sensors.size
+  // A command that's refused changes nothing.
+  claim every method {
+    if fails { identical(self, old self) }
+  }
 
 // Whether a sensor is between the edges of any paper in the path.
 spec fn Printer.is_covered(self, sensor: Int) -> Bool {
@@ -152,8 +156,20 @@ export fn Printer.locate(self, sheet: Int) -> Place fails Refusal { @stock.locat
 
 // Returns the doors to open to clear every jam, in order. It includes any that are already open.
 export fn Printer.doors_to_open(self) -> List<Int> {
+  claim every door: Int {
+    result.has(door) == any feed in @stock.path {
+      feed.jam is not none and feed.ribbon.is_behind(@mechanism.layout, door)
+    }
+  }
+
   var doors = Set<Int>()
-  for feed in @stock.path {
+  for done, feed in @stock.path {
+    invariant every door: Int {
+      doors.has(door) == any earlier in @stock.path[..done] {
+        earlier.jam is not none and earlier.ribbon.is_behind(@mechanism.layout, door)
+      }
+    }
+
     if feed.jam is not none { doors.extend(feed.ribbon.doors(@mechanism.layout)) }
   }
 

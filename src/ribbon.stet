@@ -172,7 +172,16 @@ pub fn Ribbon.touches(self, other: Ribbon) -> Bool {
   @route.legs.any(leg => other.route.legs.any(theirs => leg.overlaps(@span, theirs, other.span)))
 }
 
+// Whether any track that the paper lies on is behind a door.
+pub spec fn Ribbon.is_behind(self, layout: Layout, door: Int) -> Bool {
+  any leg in @route.legs {
+    layout.tracks.get(leg.track) is some(track) and track.door == door
+  }
+}
+
 // Returns the door of each track that the paper lies on, so one may be there twice.
 pub fn Ribbon.doors(self, layout: Layout) -> List<Int> {
+  claim every door: Int { result.has(door) == @is_behind(layout, door) }
+
   @route.legs.map(leg => layout.tracks[leg.track].door)
 }

@@ -123,6 +123,16 @@ pub fn Stock.find_feed(self, sheet: Int) -> Size fails Refusal {
 }
 
 pub fn Stock.remove_sheet(edit self, mechanism: Mechanism, sheet: Int) fails Refusal {
+  // A sheet in the path comes out if the doors over it are open, and not otherwise.
+  claim succeeds
+    == (@has_sheet(sheet)
+      and (old @path).first_where(feed => feed.sheets.has(sheet)) is some(held)
+      and every door: Int {
+        if held.ribbon.is_behind(mechanism.layout, door) { mechanism.open_doors.has(door) }
+      })
+
+  claim if succeeds { @removed.has(sheet) }
+
   index = @find_feed(sheet)
   doors = @path[index].ribbon.doors(mechanism.layout)
   if doors.any(door => not mechanism.open_doors.has(door)) { fail :door_closed }
@@ -136,6 +146,11 @@ pub fn Stock.covers(self, track: Int, at: Int) -> Bool {
 
 // Runs the paper for the millisecond that ends at `now`.
 pub fn Stock.tick(edit self, mechanism: Mechanism, edit faults: Faults, now: Int) {
+  // Nothing that the motors do moves a jam.
+  claim every feed in old @path {
+    if feed.jam is not none { @path.has(feed) }
+  }
+
   for number, roller in mechanism.layout.rollers {
     :pick(tray) = roller.kind else continue
     if mechanism.speed_of(roller) > 0 and not @covers(roller.track, roller.at) {
