@@ -16,3 +16,17 @@
 5. A jammed sheet stays where it is until it's removed, and opening the listed doors is enough to
    remove it.
 6. A command that's refused changes nothing.
+
+## Other rules
+- A sheet is in the path from the moment that it's picked, even if the pick roller slips and it
+  doesn't move.
+- A gate that swings while a sheet lies across it doesn't disturb that sheet, and a sheet that's
+  reversed before its tail is past a junction goes back the way that it came.
+- Moving sheets slide over each other, and only jam if their own rollers disagree.
+- An edge goes up to a millisecond's travel into a stopped roller before that holds it.
+- A bowed sheet's trailing edge stays against the roller that fed it out until the bow is taken up.
+  A tight sheet's springs forward.
+- A double feed has the least slack of its sheets. If it lands tail first, its sheets are stacked in
+  the opposite order. Injecting a second one for the same sheet replaces the first.
+- Trays never fill up. A sheet that lands in a tray with a pick roller can be picked again.
+- A sheet's doors are those of the tracks that it lies on, so trays have none.
