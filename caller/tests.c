@@ -45,17 +45,21 @@ static void test_a_double_feed_is_noticed_and_sent_out(void) {
   paper_drop_Printer(&printer);
 }
 
+static paper_Jam only_jam(const paper_Printer *printer) {
+  paper_JamList jams = paper_Printer_jams(printer);
+  EXPECT(jams.size == 1);
+  paper_Jam jam = jams.data[0];
+  paper_drop_JamList(&jams);
+  return jam;
+}
+
 // Jams a sheet at a roller, checks that printing can go on once it's cleared, and returns the jam.
 static paper_Jam jam_and_recover(int roller) {
   paper_Printer printer = new_office_printer(2);
   paper_Slip slip = {.sheet = 0, .roller = roller, .percent = 50, .duration = 100};
   MUST(paper_Printer_inject_slip(&printer, &slip));
   EXPECT(print_sheet(&printer, true, NULL) != PRINTED);
-
-  paper_JamList jams = paper_Printer_jams(&printer);
-  EXPECT(jams.size == 1);
-  paper_Jam jam = jams.data[0];
-  paper_drop_JamList(&jams);
+  paper_Jam jam = only_jam(&printer);
 
   paper_NothingOrRefusal early = paper_Printer_remove_sheet(&printer, 0);
   EXPECT(early.kind == paper_NothingOrRefusal_failed && early.failed == paper_Refusal_door_closed);
@@ -73,6 +77,30 @@ static void test_a_slip_at_any_roller_jams_the_same_way_every_time(void) {
     EXPECT(first.cause.crumpled.head_side == roller || first.cause.crumpled.tail_side == roller);
     EXPECT(first.time == second.time);
   }
+}
+
+// Prints a sheet that a roller stops moving after `delay`, and returns its jam.
+static paper_Jam jam_from_slip(int roller, int delay) {
+  paper_Printer printer = new_office_printer(1);
+  paper_Slip slips[] = {
+    {.sheet = 0, .roller = roller, .percent = 0, .duration = delay},
+    {.sheet = 0, .roller = roller, .percent = 100, .duration = 1000},
+  };
+  for (int i = 0; i < 2; i++) MUST(paper_Printer_inject_slip(&printer, &slips[i]));
+  EXPECT(print_sheet(&printer, false, NULL) == JAMMED);
+  paper_Jam jam = only_jam(&printer);
+  paper_drop_Printer(&printer);
+  return jam;
+}
+
+static void test_a_jam_does_not_blame_the_coasting_pick_roller(void) {
+  paper_Jam jam = jam_from_slip(DRUM_ROLLER, 0);
+  EXPECT(jam.time == 1036 && jam.cause.kind == paper_Cause_crumpled);
+  EXPECT(jam.cause.crumpled.tail_side == FEED_ROLLER && jam.cause.crumpled.head_side == DRUM_ROLLER);
+
+  jam = jam_from_slip(FEED_ROLLER, 600);
+  EXPECT(jam.time == 1136 && jam.cause.kind == paper_Cause_torn);
+  EXPECT(jam.cause.torn.tail_side == FEED_ROLLER && jam.cause.torn.head_side == DRUM_ROLLER);
 }
 
 static void test_mistakes_come_back_as_errors(void) {
@@ -108,6 +136,7 @@ int main(void) {
   test_a_failed_pick_can_be_tried_again();
   test_a_double_feed_is_noticed_and_sent_out();
   test_a_slip_at_any_roller_jams_the_same_way_every_time();
+  test_a_jam_does_not_blame_the_coasting_pick_roller();
   test_mistakes_come_back_as_errors();
   test_the_largest_load_runs_through_at_top_speed();
   puts("All of the C tests passed.");

@@ -1,0 +1,125 @@
+// Which two rollers a crumpled or torn sheet's jam names.
+
+import /paper { Printer }
+import /src/layout { Layout, Motor, Roller, RollerKind, Track }
+import /src/ribbon { Cause, RollerPair }
+import /src/stock { Jam }
+import ./office { a4, mm }
+
+fn crumpled(tail_side: Int, head_side: Int) -> Cause {
+  :crumpled(RollerPair { tail_side, head_side })
+}
+
+fn torn(tail_side: Int, head_side: Int) -> Cause { :torn(RollerPair { tail_side, head_side }) }
+
+fn jammed(time: Int, cause: Cause) -> List<Jam> { [Jam { sheet: 0, time, cause }] }
+
+// A printer with a motor for each roller, and a sheet of A4 in its tray.
+fn loaded(tracks: [Track], rollers: [Roller]) -> Printer {
+  motors = rollers.map(_ => Motor {})
+  var printer = Printer(Layout { tracks, rollers, motors, tray_count: 1 })
+  _ = printer.load(0, 1, a4)
+  printer
+}
+
+fn run(edit printer: Printer, speeds: [Int], duration: Int) {
+  for motor, speed in speeds { printer.set_motor(motor, speed) }
+  _ = printer.advance(duration)
+}
+
+fn jams_at(take printer: Printer, speeds: [Int]) -> List<Jam> {
+  run(edit printer, speeds, 300)
+  printer.jams()
+}
+
+// Rollers that are spread over the first 150 mm of track 0.
+fn row(first: RollerKind, others: [RollerKind]) -> List<Roller> {
+  List.filled_by(others.size + 1, i => {
+    kind = if i == 0 { first } else { others[i - 1] }
+    Roller { track: 0, at: i * 150 * mm / others.size, motor: i, kind }
+  })
+}
+
+// A flat sheet, whose head has gone 200 mm along a row that begins with a pick roller.
+fn head_first(kinds: [RollerKind]) -> Printer {
+  rollers = row(:pick(0), kinds)
+  var printer = loaded([Track { length: 600 * mm, ahead: :wall }], rollers)
+  run(edit printer, rollers.map(_ => 100), 2000)
+  printer
+}
+
+// The same for a sheet's tail, with a one-way roller in place of the pick roller. The sheet has
+// backed out of a spur, and left the rollers that brought it.
+fn tail_first(kinds: [RollerKind]) -> Printer {
+  tracks = [
+    Track { length: 600 * mm, ahead: :wall },
+    Track { length: 10 * mm, ahead: :into(2) },
+    Track { length: 400 * mm, ahead: :wall, behind: :into(3) },
+    Track { length: 100 * mm, ahead: :into(0) },
+  ]
+
+  var rollers = row(:one_way, kinds)
+  rollers.push(Roller { track: 1, at: 0, motor: rollers.size, kind: :pick(0) })
+  rollers.push(Roller { track: 2, at: 10 * mm, motor: rollers.size })
+
+  var printer = loaded(tracks, rollers)
+  run(edit printer, rollers.map(_ => 1000), 10 + 297 + 3)  // The tail is 3 mm into the spur.
+  printer.set_motor(rollers.size - 1, -1000)
+  _ = printer.advance(3 + 100 + 200)
+  run(edit printer, rollers.map(_ => 0), 2000 - printer.now())
+  printer
+}
+
+const all_plain: List<RollerKind> = [:plain, :plain, :plain]
+const second_one_way: List<RollerKind> = [:plain, :one_way, :plain]
+
+test "the rollers that disagree most are named, even if they aren't neighbors" {
+  expect jams_at(head_first(all_plain), [120, 120, 110, 100]) == jammed(2251, crumpled(1, 3))
+  expect jams_at(tail_first(all_plain), [120, 120, 110, 100]) == jammed(2251, crumpled(3, 1))
+}
+
+test "of pairs that disagree equally, the innermost is named" {
+  expect jams_at(head_first(all_plain), [100, 100, 100, 0]) == jammed(2051, crumpled(2, 3))
+  expect jams_at(tail_first(all_plain), [100, 100, 0, 0]) == jammed(2051, crumpled(2, 1))
+}
+
+test "of several innermost pairs, the one nearest the tail is named" {
+  expect jams_at(head_first(all_plain), [100, 100, 0, 100]) == jammed(2051, crumpled(1, 2))
+  expect jams_at(tail_first(all_plain), [100, 100, 0, 100]) == jammed(2051, torn(3, 2))
+}
+
+test "a one-way roller that coasts isn't named" {
+  expect jams_at(head_first(second_one_way), [0, 0, 0, 100]) == jammed(2051, torn(1, 3))
+  expect jams_at(tail_first(second_one_way), [0, 0, 0, 100]) == jammed(2051, torn(3, 1))
+}
+
+test "a one-way roller that drives is named" {
+  expect jams_at(head_first(second_one_way), [0, 0, 100, 100]) == jammed(2051, torn(1, 2))
+  expect jams_at(tail_first(second_one_way), [0, 0, 100, 100]) == jammed(2051, torn(2, 1))
+}
+
+test "a pick roller that drives is named" {
+  expect jams_at(head_first(all_plain), [100, 0, 0, 0]) == jammed(2051, crumpled(0, 1))
+}
+
+test "only the jam's own millisecond decides whether a roller is coasting" {
+  (earlier, last, named) = each((0, 100, 2), (100, 99, 3))
+  var printer = head_first(second_one_way)
+  run(edit printer, [0, 0, earlier, 100], 50)
+  expect jams_at(printer, [0, 0, last, 100]) == jammed(2051, torn(1, named))
+}
+
+test "rollers on the two sides of a joint between tracks are named in their order" {
+  var printer = loaded(
+    [Track { length: 100 * mm, ahead: :into(1) }, Track { length: 500 * mm, ahead: :wall }],
+    [
+      Roller { track: 0, at: 0, motor: 0, kind: :pick(0) },
+      Roller { track: 0, at: 100 * mm, motor: 1 },
+      Roller { track: 1, at: 0, motor: 2 },
+    ],
+  )
+
+  run(edit printer, [100, 100, 100], 3000)  // The sheet has left the pick roller.
+  expect jams_at(printer, [100, 100, 0]) == jammed(3051, crumpled(1, 2))
+  expect jams_at(printer, [0, 0, 100]) == jammed(3051, torn(1, 2))
+}
