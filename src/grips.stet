@@ -14,6 +14,9 @@ pub data Grip {
   // Whether the roller's forward direction is toward the head.
   is_forward: Bool = true,
   is_one_way: Bool = false,
+  // Whether, in the last millisecond, the sheet was pulled through further than the roller drove
+  // it.
+  is_coasting: Bool = false,
 }
 
 // Each edge is where the roller that's nearest to it has put it.
@@ -25,15 +28,29 @@ pub fn span_of(grips: [Grip], length: Int) -> Span {
 
 // Lets each one-way roller be dragged along by the next roller in its own forward direction.
 pub fn pull_through(edit grips: [Grip]) {
+  // A roller coasts if it's dragged, and not otherwise.
+  claim every i, grip in grips {
+    dragged = grip.tail - (old grips)[i].tail
+    if grip.is_coasting {
+      grip.is_one_way and if grip.is_forward { dragged > 0 } else { dragged < 0 }
+    } else {
+      dragged == 0
+    }
+  }
+
+  for edit grip in grips { grip.is_coasting = false }
+
   for i in reverse 1..grips.size {
-    if grips[i - 1].is_one_way and grips[i - 1].is_forward {
-      grips[i - 1].tail = max(grips[i - 1].tail, grips[i].tail)
+    if grips[i - 1].is_one_way and grips[i - 1].is_forward and grips[i].tail > grips[i - 1].tail {
+      grips[i - 1].tail = grips[i].tail
+      grips[i - 1].is_coasting = true
     }
   }
 
   for i in 1..grips.size {
-    if grips[i].is_one_way and not grips[i].is_forward {
-      grips[i].tail = min(grips[i].tail, grips[i - 1].tail)
+    if grips[i].is_one_way and not grips[i].is_forward and grips[i - 1].tail < grips[i].tail {
+      grips[i].tail = grips[i - 1].tail
+      grips[i].is_coasting = true
     }
   }
 }
@@ -61,6 +78,30 @@ pub fn let_go(edit grips: List<Grip>, length: Int) {
     }
 
     grips.remove(last)
+  }
+}
+
+// The grips that a jam may name. Those that coast are left out, unless the rest all agree.
+pub spec fn suspects(grips: [Grip], slack: Int) -> [Grip] {
+  rest = grips.filter(grip => not grip.is_coasting)
+  if rest.any(a => rest.any(b => a.tail - b.tail > slack)) { rest } else { grips }
+}
+
+spec fn disagreement(a: Grip, b: Grip) -> Int { (a.tail - b.tail).abs() }
+
+// Whether no pair disagrees more than the one at these two indexes, and none that disagrees as much
+// has a roller between them or is nearer the tail.
+pub spec fn is_worst_pair(grips: [Grip], tail_side: Int, head_side: Int) -> Bool {
+  if not 0 <= tail_side < head_side < grips.size { return false }
+
+  most = disagreement(grips[tail_side], grips[head_side])
+  every b in 0..grips.size {
+    every a in 0..b {
+      disagreement(grips[a], grips[b]) <= most
+        and if disagreement(grips[a], grips[b]) == most {
+          head_side <= b and not tail_side < a < head_side
+        }
+    }
   }
 }
 

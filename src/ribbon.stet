@@ -1,7 +1,9 @@
 // A length of paper in the path, and what a millisecond does to it. It's one sheet, or the sheets
 // of a double feed, which cling together and move as one.
 
-import ./grips { Grip, Quarrel, find_quarrel, let_go, pull_through, span_of }
+import ./grips {
+  Grip, Quarrel, find_quarrel, is_worst_pair, let_go, pull_through, span_of, suspects,
+}
 import ./layout { Layout }
 import ./mechanism { Mechanism }
 import ./route { Route, Span, Spot }
@@ -68,6 +70,10 @@ pub fn Ribbon.advance(edit self, mechanism: Mechanism, after_slip: fn(Int, Int) 
     }
   }
 
+  // And then the jam names the right two.
+  claim if fails :crumpled(pair) { is_to_blame(pair, @grips, @slack, is_crumpled: true) }
+  claim if fails :torn(pair) { is_to_blame(pair, @grips, @slack, is_crumpled: false) }
+
   for edit grip in @grips {
     speed = after_slip(grip.roller, mechanism.speed_of(mechanism.layout.rollers[grip.roller]))
     grip.tail += if grip.is_forward { speed } else { -speed }
@@ -81,6 +87,19 @@ pub fn Ribbon.advance(edit self, mechanism: Mechanism, after_slip: fn(Int, Int) 
   @move_to(mechanism, span_of(@grips, @length))
   @hand_over(mechanism.layout, before)
   if @grips.is_empty() { @landing() else fail :stranded } else { none }
+}
+
+// Whether two rollers are the worst pair, and have pushed or pulled the paper beyond its slack.
+spec fn is_to_blame(pair: RollerPair, all: [Grip], slack: Int, is_crumpled: Bool) -> Bool {
+  held = suspects(all, slack)
+  any i, a in held {
+    any j, b in held {
+      is_worst_pair(held, i, j)
+        and a.roller == pair.tail_side
+        and b.roller == pair.head_side
+        and if is_crumpled { a.tail - b.tail > slack } else { b.tail - a.tail > slack }
+    }
+  }
 }
 
 fn damage(quarrel: Quarrel) -> Cause {

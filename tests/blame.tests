@@ -1,6 +1,8 @@
 // Which two rollers a crumpled or torn sheet's jam names.
 
+import random { Rng }
 import /paper { Printer }
+import /src/faults { Slip }
 import /src/layout { Layout, Motor, Roller, RollerKind, Track }
 import /src/ribbon { Cause, RollerPair }
 import /src/stock { Jam }
@@ -122,4 +124,99 @@ test "rollers on the two sides of a joint between tracks are named in their orde
   run(edit printer, [100, 100, 100], 3000)  // The sheet has left the pick roller.
   expect jams_at(printer, [100, 100, 0]) == jammed(3051, crumpled(1, 2))
   expect jams_at(printer, [0, 0, 100]) == jammed(3051, torn(1, 2))
+}
+
+// Roller 2 is coasting, but only rollers 1 and 2 are left, so there is no other pair to name.
+test "a sheet still jams if the roller that pulled it through a one-way roller has just let go" {
+  var printer = loaded(
+    [Track { length: 600 * mm, ahead: :wall }],
+    [
+      Roller { track: 0, at: 0, motor: 0, kind: :pick(0) },
+      Roller { track: 0, at: 50 * mm, motor: 1 },
+      Roller { track: 0, at: 51 * mm, motor: 2, kind: :one_way },
+      Roller { track: 0, at: 347 * mm, motor: 3 },
+      Roller { track: 0, at: 348 * mm, motor: 4 },
+    ],
+  )
+
+  run(edit printer, [1000, 1000, 1000, 1000, 1000], 349)
+  run(edit printer, [0, 0, 0, -4000, 0], 1)  // This stretches the tail back into rollers 1 and 2.
+
+  // Roller 3 pulls the sheet through roller 2, and then the head springs back out of 4 and 3.
+  expect jams_at(printer, [0, -5000, 0, 1000, -2000]) == jammed(351, torn(1, 2))
+}
+
+// The rest is a plain model of a row of rollers, which uses none of the printer's code. Its lists
+// are in the row's order, and `moved` is how far the sheet has gone forward through each roller.
+type Model { kinds: List<RollerKind>, moved: List<Int>, is_coasting: List<Bool> }
+
+fn Model.new(kinds: [RollerKind]) -> Model {
+  Model { kinds, moved: kinds.map(_ => 0), is_coasting: kinds.map(_ => false) }
+}
+
+fn Model.tick(edit self, speeds: [Int]) {
+  for i, kind in reverse @kinds {
+    @moved[i] += if kind is :plain { speeds[i] } else { max(speeds[i], 0) }
+    @is_coasting[i] = kind is not :plain and @moved.get(i + 1) is some(next) and next > @moved[i]
+    if @is_coasting[i] { @moved[i] = @moved[i + 1] }
+  }
+}
+
+fn Model.damage(self, is_head_first: Bool) -> Cause? {
+  var rollers = List.filled_by(@kinds.size, i => i).filter(i => not @is_coasting[i])
+  if not is_head_first { rollers.reverse() }
+  toward_head = rollers.map(i => if is_head_first { @moved[i] } else { -@moved[i] })
+
+  var pairs = List<(Int, Int, Int)>()
+  for a in 0..rollers.size {
+    for b in a + 1..rollers.size { pairs.push((a, b, (toward_head[a] - toward_head[b]).abs())) }
+  }
+
+  most = try pairs.map(((_, _, difference)) => difference).max()
+  if most <= a4.slack { return none }
+
+  worst = pairs.filter(((_, _, difference)) => difference == most)
+  innermost = worst.filter(((a, b, _)) => not worst.any(((c, d, _)) => a < c < b or a < d < b))
+  (tail_side, head_side, _) = innermost.min() else panic("some pair is innermost")
+  pair = RollerPair { tail_side: rollers[tail_side], head_side: rollers[head_side] }
+  if toward_head[tail_side] > toward_head[head_side] { :crumpled(pair) } else { :torn(pair) }
+}
+
+// There are few speeds, so that ties are common. In all, the sheet goes less than 50 mm, so it
+// stays in every roller.
+fn compare_with_model(edit rng: Rng, is_head_first: Bool) {
+  var kinds = List<RollerKind>()
+  for _ in 0..=rng.below(6) {
+    kinds.push(if rng.below(2) == 0 { :one_way } else { :plain })
+  }
+
+  var printer = if is_head_first { head_first(kinds) } else { tail_first(kinds) }
+  var model = Model([RollerKind.one_way] + kinds)
+  for _ in 0..8 {
+    duration = 1 + rng.below(30)
+    var speeds = List<Int>()
+    for roller in 0..=kinds.size {
+      speed = (rng.below(4) - 1) * 100
+      percent = if speed > 0 and rng.below(4) == 0 { 50 + rng.below(2) * 50 } else { 0 }
+      printer.set_motor(roller, speed)
+      if percent > 0 {
+        printer.inject_slip(Slip { sheet: 0, roller, percent, duration })
+      }
+
+      speeds.push(speed - speed * percent / 100)
+    }
+
+    for _ in 0..duration {
+      _ = printer.advance(1)
+      model.tick(speeds)
+      cause = model.damage(is_head_first)
+      expect printer.jams().first()?.cause == cause
+      if cause is not none { return }
+    }
+  }
+}
+
+test "a jam names the same rollers as a plain model, whichever edge leads" (seed: u32) {
+  var rng = random.new(seed)
+  for is_head_first in [true, false] { compare_with_model(edit rng, is_head_first) }
 }
