@@ -106,21 +106,45 @@ pub spec fn is_worst_pair(grips: [Grip], tail_side: Int, head_side: Int) -> Bool
 }
 
 // Two rollers that disagree. One has moved the sheet further toward its head than the other has.
-pub data Quarrel { faster: Grip, slower: Grip }
+pub data Quarrel { tail_side: Grip, head_side: Grip }
 
-// Returns the two rollers that differ most, if that's by more than the slack.
+spec fn Quarrel.is_worst_of(self, grips: [Grip]) -> Bool {
+  any i, a in grips {
+    any j, b in grips {
+      is_worst_pair(grips, i, j) and a == @tail_side and b == @head_side
+    }
+  }
+}
+
+// If any rollers differ by more than the slack, returns the two that a jam should name.
 pub fn find_quarrel(grips: [Grip], slack: Size) -> Quarrel? {
   claim (result is not none) == any a in grips {
     any b in grips { a.tail - b.tail > slack }
   }
 
   claim if result is some(found) {
-    grips.has(found.faster)
-      and grips.has(found.slower)
-      and found.faster.tail - found.slower.tail > slack
+    grips.has(found.tail_side)
+      and grips.has(found.head_side)
+      and disagreement(found.tail_side, found.head_side) > slack
+      and found.is_worst_of(suspects(grips, slack))
   }
 
-  faster = try grips.max_by(grip => grip.tail)
-  slower = try grips.min_by(grip => grip.tail)
-  if faster.tail - slower.tail > slack { Quarrel { faster, slower } } else { none }
+  // A coasting roller has the same account as the one that pulled the sheet through it. So it's
+  // only needed for a pair if that one has just let go.
+  among_all = try worst_quarrel(grips, slack)
+  worst_quarrel(grips.filter(grip => not grip.is_coasting), slack) else among_all
+}
+
+// Returns the two rollers that differ most, if that's by more than the slack.
+fn worst_quarrel(grips: [Grip], slack: Size) -> Quarrel? {
+  claim if result is some(found) { found.is_worst_of(grips) }
+
+  fastest = try grips.find_max_by(grip => grip.tail)
+  slowest = try grips.find_min_by(grip => grip.tail)
+  if grips[fastest].tail - grips[slowest].tail <= slack { return none }
+
+  // Each is the nearest to the tail of any that tie with it, so only the tail side can move inward.
+  (first, second) = (min(fastest, slowest), max(fastest, slowest))
+  closer = grips[first + 1..second].last_where(grip => grip.tail == grips[first].tail)
+  Quarrel { tail_side: closer else grips[first], head_side: grips[second] }
 }

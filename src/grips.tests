@@ -19,7 +19,7 @@ test "rollers may differ by the slack, in either direction, and no more" {
 
 test "a middle roller can disagree while the outer ones agree" {
   found = find_quarrel(held([(100, 0), (300, 31), (500, 0)]), 30) else panic("no quarrel")
-  expect found.faster.roller == 1
+  expect (found.tail_side.roller, found.head_side.roller) == (0, 1)
 }
 
 test "small differences add up along the sheet" {

@@ -103,12 +103,9 @@ spec fn is_to_blame(pair: RollerPair, all: [Grip], slack: Int, is_crumpled: Bool
 }
 
 fn damage(quarrel: Quarrel) -> Cause {
-  Quarrel { faster, slower } = quarrel
-  if faster.at < slower.at {
-    :crumpled(RollerPair { tail_side: faster.roller, head_side: slower.roller })
-  } else {
-    :torn(RollerPair { tail_side: slower.roller, head_side: faster.roller })
-  }
+  Quarrel { tail_side, head_side } = quarrel
+  pair = RollerPair { tail_side: tail_side.roller, head_side: head_side.roller }
+  if tail_side.tail > head_side.tail { :crumpled(pair) } else { :torn(pair) }
 }
 
 // If an edge would run into something, the paper stays where it was.

@@ -32,7 +32,7 @@ test "a slip between other rollers jams the sheet once it has lost more than the
     expect times(changes, print_sensor) == [3050, 6021] and sheets_in(printer, 1) == [0]
   } else {
     expect printer.jams()
-      is [Jam { sheet: 0, time: 2051, cause: :crumpled(RollerPair { head_side: 2, .. }) }]
+      is [Jam { sheet: 0, time: 2051, cause: :crumpled(RollerPair { tail_side: 1, head_side: 2 }) }]
   }
 }
 
@@ -44,7 +44,8 @@ test "slips follow one another, so a roller can begin to slip partway along a sh
 
   pick(edit printer)
   _ = printer.advance(10_000)
-  expect printer.jams() is [Jam { time: 3001, cause: :torn(RollerPair { head_side: 2, .. }), .. }]
+  expect printer.jams()
+    is [Jam { time: 3001, cause: :torn(RollerPair { tail_side: 1, head_side: 2 }), .. }]
 }
 
 test "a bad slip is refused" {
