@@ -1,12 +1,10 @@
 # Notes
 
 ## Open questions
-- **Does slack limit pulling as well as pushing?** SPEC.md gives a sheet one slack, so it's used for
-  both. If a pulled sheet had no give, the smallest difference in speed would jam it.
-- **Does a jam stop the printer?** It doesn't here, since noticing a jam is the driver's job. The
-  jammed sheet stays still, the motors run on, and a sheet that touches it jams too.
-- **Does a slipping roller still hold the sheet?** It does here, so a long slip makes it disagree
-  with its neighbors and jam, and a short one only makes the sheet late.
+- **Which rollers should a jam name if every pair that's beyond the slack has a coasting roller?** A
+  stretched sheet can spring out of a roller in the same millisecond that this pulls it through a
+  one-way roller, and so leave no other pair. Here it still jams, by rule 2, and the pair is chosen
+  from all the rollers that hold it. tests/blame.tests has such a case.
 
 ## What must always hold
 1. Every sheet is in exactly one tray, in the path or removed by hand.
@@ -16,8 +14,14 @@
 5. A jammed sheet stays where it is until it's removed, and opening the listed doors is enough to
    remove it.
 6. A command that's refused changes nothing.
+7. The two rollers that a jam names hold the sheet and disagree by more than its slack. Neither is
+   coasting, except as in the open question. README.md says how they're chosen.
 
 ## Other rules
+- One slack limits both pushing and pulling.
+- A jam doesn't stop the motors, since noticing it is the driver's job.
+- A slipping roller still holds the sheet, so a long slip makes it disagree with its neighbors and
+  jam, and a short one only makes the sheet late.
 - A sheet is in the path from the moment that it's picked, even if the pick roller slips and it
   doesn't move.
 - A gate that swings while a sheet lies across it doesn't disturb that sheet, and a sheet that's

@@ -8,7 +8,15 @@ import ./layout { Layout }
 import ./mechanism { Mechanism }
 import ./route { Route, Span, Spot }
 
-// The two rollers that disagreed. The head is the edge that led when the sheet was picked.
+// The two rollers that disagreed. The head is the edge that led when the sheet was picked, and the
+// pair is chosen in the same way whichever edge leads now.
+// 1. A one-way or pick roller is left out if it's coasting: in the jam's millisecond, the next
+//    roller pulled the sheet through it further than it drove the sheet itself.
+// 2. Of the other rollers that hold the sheet, these two disagree most.
+// 3. Of pairs that disagree equally, this one has no roller of another between its two, and of
+//    those it's the nearest to the tail.
+// If step 1 leaves no two that disagree beyond the slack, it's skipped. That takes a roller that
+// pulls the sheet through another and lets go of it in the same millisecond.
 pub data RollerPair { tail_side: Int, head_side: Int }
 
 // Why a sheet jammed.
