@@ -14,8 +14,7 @@ pub data Grip {
   // Whether the roller's forward direction is toward the head.
   is_forward: Bool = true,
   is_one_way: Bool = false,
-  // Whether, in the last millisecond, the sheet was pulled through further than the roller drove
-  // it.
+  // Whether the next roller pulled the sheet through this one in the last millisecond.
   is_coasting: Bool = false,
 }
 
