@@ -29,7 +29,8 @@
 - Moving sheets slide over each other, and only jam if their own rollers disagree.
 - An edge goes up to a millisecond's travel into a stopped roller before that holds it.
 - A bowed sheet's trailing edge stays against the roller that fed it out until the bow is taken up.
-  A tight sheet's springs forward.
+  A tight sheet's springs forward. Two rollers that share a joint between tracks both hold an edge
+  that rests there, and once both have fed it out, they let go of it together.
 - A double feed has the least slack of its sheets. If it lands tail first, its sheets are stacked in
   the opposite order. Injecting a second one for the same sheet replaces the first.
 - Trays never fill up. A sheet that lands in a tray with a pick roller can be picked again.

@@ -56,28 +56,31 @@ pub fn pull_through(edit grips: [Grip]) {
 
 // Drops the grips that an edge has passed, apart from the last one, which still places the sheet.
 // A bow presses the edge back against the roller that has just fed it out. So that roller stays,
-// without feeding any more, until the next one has taken up the bow.
+// without feeding any more, until the next one has taken up the bow. If it shares a joint between
+// tracks with another that has fed the edge out, they both stay.
 pub fn let_go(edit grips: List<Grip>, length: Int) {
-  while grips.size > 1 and grips[0].tail >= grips[0].at {
-    if grips[1].tail <= grips[0].at {
-      grips[0].tail = grips[0].at
-      break
-    }
+  if grips.is_empty() { return }
 
-    grips.remove(0)
-  }
+  let_tail_go(edit grips)
+  let_head_go(edit grips, length)
+}
 
-  while grips.size > 1 {
-    last = grips.size - 1
-    limit = grips[last].at - length
-    if grips[last].tail > limit { break }
-    if grips[last - 1].tail >= limit {
-      grips[last].tail = limit
-      break
-    }
+fn let_tail_go(edit grips: List<Grip>) {
+  first = grips.find_where(grip => grip.tail < grip.at) else (grips.size - 1)
+  if first == 0 { return }
 
-    grips.remove(last)
-  }
+  tail = max(grips[first - 1].at, grips[first].tail)
+  for i in 0..first { grips[i].tail = tail }
+  grips.remove_range(0, grips[..first].find_where(grip => grip.at >= tail) else first)
+}
+
+fn let_head_go(edit grips: List<Grip>, length: Int) {
+  last = grips.find_last_where(grip => grip.tail + length > grip.at) else 0
+  if last == grips.size - 1 { return }
+
+  head = min(grips[last + 1].at, grips[last].tail + length)
+  for i in last + 1..grips.size { grips[i].tail = head - length }
+  while grips.size > last + 1 and grips[grips.size - 1].at > head { _ = grips.pop() }
 }
 
 // The grips that a jam may name. Those that coast are left out, unless the rest all agree.

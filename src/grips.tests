@@ -43,6 +43,15 @@ test "a tight sheet's edge springs on as it's let go" {
   expect after_letting_go([(100, -520), (500, -500)]) == [(100, -520)]
 }
 
+test "two rollers on a joint keep an edge, or let go of it, together" {
+  expect after_letting_go([(100, 100), (100, 105), (500, 80)])
+    == [(100, 100), (100, 100), (500, 80)]
+  expect after_letting_go([(100, 100), (100, 100), (500, 120)]) == [(500, 120)]
+  expect after_letting_go([(100, -480), (500, -505), (500, -500)])
+    == [(100, -480), (500, -500), (500, -500)]
+  expect after_letting_go([(100, -520), (500, -500), (500, -500)]) == [(100, -520)]
+}
+
 test "one-way rollers are pulled forward, but not pushed or pulled back" {
   var grips = held([(100, 0), (200, 0), (300, 9), (400, 0), (500, -9)])
   for i in [0, 1, 3] { grips[i].is_one_way = true }
