@@ -1,0 +1,343 @@
+// A slow, plain model of the whole printer, which uses the library's types and none of its code.
+// It keeps paper as a row of points, half a millimeter apart, that each know where they are. So
+// whatever lies under a sheet is found by looking at its points, and no roller can be missed. Every
+// length and speed has to be a whole number of steps.
+
+import /paper { SensorChange }
+import /src/layout { Layout, Way }
+import /src/ribbon { Cause, RollerPair }
+import /src/route { Spot }
+import /src/stock { Edges, Jam, Paper, Place, StackedSheet }
+import ./office { on }
+
+pub const step = 500
+
+// At the end of a track there are two points with one position, one on each side of it.
+type Point {
+  // It grows toward the head.
+  position: Int,
+  spot: Spot,
+  // It's 1 if the track runs toward the head, and otherwise -1. A tray goes by the track before it.
+  facing: Int,
+  // The direction in which the paper was growing when it got here.
+  reached: Int,
+  roller: Int? = none,
+  // How far the roller has moved the paper toward its head, counted as the head's position.
+  moved: Int = 0,
+  is_coasting: Bool = false,
+}
+
+type Strip { sheets: List<Int>, paper: Paper, points: List<Point>, jam: Jam? = none }
+
+fn Strip.tail(self) -> Int { @points[0].position }
+fn Strip.head(self) -> Int { @points[@points.size - 1].position }
+fn Strip.covers(self, spot: Spot) -> Bool { @points.any(point => point.spot == spot) }
+
+// A track is preferred to a tray, and at a joint, the one that's toward the head.
+fn Strip.point_at(self, position: Int) -> Point {
+  exact = @points.last_where(point => point.position == position and point.spot is :on_track(_))
+  point = exact else @points.first_where(point => point.position >= position) else panic("no paper")
+  :on_track(spot) = point.spot else return point
+  Point { ..point, spot: on(spot.track, spot.at - point.facing * (point.position - position)) }
+}
+
+fn point_on(layout: Layout, track: Int, at: Int, position: Int, facing: Int) -> Point {
+  roller = layout.rollers.find_where(roller => roller.track == track and roller.at == at)
+  Point { position, spot: on(track, at), facing, reached: 0, roller }
+}
+
+// Where the tail is, going by the rollers from this one on. With the signs and the order reversed,
+// it gives the head. An edge that a roller has fed out can't be pushed back past that roller.
+fn edge(held: [(Int, Int)]) -> Int {
+  (position, by_roller) = held[0]
+  if held.size == 1 or by_roller < position { by_roller } else { max(position, edge(held[1..])) }
+}
+
+// The crumple or the tear, as README.md gives it, if these rollers disagree beyond the slack.
+fn damage(held: [Point], slack: Int) -> Cause? {
+  moves = held.map(point => point.moved)
+  most = (try moves.max()) - (try moves.min())
+  if most <= slack { return none }
+
+  var worst = List<(Int, Int)>()
+  for a in 0..held.size {
+    for b in a + 1..held.size {
+      if (moves[a] - moves[b]).abs() == most { worst.push((a, b)) }
+    }
+  }
+
+  (a, b) = try worst.first_where(((a, b)) => not worst.any(((c, d)) => a < c < b or a < d < b))
+  pair = RollerPair { tail_side: try held[a].roller, head_side: try held[b].roller }
+  if moves[a] > moves[b] { :crumpled(pair) } else { :torn(pair) }
+}
+
+pub type Model {
+  pub readonly layout: Layout,
+  // What the driver has asked for.
+  pub wanted: List<Int>,
+  pub is_on: List<Bool>,
+  pub is_open: List<Bool>,
+  speeds: List<Int>,
+  // How far each gate has swung from off, in milliseconds.
+  swung: List<Int>,
+  pub readonly papers: List<Paper> = [],
+  turns: List<Int> = [],
+  trays: List<List<Int>>,
+  path: List<Strip> = [],
+  time: Int = 0,
+  was_blocked: List<Bool>,
+}
+
+pub fn Model.new(layout: Layout) -> Model {
+  Model {
+    layout,
+    wanted: layout.motors.map(_ => 0),
+    is_on: layout.gates.map(_ => false),
+    is_open: List.filled(layout.door_count, false),
+    speeds: layout.motors.map(_ => 0),
+    swung: layout.gates.map(_ => 0),
+    trays: List.filled(layout.tray_count, []),
+    was_blocked: layout.sensors.map(_ => false),
+  }
+}
+
+pub fn Model.load(edit self, tray: Int, paper: Paper) {
+  @trays[tray].push(@papers.size)
+  @papers.push(paper)
+  @turns.push(0)
+}
+
+pub fn Model.empty_tray(edit self, tray: Int) { @trays[tray].clear() }
+
+// Returns whether the sheet came out.
+pub fn Model.remove_sheet(edit self, sheet: Int) -> Bool {
+  doors = @doors_over(sheet) else return false
+  if not doors.all(door => @is_open[door]) { return false }
+
+  @path.retain(strip => not strip.sheets.has(sheet))
+  true
+}
+
+// Lets a millisecond pass.
+pub fn Model.tick(edit self) -> List<SensorChange> {
+  @time += 1
+  for number, motor in @layout.motors {
+    gap = @wanted[number] - @speeds[number]
+    is_ramping = 0 < motor.acceleration < gap.abs()
+    @speeds[number] += if is_ramping { gap.sign() * motor.acceleration } else { gap }
+    if @is_open.has(true) { @speeds[number] = 0 }
+  }
+
+  for gate in 0..@swung.size { @swung[gate] += (@rest_of(gate) - @swung[gate]).sign() }
+
+  for number in 0..@layout.rollers.size {
+    roller = @layout.rollers[number]
+    is_empty = not @covers(on(roller.track, 0))
+    if roller.kind is :pick(tray) and @speeds[roller.motor] > 0 and is_empty {
+      @pick(tray, roller.track)
+    }
+  }
+
+  for strip in take replace(edit @path, []) { @run(strip) }
+
+  jammed = @path.filter(strip => strip.jam is not none)
+  for edit strip in @path {
+    if strip.jam is not none { continue }
+
+    other = jammed.first_where(other => {
+      strip.points.any(point => point.spot is :on_track(_) and other.covers(point.spot))
+    }) else continue
+
+    strip.jam = Jam { sheet: strip.sheets[0], time: @time, cause: :piled_up(other.sheets[0]) }
+  }
+
+  var changes = List<SensorChange>()
+  for sensor in 0..@layout.sensors.size {
+    is_blocked = @is_blocked(sensor)
+    if is_blocked != @was_blocked[sensor] {
+      changes.push(SensorChange { time: @time, sensor, is_blocked })
+    }
+
+    @was_blocked[sensor] = is_blocked
+  }
+
+  changes
+}
+
+fn Model.rest_of(self, gate: Int) -> Int {
+  if @is_on[gate] { @layout.gates[gate].swing_time } else { 0 }
+}
+
+fn Model.pick(edit self, tray: Int, track: Int) {
+  sheet = @trays[tray].pop() else return
+  paper = @papers[sheet]
+  var points = List.filled_by(paper.length / step + 1, i => {
+    Point { position: i * step - paper.length, spot: :over_tray(tray), facing: 1, reached: -1 }
+  })
+
+  points.push(point_on(@layout, track, 0, 0, 1))
+  @path.push(Strip { sheets: [sheet], paper, points })
+}
+
+// Moves some paper, and puts it in a tray or back in the path.
+fn Model.run(edit self, take strip: Strip) {
+  if strip.jam is none {
+    @move_paper(edit strip) catch cause {
+      strip.jam = Jam { sheet: strip.sheets[0], time: @time, cause }
+    }
+  }
+
+  if strip.jam is none and strip.points.all(point => point.roller is none) {
+    middle = strip.point_at((strip.tail() + strip.head()) / 2)
+    if middle.spot is :over_tray(tray) {
+      for sheet in strip.sheets {
+        @trays[tray].push(sheet)
+        if middle.facing < 0 { @turns[sheet] += 1 }
+      }
+
+      return
+    }
+
+    strip.jam = Jam { sheet: strip.sheets[0], time: @time, cause: :stranded }
+  }
+
+  @path.push(strip)
+}
+
+fn Model.move_paper(edit self, edit strip: Strip) fails Cause {
+  length = strip.paper.length
+  var held = strip.points.filter(point => point.roller is not none)
+  @drive(edit held)
+
+  tail = edge(held.map(point => (point.position, point.moved - length)))
+  held = still_held(held, tail, 1, tail + length)
+  head = -edge(held.reversed().map(point => (-point.position, -point.moved)))
+  held = still_held(held.reversed(), head, -1, head).reversed()
+
+  if damage(held, strip.paper.slack) is some(cause) {
+    fail damage(held.filter(point => not point.is_coasting), strip.paper.slack) else cause
+  }
+
+  var points = copy strip.points
+  for edit point in points {
+    same = held.first_where(
+      other => other.roller == point.roller
+        and other.facing == point.facing
+        and other.position == point.position
+    ) else continue
+    point.moved = same.moved
+  }
+
+  points = @grown(points, head, 1, head)
+  points = @grown(points.reversed(), tail, -1, tail + length).reversed()
+  strip.points = points.filter(point => tail <= point.position <= head)
+}
+
+// Turns the rollers, and then lets them pull the paper through any one-way rollers.
+fn Model.drive(edit self, edit held: List<Point>) {
+  rollers = held.map(point => @layout.rollers[point.roller else panic("it's held")])
+  for i, edit point in held {
+    speed = @speeds[rollers[i].motor]
+    if speed > 0 or rollers[i].kind is :plain { point.moved += point.facing * speed }
+    point.is_coasting = false
+  }
+
+  var is_settled = false
+  while not is_settled {
+    is_settled = true
+    for i in 0..held.size {
+      next = held.get(i + held[i].facing) else continue
+      if rollers[i].kind is not :plain and (next.moved - held[i].moved) * held[i].facing > 0 {
+        held[i] = Point { ..held[i], moved: next.moved, is_coasting: true }
+        is_settled = false
+      }
+    }
+  }
+}
+
+// Leaves out the rollers that an edge has passed, apart from the last. They're listed from that
+// edge, and `inward` is the way from it. Those that it rests on have moved the paper no further.
+fn still_held(take held: List<Point>, edge: Int, inward: Int, at_rest: Int) -> List<Point> {
+  while held.size > 1 and (edge - held[0].position) * inward > 0 { held.remove(0) }
+  for edit point in held {
+    if point.position != edge or (point.moved - at_rest) * inward < 0 { break }
+    point.moved = at_rest
+  }
+
+  held
+}
+
+// Adds points after the last, as far as an edge. A new roller takes the edge as it finds it.
+fn Model.grown(self, take points: List<Point>, edge: Int, outward: Int, moved: Int) -> List<Point>
+    fails Cause {
+  while (edge - points[points.size - 1].position) * outward >= 0 {
+    next = @beyond(points[points.size - 1], outward)
+    if (next.position - edge) * outward > 0 { break }
+    points.push(Point { ..next, reached: outward, moved })
+  }
+
+  points
+}
+
+fn Model.beyond(self, point: Point, outward: Int) -> Point fails Cause {
+  position = point.position + outward * step
+  :on_track(spot) = point.spot else return Point { ..point, position }
+
+  track = @layout.tracks[spot.track]
+  at = spot.at + outward * point.facing * step
+  if 0 <= at <= track.length {
+    return point_on(@layout, spot.track, at, position, point.facing)
+  }
+
+  var way: Way = if at < 0 { track.behind } else { track.ahead }
+  if way is :gate(gate) {
+    if @swung[gate] != @rest_of(gate) { fail :hit_gate(gate) }
+    way = if @is_on[gate] { @layout.gates[gate].on } else { @layout.gates[gate].off }
+  }
+
+  match way {
+    :into(next) => point_on(@layout, next, 0, point.position, outward)
+    :back_into(next) =>
+      point_on(@layout, next, @layout.tracks[next].length, point.position, -outward)
+    :tray(tray) => Point { ..point, spot: :over_tray(tray), roller: none }
+    :wall | :gate(_) => fail :hit_wall(spot.track)
+  }
+}
+
+fn Model.covers(self, spot: Spot) -> Bool { @path.any(strip => strip.covers(spot)) }
+
+pub fn Model.is_blocked(self, sensor: Int) -> Bool {
+  @covers(on(@layout.sensors[sensor].track, @layout.sensors[sensor].at))
+}
+
+pub fn Model.jams(self) -> List<Jam> { @path.filter_map(strip => strip.jam) }
+
+pub fn Model.stack(self, tray: Int) -> List<StackedSheet> {
+  @trays[tray].map(sheet => StackedSheet { sheet, is_turned_over: @turns[sheet] % 2 == 1 })
+}
+
+pub fn Model.locate(self, sheet: Int) -> Place {
+  if @trays.find_where(stack => stack.has(sheet)) is some(tray) { return :in_tray(tray) }
+
+  strip = @path.first_where(strip => strip.sheets.has(sheet)) else return :removed
+  :in_path(Edges {
+    head: strip.point_at(strip.head()).spot,
+    tail: strip.point_at(strip.tail()).spot,
+  })
+}
+
+// It's none if the sheet isn't in the path.
+pub fn Model.doors_over(self, sheet: Int) -> List<Int>? {
+  strip = try @path.first_where(strip => strip.sheets.has(sheet))
+  List.filled_by(@layout.door_count, door => door).filter(door => {
+    strip.points.any(
+      point => point.spot is :on_track(spot) and @layout.tracks[spot.track].door == door
+    )
+  })
+}
+
+pub fn Model.doors_to_open(self) -> List<Int> {
+  List.filled_by(@layout.door_count, door => door).filter(door => {
+    @jams().any(jam => @doors_over(jam.sheet) is some(doors) and doors.has(door))
+  })
+}
