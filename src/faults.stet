@@ -11,6 +11,9 @@ pub data Slip {
   duration: Int,
 }
 
+// The percentage of its speed that each slipping roller loses in one millisecond.
+pub type Losses = Map<Int, Int>
+
 pub type Faults {
   // The slips for each sheet and roller, which happen one after another. No queue is empty.
   slips: Map<(Int, Int), Deque<Slip>> = Map(),
@@ -25,21 +28,21 @@ pub fn Faults.add_slip(edit self, slip: Slip) {
   @slips.get_or_insert((slip.sheet, slip.roller), Deque()).push_back(slip)
 }
 
-// Returns the speed that a roller passes on to some sheets that move as one, and uses up a
-// millisecond of their slips. If several of them slip, the worst counts.
-pub fn Faults.apply_slips(edit self, sheets: [Int], roller: Int, speed: Int) -> Int {
-  if speed == 0 { return 0 }
+pub fn Faults.has_slips(self) -> Bool { not @slips.is_empty() }
 
-  var percent = 0
+// Uses up a millisecond of a roller's slips on some sheets that move as one, and returns the
+// percentage of its speed that's lost, if it has any. If several of them slip, the worst counts.
+pub fn Faults.take_slip(edit self, sheets: [Int], roller: Int) -> Int? {
+  var percent: Int? = none
   for sheet in sheets {
     edit queue = @slips.get((sheet, roller)) else continue
-    percent = max(percent, queue[0].percent)
+    percent = max(percent else 0, queue[0].percent)
     queue[0].duration -= 1
     if queue[0].duration == 0 { _ = queue.pop_front() }
     if queue.is_empty() { _ = @slips.swap_remove((sheet, roller)) }
   }
 
-  speed * (100 - percent) / 100
+  percent
 }
 
 pub fn Faults.add_double_feed(edit self, sheet: Int, lag: Int) { @double_feeds[sheet] = lag }

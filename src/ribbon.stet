@@ -1,6 +1,7 @@
 // A length of paper in the path, and what a millisecond does to it. It's one sheet, or the sheets
 // of a double feed, which cling together and move as one.
 
+import ./faults { Losses }
 import ./grips {
   Grip, Quarrel, find_quarrel, is_worst_pair, let_go, pull_through, span_of, suspects,
 }
@@ -43,7 +44,7 @@ pub type Ribbon {
   pub readonly span: Span,
   pub readonly route: Route,
   // Every roller that's on the paper. Only a ribbon that has jammed or landed can have none.
-  grips: List<Grip>,
+  pub readonly grips: List<Grip>,
 }
   // Paper is never squeezed or stretched by more than its slack, even in a jam.
   claim (@span.head - @span.tail - @length).abs() <= @slack
@@ -60,10 +61,8 @@ pub fn Ribbon.new(layout: Layout, tray: Int, roller: Int, length: Int, slack: Si
 }
 
 // Moves the paper for a millisecond, and returns its landing if it has left the path. After a
-// landing or a jam it can't be moved again. `after_slip` takes a roller and its speed, and returns
-// how much of that speed reaches the paper.
-pub fn Ribbon.advance(edit self, mechanism: Mechanism, after_slip: fn(Int, Int) -> Int) -> Landing?
-    fails Cause {
+// landing or a jam it can't be moved again.
+pub fn Ribbon.advance(edit self, mechanism: Mechanism, losses: Losses) -> Landing? fails Cause {
   // Paper only keeps moving while all the rollers on it agree to within its slack.
   claim if succeeds {
     every a in @grips {
@@ -83,7 +82,8 @@ pub fn Ribbon.advance(edit self, mechanism: Mechanism, after_slip: fn(Int, Int) 
   claim if fails :torn(pair) { is_to_blame(pair, @grips, @slack, is_crumpled: false) }
 
   for edit grip in @grips {
-    speed = after_slip(grip.roller, mechanism.speed_of(mechanism.layout.rollers[grip.roller]))
+    var speed = mechanism.speed_of(mechanism.layout.rollers[grip.roller])
+    if losses.get(grip.roller) is some(percent) { speed = speed * (100 - percent) / 100 }
     grip.tail += if grip.is_forward { speed } else { -speed }
   }
 

@@ -26,7 +26,7 @@ fn Bench.run(edit self, speeds: [Int], ticks: Int) -> Landing? {
 
   @mechanism.tick()
   for _ in 0..ticks {
-    if @ribbon.advance(@mechanism, (_, speed) => speed) is some(landing) { return landing }
+    if @ribbon.advance(@mechanism, Map()) is some(landing) { return landing }
   }
 
   none

@@ -1,7 +1,7 @@
 // Keeps all the sheets, and is the only module that can take one from place to place. Sheets are
 // numbered from 0 in the order that they were loaded.
 
-import ./faults { Faults }
+import ./faults { Faults, Losses }
 import ./layout { Layout, max_count, max_length }
 import ./mechanism { Mechanism }
 import ./refusal { Refusal }
@@ -205,13 +205,26 @@ fn Stock.pick(edit self, layout: Layout, edit faults: Faults, tray: Int, roller:
 fn Feed.advance(edit self, mechanism: Mechanism, edit faults: Faults, now: Int) -> Landing? {
   if @jam is not none { return none }
 
-  @ribbon.advance(
-    mechanism,
-    (roller, speed) => faults.apply_slips(@sheets, roller, speed),
-  ) catch cause {
+  losses = @take_slips(mechanism, edit faults)
+  @ribbon.advance(mechanism, losses) catch cause {
     @jam = Jam { sheet: @sheets[0], time: now, cause }
     none
   }
+}
+
+// Uses up a millisecond of the slips of each roller that's turning on the paper. That's only done
+// once for a roller that the paper goes through twice, as it can in a ring.
+fn Feed.take_slips(self, mechanism: Mechanism, edit faults: Faults) -> Losses {
+  var losses: Losses = Map()
+  if not faults.has_slips() { return losses }
+
+  for grip in @ribbon.grips {
+    is_turning = mechanism.speed_of(mechanism.layout.rollers[grip.roller]) != 0
+    if not is_turning or losses.has(grip.roller) { continue }
+    if faults.take_slip(@sheets, grip.roller) is some(percent) { losses[grip.roller] = percent }
+  }
+
+  losses
 }
 
 fn Stock.land(edit self, index: Int, landing: Landing) {

@@ -1,7 +1,9 @@
+import /paper { Printer }
 import /src/faults { Slip }
+import /src/layout { Layout, Motor, Roller, Track }
 import /src/ribbon { RollerPair }
-import /src/stock { Jam }
-import ./office { feed_sensor, office, pick, pick_motor, print_sensor, sheets_in, times }
+import /src/stock { Edges, Jam, Paper }
+import ./office { feed_sensor, mm, office, on, pick, pick_motor, print_sensor, sheets_in, times }
 
 test "a slip at the pick roller makes only its own sheet late" {
   var printer = office(2)
@@ -56,4 +58,30 @@ test "a bad slip is refused" {
   expect printer.inject_slip(Slip { ..slip, percent: each(-1, 101) }) fails :bad_percent
   expect printer.inject_slip(Slip { ..slip, duration: -1 }) fails :bad_duration
   expect printer == office(1)
+}
+
+// The pick roller feeds a ring of 100 mm, whose one roller is 10 mm into it.
+test "a slip lasts as long when the sheet goes through its roller twice" {
+  var printer = Printer(Layout {
+    tracks: [
+      Track { length: 10 * mm, ahead: :into(1) },
+      Track { length: 100 * mm, ahead: :into(1) },
+    ],
+    rollers: [
+      Roller { track: 0, at: 0, motor: 0, kind: :pick(0) },
+      Roller { track: 1, at: 10 * mm, motor: 1 },
+    ],
+    motors: [Motor {}, Motor {}],
+    tray_count: 1,
+  })
+
+  _ = printer.load(0, 1, Paper { length: 150 * mm, slack: 0 })
+  for motor in [0, 1] { printer.set_motor(motor, 1000) }
+  _ = printer.advance(160)
+  expect printer.locate(0) == :in_path(Edges { head: on(1, 50 * mm), tail: on(1, 0) })
+
+  printer.inject_slip(Slip { sheet: 0, roller: 1, percent: 100, duration: 5 })
+  _ = printer.advance(5 + 1)
+  expect printer.jams() == []
+  expect printer.locate(0) == :in_path(Edges { head: on(1, 51 * mm), tail: on(1, 1 * mm) })
 }
