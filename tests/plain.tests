@@ -4,6 +4,7 @@
 // length and speed has to be a whole number of steps.
 
 import /paper { SensorChange }
+import /src/faults { Slip }
 import /src/layout { Layout, Way }
 import /src/ribbon { Cause, RollerPair }
 import /src/route { Spot }
@@ -27,7 +28,14 @@ type Point {
   is_coasting: Bool = false,
 }
 
-type Strip { sheets: List<Int>, paper: Paper, points: List<Point>, jam: Jam? = none }
+// A sheet, or the sheets of a double feed, each with how far its head is behind the first's.
+type Strip {
+  sheets: List<Int>,
+  lags: List<Int>,
+  paper: Paper,
+  points: List<Point>,
+  jam: Jam? = none,
+}
 
 fn Strip.tail(self) -> Int { @points[0].position }
 fn Strip.head(self) -> Int { @points[@points.size - 1].position }
@@ -39,6 +47,12 @@ fn Strip.point_at(self, position: Int) -> Point {
   point = exact else @points.first_where(point => point.position >= position) else panic("no paper")
   :on_track(spot) = point.spot else return point
   Point { ..point, spot: on(spot.track, spot.at - point.facing * (point.position - position)) }
+}
+
+// Goes by a distance along the paper from its head, with any bow spread evenly.
+fn Strip.spot_at(self, distance: Int) -> Spot {
+  behind = distance.mul_div(@head() - @tail(), @paper.length, :half_even) else panic("overflow")
+  @point_at(@head() - behind).spot
 }
 
 fn point_on(layout: Layout, track: Int, at: Int, position: Int, facing: Int) -> Point {
@@ -77,6 +91,9 @@ pub type Model {
   pub wanted: List<Int>,
   pub is_on: List<Bool>,
   pub is_open: List<Bool>,
+  // The faults that are still to come.
+  pub slips: List<Slip> = [],
+  pub double_feeds: Map<Int, Int> = Map(),
   speeds: List<Int>,
   // How far each gate has swung from off, in milliseconds.
   swung: List<Int>,
@@ -169,14 +186,24 @@ fn Model.rest_of(self, gate: Int) -> Int {
 }
 
 fn Model.pick(edit self, tray: Int, track: Int) {
-  sheet = @trays[tray].pop() else return
-  paper = @papers[sheet]
+  var sheets = List<Int>(), lags = List<Int>(), lag = 0
+  while @trays[tray].pop() is some(sheet) {
+    sheets.push(sheet)
+    lags.push(lag)
+    lag += @double_feeds.swap_remove(sheet) else break
+  }
+
+  paper = Paper {
+    length: List.filled_by(sheets.size, i => lags[i] + @papers[sheets[i]].length).max() else return,
+    slack: sheets.map(sheet => @papers[sheet].slack).min() else return,
+  }
+
   var points = List.filled_by(paper.length / step + 1, i => {
     Point { position: i * step - paper.length, spot: :over_tray(tray), facing: 1, reached: -1 }
   })
 
   points.push(point_on(@layout, track, 0, 0, 1))
-  @path.push(Strip { sheets: [sheet], paper, points })
+  @path.push(Strip { sheets, lags, paper, points })
 }
 
 // Moves some paper, and puts it in a tray or back in the path.
@@ -190,7 +217,7 @@ fn Model.run(edit self, take strip: Strip) {
   if strip.jam is none and strip.points.all(point => point.roller is none) {
     middle = strip.point_at((strip.tail() + strip.head()) / 2)
     if middle.spot is :over_tray(tray) {
-      for sheet in strip.sheets {
+      for sheet in if middle.reached > 0 { strip.sheets } else { strip.sheets.reversed() } {
         @trays[tray].push(sheet)
         if middle.facing < 0 { @turns[sheet] += 1 }
       }
@@ -207,7 +234,7 @@ fn Model.run(edit self, take strip: Strip) {
 fn Model.move_paper(edit self, edit strip: Strip) fails Cause {
   length = strip.paper.length
   var held = strip.points.filter(point => point.roller is not none)
-  @drive(edit held)
+  @drive(edit held, strip.sheets)
 
   tail = edge(held.map(point => (point.position, point.moved - length)))
   held = still_held(held, tail, 1, tail + length)
@@ -234,14 +261,20 @@ fn Model.move_paper(edit self, edit strip: Strip) fails Cause {
 }
 
 // Turns the rollers, and then lets them pull the paper through any one-way rollers.
-fn Model.drive(edit self, edit held: List<Point>) {
-  rollers = held.map(point => @layout.rollers[point.roller else panic("it's held")])
-  for i, edit point in held {
-    speed = @speeds[rollers[i].motor]
-    if speed > 0 or rollers[i].kind is :plain { point.moved += point.facing * speed }
-    point.is_coasting = false
+fn Model.drive(edit self, edit held: List<Point>, sheets: [Int]) {
+  for edit point in held { point.is_coasting = false }
+  for number in 0..@layout.rollers.size {
+    speed = @speeds[@layout.rollers[number].motor]
+    turns = speed > 0 or (speed < 0 and @layout.rollers[number].kind is :plain)
+    if not turns or not held.any(point => point.roller == number) { continue }
+
+    lost = @slip(sheets, number)
+    for edit point in held {
+      if point.roller == number { point.moved += point.facing * speed * (100 - lost) / 100 }
+    }
   }
 
+  rollers = held.map(point => @layout.rollers[point.roller else panic("it's held")])
   var is_settled = false
   while not is_settled {
     is_settled = true
@@ -253,6 +286,21 @@ fn Model.drive(edit self, edit held: List<Point>) {
       }
     }
   }
+}
+
+// Uses a millisecond of each sheet's next slip on a roller, and returns the worst percentage.
+fn Model.slip(edit self, sheets: [Int], roller: Int) -> Int {
+  var worst = 0
+  for sheet in sheets {
+    edit slip = @slips.first_where(slip => {
+      slip.sheet == sheet and slip.roller == roller and slip.duration > 0
+    }) else continue
+
+    slip.duration -= 1
+    worst = max(worst, slip.percent)
+  }
+
+  worst
 }
 
 // Leaves out the rollers that an edge has passed, apart from the last. They're listed from that
@@ -320,10 +368,8 @@ pub fn Model.locate(self, sheet: Int) -> Place {
   if @trays.find_where(stack => stack.has(sheet)) is some(tray) { return :in_tray(tray) }
 
   strip = @path.first_where(strip => strip.sheets.has(sheet)) else return :removed
-  :in_path(Edges {
-    head: strip.point_at(strip.head()).spot,
-    tail: strip.point_at(strip.tail()).spot,
-  })
+  lag = strip.lags[strip.sheets.find(sheet) else panic("it's in the strip")]
+  :in_path(Edges { head: strip.spot_at(lag), tail: strip.spot_at(lag + @papers[sheet].length) })
 }
 
 // It's none if the sheet isn't in the path.

@@ -2,6 +2,7 @@
 
 import random { Rng }
 import /paper { Printer, SensorChange }
+import /src/faults { Slip }
 import /src/layout { Layout, Motor, Roller }
 import /src/stock { Paper }
 import ./drawn { draw_layout }
@@ -32,6 +33,29 @@ fn Twins.set_gate(edit self, gate: Int, is_on: Bool) {
 fn Twins.set_door(edit self, door: Int, is_open: Bool) {
   @printer.set_door(door, is_open)
   @model.is_open[door] = is_open
+}
+
+fn Twins.inject_slip(edit self, edit rng: Rng) {
+  slip = Slip {
+    sheet: rng.below(@model.papers.size),
+    roller: rng.below(@model.layout.rollers.size),
+    percent: rng.below(3) * 50,
+    duration: rng.below(9),
+  }
+
+  @printer.inject_slip(slip)
+  @model.slips.push(slip)
+}
+
+fn Twins.inject_double_feed(edit self, edit rng: Rng) {
+  sheet = rng.below(@model.papers.size)
+  lag = rng.below(@model.papers[sheet].length / step) * step
+  if @model.locate(sheet) is :in_tray(_) {
+    @printer.inject_double_feed(sheet, lag)
+    @model.double_feeds[sheet] = lag
+  } else {
+    expect @printer.inject_double_feed(sheet, lag) fails :not_in_tray
+  }
 }
 
 fn Twins.remove_sheet(edit self, sheet: Int) {
@@ -99,7 +123,7 @@ fn tangle(edit rng: Rng) -> Twins {
 fn run_tangle(seed: u32) {
   var rng = random.new(seed), twins = tangle(edit rng)
   for _ in 0..60 {
-    match rng.below(40) {
+    match rng.below(50) {
       0..=11 => {
         speed = [1000, 1000, 2000, 5000, -1000, -3000][rng.below(6)]
         for motor in 0..4 { twins.set_motor(motor, speed) }
@@ -112,6 +136,8 @@ fn run_tangle(seed: u32) {
         twins.model.empty_tray(tray)
       }
       27..=29 => twins.load(edit rng, rng.below(2))
+      30..=34 => twins.inject_double_feed(edit rng)
+      35..=39 => for _ in 0..20 { twins.inject_slip(edit rng) }
       else => twins.clear_jams(edit rng)
     }
 
