@@ -85,6 +85,28 @@ fn damage(held: [Point], slack: Int) -> Cause? {
   if moves[a] > moves[b] { :crumpled(pair) } else { :torn(pair) }
 }
 
+// What a test can ask whether its runs have reached.
+pub type Event =
+  | crumpled
+  | torn
+  | hit_wall
+  | hit_gate
+  | stranded
+  | piled_up
+  | landed_head_first
+  | landed_tail_first
+  | landed_together_tail_first
+  | turned_over_again
+
+table event_of(cause: Cause) -> Event {
+  :crumpled(_) => :crumpled
+  :torn(_)     => :torn
+  :hit_wall(_) => :hit_wall
+  :hit_gate(_) => :hit_gate
+  :stranded    => :stranded
+  :piled_up(_) => :piled_up
+}
+
 pub type Model {
   pub readonly layout: Layout,
   // What the driver has asked for.
@@ -103,6 +125,7 @@ pub type Model {
   path: List<Strip> = [],
   time: Int = 0,
   was_blocked: List<Bool>,
+  pub readonly events: Set<Event> = Set(),
 }
 
 pub fn Model.new(layout: Layout) -> Model {
@@ -168,6 +191,8 @@ pub fn Model.tick(edit self) -> List<SensorChange> {
     strip.jam = Jam { sheet: strip.sheets[0], time: @time, cause: :piled_up(other.sheets[0]) }
   }
 
+  for jam in @jams() { @events.add(event_of(jam.cause)) }
+
   var changes = List<SensorChange>()
   for sensor in 0..@layout.sensors.size {
     is_blocked = @is_blocked(sensor)
@@ -220,8 +245,11 @@ fn Model.run(edit self, take strip: Strip) {
       for sheet in if middle.reached > 0 { strip.sheets } else { strip.sheets.reversed() } {
         @trays[tray].push(sheet)
         if middle.facing < 0 { @turns[sheet] += 1 }
+        if @turns[sheet] > 1 { @events.add(:turned_over_again) }
       }
 
+      @events.add(if middle.reached > 0 { :landed_head_first } else { :landed_tail_first })
+      if middle.reached < 0 and strip.sheets.size > 1 { @events.add(:landed_together_tail_first) }
       return
     }
 

@@ -3,11 +3,11 @@
 import random { Rng }
 import /paper { Printer, SensorChange }
 import /src/faults { Slip }
-import /src/layout { Layout, Motor, Roller }
+import /src/layout { Gate, Layout, Motor, Roller, RollerKind, Sensor, Track }
 import /src/stock { Paper }
 import ./drawn { draw_layout }
 import ./office { mm }
-import ./plain { Model, step }
+import ./plain { Event, Model, step }
 
 type Twins { printer: Printer, model: Model }
 
@@ -120,7 +120,7 @@ fn tangle(edit rng: Rng) -> Twins {
   twins
 }
 
-fn run_tangle(seed: u32) {
+fn run_tangle(seed: u32) -> Twins {
   var rng = random.new(seed), twins = tangle(edit rng)
   for _ in 0..60 {
     match rng.below(50) {
@@ -143,6 +143,103 @@ fn run_tangle(seed: u32) {
 
     _ = twins.wait(rng.below(12))
   }
+
+  twins
 }
 
-test "any path does as the model does, whatever the commands" (seed: u32) { run_tangle(seed) }
+test "any path does as the model does, whatever the commands" (seed: u32) { _ = run_tangle(seed) }
+
+// Few sheets get far in a tangle. So the rest is a duplex printer, and a careless driver for it.
+// Track 5 feeds the output tray's sheets in again.
+//
+//   tray 0 -> 0 -> 1 -> gate -> 2 -> tray 1 -> 5 -> 1
+//                  ^      \
+//                  |       -> 3 -> tray 2
+//                  \-- 4 <--/
+const main_motor = 2
+const spur_motor = 3
+const spur_sensor = 3
+const loop_sensor = 4
+
+fn duplexer(edit rng: Rng) -> Twins {
+  var layout = Layout {
+    tracks: [
+      Track { length: 20 * mm, ahead: :into(1), door: 3 },
+      Track { length: 50 * mm, ahead: :gate(0), behind: :back_into(0), door: 1 },
+      Track { length: 20 * mm, ahead: :tray(1), door: 0 },
+      Track { length: 60 * mm, ahead: :tray(2), behind: :into(4), door: 1 },
+      Track { length: 60 * mm, ahead: :into(1), door: 2 },
+      Track { length: 20 * mm, ahead: :into(1), door: 4 },
+    ],
+    rollers: [
+      Roller { track: 0, at: 0, motor: 0, kind: :pick(0) },
+      Roller { track: 5, at: 0, motor: 1, kind: :pick(1) },
+    ],
+    motors: List.filled_by(4, _ => draw_motor(edit rng)),
+    gates: [Gate { off: :into(2), on: :into(3), swing_time: rng.below(10) }],
+    tray_count: 3,
+    door_count: 5,
+  }
+
+  for track in 0..6 {
+    layout.sensors.push(Sensor { track, at: 2 * mm })
+    for at in 10 * mm..=layout.tracks[track].length by 10 * mm {
+      kind = if track != 3 and rng.below(4) == 0 { RollerKind.one_way } else { :plain }
+      motor = if track == 3 { spur_motor } else { main_motor }
+      layout.rollers.push(Roller { track, at, motor, kind })
+    }
+  }
+
+  var twins = Twins(layout)
+  for _ in 0..8 { twins.load(edit rng, 0) }
+  twins
+}
+
+fn run_duplexer(seed: u32) -> Twins {
+  var rng = random.new(seed), twins = duplexer(edit rng)
+  speed = (1 + rng.below(4)) * 1000
+  for motor in [main_motor, spur_motor] { twins.set_motor(motor, speed) }
+
+  for _ in 0..12 {
+    twins.inject_double_feed(edit rng)
+    for _ in 0..rng.below(4) { twins.inject_slip(edit rng) }
+    twins.set_gate(0, rng.below(3) > 0)
+
+    pick_motor = rng.below(2)
+    twins.set_motor(pick_motor, speed)
+    _ = twins.wait(15 * mm / speed)
+    twins.set_motor(pick_motor, 0)
+
+    for _ in 0..(60 + rng.below(400)) * mm / speed / 4 {
+      if rng.below(100) == 0 { twins.set_gate(0, not twins.model.is_on[0]) }
+      for change in twins.wait(4) {
+        if change.is_blocked or rng.below(16) == 0 { continue }
+        if change.sensor == loop_sensor { twins.set_motor(spur_motor, speed) }
+        if change.sensor == spur_sensor and not twins.model.is_blocked(loop_sensor) {
+          twins.set_gate(0, false)
+          twins.set_motor(spur_motor, -speed)
+        }
+      }
+    }
+
+    if rng.below(4) > 0 {
+      twins.clear_jams(edit rng)
+      twins.set_motor(spur_motor, speed)
+    }
+  }
+
+  twins
+}
+
+test "a duplex printer does as the model does" (seed: u32) { _ = run_duplexer(seed) }
+
+// The comparisons would pass without showing much if the paper always jammed at once.
+test "the drawn runs reach every kind of jam and of landing" {
+  var seen = Set<Event>()
+  for seed in 0..u32(40) {
+    seen.add_all(run_tangle(seed).model.events)
+    seen.add_all(run_duplexer(seed).model.events)
+  }
+
+  expect Event.all.filter(event => not seen.has(event)) == []
+}
