@@ -5,14 +5,15 @@
 // Distances are in micrometers, times in milliseconds and speeds in millimeters a second.
 
 import ./src/faults { Faults, Slip }
-import ./src/layout { BadLayout, Layout }
-import ./src/mechanism { Mechanism }
+import ./src/layout { BadLayout, Layout, max_count, max_length }
+import ./src/mechanism { Mechanism, max_speed }
 import ./src/refusal { Refusal }
-import ./src/stock { Jam, Paper, Place, StackedSheet, Stock }
+import ./src/stock { Jam, Paper, Place, StackedSheet, Stock, min_sheet_length }
 
 // A sensor that became blocked or clear during the millisecond that ended at `time`.
 pub data SensorChange { time: Int, sensor: Int, is_blocked: Bool }
 
+// A command that's refused changes nothing. Each one claims that, and says when it's refused.
 pub type Printer {
   mechanism: Mechanism,
   stock: Stock,
@@ -22,10 +23,7 @@ pub type Printer {
   reported: List<Bool>,
 }
   claim @reported.size == @mechanism.layout.sensors.size
-  // A command that's refused changes nothing.
-  claim every method {
-    if fails { identical(self, old self) }
-  }
+  claim @stock.trays.size == @mechanism.layout.tray_count
 
 // Whether a sensor is between the edges of any paper in the path.
 spec fn Printer.is_covered(self, sensor: Int) -> Bool {
@@ -52,22 +50,42 @@ export fn Printer.new(layout: Layout) -> Printer fails BadLayout {
 // Puts from 1 to `max_count` new sheets on top of a tray, and returns the number of the uppermost.
 // The ones below it have the next numbers, so they're picked in order.
 export fn Printer.load(edit self, tray: Int, count: Int, paper: Paper) -> Int fails Refusal {
+  claim if fails { identical(self, old self) }
+  claim succeeds
+    == (0 <= tray < @mechanism.layout.tray_count
+      and 1 <= count <= max_count
+      and min_sheet_length <= paper.length <= max_length
+      and 0 <= 2 * paper.slack <= paper.length)
+
   @stock.load(tray, count, paper)
 }
 
 // Tells a motor to run at a speed of up to `max_speed`, which is negative for reverse.
 export fn Printer.set_motor(edit self, motor: Int, speed: Int) fails Refusal {
+  claim if fails { identical(self, old self) }
+  claim succeeds == (0 <= motor < @mechanism.layout.motors.size and speed.abs() <= max_speed)
+
   @mechanism.set_motor(motor, speed)
 }
 
 // Tells a gate to swing on or off.
 export fn Printer.set_gate(edit self, gate: Int, is_on: Bool) fails Refusal {
+  claim if fails { identical(self, old self) }
+  claim succeeds == (0 <= gate < @mechanism.layout.gates.size)
+
   @mechanism.set_gate(gate, is_on)
 }
 
 // Makes a roller slip on a sheet, from the next time that it turns on that sheet. Slips for the
 // same sheet and roller follow one another, so one of 0 percent delays the next.
 export fn Printer.inject_slip(edit self, slip: Slip) fails Refusal {
+  claim if fails { identical(self, old self) }
+  claim succeeds
+    == (0 <= slip.sheet < @stock.sheets.size
+      and 0 <= slip.roller < @mechanism.layout.rollers.size
+      and 0 <= slip.percent <= 100
+      and slip.duration >= 0)
+
   if not @stock.has_sheet(slip.sheet) { fail :no_such_sheet }
   if not 0 <= slip.roller < @mechanism.layout.rollers.size { fail :no_such_roller }
   if not 0 <= slip.percent <= 100 { fail :bad_percent }
@@ -81,6 +99,12 @@ export fn Printer.inject_slip(edit self, slip: Slip) fails Refusal {
 // They cling together until they land, jam or are removed together. If the lower one has a double
 // feed too, three sheets go.
 export fn Printer.inject_double_feed(edit self, sheet: Int, lag: Int) fails Refusal {
+  claim if fails { identical(self, old self) }
+  claim succeeds
+    == (@stock.trays.any(stack => stack.has(sheet))
+      and @stock.sheets.get(sheet) is some(found)
+      and 0 <= lag < found.length)
+
   if @stock.locate(sheet) is not :in_tray(_) { fail :not_in_tray }
   if not 0 <= lag < @stock.length_of(sheet) { fail :bad_lag }
 
@@ -90,6 +114,9 @@ export fn Printer.inject_double_feed(edit self, sheet: Int, lag: Int) fails Refu
 // Lets some milliseconds pass, and returns the sensors' changes, in order of time and then of
 // sensor. A jam isn't among them, since a driver has to notice that for itself.
 export fn Printer.advance(edit self, duration: Int) -> List<SensorChange> fails Refusal {
+  claim if fails { identical(self, old self) }
+  claim succeeds == (duration >= 0)
+
   if duration < 0 { fail :bad_duration }
 
   var changes = List<SensorChange>()
@@ -185,14 +212,30 @@ export fn Printer.doors_over(self, sheet: Int) -> List<Int> fails Refusal {
 // Opens or closes a door. The motors stand still while any door is open, and go back to the speeds
 // that they were last given once all are closed.
 export fn Printer.set_door(edit self, door: Int, is_open: Bool) fails Refusal {
+  claim if fails { identical(self, old self) }
+  claim succeeds == (0 <= door < @mechanism.layout.door_count)
+
   @mechanism.set_door(door, is_open)
 }
 
 // Takes a sheet out of the path by hand, along with any that cling to it. Every door over them has
 // to be open. A sensor that this clears is reported in the next millisecond.
 export fn Printer.remove_sheet(edit self, sheet: Int) fails Refusal {
+  claim if fails { identical(self, old self) }
+  claim succeeds
+    == ((old @stock).feed_of(sheet) is some(feed) and every door: Int {
+      if feed.ribbon.is_behind(@mechanism.layout, door) { @mechanism.open_doors.has(door) }
+    })
+
+  claim if succeeds { @stock.removed.has(sheet) }
+
   @stock.remove_sheet(@mechanism, sheet)
 }
 
 // Takes all the sheets out of a tray by hand.
-export fn Printer.empty_tray(edit self, tray: Int) fails Refusal { @stock.empty_tray(tray) }
+export fn Printer.empty_tray(edit self, tray: Int) fails Refusal {
+  claim if fails { identical(self, old self) }
+  claim succeeds == (0 <= tray < @mechanism.layout.tray_count)
+
+  @stock.empty_tray(tray)
+}

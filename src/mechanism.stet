@@ -18,6 +18,7 @@ pub type Mechanism {
   gates: List<GateState>,
   pub readonly open_doors: Set<Int> = Set(),
 }
+  claim @motors.size == @layout.motors.size and @gates.size == @layout.gates.size
 
 pub fn Mechanism.new(take layout: Layout) -> Mechanism {
   layout.check()

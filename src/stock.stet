@@ -26,7 +26,7 @@ pub data StackedSheet {
   is_turned_over: Bool,
 }
 
-type Sheet { length: Int, slack: Size, is_turned_over: Bool = false }
+pub data Sheet { length: Int, slack: Size, is_turned_over: Bool = false }
 
 // The head is the edge that led when the sheet was picked.
 pub data Edges { head: Spot, tail: Spot }
@@ -48,12 +48,12 @@ pub data Feed {
 }
 
 pub type Stock {
-  sheets: List<Sheet> = [],
+  pub readonly sheets: List<Sheet> = [],
   // Each tray's sheets, from the bottom up.
-  trays: List<List<Int>>,
+  pub readonly trays: List<List<Int>>,
   // In the order that they were picked.
   pub readonly path: List<Feed> = [],
-  removed: List<Int> = [],
+  pub readonly removed: List<Int> = [],
 }
   // Every sheet is in exactly one tray, in the path or removed by hand, and no other sheet is.
   claim every sheet: Int {
@@ -65,6 +65,18 @@ pub type Stock {
   // Only a hand takes a sheet out of the printer, and only loading changes how many there are.
   claim every method except [remove_sheet, empty_tray] { @removed == old @removed }
   claim every method except [load] { @sheets.size == old @sheets.size }
+  claim every method { @trays.size == old @trays.size }
+
+// A sheet that's in the path or a tray has been loaded, and it isn't in both.
+proof fn has_one_place(stock: Stock, sheet: Int) {
+  spec is_in_path = stock.path.any(feed => feed.sheets.has(sheet))
+  spec is_in_tray = stock.trays.any(stack => stack.has(sheet))
+  claim if is_in_path or is_in_tray { 0 <= sheet < stock.sheets.size }
+  claim not (is_in_path and is_in_tray)
+
+  prove if is_in_path { stock.path.sum(feed => feed.sheets.count_of(sheet)) >= 1 }
+  prove if is_in_tray { stock.trays.sum(stack => stack.count_of(sheet)) >= 1 }
+}
 
 pub fn Stock.new(tray_count: Size) -> Stock { Stock { trays: List.filled(tray_count, []) } }
 
@@ -105,6 +117,9 @@ pub fn Stock.locate(self, sheet: Int) -> Place fails Refusal {
     }
   }
 
+  claim (succeeds and result is :in_tray(_)) == @trays.any(stack => stack.has(sheet))
+
+  proof has_one_place(self, sheet)
   if not @has_sheet(sheet) { fail :no_such_sheet }
 
   for feed in @path {
@@ -116,8 +131,17 @@ pub fn Stock.locate(self, sheet: Int) -> Place fails Refusal {
   if @trays.find_where(stack => stack.has(sheet)) is some(tray) { :in_tray(tray) } else { :removed }
 }
 
+// The paper in the path that a sheet is part of.
+pub spec fn Stock.feed_of(self, sheet: Int) -> Feed? {
+  @path.first_where(feed => feed.sheets.has(sheet))
+}
+
 // Returns the position in the path of the feed that a sheet is in.
 pub fn Stock.find_feed(self, sheet: Int) -> Size fails Refusal {
+  claim succeeds == (@feed_of(sheet) is not none)
+  claim if succeeds { @path.get(result) == @feed_of(sheet) }
+
+  proof has_one_place(self, sheet)
   if not @has_sheet(sheet) { fail :no_such_sheet }
   @path.find_where(feed => feed.sheets.has(sheet)) else fail :not_in_path
 }
@@ -125,11 +149,9 @@ pub fn Stock.find_feed(self, sheet: Int) -> Size fails Refusal {
 pub fn Stock.remove_sheet(edit self, mechanism: Mechanism, sheet: Int) fails Refusal {
   // A sheet in the path comes out if the doors over it are open, and not otherwise.
   claim succeeds
-    == (@has_sheet(sheet)
-      and (old @path).first_where(feed => feed.sheets.has(sheet)) is some(held)
-      and every door: Int {
-        if held.ribbon.is_behind(mechanism.layout, door) { mechanism.open_doors.has(door) }
-      })
+    == ((old self).feed_of(sheet) is some(held) and every door: Int {
+      if held.ribbon.is_behind(mechanism.layout, door) { mechanism.open_doors.has(door) }
+    })
 
   claim if succeeds { @removed.has(sheet) }
 
