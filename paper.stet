@@ -173,10 +173,30 @@ export fn Printer.is_blocked(self, sensor: Int) -> Bool fails Refusal {
 }
 
 // Returns the sheets in a tray, from the bottom up.
-export fn Printer.stack(self, tray: Int) -> List<StackedSheet> fails Refusal { @stock.stack(tray) }
+export fn Printer.stack(self, tray: Int) -> List<StackedSheet> fails Refusal {
+  claim succeeds == (0 <= tray < @mechanism.layout.tray_count)
+  claim if succeeds { result.map(stacked => stacked.sheet) == @stock.trays[tray] }
+  claim if succeeds {
+    every stacked in result {
+      @stock.sheets.get(stacked.sheet)?.is_turned_over == stacked.is_turned_over
+    }
+  }
+
+  @stock.stack(tray)
+}
 
 // Returns the jams that are in the path, in the order that their sheets were picked.
-export fn Printer.jams(self) -> List<Jam> { @stock.path.filter_map(feed => feed.jam) }
+export fn Printer.jams(self) -> List<Jam> {
+  spec jammed = @stock.path.filter(feed => feed.jam is not none)
+  claim result.size == jammed.size and every i, jam in result { jammed[i].jam == jam }
+
+  // So each names a sheet that's in the path, and that can be given to `remove_sheet`.
+  claim every jam in result {
+    any feed in @stock.path { feed.jam == jam and feed.sheets.first() == jam.sheet }
+  }
+
+  @stock.path.filter_map(feed => feed.jam)
+}
 
 // Returns where a sheet is, and if it's in the path, where both of its edges are.
 export fn Printer.locate(self, sheet: Int) -> Place fails Refusal { @stock.locate(sheet) }
@@ -188,6 +208,8 @@ export fn Printer.doors_to_open(self) -> List<Int> {
       feed.jam is not none and feed.ribbon.is_behind(@mechanism.layout, door)
     }
   }
+
+  claim every i in 1..result.size { result[i - 1] < result[i] }
 
   var doors = Set<Int>()
   for done, feed in @stock.path {
@@ -205,6 +227,17 @@ export fn Printer.doors_to_open(self) -> List<Int> {
 
 // Returns the doors to open to remove one sheet from the path, jammed or not, in order.
 export fn Printer.doors_over(self, sheet: Int) -> List<Int> fails Refusal {
+  claim succeeds == (@stock.feed_of(sheet) is not none)
+  claim if succeeds and @stock.feed_of(sheet) is some(held) {
+    every door: Int {
+      result.has(door) == held.ribbon.is_behind(@mechanism.layout, door)
+    }
+  }
+
+  claim if succeeds {
+    every i in 1..result.size { result[i - 1] < result[i] }
+  }
+
   feed = @stock.path[@stock.find_feed(sheet)]
   Set.of(feed.ribbon.doors(@mechanism.layout)).keys().sorted()
 }

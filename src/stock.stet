@@ -62,6 +62,10 @@ pub type Stock {
         + @removed.count_of(sheet)
       == if 0 <= sheet < @sheets.size { 1 } else { 0 }
   }
+  // A jam names the first of the sheets that jammed.
+  claim every feed in @path {
+    not feed.sheets.is_empty() and if feed.jam is some(jam) { jam.sheet == feed.sheets[0] }
+  }
   // Only a hand takes a sheet out of the printer, and only loading changes how many there are.
   claim every method except [remove_sheet, empty_tray] { @removed == old @removed }
   claim every method except [load] { @sheets.size == old @sheets.size }

@@ -1,6 +1,8 @@
 import /paper { Printer, SensorChange }
-import /src/stock { Edges, Jam }
-import ./office { feed_sensor, main_motor, mm, office, on, pick, print_motor, sheets_in }
+import /src/stock { Edges, Jam, Paper }
+import ./office {
+  a4, feed_sensor, main_motor, mm, office, office_layout, on, pick, print_motor, sheets_in,
+}
 
 // Sheet 0 crumples against the stopped print rollers, under doors 0 and 1.
 fn jammed() -> Printer {
@@ -108,4 +110,26 @@ test "a sheet passes a jam that's on another track" {
   pick(edit printer)
   _ = printer.advance(10_000)
   expect printer.jams().size == 1 and sheets_in(printer, 1) == [1]
+}
+
+test "each sheet in the path has its own doors" {
+  var printer = office(2)
+  pick(edit printer)
+  _ = printer.advance(3600)
+  pick(edit printer)
+  expect printer.doors_over(0) == [1, 2] and printer.doors_over(1) == [0]
+}
+
+test "doors are listed in order and once each, whichever way the sheet lies" {
+  var layout = office_layout()
+  for track, door in [3, 1, 3] { layout.tracks[track].door = door }
+  layout.tracks[2].ahead = :wall
+
+  var printer = Printer(layout)
+  _ = printer.load(0, 1, Paper { ..a4, length: 500 * mm })
+  for motor in [main_motor, print_motor] { printer.set_motor(motor, 100) }
+  pick(edit printer)
+  _ = printer.advance(10_000)
+  expect printer.locate(0) == :in_path(Edges { head: on(2, 99_900), tail: on(0, 49_900) })
+  expect printer.doors_over(0) == [1, 3] and printer.doors_to_open() == [1, 3]
 }
