@@ -192,7 +192,16 @@ pub fn Ribbon.spot_at(self, distance: Int) -> Spot {
 // Returns whether the paper is over a spot on a track.
 pub fn Ribbon.covers(self, track: Int, at: Int) -> Bool { @route.covers(@span, track, at) }
 
+// Whether some spot on a track is under both.
+pub spec fn Ribbon.shares_a_spot(self, other: Ribbon) -> Bool {
+  any leg in @route.legs {
+    any theirs in other.route.legs { leg.shares_a_spot(@span, theirs, other.span) }
+  }
+}
+
 pub fn Ribbon.touches(self, other: Ribbon) -> Bool {
+  claim result == @shares_a_spot(other)
+
   @route.legs.any(leg => other.route.legs.any(theirs => leg.overlaps(@span, theirs, other.span)))
 }
 

@@ -36,12 +36,33 @@ fn Leg.stretch(self, span: Span) -> (Int, Int) {
   if @is_forward { (near_tail, near_head) } else { (near_head, near_tail) }
 }
 
+// Where a spot on the leg's track is on the line.
+pub spec fn Leg.position_of(self, at: Int) -> Int {
+  @start + if @is_forward { at } else { @length - at }
+}
+
+spec fn Leg.is_covered_at(self, at: Int, span: Span) -> Bool {
+  0 <= at <= @length and span.tail <= @position_of(at) <= span.head
+}
+
+pub spec fn Leg.shares_a_spot(self, span: Span, other: Leg, other_span: Span) -> Bool {
+  @track == other.track and any at: Int {
+    @is_covered_at(at, span) and other.is_covered_at(at, other_span)
+  }
+}
+
 // Returns whether two sheets cover any of the same spots, on a leg of each.
 pub fn Leg.overlaps(self, span: Span, other: Leg, other_span: Span) -> Bool {
+  claim result == @shares_a_spot(span, other, other_span)
+
   if @track != other.track { return false }
 
   (low, high) = @stretch(span)
   (other_low, other_high) = other.stretch(other_span)
+  spec first = max(low, other_low)
+  prove (first <= min(high, other_high))
+    == (@is_covered_at(first, span) and other.is_covered_at(first, other_span))
+
   max(low, other_low) <= min(high, other_high)
 }
 

@@ -86,6 +86,18 @@ pub fn Stock.new(tray_count: Size) -> Stock { Stock { trays: List.filled(tray_co
 
 // Puts new sheets on top of a tray, with the first of them uppermost, and returns its number.
 pub fn Stock.load(edit self, tray: Int, count: Int, paper: Paper) -> Int fails Refusal {
+  claim if succeeds {
+    fresh = Sheet { length: paper.length, slack: paper.slack, is_turned_over: false }
+    result == old @sheets.size
+      and @sheets[..result] == old @sheets
+      and @sheets.size == result + count
+      and every sheet in @sheets[result..] { sheet == fresh }
+  }
+
+  claim if succeeds {
+    @trays[tray] == (old @trays)[tray] + range_list(result, result + count).reversed()
+  }
+
   if not 0 <= tray < @trays.size { fail :no_such_tray }
   if not 1 <= count <= max_count { fail :bad_count }
   if not min_sheet_length <= paper.length <= max_length { fail :bad_paper }
@@ -196,14 +208,43 @@ pub fn Stock.tick(edit self, mechanism: Mechanism, edit faults: Faults, now: Int
   @pile_up(now)
 }
 
+// Whether this is `was` with a new jam if it was moving and touched jammed paper, and is otherwise
+// the same. The jam names paper that it touched.
+spec fn Feed.is_piled_up_from(self, was: Feed, path: [Feed], now: Int) -> Bool {
+  is_stopped = was.jam is none and any other in path { other.stops(was) }
+  if not is_stopped { return self == was }
+
+  self == Feed { ..was, jam: @jam }
+    and @jam is some(Jam { time, cause: :piled_up(named), .. })
+    and time == now
+    and any other in path { other.stops(was) and other.sheets.first() == named }
+}
+
+spec fn Feed.stops(self, other: Feed) -> Bool {
+  @jam is not none and @ribbon.shares_a_spot(other.ribbon)
+}
+
 // Sheets that are moving slide over each other, but a jammed one stops any that touches it.
 fn Stock.pile_up(edit self, now: Int) {
+  claim @path.size == old @path.size
+  claim every i, was in old @path { @path[i].is_piled_up_from(was, old @path, now) }
+
   var jammed = List<Size>()
   for index, feed in @path {
+    invariant every at in jammed { at < index and @path[at].jam is not none }
+    invariant every at in 0..index {
+      if @path[at].jam is not none { jammed.has(at) }
+    }
+
     if feed.jam is not none { jammed.push(index) }
   }
 
   for index in 0..@path.size {
+    invariant @path.size == old @path.size
+    invariant every i, was in old @path {
+      if i < index { @path[i].is_piled_up_from(was, old @path, now) } else { @path[i] == was }
+    }
+
     if @path[index].jam is not none { continue }
 
     other = jammed.first_where(at => @path[at].ribbon.touches(@path[index].ribbon)) else continue
@@ -254,12 +295,32 @@ fn Feed.take_slips(self, mechanism: Mechanism, edit faults: Faults) -> Losses {
 }
 
 fn Stock.land(edit self, index: Int, landing: Landing) {
+  spec landed = (old @path)[index].sheets
+
+  // The sheets go on top of the stack, with the one that led lowest.
+  claim @trays == (old @trays).with_item_at(
+    landing.tray,
+    (old @trays)[landing.tray] + if landing.is_head_first { landed } else { landed.reversed() },
+  )
+
+  // A second turn undoes the first, and no other sheet is touched.
+  claim every sheet, was in old @sheets {
+    is_flipped = landing.is_turned_over and landed.has(sheet)
+    @sheets[sheet] == Sheet { ..was, is_turned_over: was.is_turned_over != is_flipped }
+  }
+
   feed = @path.remove(index)
+  prove every sheet: Int { landed.count_of(sheet) <= 1 }
   @trays[landing.tray].extend(
     if landing.is_head_first { feed.sheets } else { feed.sheets.reversed() }
   )
   if landing.is_turned_over {
-    for sheet in feed.sheets {
+    for done, sheet in feed.sheets {
+      invariant every other, was in old @sheets {
+        is_flipped = feed.sheets[..done].has(other)
+        @sheets[other] == Sheet { ..was, is_turned_over: was.is_turned_over != is_flipped }
+      }
+
       @sheets[sheet].is_turned_over = not @sheets[sheet].is_turned_over
     }
   }

@@ -133,3 +133,18 @@ test "doors are listed in order and once each, whichever way the sheet lies" {
   expect printer.locate(0) == :in_path(Edges { head: on(2, 99_900), tail: on(0, 49_900) })
   expect printer.doors_over(0) == [1, 3] and printer.doors_to_open() == [1, 3]
 }
+
+test "a sheet that runs into one of two jams names that one" {
+  var printer = office(3)
+  printer.set_gate(0, true)
+  pick(edit printer)
+  _ = printer.advance(7500)  // Sheet 0 is stranded in the spur.
+
+  printer.set_gate(0, false)
+  pick(edit printer)
+  _ = printer.advance(3451)
+  printer.set_gate(0, true)  // Sheet 1 hits the gate.
+  pick(edit printer)
+  _ = printer.advance(5000)
+  expect printer.jams().map(jam => jam.cause) == [:stranded, :hit_gate(0), :piled_up(1)]
+}

@@ -2,8 +2,8 @@ import /paper { Printer, SensorChange }
 import /src/layout { BadLayout, Layout, max_count, max_length }
 import /src/stock { Jam, Paper, StackedSheet, min_sheet_length }
 import ./office {
-  a4, feed_sensor, main_motor, mm, office, office_layout, pick, pick_motor, print_sensor, sheets_in,
-  spur_motor, spur_sensor, times,
+  a4, feed_sensor, main_motor, mm, office, office_layout, pick, pick_motor, print_motor,
+  print_sensor, sheets_in, spur_motor, spur_sensor, times,
 }
 
 test "a sheet blocks each sensor for its length, and ends in the stack" {
@@ -42,6 +42,25 @@ test "a sheet that goes round the loop passes the print sensor twice, and lands 
   expect times(second_side, spur_sensor) == [7572, 10_543]
   expect times(second_side, print_sensor) == [14_172, 17_143]
   expect printer.stack(1) == [StackedSheet { sheet: 0, is_turned_over: true }]
+}
+
+test "a sheet that goes round the loop, is picked again and goes round again lands face up" {
+  var layout = office_layout()
+  layout.tracks[2].ahead = :tray(0)
+  var printer = Printer(layout)
+  _ = printer.load(0, 1, a4)
+  for motor in [main_motor, print_motor] { printer.set_motor(motor, 100) }
+
+  for is_turned_over in [true, false] {
+    printer.set_gate(0, true)
+    printer.set_motor(spur_motor, 100)
+    pick(edit printer)
+    _ = printer.advance(6571)
+    printer.set_gate(0, false)
+    printer.set_motor(spur_motor, -100)
+    _ = printer.advance(20_000)
+    expect printer.stack(0) == [StackedSheet { sheet: 0, is_turned_over }]
+  }
 }
 
 test "a sheet that's reversed too early jams, and keeps its sensor blocked" {
