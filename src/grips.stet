@@ -18,6 +18,41 @@ pub data Grip {
   is_coasting: Bool = false,
 }
 
+// A roller, as it lies on a sheet's route. One that the sheet goes through twice makes two nips.
+pub spec data Nip { roller: Int, at: Int, is_forward: Bool, is_one_way: Bool }
+
+pub spec fn Grip.nip(self) -> Nip {
+  Nip { roller: @roller, at: @at, is_forward: @is_forward, is_one_way: @is_one_way }
+}
+
+pub spec fn holds(grips: [Grip], nip: Nip) -> Bool {
+  any grip in grips { grip.nip() == nip }
+}
+
+pub spec fn is_in_order(grips: [Grip]) -> Bool {
+  every j in 0..grips.size {
+    every i in 0..j { grips[i].at <= grips[j].at }
+  }
+}
+
+pub spec fn has_same_nips(grips: [Grip], others: [Grip]) -> Bool {
+  grips.size == others.size and every i, grip in grips { grip.nip() == others[i].nip() }
+}
+
+// Puts a grip in its place, which is after any that share it.
+pub fn add_grip(edit grips: List<Grip>, grip: Grip) {
+  claim if is_in_order(old grips) { is_in_order(grips) }
+  claim every other: Grip {
+    grips.has(other) == ((old grips).has(other) or other == grip)
+  }
+
+  claim every nip: Nip {
+    holds(grips, nip) == (holds(old grips, nip) or nip == grip.nip())
+  }
+
+  grips.insert(grips.find_where(other => other.at > grip.at) else grips.size, grip)
+}
+
 // Each edge is where the roller that's nearest to it has put it.
 pub fn span_of(grips: [Grip], length: Int) -> Span {
   require not grips.is_empty()
@@ -27,6 +62,8 @@ pub fn span_of(grips: [Grip], length: Int) -> Span {
 
 // Lets each one-way roller be dragged along by the next roller in its own forward direction.
 pub fn pull_through(edit grips: [Grip]) {
+  claim has_same_nips(grips, old grips)
+
   // A roller coasts if it's dragged, and not otherwise.
   claim every i, grip in grips {
     dragged = grip.tail - (old grips)[i].tail
@@ -59,6 +96,20 @@ pub fn pull_through(edit grips: [Grip]) {
 // without feeding any more, until the next one has taken up the bow. If it shares a joint between
 // tracks with another that has fed the edge out, they both stay.
 pub fn let_go(edit grips: List<Grip>, length: Int) {
+  claim grips.is_empty() == (old grips).is_empty()
+  claim if is_in_order(old grips) {
+    is_in_order(grips) and every nip: Nip {
+      if holds(grips, nip) { holds(old grips, nip) }
+    }
+  }
+
+  // No roller that's still under the sheet lets go.
+  claim every grip in old grips {
+    if is_in_order(old grips) and grips[0].tail <= grip.at <= grips[grips.size - 1].tail + length {
+      holds(grips, grip.nip())
+    }
+  }
+
   if grips.is_empty() { return }
 
   let_tail_go(edit grips)
@@ -66,6 +117,14 @@ pub fn let_go(edit grips: List<Grip>, length: Int) {
 }
 
 fn let_tail_go(edit grips: List<Grip>) {
+  require not grips.is_empty()
+
+  claim 0 < grips.size <= old grips.size
+    and has_same_nips(grips, (old grips)[old grips.size - grips.size..])
+  claim if is_in_order(old grips) {
+    every i in 0..old grips.size - grips.size { (old grips)[i].at < grips[0].tail }
+  }
+
   first = grips.find_where(grip => grip.tail < grip.at) else (grips.size - 1)
   if first == 0 { return }
 
@@ -75,6 +134,14 @@ fn let_tail_go(edit grips: List<Grip>) {
 }
 
 fn let_head_go(edit grips: List<Grip>, length: Int) {
+  require not grips.is_empty()
+
+  claim 0 < grips.size <= old grips.size and has_same_nips(grips, (old grips)[..grips.size])
+  claim grips[0] == (old grips)[0]
+  claim every i in grips.size..old grips.size {
+    (old grips)[i].at > grips[grips.size - 1].tail + length
+  }
+
   last = grips.find_last_where(grip => grip.tail + length > grip.at) else 0
   if last == grips.size - 1 { return }
 

@@ -98,8 +98,23 @@ export fn BadLayout.message(self) -> Text {
   "{@part.name} {@number} {@flaw.words}"
 }
 
+// What the proofs rely on: each roller has a spot of its own on a track.
+pub spec fn Layout.is_sound(self) -> Bool {
+  (every track in @tracks { track.length >= min_track_length })
+    and every number, roller in @rollers { @has_room_for(roller, @rollers[..number]) }
+}
+
+spec fn Layout.has_room_for(self, roller: Roller, earlier: [Roller]) -> Bool {
+  0 <= roller.track < @tracks.size
+    and 0 <= roller.at <= @tracks[roller.track].length
+    and (roller.kind is not :pick(_) or roller.at == 0)
+    and every other in earlier { other.track != roller.track or other.at != roller.at }
+}
+
 // Fails at the first flaw. The other modules rely on this, and use a layout's numbers as indexes.
 pub fn Layout.check(self) fails BadLayout {
+  claim if succeeds { @is_sound() }
+
   if not 0 <= @tray_count <= max_count or not 0 <= @door_count <= max_count {
     fail BadLayout { part: :layout, number: 0, flaw: :bad_count }
   }

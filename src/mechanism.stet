@@ -19,6 +19,7 @@ pub type Mechanism {
   pub readonly open_doors: Set<Int> = Set(),
 }
   claim @motors.size == @layout.motors.size and @gates.size == @layout.gates.size
+  claim @layout.is_sound()
 
 pub fn Mechanism.new(take layout: Layout) -> Mechanism {
   layout.check()

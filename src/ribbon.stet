@@ -3,11 +3,12 @@
 
 import ./faults { Losses }
 import ./grips {
-  Grip, Quarrel, find_quarrel, is_worst_pair, let_go, pull_through, span_of, suspects,
+  Grip, Nip, Quarrel, add_grip, find_quarrel, has_same_nips, holds, is_in_order, is_worst_pair,
+  let_go, pull_through, span_of, suspects,
 }
 import ./layout { Layout }
 import ./mechanism { Mechanism }
-import ./route { Route, Span, Spot }
+import ./route { Leg, Route, Span, Spot }
 
 // The two rollers that disagreed. The head is the edge that led when the sheet was picked, and the
 // pair is chosen in the same way whichever edge leads now.
@@ -49,8 +50,35 @@ pub type Ribbon {
   // Paper is never squeezed or stretched by more than its slack, even in a jam.
   claim (@span.head - @span.tail - @length).abs() <= @slack
 
+// Whether the grips are just the layout's rollers that lie between the paper's edges, in order.
+pub spec fn Ribbon.has_true_grips(self, layout: Layout) -> Bool {
+  opaque
+
+  @route.is_on(layout) and @route.surrounds(@span) and is_in_order(@grips) and every nip: Nip {
+    holds(@grips, nip) == (@span.has(nip.at) and is_on_route(nip, @route.legs, layout))
+  }
+}
+
+spec fn is_on_route(nip: Nip, legs: [Leg], layout: Layout) -> Bool {
+  any leg in legs { is_on_leg(nip, leg, layout) }
+}
+
+spec fn is_on_leg(nip: Nip, leg: Leg, layout: Layout) -> Bool {
+  if not 0 <= nip.roller < layout.rollers.size { return false }
+
+  roller = layout.rollers[nip.roller]
+  roller.track == leg.track
+    and nip.at == leg.position_of(roller.at)
+    and nip.is_forward == leg.is_forward
+    and nip.is_one_way == (roller.kind is :one_way | :pick(_))
+}
+
 // Paper that's still in a tray, with its head in the tray's pick roller.
 pub fn Ribbon.new(layout: Layout, tray: Int, roller: Int, length: Int, slack: Size) -> Ribbon {
+  claim if layout.is_sound() and layout.rollers[roller].kind is :pick(_) and length >= 0 {
+    result.has_true_grips(layout)
+  }
+
   Ribbon {
     length,
     slack,
@@ -63,6 +91,11 @@ pub fn Ribbon.new(layout: Layout, tray: Int, roller: Int, length: Int, slack: Si
 // Moves the paper for a millisecond, and returns its landing if it has left the path. After a
 // landing or a jam it can't be moved again.
 pub fn Ribbon.advance(edit self, mechanism: Mechanism, losses: Losses) -> Landing? fails Cause {
+  // No roller under the paper is missed, and none is counted that isn't there.
+  claim if succeeds and (old self).has_true_grips(mechanism.layout) {
+    @has_true_grips(mechanism.layout)
+  }
+
   // Paper only keeps moving while all the rollers on it agree to within its slack.
   claim if succeeds {
     every a in @grips {
@@ -81,12 +114,7 @@ pub fn Ribbon.advance(edit self, mechanism: Mechanism, losses: Losses) -> Landin
   claim if fails :crumpled(pair) { is_to_blame(pair, @grips, @slack, is_crumpled: true) }
   claim if fails :torn(pair) { is_to_blame(pair, @grips, @slack, is_crumpled: false) }
 
-  for edit grip in @grips {
-    var speed = mechanism.speed_of(mechanism.layout.rollers[grip.roller])
-    if losses.get(grip.roller) is some(percent) { speed = speed * (100 - percent) / 100 }
-    grip.tail += if grip.is_forward { speed } else { -speed }
-  }
-
+  drive(edit @grips, mechanism, losses)
   pull_through(edit @grips)
   let_go(edit @grips, @length)
   if find_quarrel(@grips, @slack) is some(quarrel) { fail damage(quarrel) }
@@ -95,6 +123,16 @@ pub fn Ribbon.advance(edit self, mechanism: Mechanism, losses: Losses) -> Landin
   @move_to(mechanism, span_of(@grips, @length))
   @hand_over(mechanism.layout, before)
   if @grips.is_empty() { @landing() else fail :stranded } else { none }
+}
+
+fn drive(edit grips: [Grip], mechanism: Mechanism, losses: Losses) {
+  claim has_same_nips(grips, old grips)
+
+  for edit grip in grips {
+    var speed = mechanism.speed_of(mechanism.layout.rollers[grip.roller])
+    if losses.get(grip.roller) is some(percent) { speed = speed * (100 - percent) / 100 }
+    grip.tail += if grip.is_forward { speed } else { -speed }
+  }
 }
 
 // Whether two rollers are the worst pair, and have pushed or pulled the paper beyond its slack.
@@ -120,6 +158,19 @@ fn damage(quarrel: Quarrel) -> Cause {
 fn Ribbon.move_to(edit self, mechanism: Mechanism, span: Span) fails Cause {
   proved require (span.head - span.tail - @length).abs() <= @slack
 
+  spec layout = mechanism.layout
+  spec was_whole = (old @route).is_on(layout) and (old @route).surrounds(old @span)
+  claim @grips == old @grips
+  claim if succeeds { @span == span }
+  claim if succeeds and was_whole { @route.is_on(layout) and @route.surrounds(span) }
+
+  // Where the paper lay before and still lies, it's on the same rollers.
+  claim every nip: Nip {
+    if succeeds and was_whole and span.has(nip.at) and (old @span).has(nip.at) {
+      is_on_route(nip, @route.legs, layout) == is_on_route(nip, old @route.legs, layout)
+    }
+  }
+
   @route.reach(mechanism, span) catch obstacle {
     @route.trim(@span)
     match obstacle {
@@ -140,27 +191,64 @@ fn Ribbon.hand_over(edit self, layout: Layout, before: Span) {
     (old @grips).has(grip) or grip.tail == @span.tail or grip.tail == @span.head - @length
   }
 
+  claim if is_in_order(old @grips) { is_in_order(@grips) }
+  claim every nip: Nip {
+    is_reached = not before.has(nip.at) and is_on_route(nip, @route.legs, layout)
+    holds(@grips, nip) == (@span.has(nip.at) and (holds(old @grips, nip) or is_reached))
+  }
+
   span = @span
   @grips.retain(grip => span.tail <= grip.at <= span.head)
 
-  for leg in @route.legs {
-    for number, roller in layout.rollers {
-      if roller.track != leg.track { continue }
-
-      at = leg.to_line(roller.at)
-      is_at_head = before.head < at <= span.head
-      if not is_at_head and not span.tail <= at < before.tail { continue }
-
-      grip = Grip {
-        roller: number,
-        at,
-        tail: if is_at_head { span.head - @length } else { span.tail },
-        is_forward: leg.is_forward,
-        is_one_way: roller.kind is not :plain,
-      }
-
-      @grips.insert(@grips.count(other => other.at <= at), grip)
+  for done, leg in @route.legs {
+    invariant if is_in_order(old @grips) { is_in_order(@grips) }
+    invariant every nip: Nip {
+      is_reached = not before.has(nip.at) and is_on_route(nip, @route.legs[..done], layout)
+      holds(@grips, nip) == (span.has(nip.at) and (holds(old @grips, nip) or is_reached))
     }
+
+    take_hold(edit @grips, layout, leg, before, span, @length)
+  }
+}
+
+// Adds a grip for each of a leg's rollers that's under the paper now, and wasn't before.
+fn take_hold(
+  edit grips: List<Grip>,
+  layout: Layout,
+  leg: Leg,
+  before: Span,
+  span: Span,
+  length: Int,
+) {
+  claim every grip in grips {
+    (old grips).has(grip) or grip.tail == span.tail or grip.tail == span.head - length
+  }
+
+  claim if is_in_order(old grips) { is_in_order(grips) }
+  claim every nip: Nip {
+    is_reached = span.has(nip.at) and not before.has(nip.at) and is_on_leg(nip, leg, layout)
+    holds(grips, nip) == (holds(old grips, nip) or is_reached)
+  }
+
+  for number, roller in layout.rollers {
+    invariant if is_in_order(old grips) { is_in_order(grips) }
+    invariant every nip: Nip {
+      is_reached = span.has(nip.at) and not before.has(nip.at) and is_on_leg(nip, leg, layout)
+      holds(grips, nip) == (holds(old grips, nip) or (is_reached and nip.roller < number))
+    }
+
+    if roller.track != leg.track { continue }
+
+    at = leg.to_line(roller.at)
+    if before.tail <= at <= before.head or not span.tail <= at <= span.head { continue }
+
+    add_grip(edit grips, Grip {
+      roller: number,
+      at,
+      tail: if at > before.head { span.head - length } else { span.tail },
+      is_forward: leg.is_forward,
+      is_one_way: roller.kind is not :plain,
+    })
   }
 }
 

@@ -8,6 +8,8 @@ import ./mechanism { Mechanism }
 // The positions of a sheet's two edges. It covers both of them, and everything between.
 pub data Span { tail: Int, head: Int }
 
+pub spec fn Span.has(self, position: Int) -> Bool { @tail <= position <= @head }
+
 // Where an edge is.
 pub type Spot = on_track(TrackSpot) | over_tray(Int)
 pub data TrackSpot { track: Int, at: Int }
@@ -41,8 +43,12 @@ pub spec fn Leg.position_of(self, at: Int) -> Int {
   @start + if @is_forward { at } else { @length - at }
 }
 
+pub spec fn Leg.meets(self, span: Span) -> Bool {
+  @start <= span.head and span.tail <= @start + @length
+}
+
 spec fn Leg.is_covered_at(self, at: Int, span: Span) -> Bool {
-  0 <= at <= @length and span.tail <= @position_of(at) <= span.head
+  0 <= at <= @length and span.has(@position_of(at))
 }
 
 pub spec fn Leg.shares_a_spot(self, span: Span, other: Leg, other_span: Span) -> Bool {
@@ -73,6 +79,42 @@ pub type Route {
   pub readonly tail_tray: Int?,
   pub readonly head_tray: Int? = none,
 }
+  claim not @legs.is_empty()
+  claim every i in 1..@legs.size { @legs[i].start == @legs[i - 1].start + @legs[i - 1].length }
+
+// Whether each leg is a whole track of the layout.
+pub spec fn Route.is_on(self, layout: Layout) -> Bool {
+  every leg in @legs {
+    0 <= leg.track < layout.tracks.size and leg.length == layout.tracks[leg.track].length
+  }
+}
+
+// Whether the route goes on past each edge, by a track or a tray.
+pub spec fn Route.surrounds(self, span: Span) -> Bool {
+  (@tail_tray is not none or @extent().tail < span.tail)
+    and (@head_tray is not none or span.head < @extent().head)
+}
+
+spec data Extent { tail: Int, head: Int }
+
+spec fn Route.extent(self) -> Extent {
+  last = @legs[@legs.size - 1]
+  Extent { tail: @legs[0].start, head: last.start + last.length }
+}
+
+// Whether this is an earlier route, with only some tracks added beyond the ends that had no tray.
+pub spec fn Route.extends(self, was: Route) -> Bool {
+  (every leg in was.legs { @legs.has(leg) })
+    and @extent().tail <= was.extent().tail
+    and was.extent().head <= @extent().head
+    and (was.tail_tray is none or @tail_tray is not none)
+    and (was.head_tray is none or @head_tray is not none)
+    and every leg in @legs {
+      was.legs.has(leg)
+        or (was.head_tray is none and leg.start >= was.extent().head)
+        or (was.tail_tray is none and leg.start + leg.length <= was.extent().tail)
+    }
+}
 
 // The route of a sheet that lies in a tray, with its head at the start of a track, at position 0.
 pub fn Route.new(layout: Layout, tray: Int, track: Int) -> Route {
@@ -86,7 +128,14 @@ pub fn Route.end(self) -> Int { @legs[@legs.size - 1].end() }
 // Adds the tracks that the edges have reached, by the way that the gates are set now. A track
 // that's already under the sheet stays, so a gate can be moved for the next sheet.
 pub fn Route.reach(edit self, mechanism: Mechanism, span: Span) fails Obstacle {
+  claim if succeeds { @surrounds(span) }
+  claim if (old self).is_on(mechanism.layout) { @is_on(mechanism.layout) and @extends(old self) }
+
   while @head_tray is none and span.head >= @end() {
+    invariant if (old self).is_on(mechanism.layout) {
+      @is_on(mechanism.layout) and @extends(old self)
+    }
+
     last = @legs[@legs.size - 1]
     match exit(mechanism, last.track, by_end: last.is_forward) {
       :tray(tray) => @head_tray = tray
@@ -97,6 +146,10 @@ pub fn Route.reach(edit self, mechanism: Mechanism, span: Span) fails Obstacle {
   }
 
   while @tail_tray is none and span.tail <= @start() {
+    invariant if (old self).is_on(mechanism.layout) {
+      @is_on(mechanism.layout) and @extends(old self)
+    }
+
     first = @legs[0]
     match exit(mechanism, first.track, by_end: not first.is_forward) {
       :tray(tray) => @tail_tray = tray
@@ -133,6 +186,12 @@ fn exit(mechanism: Mechanism, track: Int, by_end: Bool) -> Beyond fails Obstacle
 // Forgets the tracks and trays that the sheet has left. If it reverses, it then goes by the layout,
 // and not by the way that it came, which is how it gets into a turnover loop.
 pub fn Route.trim(edit self, span: Span) {
+  claim if (old self).surrounds(span) { @surrounds(span) }
+  claim every leg in @legs { (old @legs).has(leg) }
+  claim every leg in old @legs {
+    if leg.meets(span) { @legs.has(leg) }
+  }
+
   if span.tail > @start() { @tail_tray = none }
   if span.head < @end() { @head_tray = none }
   while @legs.size > 1 and span.tail > @legs[0].end() { @legs.remove(0) }

@@ -26,7 +26,7 @@ pub data StackedSheet {
   is_turned_over: Bool,
 }
 
-pub data Sheet { length: Int, slack: Size, is_turned_over: Bool = false }
+pub data Sheet { length: Size, slack: Size, is_turned_over: Bool = false }
 
 // The head is the edge that led when the sheet was picked.
 pub data Edges { head: Spot, tail: Spot }
@@ -70,6 +70,10 @@ pub type Stock {
   claim every method except [remove_sheet, empty_tray] { @removed == old @removed }
   claim every method except [load] { @sheets.size == old @sheets.size }
   claim every method { @trays.size == old @trays.size }
+
+pub spec fn Stock.has_true_grips(self, layout: Layout) -> Bool {
+  every feed in @path { feed.jam is not none or feed.ribbon.has_true_grips(layout) }
+}
 
 // A sheet that's in the path or a tray has been loaded, and it isn't in both.
 proof fn has_one_place(stock: Stock, sheet: Int) {
@@ -189,6 +193,8 @@ pub fn Stock.tick(edit self, mechanism: Mechanism, edit faults: Faults, now: Int
     if feed.jam is not none { @path.has(feed) }
   }
 
+  claim if (old self).has_true_grips(mechanism.layout) { @has_true_grips(mechanism.layout) }
+
   for number, roller in mechanism.layout.rollers {
     :pick(tray) = roller.kind else continue
     if mechanism.speed_of(roller) > 0 and not @covers(roller.track, roller.at) {
@@ -270,6 +276,12 @@ fn Stock.pick(edit self, layout: Layout, edit faults: Faults, tray: Int, roller:
 }
 
 fn Feed.advance(edit self, mechanism: Mechanism, edit faults: Faults, now: Int) -> Landing? {
+  claim @sheets == old @sheets
+  claim if old @jam is not none { self == old self and result is none }
+  claim if @jam is none and (old @ribbon).has_true_grips(mechanism.layout) {
+    @ribbon.has_true_grips(mechanism.layout)
+  }
+
   if @jam is not none { return none }
 
   losses = @take_slips(mechanism, edit faults)
