@@ -50,19 +50,42 @@ pub fn add_grip(edit grips: List<Grip>, grip: Grip) {
     holds(grips, nip) == (holds(old grips, nip) or nip == grip.nip())
   }
 
+  claim if is_in_order(old grips) {
+    first = (old grips).first() else grip
+    last = (old grips).last() else grip
+    grips.first() == (if grip.at < first.at { grip } else { first })
+      and grips.last() == if grip.at >= last.at { grip } else { last }
+  }
+
   grips.insert(grips.find_where(other => other.at > grip.at) else grips.size, grip)
 }
 
 // Each edge is where the roller that's nearest to it has put it.
+pub spec fn places_edges(grips: [Grip], span: Span, length: Int) -> Bool {
+  not grips.is_empty()
+    and span.tail == grips[0].tail
+    and span.head == grips[grips.size - 1].tail + length
+}
+
 pub fn span_of(grips: [Grip], length: Int) -> Span {
   require not grips.is_empty()
 
   Span { tail: grips[0].tail, head: grips[grips.size - 1].tail + length }
 }
 
+// What a grip's account becomes, given those of its neighbors.
+spec fn pulled(was: Grip, grips: [Grip], index: Int) -> Int {
+  next = grips.get(if was.is_forward { index + 1 } else { index - 1 }) else return was.tail
+  if not was.is_one_way { return was.tail }
+  if was.is_forward { max(was.tail, next.tail) } else { min(was.tail, next.tail) }
+}
+
 // Lets each one-way roller be dragged along by the next roller in its own forward direction.
 pub fn pull_through(edit grips: [Grip]) {
   claim has_same_nips(grips, old grips)
+
+  // A one-way roller never lags behind the next, and isn't dragged any further than that.
+  claim every i, was in old grips { grips[i].tail == pulled(was, grips, i) }
 
   // A roller coasts if it's dragged, and not otherwise.
   claim every i, grip in grips {
@@ -77,6 +100,11 @@ pub fn pull_through(edit grips: [Grip]) {
   for edit grip in grips { grip.is_coasting = false }
 
   for i in reverse 1..grips.size {
+    invariant has_same_nips(grips, old grips)
+    invariant every j, was in old grips {
+      grips[j].tail == if was.is_forward and j >= i - 1 { pulled(was, grips, j) } else { was.tail }
+    }
+
     if grips[i - 1].is_one_way and grips[i - 1].is_forward and grips[i].tail > grips[i - 1].tail {
       grips[i - 1].tail = grips[i].tail
       grips[i - 1].is_coasting = true
@@ -84,11 +112,24 @@ pub fn pull_through(edit grips: [Grip]) {
   }
 
   for i in 1..grips.size {
+    invariant has_same_nips(grips, old grips)
+    invariant every j, was in old grips {
+      grips[j].tail == if was.is_forward or j < i { pulled(was, grips, j) } else { was.tail }
+    }
+
     if grips[i].is_one_way and not grips[i].is_forward and grips[i - 1].tail < grips[i].tail {
       grips[i].tail = grips[i - 1].tail
       grips[i].is_coasting = true
     }
   }
+}
+
+// Whether this is the same grip, unless its roller has fed out an edge that now rests against it.
+pub spec fn Grip.is_kept_from(self, was: Grip, length: Int) -> Bool {
+  self == Grip { ..was, tail: @tail }
+    and (@tail == was.tail
+      or (@tail == @at and was.tail > @tail)
+      or (@tail == @at - length and was.tail < @tail))
 }
 
 // Drops the grips that an edge has passed, apart from the last one, which still places the sheet.
@@ -110,6 +151,17 @@ pub fn let_go(edit grips: List<Grip>, length: Int) {
     }
   }
 
+  // Those that an edge has passed do.
+  claim if is_in_order(old grips) and grips.size > 1 {
+    grips[0].tail <= grips[0].at and grips[grips.size - 1].at <= grips[grips.size - 1].tail + length
+  }
+
+  claim every grip in grips {
+    if is_in_order(old grips) {
+      any was in old grips { grip.is_kept_from(was, length) }
+    }
+  }
+
   if grips.is_empty() { return }
 
   let_tail_go(edit grips)
@@ -125,6 +177,13 @@ fn let_tail_go(edit grips: List<Grip>) {
     every i in 0..old grips.size - grips.size { (old grips)[i].at < grips[0].tail }
   }
 
+  claim if is_in_order(old grips) {
+    (grips.size == 1 or grips[0].tail <= grips[0].at) and every i, grip in grips {
+      was = (old grips)[old grips.size - grips.size + i]
+      grip == was or (grip == Grip { ..was, tail: was.at } and was.tail > was.at)
+    }
+  }
+
   first = grips.find_where(grip => grip.tail < grip.at) else (grips.size - 1)
   if first == 0 { return }
 
@@ -138,16 +197,39 @@ fn let_head_go(edit grips: List<Grip>, length: Int) {
 
   claim 0 < grips.size <= old grips.size and has_same_nips(grips, (old grips)[..grips.size])
   claim grips[0] == (old grips)[0]
-  claim every i in grips.size..old grips.size {
-    (old grips)[i].at > grips[grips.size - 1].tail + length
+  claim if is_in_order(old grips) {
+    every i in grips.size..old grips.size {
+      (old grips)[i].at > grips[grips.size - 1].tail + length
+    }
   }
 
-  last = grips.find_last_where(grip => grip.tail + length > grip.at) else 0
+  claim if is_in_order(old grips) {
+    (grips.size == 1 or grips[grips.size - 1].at <= grips[grips.size - 1].tail + length)
+      and every i, grip in grips { grip.is_kept_from((old grips)[i], length) }
+  }
+
+  var last = grips.size - 1
+  while last > 0 and grips[last].tail + length <= grips[last].at {
+    invariant every i in last + 1..grips.size { grips[i].tail + length <= grips[i].at }
+
+    last -= 1
+  }
+
   if last == grips.size - 1 { return }
 
   head = min(grips[last + 1].at, grips[last].tail + length)
-  for i in last + 1..grips.size { grips[i].tail = head - length }
-  while grips.size > last + 1 and grips[grips.size - 1].at > head { _ = grips.pop() }
+  for i in last + 1..grips.size {
+    invariant grips.size == old grips.size and every j, was in old grips {
+      grips[j] == Grip { ..was, tail: grips[j].tail }
+        and grips[j].tail == if last < j < i { head - length } else { was.tail }
+    }
+
+    grips[i].tail = head - length
+  }
+
+  if grips[last + 1..].find_where(grip => grip.at > head) is some(kept) {
+    grips.truncate(last + 1 + kept)
+  }
 }
 
 // The grips that a jam may name. Those that coast are left out, unless the rest all agree.

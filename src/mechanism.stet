@@ -29,6 +29,11 @@ pub fn Mechanism.new(take layout: Layout) -> Mechanism {
 }
 
 pub fn Mechanism.set_motor(edit self, motor: Int, speed: Int) fails Refusal {
+  claim if succeeds {
+    @motors
+      == (old @motors).with_item_at(motor, MotorState { ..(old @motors)[motor], wanted: speed })
+  }
+
   edit state = @motors.get(motor) else fail :no_such_motor
   state.wanted = Speed.of(speed) else fail :bad_speed
 }
@@ -46,8 +51,26 @@ pub fn Mechanism.set_door(edit self, door: Int, is_open: Bool) fails Refusal {
   if is_open { @open_doors.add(door) } else { _ = @open_doors.swap_remove(door) }
 }
 
+// How fast a motor is turning.
+pub spec fn Mechanism.motor_speed(self, motor: Int) -> Int { @motors.get(motor)?.speed else 0 }
+
 // Runs the motors and gates for a millisecond. An open door cuts the motors' power.
 pub fn Mechanism.tick(edit self) {
+  // A motor gets as near to the speed that it was given as its acceleration allows.
+  claim every motor, was in old @motors {
+    limit = @layout.motors[motor].acceleration
+    speed = @motor_speed(motor)
+    if not @open_doors.is_empty() {
+      speed == 0
+    } else if limit == 0 or (was.wanted - was.speed).abs() <= limit {
+      speed == was.wanted
+    } else {
+      speed == was.speed + if was.wanted > was.speed { limit } else { -limit }
+    }
+  }
+
+  claim every motor, was in old @motors { @motors[motor].wanted == was.wanted }
+
   for motor, edit state in @motors {
     limit = @layout.motors[motor].acceleration
     change = state.wanted - state.speed

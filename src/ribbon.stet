@@ -4,7 +4,7 @@
 import ./faults { Losses }
 import ./grips {
   Grip, Nip, Quarrel, add_grip, find_quarrel, has_same_nips, holds, is_in_order, is_worst_pair,
-  let_go, pull_through, span_of, suspects,
+  let_go, places_edges, pull_through, span_of, suspects,
 }
 import ./layout { Layout }
 import ./mechanism { Mechanism }
@@ -88,12 +88,59 @@ pub fn Ribbon.new(layout: Layout, tray: Int, roller: Int, length: Int, slack: Si
   }
 }
 
+// Where a grip's account would be after a millisecond, if only its own roller moved the paper.
+spec fn driven(grip: Grip, mechanism: Mechanism, losses: Losses) -> Int {
+  roller = mechanism.layout.rollers.get(grip.roller) else return grip.tail
+  speed = mechanism.motor_speed(roller.motor)
+  if speed < 0 and roller.kind is :one_way | :pick(_) { return grip.tail }
+
+  travel = if losses.get(grip.roller) is some(lost) { speed * (100 - lost) / 100 } else { speed }
+  if grip.is_forward { grip.tail + travel } else { grip.tail - travel }
+}
+
+// Whether a roller has moved the paper just as far as it drove it, which would have put its account
+// at `own`. If not, the paper was pulled forward through it, or an edge that it fed out rests on
+// it.
+spec fn keeps_account(grip: Grip, own: Int, length: Int) -> Bool {
+  is_at_tail = grip.tail == grip.at
+  is_at_head = grip.tail + length == grip.at
+  if not grip.is_coasting {
+    return grip.tail == own or (is_at_tail and own > grip.tail) or (is_at_head and own < grip.tail)
+  }
+
+  is_dragged = if grip.is_forward { grip.tail > own } else { grip.tail < own }
+  grip.is_one_way and (is_dragged or is_at_tail or is_at_head)
+}
+
+// Whether each grip follows from one of a millisecond ago and its motor's speed, or else belongs to
+// a roller that has just been reached, and has taken an edge as it found it.
+pub spec fn Ribbon.follows(self, was: Ribbon, mechanism: Mechanism, losses: Losses) -> Bool {
+  opaque
+
+  every grip in @grips {
+    if was.span.has(grip.at) {
+      any earlier in was.grips {
+        earlier.nip() == grip.nip()
+          and keeps_account(grip, driven(earlier, mechanism, losses), @length)
+      }
+    } else {
+      is_fresh(grip, was.span, @span, @length)
+    }
+  }
+}
+
 // Moves the paper for a millisecond, and returns its landing if it has left the path. After a
 // landing or a jam it can't be moved again.
 pub fn Ribbon.advance(edit self, mechanism: Mechanism, losses: Losses) -> Landing? fails Cause {
   // No roller under the paper is missed, and none is counted that isn't there.
   claim if succeeds and (old self).has_true_grips(mechanism.layout) {
     @has_true_grips(mechanism.layout)
+  }
+
+  // Each moves it at its motor's speed, and each edge goes with the roller that's nearest to it.
+  claim if (old self).has_true_grips(mechanism.layout) { @follows(old self, mechanism, losses) }
+  claim if succeeds and (old self).has_true_grips(mechanism.layout) {
+    @grips.is_empty() or places_edges(@grips, @span, @length)
   }
 
   // Paper only keeps moving while all the rollers on it agree to within its slack.
@@ -117,6 +164,10 @@ pub fn Ribbon.advance(edit self, mechanism: Mechanism, losses: Losses) -> Landin
   drive(edit @grips, mechanism, losses)
   pull_through(edit @grips)
   let_go(edit @grips, @length)
+  prove if (old self).has_true_grips(mechanism.layout) {
+    every grip in @grips { holds(old @grips, grip.nip()) and @span.has(grip.at) }
+  }
+
   if find_quarrel(@grips, @slack) is some(quarrel) { fail damage(quarrel) }
 
   before = @span
@@ -127,6 +178,7 @@ pub fn Ribbon.advance(edit self, mechanism: Mechanism, losses: Losses) -> Landin
 
 fn drive(edit grips: [Grip], mechanism: Mechanism, losses: Losses) {
   claim has_same_nips(grips, old grips)
+  claim every i, grip in grips { grip.tail == driven((old grips)[i], mechanism, losses) }
 
   for edit grip in grips {
     var speed = mechanism.speed_of(mechanism.layout.rollers[grip.roller])
@@ -183,12 +235,32 @@ fn Ribbon.move_to(edit self, mechanism: Mechanism, span: Span) fails Cause {
   @span = span
 }
 
+// Whether a roller has just been reached by an edge, and has taken that as it found it.
+spec fn is_fresh(grip: Grip, before: Span, span: Span, length: Int) -> Bool {
+  not before.has(grip.at)
+    and grip.tail == if grip.at > before.head { span.head - length } else { span.tail }
+}
+
+// Whether the outermost grips place the edges, and will still do so after fresh ones are added.
+// That's so if the paper is flat, or if there are grips for the fresh ones to go outside of.
+spec fn can_add_to(grips: [Grip], before: Span, span: Span, length: Int) -> Bool {
+  if span.head == span.tail + length and grips.all(grip => grip.tail == span.tail) { return true }
+  if not places_edges(grips, span, length) { return false }
+
+  (first, last) = (grips[0], grips[grips.size - 1])
+  span.tail <= first.at <= before.head and before.tail <= last.at <= span.head
+}
+
 // Gives the paper to the rollers that its edges have just reached, and takes it from the last of
 // the others if an edge has passed that.
 fn Ribbon.hand_over(edit self, layout: Layout, before: Span) {
   // A new roller takes the edge as it finds it, and so brings no disagreement of its own.
   claim every grip in @grips {
-    (old @grips).has(grip) or grip.tail == @span.tail or grip.tail == @span.head - @length
+    (old @grips).has(grip) or is_fresh(grip, before, @span, @length)
+  }
+
+  claim if is_in_order(old @grips) and can_add_to(old @grips, before, @span, @length) {
+    can_add_to(@grips, before, @span, @length)
   }
 
   claim if is_in_order(old @grips) { is_in_order(@grips) }
@@ -221,7 +293,11 @@ fn take_hold(
   length: Int,
 ) {
   claim every grip in grips {
-    (old grips).has(grip) or grip.tail == span.tail or grip.tail == span.head - length
+    (old grips).has(grip) or is_fresh(grip, before, span, length)
+  }
+
+  claim if is_in_order(old grips) and can_add_to(old grips, before, span, length) {
+    can_add_to(grips, before, span, length)
   }
 
   claim if is_in_order(old grips) { is_in_order(grips) }
