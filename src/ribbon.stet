@@ -187,6 +187,21 @@ fn drive(edit grips: [Grip], mechanism: Mechanism, losses: Losses) {
   }
 }
 
+// Whether the rollers agree to within the slack, or else these are the two that damaged the paper.
+// It says nothing of the other causes of jams.
+pub spec fn Ribbon.bears_out(self, cause: Cause?) -> Bool {
+  opaque
+
+  match cause {
+    none => every a in @grips {
+      every b in @grips { a.tail - b.tail <= @slack }
+    }
+    some(:crumpled(pair)) => is_to_blame(pair, @grips, @slack, is_crumpled: true)
+    some(:torn(pair)) => is_to_blame(pair, @grips, @slack, is_crumpled: false)
+    else => true
+  }
+}
+
 // Whether two rollers are the worst pair, and have pushed or pulled the paper beyond its slack.
 spec fn is_to_blame(pair: RollerPair, all: [Grip], slack: Int, is_crumpled: Bool) -> Bool {
   held = suspects(all, slack)

@@ -66,6 +66,8 @@ pub type Stock {
   claim every feed in @path {
     not feed.sheets.is_empty() and if feed.jam is some(jam) { jam.sheet == feed.sheets[0] }
   }
+  // Paper is only moving if its rollers agree, and a crumple or a tear names two that didn't.
+  claim every feed in @path { feed.ribbon.bears_out(feed.jam?.cause) }
   // Only a hand takes a sheet out of the printer, and only loading changes how many there are.
   claim every method except [remove_sheet, empty_tray] { @removed == old @removed }
   claim every method except [load] { @sheets.size == old @sheets.size }
@@ -195,6 +197,11 @@ pub fn Stock.tick(edit self, mechanism: Mechanism, edit faults: Faults, now: Int
 
   claim if (old self).has_true_grips(mechanism.layout) { @has_true_grips(mechanism.layout) }
 
+  // All other paper is moved once, by the motors' speeds.
+  claim every was in old @path {
+    if not (old faults).has_slips() { has_run(was, @path, @trays, mechanism) }
+  }
+
   for number, roller in mechanism.layout.rollers {
     :pick(tray) = roller.kind else continue
     if mechanism.speed_of(roller) > 0 and not @covers(roller.track, roller.at) {
@@ -202,8 +209,18 @@ pub fn Stock.tick(edit self, mechanism: Mechanism, edit faults: Faults, now: Int
     }
   }
 
+  spec picked = @path
+  prove (old @path).is_prefix_of(picked)
   var index = 0
   while index < @path.size {
+    spec done = picked.size - (@path.size - index)
+
+    invariant 0 <= index <= done <= picked.size and @path[index..] == picked[done..]
+    invariant if not (old faults).has_slips() {
+      not faults.has_slips()
+        and every was in picked[..done] { has_run(was, @path[..index], @trays, mechanism) }
+    }
+
     if @path[index].advance(mechanism, edit faults, now) is some(landing) {
       @land(index, landing)
     } else {
@@ -275,11 +292,35 @@ fn Stock.pick(edit self, layout: Layout, edit faults: Faults, tray: Int, roller:
   @path.push(Feed { sheets, lags, ribbon: Ribbon(layout, tray, roller, length, slack) })
 }
 
+// Whether this is the same paper a millisecond later, if no roller slipped.
+spec fn Feed.follows(self, was: Feed, mechanism: Mechanism) -> Bool {
+  @sheets == was.sheets
+    and if was.ribbon.has_true_grips(mechanism.layout) {
+      @ribbon.follows(was.ribbon, mechanism, Map())
+    }
+}
+
+// Whether paper that was moving has had its millisecond, and is in this path or one of these trays.
+spec fn has_run(was: Feed, path: [Feed], trays: [List<Int>], mechanism: Mechanism) -> Bool {
+  was.jam is not none
+    or (any feed in path { feed.follows(was, mechanism) })
+    or any stack in trays { was.sheets.first() is some(sheet) and stack.has(sheet) }
+}
+
 fn Feed.advance(edit self, mechanism: Mechanism, edit faults: Faults, now: Int) -> Landing? {
   claim @sheets == old @sheets
   claim if old @jam is not none { self == old self and result is none }
   claim if @jam is none and (old @ribbon).has_true_grips(mechanism.layout) {
     @ribbon.has_true_grips(mechanism.layout)
+  }
+
+  claim if old @jam is none { @ribbon.bears_out(@jam?.cause) }
+  claim if old @jam is none and @jam is some(jam) {
+    jam.time == now and @sheets.first() == jam.sheet
+  }
+
+  claim if not (old faults).has_slips() {
+    not faults.has_slips() and (old @jam is not none or @follows(old self, mechanism))
   }
 
   if @jam is not none { return none }
