@@ -4,6 +4,8 @@
 //
 // Distances are in micrometers, times in milliseconds and speeds in millimeters a second.
 
+part src/waits
+
 import ./src/faults { Faults, Slip }
 import ./src/layout { BadLayout, Layout, max_count, max_length }
 import ./src/mechanism { Mechanism, max_speed }
@@ -119,21 +121,39 @@ export fn Printer.advance(edit self, duration: Int) -> List<SensorChange> fails 
   claim if fails { identical(self, old self) }
   claim succeeds == (duration >= 0)
 
+  // A wait is just its milliseconds, one after another, and it returns what each of them changed.
+  claim if succeeds { is_wait(old self, duration, self, result) }
+  claim if succeeds { @time == old @time + duration }
+  claim if succeeds {
+    (every change in result { old @time < change.time <= @time }) and is_in_order(result)
+  }
+
+  // A driver that keeps each sensor's latest change knows which ones are covered.
+  claim every sensor, was_blocked in old @reported {
+    if succeeds and duration > 0 { latest(result, sensor, was_blocked) == @is_covered(sensor) }
+  }
+
   if duration < 0 { fail :bad_duration }
 
   var changes = List<SensorChange>()
-  for _ in 0..duration {
-    @time += 1
-    @mechanism.tick()
-    @stock.tick(@mechanism, edit @faults, @time)
-    changes.append(@report())
+  for done in 0..duration {
+    invariant is_wait(old self, done, self, changes) and @time == old @time + done
+    invariant (every change in changes { old @time < change.time <= @time })
+      and is_in_order(changes)
+    invariant @reported.size == old @reported.size
+    invariant every sensor, was_blocked in old @reported {
+      latest(changes, sensor, was_blocked) == @reported[sensor]
+        and if done > 0 { @reported[sensor] == @is_covered(sensor) }
+    }
+
+    changes.append(@tick())
   }
 
   changes
 }
 
-// Returns how the sensors have changed since the last call.
-fn Printer.report(edit self) -> List<SensorChange> {
+// Lets one millisecond pass, and returns how the sensors changed.
+fn Printer.tick(edit self) -> List<SensorChange> {
   claim every sensor, is_blocked in @reported { is_blocked == @is_covered(sensor) }
 
   // Only real changes are reported, so a signal isn't broken while any sheet covers its sensor.
@@ -149,6 +169,12 @@ fn Printer.report(edit self) -> List<SensorChange> {
       any change in result { change.sensor == sensor }
     }
   }
+
+  claim is_in_order(result)
+
+  @time += 1
+  @mechanism.tick()
+  @stock.tick(@mechanism, edit @faults, @time)
 
   var changes = List<SensorChange>()
   for sensor, spot in @mechanism.layout.sensors {
