@@ -1,5 +1,5 @@
 import /paper { Printer, SensorChange }
-import /src/layout { BadLayout, Layout, max_count, max_length }
+import /src/layout { BadLayout, Layout, Roller, max_count, max_length }
 import /src/stock { Jam, Paper, StackedSheet, min_sheet_length }
 import ./office {
   a4, feed_sensor, main_motor, mm, office, office_layout, pick, pick_motor, print_motor,
@@ -61,6 +61,21 @@ test "a sheet that goes round the loop, is picked again and goes round again lan
     _ = printer.advance(20_000)
     expect printer.stack(0) == [StackedSheet { sheet: 0, is_turned_over }]
   }
+}
+
+test "a passing sheet is pulled through another tray's pick roller" {
+  var layout = office_layout()
+  layout.tray_count = 3
+  layout.rollers.push(Roller { track: 1, at: 0, motor: spur_motor, kind: :pick(2) })
+  var printer = Printer(layout)
+  _ = printer.load(0, 1, a4)
+  for motor in [main_motor, print_motor, spur_motor] { printer.set_motor(motor, 100) }
+  pick(edit printer)
+  _ = printer.advance(1000)  // The head is in the first print roller.
+
+  printer.set_motor(spur_motor, 0)
+  expect times(printer.advance(10_000), print_sensor) == [3000, 5971]
+  expect sheets_in(printer, 1) == [0]
 }
 
 test "a sheet that's reversed too early jams, and keeps its sensor blocked" {
