@@ -100,7 +100,6 @@ pub fn pull_through(edit grips: [Grip]) {
   for edit grip in grips { grip.is_coasting = false }
 
   for i in reverse 1..grips.size {
-    invariant has_same_nips(grips, old grips)
     invariant every j, was in old grips {
       grips[j].tail == if was.is_forward and j >= i - 1 { pulled(was, grips, j) } else { was.tail }
     }
@@ -112,7 +111,6 @@ pub fn pull_through(edit grips: [Grip]) {
   }
 
   for i in 1..grips.size {
-    invariant has_same_nips(grips, old grips)
     invariant every j, was in old grips {
       grips[j].tail == if was.is_forward or j < i { pulled(was, grips, j) } else { was.tail }
     }

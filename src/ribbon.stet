@@ -287,12 +287,8 @@ fn Ribbon.hand_over(edit self, layout: Layout, before: Span) {
   span = @span
   @grips.retain(grip => span.tail <= grip.at <= span.head)
 
-  for done, leg in @route.legs {
+  for leg in @route.legs {
     invariant if is_in_order(old @grips) { is_in_order(@grips) }
-    invariant every nip: Nip {
-      is_reached = not before.has(nip.at) and is_on_route(nip, @route.legs[..done], layout)
-      holds(@grips, nip) == (span.has(nip.at) and (holds(old @grips, nip) or is_reached))
-    }
 
     take_hold(edit @grips, layout, leg, before, span, @length)
   }
@@ -322,12 +318,6 @@ fn take_hold(
   }
 
   for number, roller in layout.rollers {
-    invariant if is_in_order(old grips) { is_in_order(grips) }
-    invariant every nip: Nip {
-      is_reached = span.has(nip.at) and not before.has(nip.at) and is_on_leg(nip, leg, layout)
-      holds(grips, nip) == (holds(old grips, nip) or (is_reached and nip.roller < number))
-    }
-
     if roller.track != leg.track { continue }
 
     at = leg.to_line(roller.at)

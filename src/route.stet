@@ -132,10 +132,6 @@ pub fn Route.reach(edit self, mechanism: Mechanism, span: Span) fails Obstacle {
   claim if (old self).is_on(mechanism.layout) { @is_on(mechanism.layout) and @extends(old self) }
 
   while @head_tray is none and span.head >= @end() {
-    invariant if (old self).is_on(mechanism.layout) {
-      @is_on(mechanism.layout) and @extends(old self)
-    }
-
     last = @legs[@legs.size - 1]
     match exit(mechanism, last.track, by_end: last.is_forward) {
       :tray(tray) => @head_tray = tray
@@ -146,10 +142,6 @@ pub fn Route.reach(edit self, mechanism: Mechanism, span: Span) fails Obstacle {
   }
 
   while @tail_tray is none and span.tail <= @start() {
-    invariant if (old self).is_on(mechanism.layout) {
-      @is_on(mechanism.layout) and @extends(old self)
-    }
-
     first = @legs[0]
     match exit(mechanism, first.track, by_end: not first.is_forward) {
       :tray(tray) => @tail_tray = tray

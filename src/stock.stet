@@ -215,7 +215,8 @@ pub fn Stock.tick(edit self, mechanism: Mechanism, edit faults: Faults, now: Int
   while index < @path.size {
     spec done = picked.size - (@path.size - index)
 
-    invariant 0 <= index <= done <= picked.size and @path[index..] == picked[done..]
+    invariant 0 <= index <= @path.size <= picked.size
+    invariant @path[index..] == picked[done..]
     invariant if not (old faults).has_slips() {
       not faults.has_slips()
         and every was in picked[..done] { has_run(was, @path[..index], @trays, mechanism) }
@@ -349,6 +350,8 @@ fn Feed.take_slips(self, mechanism: Mechanism, edit faults: Faults) -> Losses {
 
 fn Stock.land(edit self, index: Int, landing: Landing) {
   spec landed = (old @path)[index].sheets
+
+  claim @path == (old @path).without(index)
 
   // The sheets go on top of the stack, with the one that led lowest.
   claim @trays == (old @trays).with_item_at(
