@@ -143,8 +143,8 @@ pub fn Ribbon.advance(edit self, mechanism: Mechanism, losses: Losses) -> Landin
     @grips.is_empty() or places_edges(@grips, @span, @length)
   }
 
-  // Paper only keeps moving while all the rollers on it agree to within its slack.
-  claim if succeeds {
+  // Paper only escapes damage while all the rollers on it agree to within its slack.
+  claim if succeeds or fails :hit_wall(_) | :hit_gate(_) | :stranded {
     every a in @grips {
       every b in @grips { a.tail - b.tail <= @slack }
     }
@@ -176,6 +176,7 @@ pub fn Ribbon.advance(edit self, mechanism: Mechanism, losses: Losses) -> Landin
   if @grips.is_empty() { @landing() else fail :stranded } else { none }
 }
 
+// Turns each roller for a millisecond. What a slip leaves of its speed is rounded toward 0.
 fn drive(edit grips: [Grip], mechanism: Mechanism, losses: Losses) {
   claim has_same_nips(grips, old grips)
   claim every i, grip in grips { grip.tail == driven((old grips)[i], mechanism, losses) }
@@ -187,18 +188,17 @@ fn drive(edit grips: [Grip], mechanism: Mechanism, losses: Losses) {
   }
 }
 
-// Whether the rollers agree to within the slack, or else these are the two that damaged the paper.
-// It says nothing of the other causes of jams.
+// Whether a crumple or a tear names the two rollers that did it. With any other cause, or with no
+// jam, they all have to agree to within the slack.
 pub spec fn Ribbon.bears_out(self, cause: Cause?) -> Bool {
   opaque
 
   match cause {
-    none => every a in @grips {
-      every b in @grips { a.tail - b.tail <= @slack }
-    }
     some(:crumpled(pair)) => is_to_blame(pair, @grips, @slack, is_crumpled: true)
     some(:torn(pair)) => is_to_blame(pair, @grips, @slack, is_crumpled: false)
-    else => true
+    else => every a in @grips {
+      every b in @grips { a.tail - b.tail <= @slack }
+    }
   }
 }
 

@@ -66,7 +66,7 @@ pub type Stock {
   claim every feed in @path {
     not feed.sheets.is_empty() and if feed.jam is some(jam) { jam.sheet == feed.sheets[0] }
   }
-  // Paper is only moving if its rollers agree, and a crumple or a tear names two that didn't.
+  // Paper is crumpled or torn just when its rollers disagree, and the jam names the right two.
   claim every feed in @path { feed.ribbon.bears_out(feed.jam?.cause) }
   // Only a hand takes a sheet out of the printer, and only loading changes how many there are.
   claim every method except [remove_sheet, empty_tray] { @removed == old @removed }
@@ -217,13 +217,22 @@ pub fn Stock.tick(edit self, mechanism: Mechanism, edit faults: Faults, now: Int
 
     invariant 0 <= index <= @path.size <= picked.size
     invariant @path[index..] == picked[done..]
+    invariant if (old self).has_true_grips(mechanism.layout) { @has_true_grips(mechanism.layout) }
     invariant if not (old faults).has_slips() {
       not faults.has_slips()
         and every was in picked[..done] { has_run(was, @path[..index], @trays, mechanism) }
     }
 
     if @path[index].advance(mechanism, edit faults, now) is some(landing) {
+      spec kept = @path[..index]
+      spec trays = @trays
       @land(index, landing)
+
+      // These keep the proof quick.
+      prove @path[..index] == kept and @trays[landing.tray].has(picked[done].sheets[0])
+      prove every tray, stack in trays {
+        every sheet in stack { @trays[tray].has(sheet) }
+      }
     } else {
       index += 1
     }
