@@ -8,7 +8,8 @@
 
 ## What must always hold
 1. Every sheet is in exactly one tray, in the path or removed by hand.
-2. Rollers that disagree beyond a sheet's slack jam it, and rollers that stay within it don't.
+2. Rollers that disagree beyond a sheet's slack jam it, and rollers that stay within it don't. Every
+   roller that lies under the sheet counts.
 3. A sensor is blocked while any sheet covers it, so overlapping sheets give one unbroken signal.
 4. The same commands at the same times give the same jam, however the waits are divided up.
 5. A jammed sheet stays where it is until it's removed, and opening the listed doors is enough to
@@ -22,6 +23,8 @@
 - A jam doesn't stop the motors, since noticing it is the driver's job.
 - A slipping roller still holds the sheet, so a long slip makes it disagree with its neighbors and
   jam, and a short one only makes the sheet late.
+- A sheet that's longer than a ring of tracks can be in one roller twice. A slip then takes the same
+  from both layers, and lasts no less long.
 - A sheet is in the path from the moment that it's picked, even if the pick roller slips and it
   doesn't move.
 - A gate that swings while a sheet lies across it doesn't disturb that sheet, and a sheet that's
@@ -33,5 +36,8 @@
   that rests there, and once both have fed it out, they let go of it together.
 - A double feed has the least slack of its sheets. If it lands tail first, its sheets are stacked in
   the opposite order. Injecting a second one for the same sheet replaces the first.
+- A sheet lands turned over if its head points toward the start of the track that it leaves by. A
+  second such landing turns it back.
+- A sheet that touches several jams at once names the one that was picked first.
 - Trays never fill up. A sheet that lands in a tray with a pick roller can be picked again.
 - A sheet's doors are those of the tracks that it lies on, so trays have none.
