@@ -195,6 +195,11 @@ pub fn Stock.tick(edit self, mechanism: Mechanism, edit faults: Faults, now: Int
     if feed.jam is not none { @path.has(feed) }
   }
 
+  // And no paper goes on moving through one.
+  claim every jammed in old @path {
+    every feed in @path { feed.jam is not none or not jammed.stops(feed) }
+  }
+
   claim if (old self).has_true_grips(mechanism.layout) { @has_true_grips(mechanism.layout) }
 
   // All other paper is moved once, by the motors' speeds.
