@@ -28,6 +28,8 @@ pub type Printer {
   claim @stock.trays.size == @mechanism.layout.tray_count
   // Paper that hasn't jammed is held by every roller that lies under it, and by no other.
   claim @stock.has_true_grips(@mechanism.layout)
+  // Paper that touches a jam is part of it.
+  claim @stock.is_clear_of_jams()
 
 // Whether a sensor is between the edges of any paper in the path.
 spec fn Printer.is_covered(self, sensor: Int) -> Bool {

@@ -77,6 +77,13 @@ pub spec fn Stock.has_true_grips(self, layout: Layout) -> Bool {
   every feed in @path { feed.jam is not none or feed.ribbon.has_true_grips(layout) }
 }
 
+// Whether the paper that can still move touches none that has jammed.
+pub spec fn Stock.is_clear_of_jams(self) -> Bool {
+  every feed in @path {
+    feed.jam is not none or every other in @path { not other.stops(feed) }
+  }
+}
+
 // A sheet that's in the path or a tray has been loaded, and it isn't in both.
 proof fn has_one_place(stock: Stock, sheet: Int) {
   spec is_in_path = stock.path.any(feed => feed.sheets.has(sheet))
@@ -195,10 +202,8 @@ pub fn Stock.tick(edit self, mechanism: Mechanism, edit faults: Faults, now: Int
     if feed.jam is not none { @path.has(feed) }
   }
 
-  // And no paper goes on moving through one.
-  claim every jammed in old @path {
-    every feed in @path { feed.jam is not none or not jammed.stops(feed) }
-  }
+  // And no paper goes on moving through one, however new that is.
+  claim @is_clear_of_jams()
 
   claim if (old self).has_true_grips(mechanism.layout) { @has_true_grips(mechanism.layout) }
 

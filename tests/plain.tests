@@ -180,17 +180,8 @@ pub fn Model.tick(edit self) -> List<SensorChange> {
 
   for strip in take replace(edit @path, []) { @run(strip) }
 
-  jammed = @path.filter(strip => strip.jam is not none)
-  for edit strip in @path {
-    if strip.jam is not none { continue }
-
-    other = jammed.first_where(other => {
-      strip.points.any(point => point.spot is :on_track(_) and other.covers(point.spot))
-    }) else continue
-
-    strip.jam = Jam { sheet: strip.sheets[0], time: @time, cause: :piled_up(other.sheets[0]) }
-  }
-
+  // A jam can spread through all of the paper, a strip at a time.
+  for _ in 1..@path.size { @pile_up() }
   for jam in @jams() { @events.add(event_of(jam.cause)) }
 
   var changes = List<SensorChange>()
@@ -204,6 +195,19 @@ pub fn Model.tick(edit self) -> List<SensorChange> {
   }
 
   changes
+}
+
+fn Model.pile_up(edit self) {
+  jammed = @path.filter(strip => strip.jam is not none)
+  for edit strip in @path {
+    if strip.jam is not none { continue }
+
+    other = jammed.first_where(other => {
+      strip.points.any(point => point.spot is :on_track(_) and other.covers(point.spot))
+    }) else continue
+
+    strip.jam = Jam { sheet: strip.sheets[0], time: @time, cause: :piled_up(other.sheets[0]) }
+  }
 }
 
 fn Model.rest_of(self, gate: Int) -> Int {
