@@ -13,7 +13,7 @@
 3. A sensor is blocked while any sheet covers it, so overlapping sheets give one unbroken signal.
 4. The same commands at the same times give the same jam, however the waits are divided up.
 5. A jammed sheet stays where it is until it's removed, and opening the listed doors is enough to
-   remove it.
+   remove it. Any sheet that touches it is jammed too.
 6. A command that's refused changes nothing.
 7. The two rollers that a jam names hold the sheet and disagree by more than its slack. Neither is
    coasting, except as in the open question. README.md says how they're chosen.
@@ -38,6 +38,7 @@
   the opposite order. Injecting a second one for the same sheet replaces the first.
 - A sheet lands turned over if its head points toward the start of the track that it leaves by. A
   second such landing turns it back.
-- A sheet that touches several jams at once names the one that was picked first.
+- A jam spreads along a row of overlapping sheets within its millisecond, and each names the one
+  that stopped it. A sheet that's stopped by several at once names the one that was picked first.
 - Trays never fill up. A sheet that lands in a tray with a pick roller can be picked again.
 - A sheet's doors are those of the tracks that it lies on, so trays have none.

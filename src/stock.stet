@@ -248,7 +248,13 @@ pub fn Stock.tick(edit self, mechanism: Mechanism, edit faults: Faults, now: Int
     }
   }
 
-  @pile_up(now)
+  // Paper that piles up stops any that it touches in turn.
+  spec moved = @path
+  while @pile_up(now) {
+    invariant @path.size == moved.size and every i, was in moved {
+      @path[i] == was or (was.jam is none and @path[i] == Feed { ..was, jam: @path[i].jam })
+    }
+  }
 }
 
 // Whether this is `was` with a new jam if it was moving and touched jammed paper, and is otherwise
@@ -268,7 +274,9 @@ spec fn Feed.stops(self, other: Feed) -> Bool {
 }
 
 // Sheets that are moving slide over each other, but a jammed one stops any that touches it.
-fn Stock.pile_up(edit self, now: Int) {
+// Returns whether any were stopped.
+fn Stock.pile_up(edit self, now: Int) -> Bool {
+  claim result or @is_clear_of_jams()
   claim @path.size == old @path.size
   claim every i, was in old @path { @path[i].is_piled_up_from(was, old @path, now) }
 
@@ -282,7 +290,9 @@ fn Stock.pile_up(edit self, now: Int) {
     if feed.jam is not none { jammed.push(index) }
   }
 
+  var has_stopped_any = false
   for index in 0..@path.size {
+    invariant has_stopped_any or @path == old @path
     invariant @path.size == old @path.size
     invariant every i, was in old @path {
       if i < index { @path[i].is_piled_up_from(was, old @path, now) } else { @path[i] == was }
@@ -293,7 +303,10 @@ fn Stock.pile_up(edit self, now: Int) {
     other = jammed.first_where(at => @path[at].ribbon.touches(@path[index].ribbon)) else continue
     cause = Cause.piled_up(@path[other].sheets[0])
     @path[index].jam = Jam { sheet: @path[index].sheets[0], time: now, cause }
+    has_stopped_any = true
   }
+
+  has_stopped_any
 }
 
 fn Stock.pick(edit self, layout: Layout, edit faults: Faults, tray: Int, roller: Int) {
