@@ -73,6 +73,29 @@ test "a double feed slips, jams at its least slack and is removed as one" {
   expect printer.locate(0) == :removed and printer.locate(1) == :removed
 }
 
+// Roller 2 is 200 mm from the tray, so the second sheet reaches it at 4500 ms.
+test "a slip on a dragged sheet waits until that sheet reaches the roller" {
+  var printer = office(2)
+  printer.inject_double_feed(0, 250 * mm)
+  printer.inject_slip(Slip { sheet: 1, roller: 2, percent: 100, duration: 51 })
+  pick(edit printer)
+  _ = printer.advance(20_000)
+  expect printer.jams().map(jam => jam.time) == [4500 + 51]
+}
+
+// The first sheet is in that roller for 2971 ms.
+test "a slip ends when its sheet leaves the roller, though the one that it drags is still there" {
+  var printer = office(2)
+  printer.inject_double_feed(0, 250 * mm)
+  for (percent, duration) in [(0, 2971 - 50), (100, 1000)] {
+    printer.inject_slip(Slip { sheet: 0, roller: 2, percent, duration })
+  }
+
+  pick(edit printer)
+  _ = printer.advance(20_000)
+  expect printer.jams() == [] and sheets_in(printer, 1) == [0, 1]
+}
+
 test "sheets from two trays that overlap where their tracks merge give one signal" {
   // A second tray, whose track is as long as the first's, and whose rollers share one motor.
   var layout = office_layout()
