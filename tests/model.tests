@@ -1,6 +1,7 @@
 // Compares the printer with plain models of a straight path, which use none of its code.
 
 import /paper { Printer, SensorChange }
+import /src/faults { Slip }
 import /src/layout { Layout, Motor, Roller, RollerKind, Sensor, Track }
 import /src/stock { Paper }
 import ./office { mm, sheets_in }
@@ -108,5 +109,47 @@ test "two speeds jam a sheet in the first millisecond that they differ by more t
     [jam] = printer.jams() else panic("there should be one jam")
     expect jam.time == 60 + slack / difference + 1
     expect if rear > front { jam.cause is :crumpled(_) } else { jam.cause is :torn(_) }
+  }
+}
+
+type Clinging = List<(Length, Lag)> where 1 <= it.size <= 4
+
+// The slip begins after a delay, which may be longer than its sheet is in the roller.
+test "a slip first shows when its roller has turned on its own sheet for longer than the delay" (
+  sheets: Clinging,
+  choice: Size,
+  roller: Size,
+  delay: Wait,
+) {
+  var sound = straight(_ => 0)
+  for _, (length, lag) in reverse sheets {
+    sound.inject_double_feed(sound.load(0, 1, Paper { length, slack: 0 }), lag)
+  }
+
+  speed = 777
+  sound.set_motor(0, speed)
+
+  index = choice % sheets.size
+  slip = Slip { sheet: sheets.size - 1 - index, roller: roller % 5, percent: 0, duration: delay }
+  var slipping = copy sound
+  slipping.inject_slip(slip)
+  slipping.inject_slip(Slip { ..slip, percent: 100, duration: 1 })
+
+  // These are distances behind the first sheet's head.
+  heads = List.filled_by(sheets.size, i => sheets[..i].sum(((_, lag)) => lag))
+  tails = List.filled_by(sheets.size, i => heads[i] + sheets[i].0)
+  var in_roller = -slip.roller * 15 * mm, turned = 0
+  while sheets_in(sound, 1).is_empty() and turned <= delay {
+    if heads[index] <= in_roller <= tails[index] { turned += 1 }
+
+    // The next roller hides the slip of a pick roller, or of one that has only the last edge.
+    is_in_next = slip.roller < 4 and in_roller >= 15 * mm
+    is_hidden = is_in_next and (slip.roller == 0 or tails.max() == in_roller)
+
+    in_roller += speed
+    _ = sound.advance(1)
+    _ = slipping.advance(1)
+    is_same = slipping.jams() == [] and slipping.locate(slip.sheet) == sound.locate(slip.sheet)
+    expect is_same == (turned <= delay or is_hidden)
   }
 }

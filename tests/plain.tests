@@ -50,10 +50,12 @@ fn Strip.point_at(self, position: Int) -> Point {
 }
 
 // Goes by a distance along the paper from its head, with any bow spread evenly.
-fn Strip.spot_at(self, distance: Int) -> Spot {
+fn Strip.position_at(self, distance: Int) -> Int {
   behind = distance.mul_div(@head() - @tail(), @paper.length, :half_even) else panic("overflow")
-  @point_at(@head() - behind).spot
+  @head() - behind
 }
+
+fn Strip.spot_at(self, distance: Int) -> Spot { @point_at(@position_at(distance)).spot }
 
 fn point_on(layout: Layout, track: Int, at: Int, position: Int, facing: Int) -> Point {
   roller = layout.rollers.find_where(roller => roller.track == track and roller.at == at)
@@ -266,7 +268,7 @@ fn Model.run(edit self, take strip: Strip) {
 fn Model.move_paper(edit self, edit strip: Strip) fails Cause {
   length = strip.paper.length
   var held = strip.points.filter(point => point.roller is not none)
-  @drive(edit held, strip.sheets)
+  @drive(edit held, strip)
 
   tail = edge(held.map(point => (point.position, point.moved - length)))
   held = still_held(held, tail, 1, tail + length)
@@ -293,14 +295,14 @@ fn Model.move_paper(edit self, edit strip: Strip) fails Cause {
 }
 
 // Turns the rollers, and then lets them pull the paper through any one-way rollers.
-fn Model.drive(edit self, edit held: List<Point>, sheets: [Int]) {
+fn Model.drive(edit self, edit held: List<Point>, strip: Strip) {
   for edit point in held { point.is_coasting = false }
   for number in 0..@layout.rollers.size {
     speed = @speeds[@layout.rollers[number].motor]
     turns = speed > 0 or (speed < 0 and @layout.rollers[number].kind is :plain)
     if not turns or not held.any(point => point.roller == number) { continue }
 
-    lost = @slip(sheets, number)
+    lost = @slip(strip, number)
     for edit point in held {
       if point.roller == number { point.moved += point.facing * speed * (100 - lost) / 100 }
     }
@@ -320,10 +322,16 @@ fn Model.drive(edit self, edit held: List<Point>, sheets: [Int]) {
   }
 }
 
-// Uses a millisecond of each sheet's next slip on a roller, and returns the worst percentage.
-fn Model.slip(edit self, sheets: [Int], roller: Int) -> Int {
+// Uses a millisecond of the next slip of each sheet in a roller, and returns the worst percentage.
+fn Model.slip(edit self, strip: Strip, roller: Int) -> Int {
   var worst = 0
-  for sheet in sheets {
+  for i, sheet in strip.sheets {
+    head = strip.position_at(strip.lags[i])
+    tail = strip.position_at(strip.lags[i] + @papers[sheet].length)
+    if not strip.points.any(point => point.roller == roller and tail <= point.position <= head) {
+      continue
+    }
+
     edit slip = @slips.first_where(slip => {
       slip.sheet == sheet and slip.roller == roller and slip.duration > 0
     }) else continue
