@@ -25,6 +25,8 @@
   jam, and a short one only makes the sheet late.
 - A sheet that's longer than a ring of tracks can be in one roller twice. A slip then takes the same
   from both layers, and lasts no less long.
+- In a double feed, a slip only runs while its roller is between its own sheet's edges, as `locate`
+  gives them. It then slows all the sheets, and if several slip at once, the worst counts.
 - A sheet is in the path from the moment that it's picked, even if the pick roller slips and it
   doesn't move.
 - A gate that swings while a sheet lies across it doesn't disturb that sheet, and a sheet that's

@@ -30,18 +30,18 @@ pub fn Faults.add_slip(edit self, slip: Slip) {
 
 pub fn Faults.has_slips(self) -> Bool { not @slips.is_empty() }
 
-// Uses up a millisecond of a roller's slips on some sheets that move as one, and returns the
-// percentage of its speed that's lost, if it has any. If several of them slip, the worst counts.
-pub fn Faults.take_slip(edit self, sheets: [Int], roller: Int) -> Int? {
-  var percent: Int? = none
-  for sheet in sheets {
-    edit queue = @slips.get((sheet, roller)) else continue
-    percent = max(percent else 0, queue[0].percent)
-    queue[0].duration -= 1
-    if queue[0].duration == 0 { _ = queue.pop_front() }
-    if queue.is_empty() { _ = @slips.swap_remove((sheet, roller)) }
-  }
+pub fn Faults.has_slip(self, sheet: Int, roller: Int) -> Bool { @slips.has((sheet, roller)) }
 
+// Uses up a millisecond of a roller's next slip on a sheet, and returns the percentage of its speed
+// that's lost.
+pub fn Faults.take_slip(edit self, sheet: Int, roller: Int) -> Int {
+  require @has_slip(sheet, roller)
+
+  edit queue = @slips[(sheet, roller)]
+  percent = queue[0].percent
+  queue[0].duration -= 1
+  if queue[0].duration == 0 { _ = queue.pop_front() }
+  if queue.is_empty() { _ = @slips.swap_remove((sheet, roller)) }
   percent
 }
 

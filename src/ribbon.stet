@@ -39,6 +39,9 @@ pub type Cause =
 // How a sheet falls into a tray.
 pub data Landing { tray: Int, is_head_first: Bool, is_turned_over: Bool }
 
+// One sheet's part of a ribbon, as how far along the paper its edges are from the ribbon's head.
+pub data Layer { head: Int, tail: Int }
+
 pub type Ribbon {
   pub readonly length: Int,
   pub readonly slack: Size,
@@ -349,13 +352,22 @@ fn Ribbon.landing(self) -> Landing? {
   }
 }
 
-// Returns where the paper is at a distance behind its head. Any bow is spread evenly along it.
-pub fn Ribbon.spot_at(self, distance: Int) -> Spot {
+// Converts a distance behind the head to a position on the route. Any bow is spread evenly.
+fn Ribbon.position_at(self, distance: Int) -> Int {
   require 0 <= distance <= @length
 
   along_path = distance.mul_div(@span.head - @span.tail, @length, :half_even)
     else panic("it's within the span")
-  @route.spot_at(@span.head - along_path)
+  @span.head - along_path
+}
+
+// Returns where the paper is at a distance behind its head.
+pub fn Ribbon.spot_at(self, distance: Int) -> Spot { @route.spot_at(@position_at(distance)) }
+
+// Returns whether a roller is between the edges of one of the sheets.
+pub fn Ribbon.is_in_roller(self, layer: Layer, roller: Int) -> Bool {
+  (tail, head) = (@position_at(layer.tail), @position_at(layer.head))
+  @grips.any(grip => grip.roller == roller and tail <= grip.at <= head)
 }
 
 // Returns whether the paper is over a spot on a track.

@@ -5,7 +5,7 @@ import ./faults { Faults, Losses }
 import ./layout { Layout, max_count, max_length }
 import ./mechanism { Mechanism }
 import ./refusal { Refusal }
-import ./ribbon { Cause, Landing, Ribbon }
+import ./ribbon { Cause, Landing, Layer, Ribbon }
 import ./route { Spot }
 
 // The shortest sheet. Even at its most bowed, it's longer than a millisecond's travel.
@@ -41,8 +41,8 @@ pub data Jam { sheet: Int, time: Int, cause: Cause }
 pub data Feed {
   // The sheet that was picked, and then any that it dragged along.
   sheets: List<Int>,
-  // How far each sheet's head is behind the ribbon's.
-  lags: List<Int>,
+  // Where each of them lies in the ribbon.
+  layers: List<Layer>,
   ribbon: Ribbon,
   jam: Jam? = none,
 }
@@ -152,9 +152,9 @@ pub fn Stock.locate(self, sheet: Int) -> Place fails Refusal {
   if not @has_sheet(sheet) { fail :no_such_sheet }
 
   for feed in @path {
-    lag = feed.lags[feed.sheets.find(sheet) else continue]
-    head = feed.ribbon.spot_at(lag)
-    return :in_path(Edges { head, tail: feed.ribbon.spot_at(lag + @length_of(sheet)) })
+    layer = feed.layers[feed.sheets.find(sheet) else continue]
+    head = feed.ribbon.spot_at(layer.head)
+    return :in_path(Edges { head, tail: feed.ribbon.spot_at(layer.tail) })
   }
 
   if @trays.find_where(stack => stack.has(sheet)) is some(tray) { :in_tray(tray) } else { :removed }
@@ -311,18 +311,19 @@ fn Stock.pile_up(edit self, now: Int) -> Bool {
 
 fn Stock.pick(edit self, layout: Layout, edit faults: Faults, tray: Int, roller: Int) {
   stack = @trays[tray]
-  var lags = List<Int>(), lag = 0, length = 0, slack: Size = max_length
+  var layers = List<Layer>(), lag = 0, length = 0, slack: Size = max_length
   for _, sheet in reverse stack {
-    lags.push(lag)
-    length = max(length, lag + @sheets[sheet].length)
+    layer = Layer { head: lag, tail: lag + @sheets[sheet].length }
+    layers.push(layer)
+    length = max(length, layer.tail)
     slack = min(slack, @sheets[sheet].slack)
     lag += faults.take_double_feed(sheet) else break
   }
 
-  if lags.is_empty() { return }
+  if layers.is_empty() { return }
 
-  sheets = @trays[tray].split_off(stack.size - lags.size).reversed()
-  @path.push(Feed { sheets, lags, ribbon: Ribbon(layout, tray, roller, length, slack) })
+  sheets = @trays[tray].split_off(stack.size - layers.size).reversed()
+  @path.push(Feed { sheets, layers, ribbon: Ribbon(layout, tray, roller, length, slack) })
 }
 
 // Whether this is the same paper a millisecond later, if no roller slipped.
@@ -365,8 +366,8 @@ fn Feed.advance(edit self, mechanism: Mechanism, edit faults: Faults, now: Int) 
   }
 }
 
-// Uses up a millisecond of the slips of each roller that's turning on the paper. That's only done
-// once for a roller that the paper goes through twice, as it can in a ring.
+// Uses up a millisecond of each slip whose roller is turning on its sheet. That's only done once
+// for a roller that the paper goes through twice, as it can in a ring.
 fn Feed.take_slips(self, mechanism: Mechanism, edit faults: Faults) -> Losses {
   var losses: Losses = Map()
   if not faults.has_slips() { return losses }
@@ -374,7 +375,14 @@ fn Feed.take_slips(self, mechanism: Mechanism, edit faults: Faults) -> Losses {
   for grip in @ribbon.grips {
     is_turning = mechanism.speed_of(mechanism.layout.rollers[grip.roller]) != 0
     if not is_turning or losses.has(grip.roller) { continue }
-    if faults.take_slip(@sheets, grip.roller) is some(percent) { losses[grip.roller] = percent }
+
+    // If several of the sheets in the roller slip, the worst counts.
+    for index, sheet in @sheets {
+      if faults.has_slip(sheet, grip.roller) and @ribbon.is_in_roller(@layers[index], grip.roller) {
+        edit worst = losses.get_or_insert(grip.roller, 0)
+        worst = max(worst, faults.take_slip(sheet, grip.roller))
+      }
+    }
   }
 
   losses

@@ -66,7 +66,7 @@ test "a double feed slips, jams at its least slack and is removed as one" {
   printer.inject_slip(Slip { sheet: 0, roller: 2, percent: 100, duration: 51 })
   pick(edit printer)
   _ = printer.advance(10_000)
-  expect printer.jams() is [Jam { sheet: 1, time: 2051, cause: :crumpled(_) }]
+  expect printer.jams() is [Jam { sheet: 1, time: 2351, cause: :crumpled(_) }]
 
   for door in printer.doors_to_open() { printer.set_door(door, true) }
   printer.remove_sheet(each(0, 1))
