@@ -63,6 +63,10 @@ export fn Printer.load(edit self, tray: Int, count: Int, paper: Paper) -> Int fa
       and min_sheet_length <= paper.length <= max_length
       and 0 <= 2 * paper.slack <= paper.length)
 
+  claim if succeeds {
+    result == old @stock.sheets.size and @stock.is_loaded_from(old @stock, tray, count, paper)
+  }
+
   @stock.load(tray, count, paper)
 }
 
@@ -70,6 +74,9 @@ export fn Printer.load(edit self, tray: Int, count: Int, paper: Paper) -> Int fa
 export fn Printer.set_motor(edit self, motor: Int, speed: Int) fails Refusal {
   claim if fails { identical(self, old self) }
   claim succeeds == (0 <= motor < @mechanism.layout.motors.size and speed.abs() <= max_speed)
+  claim if succeeds {
+    @mechanism.wanted_speeds() == (old @mechanism).wanted_speeds().with_item_at(motor, speed)
+  }
 
   @mechanism.set_motor(motor, speed)
 }
@@ -78,6 +85,9 @@ export fn Printer.set_motor(edit self, motor: Int, speed: Int) fails Refusal {
 export fn Printer.set_gate(edit self, gate: Int, is_on: Bool) fails Refusal {
   claim if fails { identical(self, old self) }
   claim succeeds == (0 <= gate < @mechanism.layout.gates.size)
+  claim if succeeds {
+    @mechanism.gate_settings() == (old @mechanism).gate_settings().with_item_at(gate, is_on)
+  }
 
   @mechanism.set_gate(gate, is_on)
 }
@@ -277,6 +287,10 @@ export fn Printer.doors_over(self, sheet: Int) -> List<Int> fails Refusal {
 export fn Printer.set_door(edit self, door: Int, is_open: Bool) fails Refusal {
   claim if fails { identical(self, old self) }
   claim succeeds == (0 <= door < @mechanism.layout.door_count)
+  claim every other: Int {
+    was_open = (old @mechanism).open_doors.has(other)
+    @mechanism.open_doors.has(other) == if succeeds and other == door { is_open } else { was_open }
+  }
 
   @mechanism.set_door(door, is_open)
 }
@@ -292,6 +306,11 @@ export fn Printer.remove_sheet(edit self, sheet: Int) fails Refusal {
 
   claim if succeeds { @stock.removed.has(sheet) }
 
+  // Only the sheets that cling to it come out too.
+  claim if succeeds and (old @stock).feed_of(sheet) is some(feed) {
+    @stock.removed == old @stock.removed + feed.sheets and @stock.trays == old @stock.trays
+  }
+
   @stock.remove_sheet(@mechanism, sheet)
 }
 
@@ -299,6 +318,9 @@ export fn Printer.remove_sheet(edit self, sheet: Int) fails Refusal {
 export fn Printer.empty_tray(edit self, tray: Int) fails Refusal {
   claim if fails { identical(self, old self) }
   claim succeeds == (0 <= tray < @mechanism.layout.tray_count)
+  claim if succeeds {
+    @stock.trays == (old @stock.trays).with_item_at(tray, []) and @stock.path == old @stock.path
+  }
 
   @stock.empty_tray(tray)
 }

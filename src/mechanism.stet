@@ -51,6 +51,10 @@ pub fn Mechanism.set_door(edit self, door: Int, is_open: Bool) fails Refusal {
   if is_open { @open_doors.add(door) } else { _ = @open_doors.swap_remove(door) }
 }
 
+// What the driver last asked of each motor and gate.
+pub spec fn Mechanism.wanted_speeds(self) -> [Int] { @motors.map(state => Int(state.wanted)) }
+pub spec fn Mechanism.gate_settings(self) -> [Bool] { @gates.map(state => state.is_on) }
+
 // How fast a motor is turning.
 pub spec fn Mechanism.motor_speed(self, motor: Int) -> Int { @motors.get(motor)?.speed else 0 }
 

@@ -97,18 +97,24 @@ proof fn has_one_place(stock: Stock, sheet: Int) {
 
 pub fn Stock.new(tray_count: Size) -> Stock { Stock { trays: List.filled(tray_count, []) } }
 
-// Puts new sheets on top of a tray, with the first of them uppermost, and returns its number.
+// Whether this is an earlier stock with new sheets on top of a tray, the first of them uppermost.
+pub spec fn Stock.is_loaded_from(self, was: Stock, tray: Int, count: Int, paper: Paper) -> Bool {
+  if not 0 <= tray < min(@trays.size, was.trays.size) { return false }
+
+  first = was.sheets.size
+  @trays[tray] == was.trays[tray] + range_list(first, first + count).reversed()
+    and @trays == was.trays.with_item_at(tray, @trays[tray])
+    and @sheets.size == first + count
+    and was.sheets.is_prefix_of(@sheets)
+    and every sheet in @sheets[first..] {
+      sheet.length == paper.length and sheet.slack == paper.slack and not sheet.is_turned_over
+    }
+}
+
+// Puts new sheets on top of a tray, and returns the number of the uppermost.
 pub fn Stock.load(edit self, tray: Int, count: Int, paper: Paper) -> Int fails Refusal {
   claim if succeeds {
-    fresh = Sheet { length: paper.length, slack: paper.slack, is_turned_over: false }
-    result == old @sheets.size
-      and @sheets[..result] == old @sheets
-      and @sheets.size == result + count
-      and every sheet in @sheets[result..] { sheet == fresh }
-  }
-
-  claim if succeeds {
-    @trays[tray] == (old @trays)[tray] + range_list(result, result + count).reversed()
+    result == old @sheets.size and @is_loaded_from(old self, tray, count, paper)
   }
 
   if not 0 <= tray < @trays.size { fail :no_such_tray }
