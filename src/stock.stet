@@ -47,6 +47,22 @@ pub data Feed {
   jam: Jam? = none,
 }
 
+// Whether the ribbon reaches from the first sheet's head to the last tail, with the least of their
+// slacks, and each sheet's layer is as long as that sheet.
+spec fn Feed.is_made_of(self, all: [Sheet]) -> Bool {
+  @layers.size == @sheets.size
+    and @layers.first()?.head == 0
+    and (any layer in @layers { layer.tail == @ribbon.length })
+    and (any sheet in @sheets { all.get(sheet)?.slack == @ribbon.slack })
+    and every i, layer in @layers {
+      all.get(@sheets[i]) is some(sheet) and sheet.fits(layer, @ribbon.length, @ribbon.slack)
+    }
+}
+
+spec fn Sheet.fits(self, layer: Layer, length: Int, slack: Int) -> Bool {
+  layer.tail == layer.head + @length and layer.tail <= length and slack <= @slack
+}
+
 pub type Stock {
   pub readonly sheets: List<Sheet> = [],
   // Each tray's sheets, from the bottom up.
@@ -68,6 +84,8 @@ pub type Stock {
   }
   // Paper is crumpled or torn just when its rollers disagree, and the jam names the right two.
   claim every feed in @path { feed.ribbon.bears_out(feed.jam?.cause) }
+  // Paper in the path has the length and the slack that its sheets were loaded with.
+  claim every feed in @path { feed.is_made_of(@sheets) }
   // Only a hand takes a sheet out of the printer, and only loading changes how many there are.
   claim every method except [remove_sheet, empty_tray] { @removed == old @removed }
   claim every method except [load] { @sheets.size == old @sheets.size }
@@ -317,16 +335,23 @@ fn Stock.pile_up(edit self, now: Int) -> Bool {
 
 fn Stock.pick(edit self, layout: Layout, edit faults: Faults, tray: Int, roller: Int) {
   stack = @trays[tray]
-  var layers = List<Layer>(), lag = 0, length = 0, slack: Size = max_length
-  for _, sheet in reverse stack {
+  top = stack.last() else return
+  var layers = List<Layer>(), lag = 0, length = 0, slack = @sheets[top].slack
+  for left, sheet in reverse stack {
+    invariant layers.size == stack.size - left and (layers.first()?.head else lag) == 0
+    invariant if layers.is_empty() { length == 0 } else { layers.any(at => at.tail == length) }
+    invariant slack == @sheets[top].slack
+      or stack[left..].any(at => @sheets.get(at)?.slack == slack)
+    invariant every i, earlier in layers {
+      @sheets.get(stack[stack.size - 1 - i]) is some(found) and found.fits(earlier, length, slack)
+    }
+
     layer = Layer { head: lag, tail: lag + @sheets[sheet].length }
     layers.push(layer)
     length = max(length, layer.tail)
     slack = min(slack, @sheets[sheet].slack)
     lag += faults.take_double_feed(sheet) else break
   }
-
-  if layers.is_empty() { return }
 
   sheets = @trays[tray].split_off(stack.size - layers.size).reversed()
   @path.push(Feed { sheets, layers, ribbon: Ribbon(layout, tray, roller, length, slack) })
