@@ -52,6 +52,8 @@ pub type Ribbon {
 }
   // Paper is never squeezed or stretched by more than its slack, even in a jam.
   claim (@span.head - @span.tail - @length).abs() <= @slack
+  // Its route has all the tracks between its edges, and no others. Sensors and doors go by that.
+  claim @route.surrounds(@span) and @route.is_trimmed_to(@span)
 
 // Whether the grips are just the layout's rollers that lie between the paper's edges, in order.
 pub spec fn Ribbon.has_true_grips(self, layout: Layout) -> Bool {
@@ -78,9 +80,9 @@ spec fn is_on_leg(nip: Nip, leg: Leg, layout: Layout) -> Bool {
 
 // Paper that's still in a tray, with its head in the tray's pick roller.
 pub fn Ribbon.new(layout: Layout, tray: Int, roller: Int, length: Int, slack: Size) -> Ribbon {
-  claim if layout.is_sound() and layout.rollers[roller].kind is :pick(_) and length >= 0 {
-    result.has_true_grips(layout)
-  }
+  proved require layout.is_sound()
+
+  claim if layout.rollers[roller].kind is :pick(_) and length >= 0 { result.has_true_grips(layout) }
 
   Ribbon {
     length,

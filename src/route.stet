@@ -95,6 +95,12 @@ pub spec fn Route.surrounds(self, span: Span) -> Bool {
     and (@head_tray is not none or span.head < @extent().head)
 }
 
+// Whether there's no leg to spare beyond either edge.
+pub spec fn Route.is_trimmed_to(self, span: Span) -> Bool {
+  @legs.size == 1
+    or (span.tail <= @legs[0].start + @legs[0].length and @legs[@legs.size - 1].start <= span.head)
+}
+
 spec data Extent { tail: Int, head: Int }
 
 spec fn Route.extent(self) -> Extent {
@@ -179,6 +185,7 @@ fn exit(mechanism: Mechanism, track: Int, by_end: Bool) -> Beyond fails Obstacle
 // and not by the way that it came, which is how it gets into a turnover loop.
 pub fn Route.trim(edit self, span: Span) {
   claim if (old self).surrounds(span) { @surrounds(span) }
+  claim @is_trimmed_to(span)
   claim every leg in @legs { (old @legs).has(leg) }
   claim every leg in old @legs {
     if leg.meets(span) { @legs.has(leg) }

@@ -334,6 +334,8 @@ fn Stock.pile_up(edit self, now: Int) -> Bool {
 }
 
 fn Stock.pick(edit self, layout: Layout, edit faults: Faults, tray: Int, roller: Int) {
+  proved require layout.is_sound()
+
   stack = @trays[tray]
   top = stack.last() else return
   var layers = List<Layer>(), lag = 0, length = 0, slack = @sheets[top].slack
