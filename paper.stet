@@ -28,6 +28,8 @@ pub type Printer {
   claim @stock.trays.size == @mechanism.layout.tray_count
   // Paper that hasn't jammed is held by every roller that lies under it, and by no other.
   claim @stock.has_true_grips(@mechanism.layout)
+  // A double feed has no gap in it, so some sheet covers every spot between its two ends.
+  claim @stock.has_no_gaps(@faults)
   // Paper that touches a jam is part of it.
   claim @stock.is_clear_of_jams()
 

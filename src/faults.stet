@@ -18,7 +18,7 @@ pub type Faults {
   // The slips for each sheet and roller, which happen one after another. No queue is empty.
   slips: Map<(Int, Int), Deque<Slip>> = Map(),
   // For each sheet that will drag another with it, how far behind that one will be.
-  double_feeds: Map<Int, Int> = Map(),
+  pub readonly double_feeds: Map<Int, Int> = Map(),
 }
 
 pub fn Faults.new() -> Faults { Faults {} }

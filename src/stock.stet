@@ -102,6 +102,16 @@ pub spec fn Stock.is_clear_of_jams(self) -> Bool {
   }
 }
 
+// Whether each dragged sheet begins under the one before, in the path and in the feeds to come.
+pub spec fn Stock.has_no_gaps(self, faults: Faults) -> Bool {
+  (every sheet, lag in faults.double_feeds { 0 <= lag < (@sheets.get(sheet)?.length else 0) })
+    and every feed in @path { is_unbroken(feed.layers) }
+}
+
+spec fn is_unbroken(layers: [Layer]) -> Bool {
+  every i in 1..layers.size { layers[i - 1].head <= layers[i].head < layers[i - 1].tail }
+}
+
 // A sheet that's in the path or a tray has been loaded, and it isn't in both.
 proof fn has_one_place(stock: Stock, sheet: Int) {
   spec is_in_path = stock.path.any(feed => feed.sheets.has(sheet))
@@ -230,6 +240,7 @@ pub fn Stock.tick(edit self, mechanism: Mechanism, edit faults: Faults, now: Int
   claim @is_clear_of_jams()
 
   claim if (old self).has_true_grips(mechanism.layout) { @has_true_grips(mechanism.layout) }
+  claim if (old self).has_no_gaps(old faults) { @has_no_gaps(faults) }
 
   // All other paper is moved once, by the motors' speeds.
   claim every was in old @path {
@@ -336,6 +347,8 @@ fn Stock.pile_up(edit self, now: Int) -> Bool {
 fn Stock.pick(edit self, layout: Layout, edit faults: Faults, tray: Int, roller: Int) {
   proved require layout.is_sound()
 
+  claim if (old self).has_no_gaps(old faults) { @has_no_gaps(faults) }
+
   stack = @trays[tray]
   top = stack.last() else return
   var layers = List<Layer>(), lag = 0, length = 0, slack = @sheets[top].slack
@@ -346,6 +359,12 @@ fn Stock.pick(edit self, layout: Layout, edit faults: Faults, tray: Int, roller:
       or stack[left..].any(at => @sheets.get(at)?.slack == slack)
     invariant every i, earlier in layers {
       @sheets.get(stack[stack.size - 1 - i]) is some(found) and found.fits(earlier, length, slack)
+    }
+
+    invariant if @has_no_gaps(old faults) {
+      @has_no_gaps(faults)
+        and is_unbroken(layers)
+        and if layers.last() is some(above) { above.head <= lag < above.tail }
     }
 
     layer = Layer { head: lag, tail: lag + @sheets[sheet].length }
