@@ -76,6 +76,42 @@ test "a flawed sensor or motor is named" {
     == "motor 0 has a negative acceleration or swing time"
 }
 
+test "the largest counts and the longest track are accepted" {
+  var layout = Layout { ..sound(), tray_count: max_count, door_count: max_count }
+  layout.tracks[0].length = max_length
+  expect complaint(layout) == "none"
+}
+
+// A number that got through would later be used as an index, and abort the caller.
+test "a way is accepted just if what it leads to exists, wherever it is" {
+  n = each(-1..=2)
+  (way, count) = each((Way.into(n), 1), (Way.back_into(n), 1), (Way.tray(n), 2), (Way.gate(n), 1))
+  place = each(0..4)
+  var layout = sound()
+  match place {
+    0 => layout.tracks[0].ahead = way
+    1 => layout.tracks[0].behind = way
+    2 => layout.gates[0].off = way
+    else => layout.gates[0].on = way
+  }
+
+  is_gate_to_gate = place >= 2 and way is :gate(_)
+  expect (complaint(layout) == "none") == (0 <= n < count and not is_gate_to_gate)
+}
+
+test "no part may name another by a negative number" {
+  var layout = sound()
+  flaw = each(Flaw.no_such_door, Flaw.no_such_motor, Flaw.no_such_tray, Flaw.off_track)
+  match flaw {
+    :no_such_door => layout.tracks[0].door = -1
+    :no_such_motor => layout.rollers[0].motor = -1
+    :no_such_tray => layout.rollers[0].kind = :pick(-1)
+    else => layout.rollers[0].track = -1
+  }
+
+  expect complaint(layout).ends_with(flaw.words)
+}
+
 test "any description can be checked without a panic" (layout: Layout) {
   expect not complaint(layout).is_empty()
 }

@@ -96,6 +96,17 @@ test "a slip ends when its sheet leaves the roller, though the one that it drags
   expect printer.jams() == [] and sheets_in(printer, 1) == [0, 1]
 }
 
+test "if both sheets in a roller slip, the worse counts" {
+  var printer = office(2)
+  printer.inject_double_feed(0, 0)
+  for sheet, percent in each([50, 10], [10, 50]) {
+    printer.inject_slip(Slip { sheet, roller: 0, percent, duration: 400 })
+  }
+
+  printer.set_motor(pick_motor, 100)
+  expect times(printer.advance(20_000), feed_sensor) == [1200 + 200, 4171 + 200]
+}
+
 test "sheets from two trays that overlap where their tracks merge give one signal" {
   // A second tray, whose track is as long as the first's, and whose rollers share one motor.
   var layout = office_layout()

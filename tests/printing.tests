@@ -63,6 +63,28 @@ test "a sheet that goes round the loop, is picked again and goes round again lan
   }
 }
 
+test "a sheet that backs out falls into a tray only if more than half of it is over the tray" {
+  // The head leaves the spur's roller in a step of 0.1 mm, and the sheet is twice 148.5 mm long.
+  at = each(148_500, 148_600)
+  var layout = office_layout()
+  layout.tracks[3].behind = :tray(1)
+  layout.rollers[5].at = at
+  var printer = Printer(layout)
+  _ = printer.load(0, 1, a4)
+  for motor in [main_motor, print_motor, spur_motor] { printer.set_motor(motor, 100) }
+  printer.set_gate(0, true)
+  pick(edit printer)
+  _ = printer.advance(6571)
+
+  printer.set_motor(spur_motor, -100)
+  _ = printer.advance(5000)
+  if at == 148_500 {
+    expect printer.stack(1) == [StackedSheet { sheet: 0, is_turned_over: false }]
+  } else {
+    expect printer.jams() is [Jam { cause: :stranded, .. }]
+  }
+}
+
 test "a passing sheet is pulled through another tray's pick roller" {
   var layout = office_layout()
   layout.tray_count = 3
