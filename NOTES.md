@@ -5,6 +5,13 @@
   stretched sheet can spring out of a roller in the same millisecond that this pulls it through a
   one-way roller, and so leave no other pair. Here it still jams, by rule 2, and the pair is chosen
   from all the rollers that hold it. tests/blame.tests has such a case.
+- **Should a sheet go right up to the wall or the swinging gate that jams it?** Here it stays where
+  it was a millisecond before, which is up to 5 mm short at top speed. So a sensor in that gap is
+  never blocked, and the door of a track that begins in it isn't listed.
+- **Should a double feed that backs into a tray, without being turned over, swap its sheets?** Here
+  it does, since it lands tail first. The alternative is to swap them only when they're turned over.
+- **Should a swinging gate jam an edge that backs into it from beyond?** Here only a way that names
+  the gate does, so an edge that comes by `back_into` passes it.
 
 ## What must always hold
 1. Every sheet is in exactly one tray, in the path or removed by hand.
@@ -21,6 +28,8 @@
 ## Other rules
 - One slack limits both pushing and pulling.
 - A jam doesn't stop the motors, since noticing it is the driver's job.
+- An open door doesn't stop the gates.
+- A sheet doesn't move in the millisecond in which it's crumpled or torn.
 - A slipping roller still holds the sheet, so a long slip makes it disagree with its neighbors and
   jam, and a short one only makes the sheet late.
 - A sheet that's longer than a ring of tracks can be in one roller twice. A slip then takes the same
@@ -42,5 +51,6 @@
   second such landing turns it back.
 - A jam spreads along a row of overlapping sheets within its millisecond, and each names the one
   that stopped it. A sheet that's stopped by several at once names the one that was picked first.
+- Sheets that land in one tray in the same millisecond are stacked in the order of their picks.
 - Trays never fill up. A sheet that lands in a tray with a pick roller can be picked again.
 - A sheet's doors are those of the tracks that it lies on, so trays have none.
