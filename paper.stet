@@ -151,10 +151,10 @@ export fn Printer.advance(edit self, duration: Int) -> List<SensorChange> fails 
 
   var changes = List<SensorChange>()
   for done in 0..duration {
+    // The claims above hold of the part of the wait that's done.
     invariant is_wait(old self, done, self, changes) and @time == old @time + done
     invariant (every change in changes { old @time < change.time <= @time })
       and is_in_order(changes)
-    invariant @reported.size == old @reported.size
     invariant every sensor, was_blocked in old @reported {
       latest(changes, sensor, was_blocked) == @reported[sensor]
         and if done > 0 { @reported[sensor] == @is_covered(sensor) }

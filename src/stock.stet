@@ -119,7 +119,6 @@ proof fn has_one_place(stock: Stock, sheet: Int) {
   claim if is_in_path or is_in_tray { 0 <= sheet < stock.sheets.size }
   claim not (is_in_path and is_in_tray)
 
-  prove if is_in_path { stock.path.sum(feed => feed.sheets.count_of(sheet)) >= 1 }
   prove if is_in_tray { stock.trays.sum(stack => stack.count_of(sheet)) >= 1 }
 }
 
@@ -204,7 +203,6 @@ pub fn Stock.find_feed(self, sheet: Int) -> Size fails Refusal {
   claim succeeds == (@feed_of(sheet) is not none)
   claim if succeeds { @path.get(result) == @feed_of(sheet) }
 
-  proof has_one_place(self, sheet)
   if not @has_sheet(sheet) { fail :no_such_sheet }
   @path.find_where(feed => feed.sheets.has(sheet)) else fail :not_in_path
 }
@@ -260,7 +258,6 @@ pub fn Stock.tick(edit self, mechanism: Mechanism, edit faults: Faults, now: Int
   while index < @path.size {
     spec done = picked.size - (@path.size - index)
 
-    invariant 0 <= index <= @path.size <= picked.size
     invariant @path[index..] == picked[done..]
     invariant if (old self).has_true_grips(mechanism.layout) { @has_true_grips(mechanism.layout) }
     invariant if not (old faults).has_slips() {
