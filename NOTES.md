@@ -1,17 +1,11 @@
 # Notes
 
 ## Open questions
-- **Which rollers should a jam name if every pair that's beyond the slack has a coasting roller?** A
-  stretched sheet can spring out of a roller in the same millisecond that this pulls it through a
-  one-way roller, and so leave no other pair. Here it still jams, by rule 2, and the pair is chosen
-  from all the rollers that hold it. tests/blame.tests has such a case.
 - **Should a sheet go right up to the wall or the swinging gate that jams it?** Here it stays where
   it was a millisecond before, which is up to 5 mm short at top speed. So a sensor in that gap is
   never blocked, and the door of a track that begins in it isn't listed.
 - **Should a double feed that backs into a tray, without being turned over, swap its sheets?** Here
   it does, since it lands tail first. The alternative is to swap them only when they're turned over.
-- **Should a swinging gate jam an edge that backs into it from beyond?** Here only a way that names
-  the gate does, so an edge that comes by `back_into` passes it.
 
 ## What must always hold
 1. Every sheet is in exactly one tray, in the path or removed by hand.
@@ -23,7 +17,8 @@
    remove it. Any sheet that touches it is jammed too.
 6. A command that's refused changes nothing.
 7. The two rollers that a jam names hold the sheet and disagree by more than its slack. Neither is
-   coasting, except as in the open question. README.md says how they're chosen.
+   coasting, unless every pair beyond the slack has a coasting roller. The sheet then still jams,
+   and the pair is chosen from all the rollers that hold it. README.md says how.
 
 ## Other rules
 - One slack limits both pushing and pulling.
