@@ -442,11 +442,18 @@ fn Stock.land(edit self, index: Int, landing: Landing) {
 
   claim @path == (old @path).without(index)
 
-  // The sheets go on top of the stack, with the one that led lowest.
+  // The sheets go on top of the stack, with the first that was picked lowest unless they're turned.
   claim @trays == (old @trays).with_item_at(
     landing.tray,
-    (old @trays)[landing.tray] + if landing.is_head_first { landed } else { landed.reversed() },
+    (old @trays)[landing.tray] + if landing.is_turned_over { landed.reversed() } else { landed },
   )
+
+  // No sheet passes through another. It only changes sides with them if it now faces the other way.
+  claim every i, sheet in landed {
+    has_turned = @sheets[sheet].is_turned_over != (old @sheets)[sheet].is_turned_over
+    below = if has_turned { landed.size - 1 - i } else { i }
+    @trays[landing.tray].get((old @trays)[landing.tray].size + below) == sheet
+  }
 
   // A second turn undoes the first, and no other sheet is touched.
   claim every sheet, was in old @sheets {

@@ -97,7 +97,10 @@ pub type Event =
   | piled_up
   | landed_head_first
   | landed_tail_first
+  | landed_together_head_first
   | landed_together_tail_first
+  | turned_together_head_first
+  | turned_together_tail_first
   | turned_over_again
 
 table event_of(cause: Cause) -> Event {
@@ -107,6 +110,13 @@ table event_of(cause: Cause) -> Event {
   :hit_gate(_) => :hit_gate
   :stranded    => :stranded
   :piled_up(_) => :piled_up
+}
+
+table landing_together(reached: Int, facing: Int) -> Event {
+  1 | 1 => :landed_together_head_first
+  _ | 1 => :landed_together_tail_first
+  1 | _ => :turned_together_head_first
+  _ | _ => :turned_together_tail_first
 }
 
 pub type Model {
@@ -248,14 +258,14 @@ fn Model.run(edit self, take strip: Strip) {
   if strip.jam is none and strip.points.all(point => point.roller is none) {
     middle = strip.point_at((strip.tail() + strip.head()) / 2)
     if middle.spot is :over_tray(tray) {
-      for sheet in if middle.reached > 0 { strip.sheets } else { strip.sheets.reversed() } {
+      for sheet in if middle.facing < 0 { strip.sheets.reversed() } else { strip.sheets } {
         @trays[tray].push(sheet)
         if middle.facing < 0 { @turns[sheet] += 1 }
         if @turns[sheet] > 1 { @events.add(:turned_over_again) }
       }
 
       @events.add(if middle.reached > 0 { :landed_head_first } else { :landed_tail_first })
-      if middle.reached < 0 and strip.sheets.size > 1 { @events.add(:landed_together_tail_first) }
+      if strip.sheets.size > 1 { @events.add(landing_together(middle.reached, middle.facing)) }
       return
     }
 

@@ -149,7 +149,7 @@ fn run_tangle(seed: u32) -> Twins {
 
 test "any path does as the model does, whatever the commands" (seed: u32) { _ = run_tangle(seed) }
 
-// Few sheets get far in a tangle. So the rest is a duplex printer, and a careless driver for it.
+// Few sheets get far in a tangle. So here is a duplex printer, and a careless driver for it.
 // Track 5 feeds the output tray's sheets in again.
 //
 //   tray 0 -> 0 -> 1 -> gate -> 2 -> tray 1 -> 5 -> 1
@@ -233,12 +233,58 @@ fn run_duplexer(seed: u32) -> Twins {
 
 test "a duplex printer does as the model does" (seed: u32) { _ = run_duplexer(seed) }
 
+// Paper is fed onto a siding by either end, and then goes on or backs out. It lands in the tray
+// that it came from, so it's picked again whichever way it faces.
+fn siding(edit rng: Rng, is_forward: Bool) -> Twins {
+  var layout = Layout {
+    tracks: [
+      Track { length: 10 * mm, ahead: if is_forward { :into(1) } else { :back_into(1) } },
+      Track { length: 120 * mm, ahead: :tray(0), behind: :tray(0) },
+    ],
+    rollers: [Roller { track: 0, at: 0, motor: 0, kind: :pick(0) }],
+    motors: List.filled(2, Motor {}),
+    tray_count: 1,
+  }
+
+  for at in 0..=120 * mm by 10 * mm { layout.rollers.push(Roller { track: 1, at, motor: 1 }) }
+
+  var twins = Twins(layout)
+  for _ in 0..4 { twins.load(edit rng, 0) }
+  twins
+}
+
+fn run_siding(seed: u32) -> Twins {
+  var rng = random.new(seed)
+  is_forward = rng.below(2) == 0
+  var twins = siding(edit rng, is_forward)
+  inward = if is_forward { 5000 } else { -5000 }
+  for _ in 0..6 {
+    for _ in 0..3 { twins.inject_double_feed(edit rng) }
+    twins.set_motor(0, 5000)
+    twins.set_motor(1, inward)
+    _ = twins.wait(3)
+    twins.set_motor(0, 0)
+    _ = twins.wait(22)
+
+    if rng.below(2) == 0 { twins.set_motor(1, -inward) }
+    _ = twins.wait(40)
+    twins.clear_jams(edit rng)
+  }
+
+  twins
+}
+
+test "paper that leaves a siding by either end does as the model does" (seed: u32) {
+  _ = run_siding(seed)
+}
+
 // The comparisons would pass without showing much if the paper always jammed at once.
 test "the drawn runs reach every kind of jam and of landing" {
   var seen = Set<Event>()
   for seed in 0..u32(40) {
     seen.add_all(run_tangle(seed).model.events)
     seen.add_all(run_duplexer(seed).model.events)
+    seen.add_all(run_siding(seed).model.events)
   }
 
   expect Event.all.filter(event => not seen.has(event)) == []
