@@ -4,8 +4,6 @@
 - **Should a sheet go right up to the wall or the swinging gate that jams it?** Here it stays where
   it was a millisecond before, which is up to 5 mm short at top speed. So a sensor in that gap is
   never blocked, and the door of a track that begins in it isn't listed.
-- **Should a double feed that backs into a tray, without being turned over, swap its sheets?** Here
-  it does, since it lands tail first. The alternative is to swap them only when they're turned over.
 
 ## What must always hold
 1. Every sheet is in exactly one tray, in the path or removed by hand.
@@ -19,6 +17,8 @@
 7. The two rollers that a jam names hold the sheet and disagree by more than its slack. Neither is
    coasting, unless every pair beyond the slack has a coasting roller. The sheet then still jams,
    and the pair is chosen from all the rollers that hold it. README.md says how.
+8. Sheets that cling together change places in a stack only when they're turned over. They're
+   stacked in the order of their pick, as single sheets are, unless that landing turns them.
 
 ## Other rules
 - One slack limits both pushing and pulling.
@@ -40,8 +40,8 @@
 - A bowed sheet's trailing edge stays against the roller that fed it out until the bow is taken up.
   A tight sheet's springs forward. Two rollers that share a joint between tracks both hold an edge
   that rests there, and once both have fed it out, they let go of it together.
-- A double feed has the least slack of its sheets. If it lands tail first, its sheets are stacked in
-  the opposite order. Injecting a second one for the same sheet replaces the first.
+- A double feed has the least slack of its sheets. Injecting a second one for the same sheet
+  replaces the first.
 - A sheet lands turned over if its head points toward the start of the track that it leaves by. A
   second such landing turns it back.
 - A jam spreads along a row of overlapping sheets within its millisecond, and each names the one

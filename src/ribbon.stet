@@ -37,7 +37,7 @@ pub type Cause =
   | piled_up(Int)
 
 // How a sheet falls into a tray.
-pub data Landing { tray: Int, is_head_first: Bool, is_turned_over: Bool }
+pub data Landing { tray: Int, is_turned_over: Bool }
 
 // One sheet's part of a ribbon, as how far along the paper its edges are from the ribbon's head.
 pub data Layer { head: Int, tail: Int }
@@ -348,7 +348,6 @@ fn Ribbon.landing(self) -> Landing? {
   leg = @route.legs[if is_head_first { @route.legs.size - 1 } else { 0 }]
   Landing {
     tray: tray else panic("a sheet only leaves its tracks to hang over a tray"),
-    is_head_first,
     // Paper that has been through a turnover loop lies with its head toward its track's start.
     is_turned_over: not leg.is_forward,
   }

@@ -36,7 +36,7 @@ test "paper is handed from roller to roller, and lands when its tail leaves the 
   var bench = Bench([120, 60, 190])
   expect bench.run([100, 100, 100, 100], 2900) is none
   expect bench.ribbon.span == Span { tail: 190_000, head: 290_000 }
-  expect bench.run([], 1) == Landing { tray: 1, is_head_first: true, is_turned_over: false }
+  expect bench.run([], 1) == Landing { tray: 1, is_turned_over: false }
 }
 
 test "a stopped roller holds the head while the tail goes on, until the slack is used up" {
@@ -85,8 +85,7 @@ test "paper that's too short for the next roller is stranded" {
 test "loose paper falls into a tray only if more than half of it is over the tray" {
   var short = Bench([60, 149]), long = Bench([60, 150])
   expect short.run([100, 100, 100], 9999) fails :stranded
-  expect long.run([100, 100, 100], 9999)
-    == Landing { tray: 1, is_head_first: true, is_turned_over: false }
+  expect long.run([100, 100, 100], 9999) == Landing { tray: 1, is_turned_over: false }
 }
 
 test "paper stops short of a wall" {

@@ -464,7 +464,7 @@ fn Stock.land(edit self, index: Int, landing: Landing) {
   feed = @path.remove(index)
   prove every sheet: Int { landed.count_of(sheet) <= 1 }
   @trays[landing.tray].extend(
-    if landing.is_head_first { feed.sheets } else { feed.sheets.reversed() }
+    if landing.is_turned_over { feed.sheets.reversed() } else { feed.sheets }
   )
   if landing.is_turned_over {
     for done, sheet in feed.sheets {
