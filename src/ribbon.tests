@@ -88,8 +88,8 @@ test "loose paper falls into a tray only if more than half of it is over the tra
   expect long.run([100, 100, 100], 9999) == Landing { tray: 1, is_turned_over: false }
 }
 
-test "paper stops short of a wall" {
+test "paper goes right up to a wall" {
   var bench = Bench([60, 120], ahead: :wall)
   expect bench.run([100, 100, 100], 9999) fails :hit_wall(0)
-  expect bench.ribbon.span.head == 199_900
+  expect bench.ribbon.span.head == 200_000
 }

@@ -130,7 +130,7 @@ test "doors are listed in order and once each, whichever way the sheet lies" {
   for motor in [main_motor, print_motor] { printer.set_motor(motor, 100) }
   pick(edit printer)
   _ = printer.advance(10_000)
-  expect printer.locate(0) == :in_path(Edges { head: on(2, 99_900), tail: on(0, 49_900) })
+  expect printer.locate(0) == :in_path(Edges { head: on(2, 100 * mm), tail: on(0, 50 * mm) })
   expect printer.doors_over(0) == [1, 3] and printer.doors_to_open() == [1, 3]
 }
 
