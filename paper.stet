@@ -30,6 +30,8 @@ pub type Printer {
   claim @stock.has_true_grips(@mechanism.layout)
   // A double feed has no gap in it, so some sheet covers every spot between its two ends.
   claim @stock.has_no_gaps(@faults)
+  // Paper that has hit a wall or a gate has an edge right at it, and none past it.
+  claim @stock.has_jams_in_place(@mechanism.layout)
   // Paper that touches a jam is part of it.
   claim @stock.is_clear_of_jams()
 

@@ -134,6 +134,45 @@ pub spec fn Ribbon.follows(self, was: Ribbon, mechanism: Mechanism, losses: Loss
   }
 }
 
+// Whether paper that has hit a wall or a gate has an edge right at it, and none past it. With any
+// other cause, or with no jam, both edges have somewhere to go.
+pub spec fn Ribbon.lies_right_for(self, cause: Cause?, layout: Layout) -> Bool {
+  opaque
+
+  @route.is_on(layout) and match cause {
+    some(:hit_wall(track)) => @route.is_against(:wall(track), @span, layout)
+    some(:hit_gate(gate)) => @route.is_against(:gate(gate), @span, layout)
+    else => @route.surrounds(@span)
+  }
+}
+
+// Whether an edge that has met something was going at least that far, and one that hasn't has gone
+// the same share of its own way.
+spec fn Ribbon.is_cut_short(self, from: Span, to: Span) -> Bool {
+  opaque
+
+  (tail_gone, tail_way) = (from.tail - @span.tail, from.tail - to.tail)
+  (head_gone, head_way) = (@span.head - from.head, to.head - from.head)
+  is_tail_right = if @route.passes_tail(@span) {
+    is_share(tail_gone, tail_way, head_gone, head_way)
+  } else {
+    0 < tail_gone <= tail_way
+  }
+
+  is_tail_right
+    and if @route.passes_head(@span) {
+      is_share(head_gone, head_way, tail_gone, tail_way)
+    } else {
+      0 < head_gone <= head_way
+    }
+}
+
+// Whether `gone` is to `way` as `part` is to `whole`, when it's rounded toward 0.
+spec fn is_share(gone: Int, way: Int, part: Int, whole: Int) -> Bool {
+  min(0, way) <= gone <= max(0, way)
+    and gone.abs() * whole <= way.abs() * part < (gone.abs() + 1) * whole
+}
+
 // Moves the paper for a millisecond, and returns its landing if it has left the path. After a
 // landing or a jam it can't be moved again.
 pub fn Ribbon.advance(edit self, mechanism: Mechanism, losses: Losses) -> Landing? fails Cause {
@@ -147,6 +186,17 @@ pub fn Ribbon.advance(edit self, mechanism: Mechanism, losses: Losses) -> Landin
   claim if succeeds and (old self).has_true_grips(mechanism.layout) {
     @grips.is_empty() or places_edges(@grips, @span, @length)
   }
+
+  // An edge goes right up to what it hits, and the other keeps pace. Damaged paper doesn't move.
+  claim if fails cause and (old self).has_true_grips(mechanism.layout) {
+    @lies_right_for(cause, mechanism.layout)
+  }
+
+  claim if fails :hit_wall(_) | :hit_gate(_) and (old self).has_true_grips(mechanism.layout) {
+    not @grips.is_empty() and @is_cut_short(old @span, span_of(@grips, @length))
+  }
+
+  claim if fails :crumpled(_) | :torn(_) { @span == old @span }
 
   // Paper only escapes damage while all the rollers on it agree to within its slack.
   claim if succeeds or fails :hit_wall(_) | :hit_gate(_) | :stranded {
@@ -235,6 +285,10 @@ fn Ribbon.move_to(edit self, mechanism: Mechanism, span: Span) fails Cause {
   claim @grips == old @grips
   claim if succeeds { @span == span }
   claim if succeeds and was_whole { @route.is_on(layout) and @route.surrounds(span) }
+
+  claim if fails cause and was_whole {
+    @lies_right_for(cause, layout) and @is_cut_short(old @span, span)
+  }
 
   // Where the paper lay before and still lies, it's on the same rollers.
   claim every nip: Nip {

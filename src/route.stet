@@ -89,10 +89,50 @@ pub spec fn Route.is_on(self, layout: Layout) -> Bool {
   }
 }
 
-// Whether the route goes on past each edge, by a track or a tray.
-pub spec fn Route.surrounds(self, span: Span) -> Bool {
-  (@tail_tray is not none or @extent().tail < span.tail)
-    and (@head_tray is not none or span.head < @extent().head)
+// Whether the route goes on past an edge, by a track or a tray.
+pub spec fn Route.passes_tail(self, span: Span) -> Bool {
+  @tail_tray is not none or @extent().tail < span.tail
+}
+
+pub spec fn Route.passes_head(self, span: Span) -> Bool {
+  @head_tray is not none or span.head < @extent().head
+}
+
+pub spec fn Route.surrounds(self, span: Span) -> Bool { @passes_tail(span) and @passes_head(span) }
+
+// Whether the route ends right at an edge, and the layout has this obstacle there. If it ends at
+// both, that's what the head has met, and the tail has met something too.
+pub spec fn Route.is_against(self, obstacle: Obstacle, span: Span, layout: Layout) -> Bool {
+  is_at_tail = @tail_tray is none and span.tail == @extent().tail
+  is_at_head = @head_tray is none and span.head == @extent().head
+  if @passes_head(span) { return is_at_tail and @has_at_tail(obstacle, layout) }
+
+  is_at_head
+    and @has_at_head(obstacle, layout)
+    and (@passes_tail(span) or (is_at_tail and any other: Obstacle { @has_at_tail(other, layout) }))
+}
+
+spec fn Route.has_at_head(self, obstacle: Obstacle, layout: Layout) -> Bool {
+  last = @legs[@legs.size - 1]
+  obstacle.is_at(layout, last.track, by_end: last.is_forward)
+}
+
+spec fn Route.has_at_tail(self, obstacle: Obstacle, layout: Layout) -> Bool {
+  obstacle.is_at(layout, @legs[0].track, by_end: not @legs[0].is_forward)
+}
+
+// Whether this is at an end of a track. A wall may be one that a gate there leads to.
+spec fn Obstacle.is_at(self, layout: Layout, track: Int, by_end: Bool) -> Bool {
+  found = layout.tracks.get(track) else return false
+  way = if by_end { found.ahead } else { found.behind }
+  match self {
+    :gate(gate) => way == :gate(gate)
+    :wall(named) => named == track
+      and (way is :wall
+        or (way is :gate(gate)
+          and layout.gates.get(gate) is some(flap)
+          and (flap.off is :wall or flap.on is :wall)))
+  }
 }
 
 // Whether there's no leg to spare beyond either edge.

@@ -95,6 +95,12 @@ pub spec fn Stock.has_true_grips(self, layout: Layout) -> Bool {
   every feed in @path { feed.jam is not none or feed.ribbon.has_true_grips(layout) }
 }
 
+pub spec fn Stock.has_jams_in_place(self, layout: Layout) -> Bool {
+  every feed in @path {
+    if feed.jam is some(jam) { feed.ribbon.lies_right_for(jam.cause, layout) }
+  }
+}
+
 // Whether the paper that can still move touches none that has jammed.
 pub spec fn Stock.is_clear_of_jams(self) -> Bool {
   every feed in @path {
@@ -240,6 +246,10 @@ pub fn Stock.tick(edit self, mechanism: Mechanism, edit faults: Faults, now: Int
   claim if (old self).has_true_grips(mechanism.layout) { @has_true_grips(mechanism.layout) }
   claim if (old self).has_no_gaps(old faults) { @has_no_gaps(faults) }
 
+  spec was_in_place =
+    (old self).has_true_grips(mechanism.layout) and (old self).has_jams_in_place(mechanism.layout)
+  claim if was_in_place { @has_jams_in_place(mechanism.layout) }
+
   // All other paper is moved once, by the motors' speeds.
   claim every was in old @path {
     if not (old faults).has_slips() { has_run(was, @path, @trays, mechanism) }
@@ -260,6 +270,7 @@ pub fn Stock.tick(edit self, mechanism: Mechanism, edit faults: Faults, now: Int
 
     invariant @path[index..] == picked[done..]
     invariant if (old self).has_true_grips(mechanism.layout) { @has_true_grips(mechanism.layout) }
+    invariant if was_in_place { @has_jams_in_place(mechanism.layout) }
     invariant if not (old faults).has_slips() {
       not faults.has_slips()
         and every was in picked[..done] { has_run(was, @path[..index], @trays, mechanism) }
@@ -395,6 +406,10 @@ fn Feed.advance(edit self, mechanism: Mechanism, edit faults: Faults, now: Int) 
   claim if old @jam is not none { self == old self and result is none }
   claim if @jam is none and (old @ribbon).has_true_grips(mechanism.layout) {
     @ribbon.has_true_grips(mechanism.layout)
+  }
+
+  claim if old @jam is none and (old @ribbon).has_true_grips(mechanism.layout) {
+    if @jam is some(jam) { @ribbon.lies_right_for(jam.cause, mechanism.layout) }
   }
 
   claim if old @jam is none { @ribbon.bears_out(@jam?.cause) }

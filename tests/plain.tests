@@ -1,7 +1,7 @@
 // A slow, plain model of the whole printer, which uses the library's types and none of its code.
 // It keeps paper as a row of points, half a millimeter apart, that each know where they are. So
 // whatever lies under a sheet is found by looking at its points, and no roller can be missed. Every
-// length and speed has to be a whole number of steps.
+// length and speed has to be a whole number of steps. Only a jam leaves an edge between two.
 
 import /paper { SensorChange }
 import /src/faults { Slip }
@@ -93,6 +93,10 @@ pub type Event =
   | torn
   | hit_wall
   | hit_gate
+  | hit_by_tail
+  | hit_by_both
+  | tail_stopped_between_steps
+  | head_stopped_between_steps
   | stranded
   | piled_up
   | landed_head_first
@@ -299,9 +303,52 @@ fn Model.move_paper(edit self, edit strip: Strip) fails Cause {
     point.moved = same.moved
   }
 
-  points = @grown(points, head, 1, head)
-  points = @grown(points.reversed(), tail, -1, tail + length).reversed()
-  strip.points = points.filter(point => tail <= point.position <= head)
+  at_head = @grow(edit points, head, 1, head)
+  points.reverse()
+  at_tail = @grow(edit points, tail, -1, tail + length)
+  points.reverse()
+
+  // The points now end at anything that's in the way.
+  (first, last) = (points[0].position, points[points.size - 1].position)
+  (tail_was, head_was) = (strip.tail(), strip.head())
+  (tail_stop, head_stop) = match (at_tail, at_head) {
+    (none, none) => (tail, head)
+    (none, some(_)) => (crept(tail_was, tail, last - head_was, head - head_was), last)
+    (some(_), none) => (first, crept(head_was, head, tail_was - first, tail_was - tail))
+    (some(_), some(_)) => (first, last)
+  }
+
+  strip.points = points
+  strip.cut_to(tail_stop, head_stop)
+  if at_tail is not none {
+    @events.add(if at_head is none { :hit_by_tail } else { :hit_by_both })
+  }
+
+  if tail_stop % step != 0 { @events.add(:tail_stopped_between_steps) }
+  if head_stop % step != 0 { @events.add(:head_stopped_between_steps) }
+  if (at_head else at_tail) is some(cause) { fail cause }
+}
+
+// Moves an edge a micrometer at a time, while it has gone no greater a share of its way than the
+// other edge's `gone` is of `whole`.
+fn crept(from: Int, to: Int, gone: Int, whole: Int) -> Int {
+  var distance = 0
+  while (distance + 1) * whole <= (to - from).abs() * gone { distance += 1 }
+  from + (to - from).sign() * distance
+}
+
+// Drops the points beyond the edges. An edge that's between two gets a point of its own.
+fn Strip.cut_to(edit self, tail: Int, head: Int) {
+  var points = @points.filter(point => tail <= point.position <= head)
+  if tail % step != 0 {
+    points.insert(0, Point { ..@point_at(tail), position: tail, roller: none })
+  }
+
+  if head % step != 0 {
+    points.push(Point { ..@point_at(head), position: head, roller: none })
+  }
+
+  @points = points
 }
 
 // Turns the rollers, and then lets them pull the paper through any one-way rollers.
@@ -365,16 +412,16 @@ fn still_held(take held: List<Point>, edge: Int, inward: Int, at_rest: Int) -> L
   held
 }
 
-// Adds points after the last, as far as an edge. A new roller takes the edge as it finds it.
-fn Model.grown(self, take points: List<Point>, edge: Int, outward: Int, moved: Int) -> List<Point>
-    fails Cause {
+// Adds points after the last, as far as an edge, and returns what stops that if anything does. A
+// new roller takes the edge as it finds it.
+fn Model.grow(self, edit points: List<Point>, edge: Int, outward: Int, moved: Int) -> Cause? {
   while (edge - points[points.size - 1].position) * outward >= 0 {
-    next = @beyond(points[points.size - 1], outward)
+    next = @beyond(points[points.size - 1], outward) catch cause { return cause }
     if (next.position - edge) * outward > 0 { break }
     points.push(Point { ..next, reached: outward, moved })
   }
 
-  points
+  none
 }
 
 fn Model.beyond(self, point: Point, outward: Int) -> Point fails Cause {

@@ -3,7 +3,7 @@
 import random { Rng }
 import /paper { Printer, SensorChange }
 import /src/faults { Slip }
-import /src/layout { Gate, Layout, Motor, Roller, RollerKind, Sensor, Track }
+import /src/layout { Gate, Layout, Motor, Roller, RollerKind, Sensor, Track, Way }
 import /src/stock { Paper }
 import ./drawn { draw_layout }
 import ./office { mm }
@@ -15,7 +15,10 @@ fn Twins.new(layout: Layout) -> Twins { Twins { printer: Printer(layout), model:
 
 fn Twins.load(edit self, edit rng: Rng, tray: Int) {
   length = 20 * mm + rng.below(50) * step
-  paper = Paper { length, slack: [0, 3 * mm, length / 2][rng.below(3)] }
+  @load_paper(tray, Paper { length, slack: [0, 3 * mm, length / 2][rng.below(3)] })
+}
+
+fn Twins.load_paper(edit self, tray: Int, paper: Paper) {
   expect @printer.load(tray, 1, paper) == @model.papers.size
   @model.load(tray, paper)
 }
@@ -278,6 +281,62 @@ test "paper that leaves a siding by either end does as the model does" (seed: u3
   _ = run_siding(seed)
 }
 
+// A sheet of 30 mm only just fits on track 1, and each of its edges has a motor of its own. Beyond
+// each end is a wall or a gate, perhaps after a stub of track. Every step has a sensor.
+fn cell(edit rng: Rng, is_forward: Bool) -> Twins {
+  ends =
+    List.filled_by(4, i => [Way.wall, :gate(0), :into(2 + i)][rng.below(if i < 2 { 3 } else { 2 })])
+  var layout = Layout {
+    tracks: [
+      Track { length: 10 * mm, ahead: if is_forward { :into(1) } else { :back_into(1) } },
+      Track { length: 31 * mm + rng.below(6) * step, ahead: ends[0], behind: ends[1], door: 1 },
+      Track { length: mm + rng.below(3) * step, ahead: ends[2], door: 2 },
+      Track { length: mm + rng.below(3) * step, ahead: ends[3], door: 3 },
+    ],
+    rollers: [
+      Roller { track: 0, at: 0, motor: 0, kind: :pick(0) },
+      Roller { track: 1, at: 12 * mm, motor: 1 },
+      Roller { track: 1, at: 20 * mm, motor: 2 },
+    ],
+    motors: List.filled(3, Motor {}),
+    gates: [Gate { off: :tray(0), on: :wall, swing_time: rng.below(5) }],
+    tray_count: 1,
+    door_count: 4,
+  }
+
+  for track in 1..4 {
+    for at in 0..=layout.tracks[track].length by step { layout.sensors.push(Sensor { track, at }) }
+  }
+
+  var twins = Twins(layout)
+  twins.load_paper(0, Paper { length: 30 * mm, slack: 10 * mm })
+  twins
+}
+
+fn run_cell(seed: u32) -> Twins {
+  var rng = random.new(seed)
+  is_forward = rng.below(2) == 0
+  var twins = cell(edit rng, is_forward)
+  twins.set_motor(0, 4500)
+  for motor in [1, 2] {
+    twins.set_motor(motor, if is_forward { 4500 } else { -4500 })
+  }
+
+  _ = twins.wait(9)
+
+  for _ in 0..6 {
+    twins.set_gate(0, rng.below(2) == 0)
+    for motor in [1, 2] { twins.set_motor(motor, (rng.below(21) - 10) * step) }
+    _ = twins.wait(1)
+  }
+
+  twins
+}
+
+test "paper that's shaken between walls and gates does as the model does" (seed: u32) {
+  _ = run_cell(seed)
+}
+
 // The comparisons would pass without showing much if the paper always jammed at once.
 test "the drawn runs reach every kind of jam and of landing" {
   var seen = Set<Event>()
@@ -285,6 +344,7 @@ test "the drawn runs reach every kind of jam and of landing" {
     seen.add_all(run_tangle(seed).model.events)
     seen.add_all(run_duplexer(seed).model.events)
     seen.add_all(run_siding(seed).model.events)
+    seen.add_all(run_cell(seed).model.events)
   }
 
   expect Event.all.filter(event => not seen.has(event)) == []
