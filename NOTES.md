@@ -1,24 +1,21 @@
 # Notes
 
-## Open questions
-- **Should a sheet go right up to the wall or the swinging gate that jams it?** Here it stays where
-  it was a millisecond before, which is up to 5 mm short at top speed. So a sensor in that gap is
-  never blocked, and the door of a track that begins in it isn't listed.
-
 ## What must always hold
 1. Every sheet is in exactly one tray, in the path or removed by hand.
 2. Rollers that disagree beyond a sheet's slack jam it, and rollers that stay within it don't. Every
    roller that lies under the sheet counts.
-3. A sensor is blocked while any sheet covers it, so overlapping sheets give one unbroken signal.
+3. A sensor is blocked exactly while paper covers it, so overlapping sheets give one unbroken
+   signal.
 4. The same commands at the same times give the same jam, however the waits are divided up.
-5. A jammed sheet stays where it is until it's removed, and opening the listed doors is enough to
-   remove it. Any sheet that touches it is jammed too.
+5. A jammed sheet stays where it is until it's removed. The listed doors are just those over jammed
+   paper, and opening them is enough to remove it. Any sheet that touches it is jammed too.
 6. A command that's refused changes nothing.
 7. The two rollers that a jam names hold the sheet and disagree by more than its slack. Neither is
    coasting, unless every pair beyond the slack has a coasting roller. The sheet then still jams,
    and the pair is chosen from all the rollers that hold it. README.md says how.
 8. Sheets that cling together change places in a stack only when they're turned over. They're
    stacked in the order of their pick, as single sheets are, unless that landing turns them.
+9. A sheet that has hit a wall or a gate has an edge right at it, and none past it.
 
 ## Other rules
 - One slack limits both pushing and pulling.

@@ -27,9 +27,9 @@ pub type Cause =
   | crumpled(RollerPair)
   // Two rollers pulled it apart by more than its slack.
   | torn(RollerPair)
-  // It reached a wall at an end of this track.
+  // It reached a wall at an end of this track, and has an edge right at it.
   | hit_wall(Int)
-  // It reached this gate while that was swinging.
+  // It reached this gate while that was swinging, and has an edge right at it.
   | hit_gate(Int)
   // It left one roller without reaching another, and most of it wasn't over a tray.
   | stranded
@@ -47,13 +47,14 @@ pub type Ribbon {
   pub readonly slack: Size,
   pub readonly span: Span,
   pub readonly route: Route,
-  // Every roller that's on the paper. Only a ribbon that has jammed or landed can have none.
+  // Every roller that's on the paper, until it jams. Only a ribbon that has jammed or landed can
+  // have none.
   pub readonly grips: List<Grip>,
 }
   // Paper is never squeezed or stretched by more than its slack, even in a jam.
   claim (@span.head - @span.tail - @length).abs() <= @slack
   // Its route has all the tracks between its edges, and no others. Sensors and doors go by that.
-  claim @route.surrounds(@span) and @route.is_trimmed_to(@span)
+  claim @route.carries(@span) and @route.is_trimmed_to(@span)
 
 // Whether the grips are just the layout's rollers that lie between the paper's edges, in order.
 pub spec fn Ribbon.has_true_grips(self, layout: Layout) -> Bool {
@@ -276,7 +277,7 @@ fn damage(quarrel: Quarrel) -> Cause {
   if tail_side.tail > head_side.tail { :crumpled(pair) } else { :torn(pair) }
 }
 
-// If an edge would run into something, the paper stays where it was.
+// An edge that meets something goes right up to it. If both do, the jam names what the head met.
 fn Ribbon.move_to(edit self, mechanism: Mechanism, span: Span) fails Cause {
   proved require (span.head - span.tail - @length).abs() <= @slack
 
@@ -297,16 +298,44 @@ fn Ribbon.move_to(edit self, mechanism: Mechanism, span: Span) fails Cause {
     }
   }
 
-  @route.reach(mechanism, span) catch obstacle {
-    @route.trim(@span)
-    match obstacle {
-      :wall(track) => fail :hit_wall(track)
-      :gate(gate) => fail :hit_gate(gate)
-    }
+  at_head = @route.reach_head(mechanism, span)
+  at_tail = @route.reach_tail(mechanism, span)
+  stop = cut_short(@span, span, at_tail.map(_ => @route.start()), at_head.map(_ => @route.end()))
+  @route.trim(stop)
+  @span = stop
+  match at_head else at_tail {
+    some(:wall(track)) => fail :hit_wall(track)
+    some(:gate(gate)) => fail :hit_gate(gate)
+    none => {}
+  }
+}
+
+// Returns how far paper gets, given where each edge is stopped, if it is. If only one is, the other
+// goes the same share of its way, which is rounded toward where it was.
+fn cut_short(from: Span, to: Span, tail_stop: Int?, head_stop: Int?) -> Span {
+  proved require if tail_stop is some(tail) { to.tail <= tail <= from.tail }
+  proved require if head_stop is some(head) { from.head <= head <= to.head }
+
+  claim if tail_stop is none and head_stop is some(head) {
+    is_share(from.tail - result.tail, from.tail - to.tail, head - from.head, to.head - from.head)
   }
 
-  @route.trim(span)
-  @span = span
+  claim if head_stop is none and tail_stop is some(tail) {
+    is_share(result.head - from.head, to.head - from.head, from.tail - tail, from.tail - to.tail)
+  }
+
+  // So it's no more bowed or stretched than it was, or than it would have been.
+  spec before = from.head - from.tail
+  spec after = to.head - to.tail
+  claim min(before, after) <= result.head - result.tail <= max(before, after)
+
+  (tail_way, head_way) = (to.tail - from.tail, to.head - from.head)
+  match (tail_stop, head_stop) {
+    (none, none) => to
+    (none, some(head)) => Span { tail: from.tail + tail_way * (head - from.head) / head_way, head }
+    (some(tail), none) => Span { tail, head: from.head + head_way * (tail - from.tail) / tail_way }
+    (some(tail), some(head)) => Span { tail, head }
+  }
 }
 
 // Whether a roller has just been reached by an edge, and has taken that as it found it.

@@ -100,6 +100,12 @@ pub spec fn Route.passes_head(self, span: Span) -> Bool {
 
 pub spec fn Route.surrounds(self, span: Span) -> Bool { @passes_tail(span) and @passes_head(span) }
 
+// Whether neither edge is beyond the route.
+pub spec fn Route.carries(self, span: Span) -> Bool {
+  (@tail_tray is not none or @extent().tail <= span.tail)
+    and (@head_tray is not none or span.head <= @extent().head)
+}
+
 // Whether the route ends right at an edge, and the layout has this obstacle there. If it ends at
 // both, that's what the head has met, and the tail has met something too.
 pub spec fn Route.is_against(self, obstacle: Obstacle, span: Span, layout: Layout) -> Bool {
@@ -171,15 +177,19 @@ pub fn Route.new(layout: Layout, tray: Int, track: Int) -> Route {
 pub fn Route.start(self) -> Int { @legs[0].start }
 pub fn Route.end(self) -> Int { @legs[@legs.size - 1].end() }
 
-// Adds the tracks that the edges have reached, by the way that the gates are set now. A track
-// that's already under the sheet stays, so a gate can be moved for the next sheet.
-pub fn Route.reach(edit self, mechanism: Mechanism, span: Span) fails Obstacle {
-  claim if succeeds { @surrounds(span) }
-  claim if (old self).is_on(mechanism.layout) { @is_on(mechanism.layout) and @extends(old self) }
+// Adds the tracks that the head has reached, by the way that the gates are set now. A track that's
+// already under the sheet stays, so a gate can be moved for the next sheet. If the head meets
+// something, that's returned, and the route ends at it.
+pub fn Route.reach_head(edit self, mechanism: Mechanism, span: Span) -> Obstacle? {
+  claim (result is none) == @passes_head(span)
+  claim if result is some(met) { @has_at_head(met, mechanism.layout) }
+  claim @legs[0] == (old @legs)[0] and @tail_tray == old @tail_tray
+  claim @extends(old self) and if (old self).is_on(mechanism.layout) { @is_on(mechanism.layout) }
 
   while @head_tray is none and span.head >= @end() {
     last = @legs[@legs.size - 1]
     match exit(mechanism, last.track, by_end: last.is_forward) {
+      :obstacle(met) => return met
       :tray(tray) => @head_tray = tray
       :track(track, length, by_start) => {
         @legs.push(Leg { track, start: last.end(), length, is_forward: by_start })
@@ -187,9 +197,20 @@ pub fn Route.reach(edit self, mechanism: Mechanism, span: Span) fails Obstacle {
     }
   }
 
+  none
+}
+
+// The same for the tail.
+pub fn Route.reach_tail(edit self, mechanism: Mechanism, span: Span) -> Obstacle? {
+  claim (result is none) == @passes_tail(span)
+  claim if result is some(met) { @has_at_tail(met, mechanism.layout) }
+  claim @legs.last() == (old @legs).last() and @head_tray == old @head_tray
+  claim @extends(old self) and if (old self).is_on(mechanism.layout) { @is_on(mechanism.layout) }
+
   while @tail_tray is none and span.tail <= @start() {
     first = @legs[0]
     match exit(mechanism, first.track, by_end: not first.is_forward) {
+      :obstacle(met) => return met
       :tray(tray) => @tail_tray = tray
       :track(track, length, by_start) => {
         @legs.insert(0, Leg {
@@ -201,19 +222,23 @@ pub fn Route.reach(edit self, mechanism: Mechanism, span: Span) fails Obstacle {
       }
     }
   }
+
+  none
 }
 
 // What lies beyond an end of a track. Another track comes with its length, and whether it's entered
 // by its start.
-type Beyond = tray(Int) | track(Int, Int, Bool)
+type Beyond = obstacle(Obstacle) | tray(Int) | track(Int, Int, Bool)
 
-fn exit(mechanism: Mechanism, track: Int, by_end: Bool) -> Beyond fails Obstacle {
+fn exit(mechanism: Mechanism, track: Int, by_end: Bool) -> Beyond {
   tracks = mechanism.layout.tracks
   var way = if by_end { tracks[track].ahead } else { tracks[track].behind }
-  if way is :gate(gate) { way = mechanism.way_through(gate) else fail :gate(gate) }
+  if way is :gate(gate) {
+    way = mechanism.way_through(gate) else return :obstacle(:gate(gate))
+  }
 
   match way {
-    :wall => fail :wall(track)
+    :wall => :obstacle(:wall(track))
     :into(next) => :track(next, tracks[next].length, true)
     :back_into(next) => :track(next, tracks[next].length, false)
     :tray(tray) => :tray(tray)
@@ -224,7 +249,21 @@ fn exit(mechanism: Mechanism, track: Int, by_end: Bool) -> Beyond fails Obstacle
 // Forgets the tracks and trays that the sheet has left. If it reverses, it then goes by the layout,
 // and not by the way that it came, which is how it gets into a turnover loop.
 pub fn Route.trim(edit self, span: Span) {
-  claim if (old self).surrounds(span) { @surrounds(span) }
+  claim if (old self).carries(span) { @carries(span) }
+  claim if (old self).passes_tail(span) { @passes_tail(span) }
+  claim if (old self).passes_head(span) { @passes_head(span) }
+
+  // An end that an edge is at stays as it is.
+  spec first = (old @legs)[0]
+  spec last = (old @legs)[old @legs.size - 1]
+  claim if span.tail == first.start and first.length > 0 {
+    @legs[0] == first and @tail_tray == old @tail_tray
+  }
+
+  claim if span.head == last.start + last.length and last.length > 0 {
+    @legs.last() == last and @head_tray == old @head_tray
+  }
+
   claim @is_trimmed_to(span)
   claim every leg in @legs { (old @legs).has(leg) }
   claim every leg in old @legs {

@@ -17,8 +17,9 @@ fn bench() -> Mechanism {
 }
 
 fn Route.move_to(edit self, mechanism: Mechanism, tail: Int, head: Int) {
-  @reach(mechanism, Span { tail, head })
-  @trim(Span { tail, head })
+  span = Span { tail, head }
+  if (@reach_head(mechanism, span) else @reach_tail(mechanism, span)) is some(met) { fail met }
+  @trim(span)
 }
 
 fn Route.tracks(self) -> List<Int> { @legs.map(leg => leg.track) }

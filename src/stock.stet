@@ -270,6 +270,7 @@ pub fn Stock.tick(edit self, mechanism: Mechanism, edit faults: Faults, now: Int
 
     invariant @path[index..] == picked[done..]
     invariant if (old self).has_true_grips(mechanism.layout) { @has_true_grips(mechanism.layout) }
+    invariant if (old self).has_no_gaps(old faults) { @has_no_gaps(faults) }
     invariant if was_in_place { @has_jams_in_place(mechanism.layout) }
     invariant if not (old faults).has_slips() {
       not faults.has_slips()
@@ -294,6 +295,7 @@ pub fn Stock.tick(edit self, mechanism: Mechanism, edit faults: Faults, now: Int
   // Paper that piles up stops any that it touches in turn.
   spec moved = @path
   while @pile_up(now) {
+    invariant if was_in_place { @has_jams_in_place(mechanism.layout) }
     invariant @path.size == moved.size and every i, was in moved {
       @path[i] == was or (was.jam is none and @path[i] == Feed { ..was, jam: @path[i].jam })
     }
