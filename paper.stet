@@ -155,6 +155,8 @@ export fn Printer.advance(edit self, duration: Int) -> List<SensorChange> fails 
   for done in 0..duration {
     // The claims above hold of the part of the wait that's done.
     invariant is_wait(old self, done, self, changes) and @time == old @time + done
+
+    // Each millisecond's changes are later than all those before them.
     invariant (every change in changes { old @time < change.time <= @time })
       and is_in_order(changes)
     invariant every sensor, was_blocked in old @reported {
