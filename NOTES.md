@@ -2,13 +2,14 @@
 
 ## What must always hold
 1. Every sheet is in exactly one tray, in the path or removed by hand.
-2. Rollers that disagree beyond a sheet's slack jam it, and rollers that stay within it don't. Every
-   roller that lies under the sheet counts.
+2. Rollers that disagree beyond a sheet's slack jam it, and rollers that stay within it don't. The
+   rollers that hold a sheet are just those under it that aren't open, and all of them count.
 3. A sensor is blocked exactly while paper covers it, so overlapping sheets give one unbroken
    signal.
 4. The same commands at the same times give the same jam, however the waits are divided up.
-5. A jammed sheet stays where it is until it's removed. The listed doors are just those over jammed
-   paper, and opening them is enough to remove it. Any sheet that touches it is jammed too.
+5. A jammed sheet stays where it is, with the same jam, until it's removed, whatever the motors and
+   clutches do. The listed doors are just those over jammed paper, and opening them is enough to
+   remove it. Any sheet that touches it is jammed too.
 6. A command that's refused changes nothing.
 7. The two rollers that a jam names hold the sheet and disagree by more than its slack. Neither is
    coasting, unless every pair beyond the slack has a coasting roller. The sheet then still jams,
@@ -16,6 +17,10 @@
 8. Sheets that cling together change places in a stack only when they're turned over. They're
    stacked in the order of their pick, as single sheets are, unless that landing turns them.
 9. A sheet that has hit a wall or a gate has an edge right at it, and none past it.
+10. However long the run, a roller's total travel is within a micrometer of its ratio times its
+    motor's travel while engaged. A released roller drives nothing.
+11. Driver tests that leave out ratios and clutches build unchanged, and get the same answers. So a
+    new field or constant goes after the old ones, and a field that C leaves as zero is left out.
 
 ## Other rules
 - One slack limits both pushing and pulling.
@@ -37,6 +42,16 @@
 - A bowed sheet's trailing edge stays against the roller that fed it out until the bow is taken up.
   A tight sheet's springs forward. Two rollers that share a joint between tracks both hold an edge
   that rests there, and once both have fed it out, they let go of it together.
+- A bow springs out after the rollers have opened and closed. So a roller that closes in the same
+  millisecond can take the bow over from one that opens.
+- If all the rollers that hold a sheet open at once, it keeps its bow. When one closes on it again,
+  the head stays and the tail springs out.
+- An edge that springs out goes all the way, even through a stopped roller, unless it hits a wall or
+  a swinging gate. A tight sheet's edge springs back in the same way.
+- Of two rollers that share a joint, the one on the track nearer a sheet's head is toward the head.
+- A one-way or pick roller's total travel counts backward turns too, though they drive nothing.
+- A roller that's geared so low that it has no speed in some millisecond neither picks nor uses up a
+  slip in it.
 - A double feed has the least slack of its sheets. Injecting a second one for the same sheet
   replaces the first.
 - A sheet lands turned over if its head points toward the start of the track that it leaves by. A
