@@ -8,7 +8,7 @@ part src/waits
 
 import ./src/faults { Faults, Slip }
 import ./src/layout { BadLayout, Layout, max_count, max_length }
-import ./src/mechanism { Mechanism, max_speed }
+import ./src/mechanism { Mechanism, is_in_range }
 import ./src/refusal { Refusal }
 import ./src/stock { Jam, Paper, Place, StackedSheet, Stock, min_sheet_length }
 
@@ -74,10 +74,12 @@ export fn Printer.load(edit self, tray: Int, count: Int, paper: Paper) -> Int fa
   @stock.load(tray, count, paper)
 }
 
-// Tells a motor to run at a speed of up to `max_speed`, which is negative for reverse.
+// Tells a motor to run at a speed of up to `max_speed`, which is negative for reverse. It's refused
+// if a ratio would take any of the motor's rollers beyond `max_speed`.
 export fn Printer.set_motor(edit self, motor: Int, speed: Int) fails Refusal {
   claim if fails { identical(self, old self) }
-  claim succeeds == (0 <= motor < @mechanism.layout.motors.size and speed.abs() <= max_speed)
+  claim succeeds
+    == (0 <= motor < @mechanism.layout.motors.size and is_in_range(@mechanism.layout, motor, speed))
   claim if succeeds {
     @mechanism.wanted_speeds() == (old @mechanism).wanted_speeds().with_item_at(motor, speed)
   }

@@ -12,6 +12,12 @@ export const max_length = 100_000_000
 // from filling the caller's memory.
 export const max_count = 100_000
 
+// The ratio of a roller that turns just as its motor does. Ratios are in thousandths.
+export const direct_ratio = 1000
+
+// The highest ratio, in either direction.
+export const max_ratio = 10_000
+
 // Where an edge goes when it reaches an end of a track.
 pub type Way =
   // Nowhere, so the sheet jams.
@@ -45,7 +51,19 @@ pub type RollerKind =
   | pick(Int)
 
 // A pair of rollers that pinch the sheet. A positive speed moves it toward the track's end.
-pub data Roller { track: Int, at: Int, motor: Int, kind: RollerKind = :plain }
+pub data Roller {
+  track: Int,
+  at: Int,
+  motor: Int,
+  kind: RollerKind = :plain,
+  // Its speed, in thousandths of its motor's. A negative ratio turns it against the motor, and 0
+  // means `direct_ratio`.
+  ratio: Int = 0,
+}
+
+pub fn Roller.gearing(self) -> Int {
+  if @ratio == 0 { direct_ratio } else { @ratio }
+}
 
 pub data Sensor { track: Int, at: Int }
 
@@ -87,6 +105,7 @@ pub table Flaw      | words: Str {
   second_pick       | "picks from the same tray as another roller"
   gate_to_gate      | "leads straight to a gate"
   negative          | "has a negative acceleration or swing time"
+  bad_ratio         | "has a ratio that's out of range"
 }
 
 // Says which part of a layout is wrong, and how.
@@ -149,6 +168,7 @@ fn Layout.track_flaw(self, track: Track) -> Flaw? {
 fn Layout.roller_flaw(self, roller: Roller, earlier: [Roller]) -> Flaw? {
   if not @has_spot(roller.track, roller.at) { return :off_track }
   if not 0 <= roller.motor < @motors.size { return :no_such_motor }
+  if not -max_ratio <= roller.ratio <= max_ratio { return :bad_ratio }
   if earlier.any(other => other.track == roller.track and other.at == roller.at) {
     return :same_spot
   }

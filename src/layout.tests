@@ -47,6 +47,9 @@ test "a flawed roller is named" {
     (Roller { track: 2, at: 0, motor: 0 }, Flaw.off_track),
     (Roller { track: 0, at: 1001, motor: 0 }, Flaw.off_track),
     (Roller { track: 0, at: 5, motor: 1 }, Flaw.no_such_motor),
+    (Roller { track: 0, at: 5, motor: 0, ratio: 10_001 }, Flaw.bad_ratio),
+    (Roller { track: 0, at: 5, motor: 0, ratio: -10_001 }, Flaw.bad_ratio),
+    (Roller { track: 0, at: 5, motor: 0, ratio: Int.min_value() }, Flaw.bad_ratio),
     (Roller { track: 0, at: 1000, motor: 0 }, Flaw.same_spot),
     (Roller { track: 1, at: 0, motor: 0, kind: :pick(2) }, Flaw.no_such_tray),
     (Roller { track: 1, at: 5, motor: 0, kind: :pick(1) }, Flaw.pick_not_at_start),

@@ -1,10 +1,10 @@
 // The printer's moving parts, without the paper.
 
-import ./layout { Layout, Roller, Way }
+import ./layout { Layout, Roller, Way, direct_ratio }
 import ./refusal { Refusal }
 
-// The highest speed, in either direction. At this speed no sheet can pass a sensor or a roller
-// within one millisecond, and so go unnoticed.
+// The highest speed of a motor or a roller, in either direction. At this speed no sheet can pass a
+// sensor or a roller within one millisecond, and so go unnoticed.
 export const max_speed = 5000
 
 type Speed = Int where -max_speed <= it <= max_speed
@@ -12,20 +12,46 @@ type Speed = Int where -max_speed <= it <= max_speed
 type MotorState { wanted: Speed = 0, speed: Speed = 0 }
 type GateState { is_on: Bool = false, time_to_go: Int = 0 }
 
+// A roller's speed is worked out from the totals since time 0, so that rounding loses no travel.
+type GearState { motor_travel: Int = 0, travel: Int = 0, speed: Int = 0 }
+
 pub type Mechanism {
   pub readonly layout: Layout,
   motors: List<MotorState>,
   gates: List<GateState>,
+  // One for each roller up to the last that has a ratio, so a layout with none spends no time here.
+  gears: List<GearState>,
   pub readonly open_doors: Set<Int> = Set(),
 }
   claim @motors.size == @layout.motors.size and @gates.size == @layout.gates.size
   claim @layout.is_sound()
+  claim @gears.size <= @layout.rollers.size
+    and every number, roller in @layout.rollers { number < @gears.size or roller.ratio == 0 }
+  // A geared roller is never as much as a micrometer from where its ratio would put it.
+  claim every number, state in @gears {
+    (1000 * state.travel - nanometers(@layout.rollers[number], state.motor_travel)).abs() < 1000
+  }
+  claim every method except [tick] { @gears == old @gears }
+
+// How far a roller goes while its motor goes some micrometers, before rounding.
+spec fn nanometers(roller: Roller, motor_travel: Int) -> Int {
+  motor_travel * if roller.ratio == 0 { 1000 } else { roller.ratio }
+}
+
+// Whether a speed is in range for a motor, and for each of its rollers.
+pub spec fn is_in_range(layout: Layout, motor: Int, speed: Int) -> Bool {
+  speed.abs() <= max_speed and every roller in layout.rollers {
+    if roller.motor == motor { nanometers(roller, speed).abs() <= 1000 * max_speed }
+  }
+}
 
 pub fn Mechanism.new(take layout: Layout) -> Mechanism {
   layout.check()
   motors = List.filled(layout.motors.size, MotorState {})
   gates = List.filled(layout.gates.size, GateState {})
-  Mechanism { layout, motors, gates }
+  last_geared = layout.rollers.find_last_where(roller => roller.ratio != 0) else -1
+  gears = List.filled(last_geared + 1, GearState {})
+  Mechanism { layout, motors, gates, gears }
 }
 
 pub fn Mechanism.set_motor(edit self, motor: Int, speed: Int) fails Refusal {
@@ -35,7 +61,16 @@ pub fn Mechanism.set_motor(edit self, motor: Int, speed: Int) fails Refusal {
   }
 
   edit state = @motors.get(motor) else fail :no_such_motor
-  state.wanted = Speed.of(speed) else fail :bad_speed
+  wanted = Speed.of(speed) else fail :bad_speed
+  if @layout.rollers.any(roller => roller.motor == motor and is_too_fast(roller, wanted)) {
+    fail :bad_speed
+  }
+
+  state.wanted = wanted
+}
+
+fn is_too_fast(roller: Roller, motor_speed: Speed) -> Bool {
+  (motor_speed * roller.gearing()).abs() > max_speed * direct_ratio
 }
 
 pub fn Mechanism.set_gate(edit self, gate: Int, is_on: Bool) fails Refusal {
@@ -58,7 +93,13 @@ pub spec fn Mechanism.gate_settings(self) -> [Bool] { @gates.map(state => state.
 // How fast a motor is turning.
 pub spec fn Mechanism.motor_speed(self, motor: Int) -> Int { @motors.get(motor)?.speed else 0 }
 
-// Runs the motors and gates for a millisecond. An open door cuts the motors' power.
+// How fast a roller is turning, even if that's the way in which it doesn't drive.
+pub spec fn Mechanism.roller_speed(self, number: Int) -> Int {
+  roller = @layout.rollers.get(number) else return 0
+  @gears.get(number)?.speed else @motor_speed(roller.motor)
+}
+
+// Runs the motors, gates and gears for a millisecond. An open door cuts the motors' power.
 pub fn Mechanism.tick(edit self) {
   // A motor gets as near to the speed that it was given as its acceleration allows.
   claim every motor, was in old @motors {
@@ -75,6 +116,14 @@ pub fn Mechanism.tick(edit self) {
 
   claim every motor, was in old @motors { @motors[motor].wanted == was.wanted }
 
+  // A roller's travel is its motor's times its ratio, rounded toward 0. Its speed is the change.
+  claim every number, was in old @gears {
+    (roller, state) = (@layout.rollers[number], @gears[number])
+    state.motor_travel == was.motor_travel + @motor_speed(roller.motor)
+      and state.travel == nanometers(roller, state.motor_travel) / 1000
+      and @roller_speed(number) == state.travel - was.travel
+  }
+
   for motor, edit state in @motors {
     limit = @layout.motors[motor].acceleration
     change = state.wanted - state.speed
@@ -85,11 +134,30 @@ pub fn Mechanism.tick(edit self) {
   for edit state in @gates {
     if state.time_to_go > 0 { state.time_to_go -= 1 }
   }
+
+  for number, edit state in @gears {
+    roller = @layout.rollers[number]
+    state.turn(@motors[roller.motor].speed, roller.gearing())
+  }
+}
+
+fn GearState.turn(edit self, motor_speed: Int, ratio: Int) {
+  claim @motor_travel == old @motor_travel + motor_speed
+  claim @travel == @motor_travel * ratio / 1000 and @speed == @travel - old @travel
+
+  @motor_travel += motor_speed
+
+  // The plain product could overflow in a long run.
+  travel =
+    @motor_travel / direct_ratio * ratio + @motor_travel % direct_ratio * ratio / direct_ratio
+  @speed = travel - @travel
+  @travel = travel
 }
 
 // Returns how fast a roller drives paper toward the end of its track.
-pub fn Mechanism.speed_of(self, roller: Roller) -> Int {
-  speed = @motors[roller.motor].speed
+pub fn Mechanism.speed_of(self, number: Int) -> Int {
+  roller = @layout.rollers[number]
+  speed = @gears.get(number)?.speed else @motors[roller.motor].speed
   if roller.kind is :plain { speed } else { max(speed, 0) }
 }
 

@@ -1,21 +1,24 @@
-import ./layout { Gate, Motor, Track }
+import ./layout { Gate, Motor, RollerKind, Track }
 
-const plain = Roller { track: 0, at: 0, motor: 0 }
-
-fn bench(acceleration: Int = 0, swing_time: Int = 0) -> Mechanism {
+fn bench(
+  acceleration: Int = 0,
+  swing_time: Int = 0,
+  kind: RollerKind = :plain,
+  ratio: Int = 0,
+) -> Mechanism {
   Mechanism(Layout {
     tracks: [Track { length: 1000, ahead: :gate(0) }],
-    rollers: [plain],
+    rollers: [Roller { track: 0, at: 0, motor: 0, kind, ratio }],
     motors: [Motor { acceleration }],
     gates: [Gate { off: :wall, on: :into(0), swing_time }],
-    tray_count: 0,
+    tray_count: 1,
   })
 }
 
 fn Mechanism.speeds(edit self, ticks: Size) -> List<Int> {
   List.filled_by(ticks, _ => {
     @tick()
-    @speed_of(plain)
+    @speed_of(0)
   })
 }
 
@@ -44,10 +47,48 @@ test "a motor with no ramp changes speed at once" {
 }
 
 test "one-way and pick rollers don't drive backward" {
-  var mechanism = bench()
+  var mechanism = bench(kind: each(:one_way, :pick(0)))
   mechanism.set_motor(0, -100)
   mechanism.tick()
-  expect mechanism.speed_of(Roller { ..plain, kind: each(:one_way, :pick(0)) }) == 0
+  expect mechanism.speed_of(0) == 0
+}
+
+test "a geared roller's total travel is rounded toward 0, on both sides of 0" {
+  sign = each(-1, 1)
+  var mechanism = bench(ratio: sign * 400)
+  mechanism.set_motor(0, sign)
+  expect mechanism.speeds(4) == [0, 0, 1, 0]
+  mechanism.set_motor(0, -sign)
+  expect mechanism.speeds(9) == [0, -1, 0, 0, 0, 0, -1, 0, -1]
+}
+
+type Ratio = Int where -10_000 <= it <= 10_000
+
+test "rounding loses no travel" (ratio: Ratio, acceleration: u8, speeds: List<Speed>) {
+  thousandths = if ratio == 0 { 1000 } else { ratio }
+  var geared = bench(acceleration, ratio: ratio), direct = bench(acceleration)
+  var travel = 0, motor_travel = 0
+  for speed in speeds {
+    if (speed * thousandths).abs() > 5_000_000 {
+      expect geared.set_motor(0, speed) fails :bad_speed
+      continue
+    }
+
+    geared.set_motor(0, speed)
+    direct.set_motor(0, speed)
+    travel += geared.speeds(7).sum()
+    motor_travel += direct.speeds(7).sum()
+    expect travel == motor_travel * thousandths / 1000
+  }
+}
+
+test "a roller is still exact after a thousand years" {
+  time = 1000 * 365 * 24 * 3600 * 1000
+  var state = GearState { motor_travel: 4000 * time, travel: 4020 * time }
+  for speed in [100, 101] {
+    state.turn(100, 1005)
+    expect state.speed == speed
+  }
 }
 
 test "a gate leads nowhere while it swings, and repeating the command doesn't delay it" {

@@ -97,7 +97,7 @@ pub fn Ribbon.new(layout: Layout, tray: Int, roller: Int, length: Int, slack: Si
 // Where a grip's account would be after a millisecond, if only its own roller moved the paper.
 spec fn driven(grip: Grip, mechanism: Mechanism, losses: Losses) -> Int {
   roller = mechanism.layout.rollers.get(grip.roller) else return grip.tail
-  speed = mechanism.motor_speed(roller.motor)
+  speed = mechanism.roller_speed(grip.roller)
   if speed < 0 and roller.kind is :one_way | :pick(_) { return grip.tail }
 
   travel = if losses.get(grip.roller) is some(lost) { speed * (100 - lost) / 100 } else { speed }
@@ -118,8 +118,8 @@ spec fn keeps_account(grip: Grip, own: Int, length: Int) -> Bool {
   grip.is_one_way and (is_dragged or is_at_tail or is_at_head)
 }
 
-// Whether each grip follows from one of a millisecond ago and its motor's speed, or else belongs to
-// a roller that has just been reached, and has taken an edge as it found it.
+// Whether each grip follows from one of a millisecond ago and its roller's speed, or else belongs
+// to a roller that has just been reached, and has taken an edge as it found it.
 pub spec fn Ribbon.follows(self, was: Ribbon, mechanism: Mechanism, losses: Losses) -> Bool {
   opaque
 
@@ -182,7 +182,7 @@ pub fn Ribbon.advance(edit self, mechanism: Mechanism, losses: Losses) -> Landin
     @has_true_grips(mechanism.layout)
   }
 
-  // Each moves it at its motor's speed, and each edge goes with the roller that's nearest to it.
+  // Each moves it at its own speed, and each edge goes with the roller that's nearest to it.
   claim if (old self).has_true_grips(mechanism.layout) { @follows(old self, mechanism, losses) }
   claim if succeeds and (old self).has_true_grips(mechanism.layout) {
     @grips.is_empty() or places_edges(@grips, @span, @length)
@@ -238,7 +238,7 @@ fn drive(edit grips: [Grip], mechanism: Mechanism, losses: Losses) {
   claim every i, grip in grips { grip.tail == driven((old grips)[i], mechanism, losses) }
 
   for edit grip in grips {
-    var speed = mechanism.speed_of(mechanism.layout.rollers[grip.roller])
+    var speed = mechanism.speed_of(grip.roller)
     if losses.get(grip.roller) is some(percent) { speed = speed * (100 - percent) / 100 }
     grip.tail += if grip.is_forward { speed } else { -speed }
   }

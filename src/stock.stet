@@ -250,14 +250,14 @@ pub fn Stock.tick(edit self, mechanism: Mechanism, edit faults: Faults, now: Int
     (old self).has_true_grips(mechanism.layout) and (old self).has_jams_in_place(mechanism.layout)
   claim if was_in_place { @has_jams_in_place(mechanism.layout) }
 
-  // All other paper is moved once, by the motors' speeds.
+  // All other paper is moved once, by the rollers' speeds.
   claim every was in old @path {
     if not (old faults).has_slips() { has_run(was, @path, @trays, mechanism) }
   }
 
   for number, roller in mechanism.layout.rollers {
     :pick(tray) = roller.kind else continue
-    if mechanism.speed_of(roller) > 0 and not @covers(roller.track, roller.at) {
+    if mechanism.speed_of(number) > 0 and not @covers(roller.track, roller.at) {
       @pick(mechanism.layout, edit faults, tray, number)
     }
   }
@@ -439,7 +439,7 @@ fn Feed.take_slips(self, mechanism: Mechanism, edit faults: Faults) -> Losses {
   if not faults.has_slips() { return losses }
 
   for grip in @ribbon.grips {
-    is_turning = mechanism.speed_of(mechanism.layout.rollers[grip.roller]) != 0
+    is_turning = mechanism.speed_of(grip.roller) != 0
     if not is_turning or losses.has(grip.roller) { continue }
 
     // If several of the sheets in the roller slip, the worst counts.
