@@ -1,6 +1,6 @@
 // Moves sheets through an imaginary printer, for a driver's tests in C. The caller describes a
-// paper path, sends motor and gate commands, and lets time pass. Nothing here reads a clock or a
-// random number, so the same calls always give the same results.
+// paper path, sends motor, gate and clutch commands, and lets time pass. Nothing here reads a clock
+// or a random number, so the same calls always give the same results.
 //
 // Distances are in micrometers, times in milliseconds and speeds in millimeters a second.
 
@@ -46,8 +46,8 @@ spec fn Printer.is_covered(self, sensor: Int) -> Bool {
   }
 }
 
-// Builds a printer at time 0, with its trays empty, its motors stopped and its gates off. It keeps
-// its own copy of the layout.
+// Builds a printer at time 0, with its trays empty, its motors stopped, its gates off and its
+// clutches released. It keeps its own copy of the layout.
 export fn Printer.new(layout: Layout) -> Printer fails BadLayout {
   mechanism = Mechanism(layout)
   Printer {
@@ -96,6 +96,20 @@ export fn Printer.set_gate(edit self, gate: Int, is_on: Bool) fails Refusal {
   }
 
   @mechanism.set_gate(gate, is_on)
+}
+
+// Tells a clutch to engage or release. Given at time T, with a delay of D, it first acts in the
+// millisecond that ends at T + D + 1. Repeating the command changes nothing, and the opposite one,
+// given by T + D, cancels it.
+export fn Printer.set_clutch(edit self, clutch: Int, is_engaged: Bool) fails Refusal {
+  claim if fails { identical(self, old self) }
+  claim succeeds == (0 <= clutch < @mechanism.layout.clutches.size)
+  claim if succeeds {
+    @mechanism.clutch_settings()
+      == (old @mechanism).clutch_settings().with_item_at(clutch, is_engaged)
+  }
+
+  @mechanism.set_clutch(clutch, is_engaged)
 }
 
 // Makes a roller slip on a sheet, from the next time that it turns on that sheet. Slips for the

@@ -59,6 +59,8 @@ pub data Roller {
   // Its speed, in thousandths of its motor's. A negative ratio turns it against the motor, and 0
   // means `direct_ratio`.
   ratio: Int = 0,
+  // The clutch between it and its motor. With none, it's always engaged.
+  clutch: Int? = none,
 }
 
 pub fn Roller.gearing(self) -> Int {
@@ -80,6 +82,14 @@ pub data Gate {
   swing_time: Int = 0,
 }
 
+// It connects some rollers to their motors, and brakes them while it's released. It starts
+// released.
+pub data Clutch {
+  // How long it waits before it acts on each command.
+  engage_time: Int = 0,
+  release_time: Int = 0,
+}
+
 pub data Layout {
   tracks: List<Track>,
   rollers: List<Roller>,
@@ -88,9 +98,10 @@ pub data Layout {
   gates: List<Gate> = [],
   tray_count: Int,
   door_count: Int = 1,
+  clutches: List<Clutch> = [],
 }
 
-pub type Part = layout | track | roller | sensor | motor | gate
+pub type Part = layout | track | roller | sensor | motor | gate | clutch
 
 pub table Flaw      | words: Str {
   bad_count         | "has a count of trays or doors that's out of range"
@@ -106,6 +117,8 @@ pub table Flaw      | words: Str {
   gate_to_gate      | "leads straight to a gate"
   negative          | "has a negative acceleration or swing time"
   bad_ratio         | "has a ratio that's out of range"
+  no_such_clutch    | "is on a clutch that doesn't exist"
+  negative_delay    | "has a negative time to engage or release"
 }
 
 // Says which part of a layout is wrong, and how.
@@ -152,6 +165,9 @@ pub fn Layout.check(self) fails BadLayout {
   }
 
   for number, gate in @gates { refuse(:gate, number, @gate_flaw(gate)) }
+  for number, clutch in @clutches {
+    if min(clutch.engage_time, clutch.release_time) < 0 { refuse(:clutch, number, :negative_delay) }
+  }
 }
 
 fn refuse(part: Part, number: Int, found: Flaw?) fails BadLayout {
@@ -169,6 +185,7 @@ fn Layout.roller_flaw(self, roller: Roller, earlier: [Roller]) -> Flaw? {
   if not @has_spot(roller.track, roller.at) { return :off_track }
   if not 0 <= roller.motor < @motors.size { return :no_such_motor }
   if not -max_ratio <= roller.ratio <= max_ratio { return :bad_ratio }
+  if roller.clutch is some(clutch) and not 0 <= clutch < @clutches.size { return :no_such_clutch }
   if earlier.any(other => other.track == roller.track and other.at == roller.at) {
     return :same_spot
   }

@@ -12,26 +12,43 @@ type Speed = Int where -max_speed <= it <= max_speed
 type MotorState { wanted: Speed = 0, speed: Speed = 0 }
 type GateState { is_on: Bool = false, time_to_go: Int = 0 }
 
+// `time_to_go` only counts while the clutch isn't as it's wanted.
+type ClutchState { is_wanted: Bool = false, is_engaged: Bool = false, time_to_go: Int = 0 }
+
 // A roller's speed is worked out from the totals since time 0, so that rounding loses no travel.
+// The motor's travel only counts while the roller is engaged.
 type GearState { motor_travel: Int = 0, travel: Int = 0, speed: Int = 0 }
 
 pub type Mechanism {
   pub readonly layout: Layout,
   motors: List<MotorState>,
   gates: List<GateState>,
+  clutches: List<ClutchState>,
   // One for each roller up to the last that has a ratio, so a layout with none spends no time here.
   gears: List<GearState>,
   pub readonly open_doors: Set<Int> = Set(),
 }
   claim @motors.size == @layout.motors.size and @gates.size == @layout.gates.size
+  claim @clutches.size == @layout.clutches.size
   claim @layout.is_sound()
   claim @gears.size <= @layout.rollers.size
     and every number, roller in @layout.rollers { number < @gears.size or roller.ratio == 0 }
-  // A geared roller is never as much as a micrometer from where its ratio would put it.
+  claim every number, state in @gears {
+    state.travel == nanometers(@layout.rollers[number], state.motor_travel) / 1000
+  }
+  // So a geared roller is never as much as a micrometer from where its ratio would put it.
   claim every number, state in @gears {
     (1000 * state.travel - nanometers(@layout.rollers[number], state.motor_travel)).abs() < 1000
   }
+  // A released roller drives nothing.
+  claim every number, roller in @layout.rollers {
+    if is_released(roller, @clutches) { @roller_speed(number) == 0 }
+  }
   claim every method except [tick] { @gears == old @gears }
+
+spec fn is_released(roller: Roller, clutches: [ClutchState]) -> Bool {
+  roller.clutch is some(clutch) and clutches.get(clutch)?.is_engaged == false
+}
 
 // How far a roller goes while its motor goes some micrometers, before rounding.
 spec fn nanometers(roller: Roller, motor_travel: Int) -> Int {
@@ -49,9 +66,10 @@ pub fn Mechanism.new(take layout: Layout) -> Mechanism {
   layout.check()
   motors = List.filled(layout.motors.size, MotorState {})
   gates = List.filled(layout.gates.size, GateState {})
+  clutches = List.filled(layout.clutches.size, ClutchState {})
   last_geared = layout.rollers.find_last_where(roller => roller.ratio != 0) else -1
   gears = List.filled(last_geared + 1, GearState {})
-  Mechanism { layout, motors, gates, gears }
+  Mechanism { layout, motors, gates, clutches, gears }
 }
 
 pub fn Mechanism.set_motor(edit self, motor: Int, speed: Int) fails Refusal {
@@ -81,14 +99,24 @@ pub fn Mechanism.set_gate(edit self, gate: Int, is_on: Bool) fails Refusal {
   state = GateState { is_on, time_to_go: @layout.gates[gate].swing_time - state.time_to_go }
 }
 
+pub fn Mechanism.set_clutch(edit self, clutch: Int, is_engaged: Bool) fails Refusal {
+  edit state = @clutches.get(clutch) else fail :no_such_clutch
+  if state.is_wanted == is_engaged { return }
+
+  delays = @layout.clutches[clutch]
+  state.is_wanted = is_engaged
+  state.time_to_go = if is_engaged { delays.engage_time } else { delays.release_time }
+}
+
 pub fn Mechanism.set_door(edit self, door: Int, is_open: Bool) fails Refusal {
   if not 0 <= door < @layout.door_count { fail :no_such_door }
   if is_open { @open_doors.add(door) } else { _ = @open_doors.swap_remove(door) }
 }
 
-// What the driver last asked of each motor and gate.
+// What the driver last asked of each motor, gate and clutch.
 pub spec fn Mechanism.wanted_speeds(self) -> [Int] { @motors.map(state => Int(state.wanted)) }
 pub spec fn Mechanism.gate_settings(self) -> [Bool] { @gates.map(state => state.is_on) }
+pub spec fn Mechanism.clutch_settings(self) -> [Bool] { @clutches.map(state => state.is_wanted) }
 
 // How fast a motor is turning.
 pub spec fn Mechanism.motor_speed(self, motor: Int) -> Int { @motors.get(motor)?.speed else 0 }
@@ -96,10 +124,15 @@ pub spec fn Mechanism.motor_speed(self, motor: Int) -> Int { @motors.get(motor)?
 // How fast a roller is turning, even if that's the way in which it doesn't drive.
 pub spec fn Mechanism.roller_speed(self, number: Int) -> Int {
   roller = @layout.rollers.get(number) else return 0
-  @gears.get(number)?.speed else @motor_speed(roller.motor)
+  @gears.get(number)?.speed else @speed_while_engaged(roller)
 }
 
-// Runs the motors, gates and gears for a millisecond. An open door cuts the motors' power.
+spec fn Mechanism.speed_while_engaged(self, roller: Roller) -> Int {
+  if is_released(roller, @clutches) { 0 } else { @motor_speed(roller.motor) }
+}
+
+// Runs the motors, gates, clutches and gears for a millisecond. An open door cuts the motors'
+// power.
 pub fn Mechanism.tick(edit self) {
   // A motor gets as near to the speed that it was given as its acceleration allows.
   claim every motor, was in old @motors {
@@ -119,7 +152,7 @@ pub fn Mechanism.tick(edit self) {
   // A roller's travel is its motor's times its ratio, rounded toward 0. Its speed is the change.
   claim every number, was in old @gears {
     (roller, state) = (@layout.rollers[number], @gears[number])
-    state.motor_travel == was.motor_travel + @motor_speed(roller.motor)
+    state.motor_travel == was.motor_travel + @speed_while_engaged(roller)
       and state.travel == nanometers(roller, state.motor_travel) / 1000
       and @roller_speed(number) == state.travel - was.travel
   }
@@ -135,10 +168,21 @@ pub fn Mechanism.tick(edit self) {
     if state.time_to_go > 0 { state.time_to_go -= 1 }
   }
 
+  for edit state in @clutches {
+    if state.is_engaged == state.is_wanted { continue }
+    if state.time_to_go > 0 { state.time_to_go -= 1 } else { state.is_engaged = state.is_wanted }
+  }
+
   for number, edit state in @gears {
     roller = @layout.rollers[number]
-    state.turn(@motors[roller.motor].speed, roller.gearing())
+    state.turn(input_speed(roller, @motors, @clutches), roller.gearing())
   }
+}
+
+// Returns the speed that reaches a roller's gear.
+fn input_speed(roller: Roller, motors: [MotorState], clutches: [ClutchState]) -> Int {
+  if roller.clutch is some(clutch) and not clutches[clutch].is_engaged { return 0 }
+  motors[roller.motor].speed
 }
 
 fn GearState.turn(edit self, motor_speed: Int, ratio: Int) {
@@ -157,7 +201,7 @@ fn GearState.turn(edit self, motor_speed: Int, ratio: Int) {
 // Returns how fast a roller drives paper toward the end of its track.
 pub fn Mechanism.speed_of(self, number: Int) -> Int {
   roller = @layout.rollers[number]
-  speed = @gears.get(number)?.speed else @motors[roller.motor].speed
+  speed = @gears.get(number)?.speed else input_speed(roller, @motors, @clutches)
   if roller.kind is :plain { speed } else { max(speed, 0) }
 }
 

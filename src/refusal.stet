@@ -16,6 +16,7 @@ pub table Refusal | words: Str {
   not_in_tray     | "the sheet isn't in a tray"
   not_in_path     | "the sheet isn't in the path"
   door_closed     | "a door over the sheet is closed"
+  no_such_clutch  | "there's no such clutch"
 }
 
 // Returns the reason in words. The text is a constant, so don't free it.

@@ -40,6 +40,10 @@ pub fn torn_at(time: Int, tail_side: Int, head_side: Int) -> Jam {
   Jam { sheet: 0, time, cause: :torn(RollerPair { tail_side, head_side }) }
 }
 
+pub fn crumpled_at(time: Int, tail_side: Int, head_side: Int) -> Jam {
+  Jam { sheet: 0, time, cause: :crumpled(RollerPair { tail_side, head_side }) }
+}
+
 pub fn edges(printer: Printer) -> Edges {
   :in_path(found) = printer.locate(0) else panic("the sheet isn't in the path")
   found
