@@ -26,8 +26,8 @@ pub type Printer {
 }
   claim @reported.size == @mechanism.layout.sensors.size
   claim @stock.trays.size == @mechanism.layout.tray_count
-  // Paper that hasn't jammed is held by every roller that lies under it, and by no other.
-  claim @stock.has_true_grips(@mechanism.layout)
+  // Paper that hasn't jammed is held by just the rollers under it that aren't open.
+  claim @stock.has_true_grips(@mechanism)
   // A double feed has no gap in it, so some sheet covers every spot between its two ends.
   claim @stock.has_no_gaps(@faults)
   // Paper that has hit a wall or a gate has an edge right at it, and none past it.
@@ -207,7 +207,7 @@ fn Printer.tick(edit self) -> List<SensorChange> {
   claim is_in_order(result)
 
   @time += 1
-  @mechanism.tick()
+  if @mechanism.tick() { @stock.regrip(@mechanism) }
   @stock.tick(@mechanism, edit @faults, @time)
 
   var changes = List<SensorChange>()

@@ -60,6 +60,22 @@ pub fn add_grip(edit grips: List<Grip>, grip: Grip) {
   grips.insert(grips.find_where(other => other.at > grip.at) else grips.size, grip)
 }
 
+// Closes a roller on the sheet, unless it already holds it. It takes the account of the next grip
+// toward the head, and only keeps its own if there's none. If it shares a joint with another,
+// `is_head_side` says which of the two it is.
+pub fn close_grip(edit grips: List<Grip>, grip: Grip, is_head_side: Bool) {
+  from = grips.partition_point(other => other.at < grip.at)
+  to = grips.partition_point(other => other.at <= grip.at)
+  if grips[from..to].any(
+    other => other.roller == grip.roller and other.is_forward == grip.is_forward
+  ) {
+    return
+  }
+
+  next = if is_head_side { to } else { from }
+  grips.insert(next, Grip { ..grip, tail: grips.get(next)?.tail else grip.tail })
+}
+
 // Each edge is where the roller that's nearest to it has put it.
 pub spec fn places_edges(grips: [Grip], span: Span, length: Int) -> Bool {
   not grips.is_empty()

@@ -82,12 +82,19 @@ pub data Gate {
   swing_time: Int = 0,
 }
 
-// It connects some rollers to their motors, and brakes them while it's released. It starts
-// released.
+// What a clutch does with its rollers while it's released.
+pub type ClutchKind =
+  // They stand still, as if their motors had stopped.
+  | braking
+  // They come apart, and don't hold paper.
+  | opening
+
+// It connects some rollers to their motors, and starts released.
 pub data Clutch {
   // How long it waits before it acts on each command.
   engage_time: Int = 0,
   release_time: Int = 0,
+  kind: ClutchKind = :braking,
 }
 
 pub data Layout {

@@ -133,7 +133,10 @@ spec fn Mechanism.speed_while_engaged(self, roller: Roller) -> Int {
 
 // Runs the motors, gates, clutches and gears for a millisecond. An open door cuts the motors'
 // power.
-pub fn Mechanism.tick(edit self) {
+// Returns whether any rollers may have opened or closed.
+pub fn Mechanism.tick(edit self) -> Bool {
+  claim result or @open_rollers() == (old self).open_rollers()
+
   // A motor gets as near to the speed that it was given as its acceleration allows.
   claim every motor, was in old @motors {
     limit = @layout.motors[motor].acceleration
@@ -168,15 +171,24 @@ pub fn Mechanism.tick(edit self) {
     if state.time_to_go > 0 { state.time_to_go -= 1 }
   }
 
-  for edit state in @clutches {
+  var has_opened_or_closed = false
+  for clutch, edit state in @clutches {
     if state.is_engaged == state.is_wanted { continue }
-    if state.time_to_go > 0 { state.time_to_go -= 1 } else { state.is_engaged = state.is_wanted }
+
+    if state.time_to_go > 0 {
+      state.time_to_go -= 1
+    } else {
+      state.is_engaged = state.is_wanted
+      if @layout.clutches[clutch].kind is :opening { has_opened_or_closed = true }
+    }
   }
 
   for number, edit state in @gears {
     roller = @layout.rollers[number]
     state.turn(input_speed(roller, @motors, @clutches), roller.gearing())
   }
+
+  has_opened_or_closed
 }
 
 // Returns the speed that reaches a roller's gear.
@@ -203,6 +215,22 @@ pub fn Mechanism.speed_of(self, number: Int) -> Int {
   roller = @layout.rollers[number]
   speed = @gears.get(number)?.speed else input_speed(roller, @motors, @clutches)
   if roller.kind is :plain { speed } else { max(speed, 0) }
+}
+
+// Whether each roller is open.
+pub spec fn Mechanism.open_rollers(self) -> [Bool] {
+  @layout.rollers.map(roller => {
+    is_released(roller, @clutches)
+      and roller.clutch is some(clutch)
+      and @layout.clutches.get(clutch)?.kind is some(:opening)
+  })
+}
+
+pub fn Mechanism.is_open(self, roller: Int) -> Bool {
+  claim result == @open_rollers()[roller]
+
+  clutch = @layout.rollers[roller].clutch else return false
+  @layout.clutches[clutch].kind is :opening and not @clutches[clutch].is_engaged
 }
 
 // Returns where a gate leads, or none while it's swinging.

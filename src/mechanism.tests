@@ -17,7 +17,7 @@ fn bench(
 
 fn Mechanism.speeds(edit self, ticks: Size) -> List<Int> {
   List.filled_by(ticks, _ => {
-    @tick()
+    _ = @tick()
     @speed_of(0)
   })
 }
@@ -25,7 +25,7 @@ fn Mechanism.speeds(edit self, ticks: Size) -> List<Int> {
 fn Mechanism.time_to_settle(edit self) -> Int {
   var ticks = 0
   while @way_through(0) is none {
-    @tick()
+    _ = @tick()
     ticks += 1
   }
 
@@ -49,7 +49,7 @@ test "a motor with no ramp changes speed at once" {
 test "one-way and pick rollers don't drive backward" {
   var mechanism = bench(kind: each(:one_way, :pick(0)))
   mechanism.set_motor(0, -100)
-  mechanism.tick()
+  _ = mechanism.tick()
   expect mechanism.speed_of(0) == 0
 }
 
@@ -95,7 +95,7 @@ test "a gate leads nowhere while it swings, and repeating the command doesn't de
   var mechanism = bench(swing_time: 5)
   expect mechanism.way_through(0) == some(:wall)
   mechanism.set_gate(0, true)
-  mechanism.tick()
+  _ = mechanism.tick()
   mechanism.set_gate(0, true)
   expect mechanism.time_to_settle() == 4 and mechanism.way_through(0) == some(:into(0))
 }
@@ -103,7 +103,7 @@ test "a gate leads nowhere while it swings, and repeating the command doesn't de
 test "a gate that turns back takes as long as it had swung" {
   var mechanism = bench(swing_time: 5)
   mechanism.set_gate(0, true)
-  for _ in 0..2 { mechanism.tick() }
+  for _ in 0..2 { _ = mechanism.tick() }
   mechanism.set_gate(0, false)
   expect mechanism.time_to_settle() == 2 and mechanism.way_through(0) == some(:wall)
 }

@@ -3,10 +3,10 @@
 
 import ./faults { Losses }
 import ./grips {
-  Grip, Nip, Quarrel, add_grip, find_quarrel, has_same_nips, holds, is_in_order, is_worst_pair,
-  let_go, places_edges, pull_through, span_of, suspects,
+  Grip, Nip, Quarrel, add_grip, close_grip, find_quarrel, has_same_nips, holds, is_in_order,
+  is_worst_pair, let_go, places_edges, pull_through, span_of, suspects,
 }
-import ./layout { Layout }
+import ./layout { Layout, Roller }
 import ./mechanism { Mechanism }
 import ./route { Leg, Route, Span, Spot }
 
@@ -47,8 +47,8 @@ pub type Ribbon {
   pub readonly slack: Size,
   pub readonly span: Span,
   pub readonly route: Route,
-  // Every roller that's on the paper, until it jams. Only a ribbon that has jammed or landed can
-  // have none.
+  // Every roller that's on the paper and isn't open, until it jams. A ribbon with none has jammed
+  // or landed, or else lies in an open roller.
   pub readonly grips: List<Grip>,
 }
   // Paper is never squeezed or stretched by more than its slack, even in a jam.
@@ -56,14 +56,21 @@ pub type Ribbon {
   // Its route has all the tracks between its edges, and no others. Sensors and doors go by that.
   claim @route.carries(@span) and @route.is_trimmed_to(@span)
 
-// Whether the grips are just the layout's rollers that lie between the paper's edges, in order.
-pub spec fn Ribbon.has_true_grips(self, layout: Layout) -> Bool {
+// Whether the grips are just the rollers between the paper's edges that aren't open, in order.
+pub spec fn Ribbon.has_true_grips(self, mechanism: Mechanism) -> Bool {
+  @is_held_by_all_but(mechanism.open_rollers(), mechanism.layout)
+}
+
+spec fn Ribbon.is_held_by_all_but(self, open: [Bool], layout: Layout) -> Bool {
   opaque
 
   @route.is_on(layout) and @route.surrounds(@span) and is_in_order(@grips) and every nip: Nip {
-    holds(@grips, nip) == (@span.has(nip.at) and is_on_route(nip, @route.legs, layout))
+    holds(@grips, nip)
+      == (@span.has(nip.at) and is_on_route(nip, @route.legs, layout) and is_closed(nip, open))
   }
 }
+
+spec fn is_closed(nip: Nip, open: [Bool]) -> Bool { open.get(nip.roller) == false }
 
 spec fn is_on_route(nip: Nip, legs: [Leg], layout: Layout) -> Bool {
   any leg in legs { is_on_leg(nip, leg, layout) }
@@ -80,11 +87,20 @@ spec fn is_on_leg(nip: Nip, leg: Leg, layout: Layout) -> Bool {
 }
 
 // Paper that's still in a tray, with its head in the tray's pick roller.
-pub fn Ribbon.new(layout: Layout, tray: Int, roller: Int, length: Int, slack: Size) -> Ribbon {
-  proved require layout.is_sound()
+pub fn Ribbon.new(
+  mechanism: Mechanism,
+  tray: Int,
+  roller: Int,
+  length: Int,
+  slack: Size,
+) -> Ribbon {
+  claim if mechanism.layout.rollers[roller].kind is :pick(_)
+      and not mechanism.open_rollers()[roller]
+      and length >= 0 {
+    result.has_true_grips(mechanism)
+  }
 
-  claim if layout.rollers[roller].kind is :pick(_) and length >= 0 { result.has_true_grips(layout) }
-
+  layout = mechanism.layout
   Ribbon {
     length,
     slack,
@@ -178,22 +194,20 @@ spec fn is_share(gone: Int, way: Int, part: Int, whole: Int) -> Bool {
 // landing or a jam it can't be moved again.
 pub fn Ribbon.advance(edit self, mechanism: Mechanism, losses: Losses) -> Landing? fails Cause {
   // No roller under the paper is missed, and none is counted that isn't there.
-  claim if succeeds and (old self).has_true_grips(mechanism.layout) {
-    @has_true_grips(mechanism.layout)
-  }
+  claim if succeeds and (old self).has_true_grips(mechanism) { @has_true_grips(mechanism) }
 
   // Each moves it at its own speed, and each edge goes with the roller that's nearest to it.
-  claim if (old self).has_true_grips(mechanism.layout) { @follows(old self, mechanism, losses) }
-  claim if succeeds and (old self).has_true_grips(mechanism.layout) {
+  claim if (old self).has_true_grips(mechanism) { @follows(old self, mechanism, losses) }
+  claim if succeeds and (old self).has_true_grips(mechanism) {
     @grips.is_empty() or places_edges(@grips, @span, @length)
   }
 
   // An edge goes right up to what it hits, and the other keeps pace. Damaged paper doesn't move.
-  claim if fails cause and (old self).has_true_grips(mechanism.layout) {
+  claim if fails cause and (old self).has_true_grips(mechanism) {
     @lies_right_for(cause, mechanism.layout)
   }
 
-  claim if fails :hit_wall(_) | :hit_gate(_) and (old self).has_true_grips(mechanism.layout) {
+  claim if fails :hit_wall(_) | :hit_gate(_) and (old self).has_true_grips(mechanism) {
     not @grips.is_empty() and @is_cut_short(old @span, span_of(@grips, @length))
   }
 
@@ -217,10 +231,12 @@ pub fn Ribbon.advance(edit self, mechanism: Mechanism, losses: Losses) -> Landin
   claim if fails :crumpled(pair) { is_to_blame(pair, @grips, @slack, is_crumpled: true) }
   claim if fails :torn(pair) { is_to_blame(pair, @grips, @slack, is_crumpled: false) }
 
+  if @grips.is_empty() { return none }  // It waits for an open roller to close.
+
   drive(edit @grips, mechanism, losses)
   pull_through(edit @grips)
   let_go(edit @grips, @length)
-  prove if (old self).has_true_grips(mechanism.layout) {
+  prove if (old self).has_true_grips(mechanism) {
     every grip in @grips { holds(old @grips, grip.nip()) and @span.has(grip.at) }
   }
 
@@ -228,8 +244,46 @@ pub fn Ribbon.advance(edit self, mechanism: Mechanism, losses: Losses) -> Landin
 
   before = @span
   @move_to(mechanism, span_of(@grips, @length))
-  @hand_over(mechanism.layout, before)
-  if @grips.is_empty() { @landing() else fail :stranded } else { none }
+  @hand_over(mechanism, before)
+  if not @grips.is_empty() or @is_in_open_roller(mechanism) { return none }
+  @landing() else fail :stranded
+}
+
+fn Ribbon.is_in_open_roller(self, mechanism: Mechanism) -> Bool {
+  for number, roller in mechanism.layout.rollers {
+    if mechanism.is_open(number) and @covers(roller.track, roller.at) { return true }
+  }
+
+  false
+}
+
+// Takes the paper from the rollers that have opened, and then gives it to those that have closed.
+// The edges stay where they are, so any bow that's let go springs out in the next `advance`.
+pub fn Ribbon.regrip(edit self, mechanism: Mechanism) {
+  @grips.retain(grip => not mechanism.is_open(grip.roller))
+  for leg in @route.legs { close_rollers(edit @grips, mechanism, leg, @span, @length) }
+}
+
+// Gives a grip to each of a leg's rollers that's under the paper and isn't open, if it has none.
+fn close_rollers(edit grips: List<Grip>, mechanism: Mechanism, leg: Leg, span: Span, length: Int) {
+  for number, roller in mechanism.layout.rollers {
+    if roller.track != leg.track or mechanism.is_open(number) { continue }
+
+    grip = grip_on(leg, number, roller, span.head - length)
+    if span.tail <= grip.at <= span.head {
+      close_grip(edit grips, grip, is_head_side: grip.at == leg.start)
+    }
+  }
+}
+
+fn grip_on(leg: Leg, number: Int, roller: Roller, tail: Int) -> Grip {
+  Grip {
+    roller: number,
+    at: leg.to_line(roller.at),
+    tail,
+    is_forward: leg.is_forward,
+    is_one_way: roller.kind is not :plain,
+  }
 }
 
 // Turns each roller for a millisecond. What a slip leaves of its speed is rounded toward 0.
@@ -356,7 +410,7 @@ spec fn can_add_to(grips: [Grip], before: Span, span: Span, length: Int) -> Bool
 
 // Gives the paper to the rollers that its edges have just reached, and takes it from the last of
 // the others if an edge has passed that.
-fn Ribbon.hand_over(edit self, layout: Layout, before: Span) {
+fn Ribbon.hand_over(edit self, mechanism: Mechanism, before: Span) {
   // A new roller takes the edge as it finds it, and so brings no disagreement of its own.
   claim every grip in @grips {
     (old @grips).has(grip) or is_fresh(grip, before, @span, @length)
@@ -368,7 +422,9 @@ fn Ribbon.hand_over(edit self, layout: Layout, before: Span) {
 
   claim if is_in_order(old @grips) { is_in_order(@grips) }
   claim every nip: Nip {
-    is_reached = not before.has(nip.at) and is_on_route(nip, @route.legs, layout)
+    is_reached = not before.has(nip.at)
+      and is_on_route(nip, @route.legs, mechanism.layout)
+      and is_closed(nip, mechanism.open_rollers())
     holds(@grips, nip) == (@span.has(nip.at) and (holds(old @grips, nip) or is_reached))
   }
 
@@ -378,14 +434,14 @@ fn Ribbon.hand_over(edit self, layout: Layout, before: Span) {
   for leg in @route.legs {
     invariant if is_in_order(old @grips) { is_in_order(@grips) }
 
-    take_hold(edit @grips, layout, leg, before, span, @length)
+    take_hold(edit @grips, mechanism, leg, before, span, @length)
   }
 }
 
-// Adds a grip for each of a leg's rollers that's under the paper now, and wasn't before.
+// Adds a grip for each of a leg's closed rollers that's under the paper now, and wasn't before.
 fn take_hold(
   edit grips: List<Grip>,
-  layout: Layout,
+  mechanism: Mechanism,
   leg: Leg,
   before: Span,
   span: Span,
@@ -401,23 +457,22 @@ fn take_hold(
 
   claim if is_in_order(old grips) { is_in_order(grips) }
   claim every nip: Nip {
-    is_reached = span.has(nip.at) and not before.has(nip.at) and is_on_leg(nip, leg, layout)
+    is_reached = span.has(nip.at)
+      and not before.has(nip.at)
+      and is_on_leg(nip, leg, mechanism.layout)
+      and is_closed(nip, mechanism.open_rollers())
     holds(grips, nip) == (holds(old grips, nip) or is_reached)
   }
 
-  for number, roller in layout.rollers {
+  for number, roller in mechanism.layout.rollers {
     if roller.track != leg.track { continue }
 
     at = leg.to_line(roller.at)
     if before.tail <= at <= before.head or not span.tail <= at <= span.head { continue }
+    if mechanism.is_open(number) { continue }
 
-    add_grip(edit grips, Grip {
-      roller: number,
-      at,
-      tail: if at > before.head { span.head - length } else { span.tail },
-      is_forward: leg.is_forward,
-      is_one_way: roller.kind is not :plain,
-    })
+    tail = if at > before.head { span.head - length } else { span.tail }
+    add_grip(edit grips, grip_on(leg, number, roller, tail))
   }
 }
 

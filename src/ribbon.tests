@@ -16,7 +16,8 @@ fn Bench.new(rollers_mm: [Int], ahead: Way = :tray(1)) -> Bench {
     tray_count: 3,
   }
 
-  Bench { mechanism: Mechanism(layout), ribbon: Ribbon(layout, 0, 0, 100_000, 5000) }
+  mechanism = Mechanism(layout)
+  Bench { mechanism, ribbon: Ribbon(mechanism, 0, 0, 100_000, 5000) }
 }
 
 fn Bench.run(edit self, speeds: [Int], ticks: Int) -> Landing? {
@@ -24,7 +25,7 @@ fn Bench.run(edit self, speeds: [Int], ticks: Int) -> Landing? {
     @mechanism.set_motor(motor, speed) catch _ { panic("refused") }
   }
 
-  @mechanism.tick()
+  _ = @mechanism.tick()
   for _ in 0..ticks {
     if @ribbon.advance(@mechanism, Map()) is some(landing) { return landing }
   }

@@ -70,7 +70,7 @@ test "a gate is read when an edge reaches it, and again if the edge draws back" 
   var mechanism = bench(), route = Route(mechanism.layout, 0, 0)
   route.move_to(mechanism, 600, 1100)
   mechanism.set_gate(0, true)
-  mechanism.tick()
+  _ = mechanism.tick()
   route.move_to(mechanism, 700, 1200)
   expect route.spot_at(1200) == on(1, 200)
 

@@ -31,7 +31,7 @@ pub data Sheet { length: Size, slack: Size, is_turned_over: Bool = false }
 // The head is the edge that led when the sheet was picked.
 pub data Edges { head: Spot, tail: Spot }
 
-// Where a sheet is. It's in the path from when it's picked until the last roller lets go of it.
+// Where a sheet is. It's in the path from when it's picked until it has left the last roller.
 pub type Place = in_tray(Int) | in_path(Edges) | removed
 
 // When and why paper jammed. A double feed has one jam, which names its first sheet.
@@ -91,8 +91,10 @@ pub type Stock {
   claim every method except [load] { @sheets.size == old @sheets.size }
   claim every method { @trays.size == old @trays.size }
 
-pub spec fn Stock.has_true_grips(self, layout: Layout) -> Bool {
-  every feed in @path { feed.jam is not none or feed.ribbon.has_true_grips(layout) }
+pub spec fn Stock.has_true_grips(self, mechanism: Mechanism) -> Bool {
+  every feed in @path {
+    feed.jam is not none or feed.ribbon.has_true_grips(mechanism)
+  }
 }
 
 pub spec fn Stock.has_jams_in_place(self, layout: Layout) -> Bool {
@@ -233,6 +235,13 @@ pub fn Stock.covers(self, track: Int, at: Int) -> Bool {
   @path.any(feed => feed.ribbon.covers(track, at))
 }
 
+// Lets rollers open and close on the paper that hasn't jammed. Nothing moves until `tick`.
+pub fn Stock.regrip(edit self, mechanism: Mechanism) {
+  for edit feed in @path {
+    if feed.jam is none { feed.ribbon.regrip(mechanism) }
+  }
+}
+
 // Runs the paper for the millisecond that ends at `now`.
 pub fn Stock.tick(edit self, mechanism: Mechanism, edit faults: Faults, now: Int) {
   // Nothing that the motors do moves a jam.
@@ -243,11 +252,11 @@ pub fn Stock.tick(edit self, mechanism: Mechanism, edit faults: Faults, now: Int
   // And no paper goes on moving through one, however new that is.
   claim @is_clear_of_jams()
 
-  claim if (old self).has_true_grips(mechanism.layout) { @has_true_grips(mechanism.layout) }
+  claim if (old self).has_true_grips(mechanism) { @has_true_grips(mechanism) }
   claim if (old self).has_no_gaps(old faults) { @has_no_gaps(faults) }
 
   spec was_in_place =
-    (old self).has_true_grips(mechanism.layout) and (old self).has_jams_in_place(mechanism.layout)
+    (old self).has_true_grips(mechanism) and (old self).has_jams_in_place(mechanism.layout)
   claim if was_in_place { @has_jams_in_place(mechanism.layout) }
 
   // All other paper is moved once, by the rollers' speeds.
@@ -258,7 +267,7 @@ pub fn Stock.tick(edit self, mechanism: Mechanism, edit faults: Faults, now: Int
   for number, roller in mechanism.layout.rollers {
     :pick(tray) = roller.kind else continue
     if mechanism.speed_of(number) > 0 and not @covers(roller.track, roller.at) {
-      @pick(mechanism.layout, edit faults, tray, number)
+      @pick(mechanism, edit faults, tray, number)
     }
   }
 
@@ -269,7 +278,7 @@ pub fn Stock.tick(edit self, mechanism: Mechanism, edit faults: Faults, now: Int
     spec done = picked.size - (@path.size - index)
 
     invariant @path[index..] == picked[done..]
-    invariant if (old self).has_true_grips(mechanism.layout) { @has_true_grips(mechanism.layout) }
+    invariant if (old self).has_true_grips(mechanism) { @has_true_grips(mechanism) }
     invariant if (old self).has_no_gaps(old faults) { @has_no_gaps(faults) }
     invariant if was_in_place { @has_jams_in_place(mechanism.layout) }
     invariant if not (old faults).has_slips() {
@@ -354,9 +363,7 @@ fn Stock.pile_up(edit self, now: Int) -> Bool {
   has_stopped_any
 }
 
-fn Stock.pick(edit self, layout: Layout, edit faults: Faults, tray: Int, roller: Int) {
-  proved require layout.is_sound()
-
+fn Stock.pick(edit self, mechanism: Mechanism, edit faults: Faults, tray: Int, roller: Int) {
   claim if (old self).has_no_gaps(old faults) { @has_no_gaps(faults) }
 
   stack = @trays[tray]
@@ -385,15 +392,13 @@ fn Stock.pick(edit self, layout: Layout, edit faults: Faults, tray: Int, roller:
   }
 
   sheets = @trays[tray].split_off(stack.size - layers.size).reversed()
-  @path.push(Feed { sheets, layers, ribbon: Ribbon(layout, tray, roller, length, slack) })
+  @path.push(Feed { sheets, layers, ribbon: Ribbon(mechanism, tray, roller, length, slack) })
 }
 
 // Whether this is the same paper a millisecond later, if no roller slipped.
 spec fn Feed.follows(self, was: Feed, mechanism: Mechanism) -> Bool {
   @sheets == was.sheets
-    and if was.ribbon.has_true_grips(mechanism.layout) {
-      @ribbon.follows(was.ribbon, mechanism, Map())
-    }
+    and if was.ribbon.has_true_grips(mechanism) { @ribbon.follows(was.ribbon, mechanism, Map()) }
 }
 
 // Whether paper that was moving has had its millisecond, and is in this path or one of these trays.
@@ -406,11 +411,11 @@ spec fn has_run(was: Feed, path: [Feed], trays: [List<Int>], mechanism: Mechanis
 fn Feed.advance(edit self, mechanism: Mechanism, edit faults: Faults, now: Int) -> Landing? {
   claim @sheets == old @sheets
   claim if old @jam is not none { self == old self and result is none }
-  claim if @jam is none and (old @ribbon).has_true_grips(mechanism.layout) {
-    @ribbon.has_true_grips(mechanism.layout)
+  claim if @jam is none and (old @ribbon).has_true_grips(mechanism) {
+    @ribbon.has_true_grips(mechanism)
   }
 
-  claim if old @jam is none and (old @ribbon).has_true_grips(mechanism.layout) {
+  claim if old @jam is none and (old @ribbon).has_true_grips(mechanism) {
     if @jam is some(jam) { @ribbon.lies_right_for(jam.cause, mechanism.layout) }
   }
 
