@@ -39,6 +39,7 @@ type Strip {
 
 fn Strip.tail(self) -> Int { @points[0].position }
 fn Strip.head(self) -> Int { @points[@points.size - 1].position }
+fn Strip.is_bowed(self) -> Bool { @head() - @tail() < @paper.length }
 fn Strip.covers(self, spot: Spot) -> Bool { @points.any(point => point.spot == spot) }
 
 // A track is preferred to a tray, and at a joint, the one that's toward the head.
@@ -106,6 +107,12 @@ pub type Event =
   | turned_together_head_first
   | turned_together_tail_first
   | turned_over_again
+  | waited_flat
+  | waited_bowed
+  | opened_on_bow
+  | closed_on_bow
+  | closed_on_bowed_joint
+  | closed_on_loose_bow
 
 table event_of(cause: Cause) -> Event {
   :crumpled(_) => :crumpled
@@ -123,6 +130,9 @@ table landing_together(reached: Int, facing: Int) -> Event {
   _ | _ => :turned_together_tail_first
 }
 
+// A command that a clutch hasn't acted on yet. It does in the millisecond that ends at `time`.
+type Order { clutch: Int, is_engaged: Bool, time: Int }
+
 pub type Model {
   pub readonly layout: Layout,
   // What the driver has asked for.
@@ -135,6 +145,11 @@ pub type Model {
   speeds: List<Int>,
   // How far each gate has swung from off, in milliseconds.
   swung: List<Int>,
+  is_engaged: List<Bool>,
+  orders: List<Order> = [],
+  // For each roller, the sum of its motor's speeds while it was engaged, and its own speed.
+  sums: List<Int>,
+  roller_speeds: List<Int>,
   pub readonly papers: List<Paper> = [],
   turns: List<Int> = [],
   trays: List<List<Int>>,
@@ -152,6 +167,9 @@ pub fn Model.new(layout: Layout) -> Model {
     is_open: List.filled(layout.door_count, false),
     speeds: layout.motors.map(_ => 0),
     swung: layout.gates.map(_ => 0),
+    is_engaged: layout.clutches.map(_ => false),
+    sums: layout.rollers.map(_ => 0),
+    roller_speeds: layout.rollers.map(_ => 0),
     trays: List.filled(layout.tray_count, []),
     was_blocked: layout.sensors.map(_ => false),
   }
@@ -164,6 +182,15 @@ pub fn Model.load(edit self, tray: Int, paper: Paper) {
 }
 
 pub fn Model.empty_tray(edit self, tray: Int) { @trays[tray].clear() }
+
+pub fn Model.set_clutch(edit self, clutch: Int, is_engaged: Bool) {
+  @orders.retain(order => order.clutch != clutch or order.is_engaged == is_engaged)
+  if @is_engaged[clutch] == is_engaged or @orders.any(order => order.clutch == clutch) { return }
+
+  found = @layout.clutches[clutch]
+  delay = if is_engaged { found.engage_time } else { found.release_time }
+  @orders.push(Order { clutch, is_engaged, time: @time + delay + 1 })
+}
 
 // Returns whether the sheet came out.
 pub fn Model.remove_sheet(edit self, sheet: Int) -> Bool {
@@ -186,10 +213,24 @@ pub fn Model.tick(edit self) -> List<SensorChange> {
 
   for gate in 0..@swung.size { @swung[gate] += (@rest_of(gate) - @swung[gate]).sign() }
 
+  // Rollers that open go first.
+  for order in @orders.filter(order => order.time == @time).sorted_by(order => order.is_engaged) {
+    @carry_out(order)
+  }
+
+  @orders.retain(order => order.time > @time)
+  for number, roller in @layout.rollers {
+    ratio = if roller.ratio == 0 { 1000 } else { roller.ratio }
+    before = @sums[number] * ratio / 1000
+    is_released = roller.clutch is some(clutch) and not @is_engaged[clutch]
+    if not is_released { @sums[number] += @speeds[roller.motor] }
+    @roller_speeds[number] = @sums[number] * ratio / 1000 - before
+  }
+
   for number in 0..@layout.rollers.size {
     roller = @layout.rollers[number]
     is_empty = not @covers(on(roller.track, 0))
-    if roller.kind is :pick(tray) and @speeds[roller.motor] > 0 and is_empty {
+    if roller.kind is :pick(tray) and @roller_speeds[number] > 0 and is_empty {
       @pick(tray, roller.track)
     }
   }
@@ -211,6 +252,41 @@ pub fn Model.tick(edit self) -> List<SensorChange> {
   }
 
   changes
+}
+
+// Whether there's a roller at a point, and it isn't open.
+fn Model.holds(self, point: Point) -> Bool {
+  number = point.roller else return false
+  clutch = @layout.rollers[number].clutch else return true
+  @is_engaged[clutch] or @layout.clutches[clutch].kind is :braking
+}
+
+fn Model.carry_out(edit self, order: Order) {
+  for index in 0..@path.size {
+    strip = copy @path[index]
+    if strip.jam is not none or @layout.clutches[order.clutch].kind is :braking { continue }
+
+    for i, point in strip.points {
+      if @layout.rollers[point.roller else continue].clutch != order.clutch { continue }
+
+      if order.is_engaged {
+        next = strip.points[i + 1..].first_where(other => @holds(other))
+        @path[index].points[i].moved = next?.moved else strip.head()
+      }
+
+      if strip.is_bowed() { @events.add(@event_on_bow(order, strip, point)) }
+    }
+  }
+
+  @is_engaged[order.clutch] = order.is_engaged
+}
+
+fn Model.event_on_bow(self, order: Order, strip: Strip, point: Point) -> Event {
+  held = strip.points.filter(other => @holds(other))
+  if not order.is_engaged { return :opened_on_bow }
+  if held.is_empty() { return :closed_on_loose_bow }
+  if held.any(other => other.position == point.position) { return :closed_on_bowed_joint }
+  :closed_on_bow
 }
 
 fn Model.pile_up(edit self) {
@@ -253,7 +329,9 @@ fn Model.pick(edit self, tray: Int, track: Int) {
 
 // Moves some paper, and puts it in a tray or back in the path.
 fn Model.run(edit self, take strip: Strip) {
-  if strip.jam is none {
+  if strip.jam is none and not strip.points.any(point => @holds(point)) {
+    @events.add(if strip.is_bowed() { :waited_bowed } else { :waited_flat })
+  } else if strip.jam is none {
     @move_paper(edit strip) catch cause {
       strip.jam = Jam { sheet: strip.sheets[0], time: @time, cause }
     }
@@ -281,7 +359,7 @@ fn Model.run(edit self, take strip: Strip) {
 
 fn Model.move_paper(edit self, edit strip: Strip) fails Cause {
   length = strip.paper.length
-  var held = strip.points.filter(point => point.roller is not none)
+  var held = strip.points.filter(point => @holds(point))
   @drive(edit held, strip)
 
   tail = edge(held.map(point => (point.position, point.moved - length)))
@@ -355,7 +433,7 @@ fn Strip.cut_to(edit self, tail: Int, head: Int) {
 fn Model.drive(edit self, edit held: List<Point>, strip: Strip) {
   for edit point in held { point.is_coasting = false }
   for number in 0..@layout.rollers.size {
-    speed = @speeds[@layout.rollers[number].motor]
+    speed = @roller_speeds[number]
     turns = speed > 0 or (speed < 0 and @layout.rollers[number].kind is :plain)
     if not turns or not held.any(point => point.roller == number) { continue }
 

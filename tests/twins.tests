@@ -3,7 +3,7 @@
 import random { Rng }
 import /paper { Printer, SensorChange }
 import /src/faults { Slip }
-import /src/layout { Gate, Layout, Motor, Roller, RollerKind, Sensor, Track, Way }
+import /src/layout { Clutch, Gate, Layout, Motor, Roller, RollerKind, Sensor, Track, Way }
 import /src/stock { Paper }
 import ./drawn { draw_layout }
 import ./office { mm }
@@ -31,6 +31,18 @@ fn Twins.set_motor(edit self, motor: Int, speed: Int) {
 fn Twins.set_gate(edit self, gate: Int, is_on: Bool) {
   @printer.set_gate(gate, is_on)
   @model.is_on[gate] = is_on
+}
+
+fn Twins.set_clutch(edit self, clutch: Int, is_engaged: Bool) {
+  @printer.set_clutch(clutch, is_engaged)
+  @model.set_clutch(clutch, is_engaged)
+}
+
+// Gives some of the clutches a command, which is mostly to engage.
+fn Twins.work_clutches(edit self, edit rng: Rng) {
+  for clutch in 0..@model.layout.clutches.size {
+    if rng.below(2) == 0 { @set_clutch(clutch, rng.below(3) > 0) }
+  }
 }
 
 fn Twins.set_door(edit self, door: Int, is_open: Bool) {
@@ -107,8 +119,16 @@ fn Twins.clear_jams(edit self, edit rng: Rng) {
 
 fn draw_motor(edit rng: Rng) -> Motor { Motor { acceleration: rng.below(3) * 1000 } }
 
+fn draw_clutch(edit rng: Rng) -> Clutch {
+  Clutch {
+    engage_time: rng.below(4),
+    release_time: rng.below(4),
+    kind: if rng.below(4) == 0 { :braking } else { :opening },
+  }
+}
+
 // A drawn path with ramps that suit the model, and more rollers that share a joint.
-fn tangle(edit rng: Rng) -> Twins {
+fn tangle(edit rng: Rng, has_clutches: Bool) -> Twins {
   var layout = draw_layout(edit rng)
   for edit motor in layout.motors { motor = draw_motor(edit rng) }
   for number, track in layout.tracks {
@@ -118,13 +138,21 @@ fn tangle(edit rng: Rng) -> Twins {
     }
   }
 
+  if has_clutches {
+    layout.clutches = List.filled_by(3, _ => draw_clutch(edit rng))
+    for edit roller in layout.rollers {
+      if rng.below(3) > 0 { roller.clutch = rng.below(3) }
+      if rng.below(10) == 0 { roller.ratio = -1000 }
+    }
+  }
+
   var twins = Twins(layout)
   for sheet in 0..10 { twins.load(edit rng, sheet % 2) }
   twins
 }
 
-fn run_tangle(seed: u32) -> Twins {
-  var rng = random.new(seed), twins = tangle(edit rng)
+fn run_tangle(seed: u32, has_clutches: Bool = false) -> Twins {
+  var rng = random.new(seed), twins = tangle(edit rng, has_clutches)
   for _ in 0..60 {
     match rng.below(50) {
       0..=11 => {
@@ -144,6 +172,7 @@ fn run_tangle(seed: u32) -> Twins {
       else => twins.clear_jams(edit rng)
     }
 
+    twins.work_clutches(edit rng)
     _ = twins.wait(rng.below(12))
   }
 
@@ -151,6 +180,10 @@ fn run_tangle(seed: u32) -> Twins {
 }
 
 test "any path does as the model does, whatever the commands" (seed: u32) { _ = run_tangle(seed) }
+
+test "any path with clutches does as the model does" (seed: u32) {
+  _ = run_tangle(seed, has_clutches: true)
+}
 
 // Few sheets get far in a tangle. So here is a duplex printer, and a careless driver for it.
 // Track 5 feeds the output tray's sheets in again.
@@ -337,6 +370,70 @@ test "paper that's shaken between walls and gates does as the model does" (seed:
   _ = run_cell(seed)
 }
 
+// One motor drives a row of short tracks, which face either way and have a roller at each end. Some
+// are geared fast, and most have clutches, so they often open and close on a bow.
+fn gearbox(edit rng: Rng) -> Twins {
+  is_forward = List.filled_by(8, track => track == 0 or rng.below(3) > 0)
+  var layout = Layout {
+    tracks: [],
+    rollers: [],
+    motors: [draw_motor(edit rng)],
+    tray_count: 2,
+    clutches: List.filled_by(1 + rng.below(4), _ => draw_clutch(edit rng)),
+  }
+
+  for track, faces_on in is_forward {
+    onward: Way = match is_forward.get(track + 1) {
+      some(true) => :into(track + 1)
+      some(false) => :back_into(track + 1)
+      none => if rng.below(3) == 0 { :wall } else { :tray(1) }
+    }
+
+    back: Way = match is_forward.get(track - 1) {
+      some(true) => :back_into(track - 1)
+      some(false) => :into(track - 1)
+      none => :wall
+    }
+
+    length = (2 + rng.below(12)) * mm
+    (ahead, behind) = if faces_on { (onward, back) } else { (back, onward) }
+    layout.tracks.push(Track { length, ahead, behind })
+    layout.sensors.push(Sensor { track, at: mm })
+    for at in [0, length] {
+      layout.rollers.push(Roller {
+        track,
+        at,
+        motor: 0,
+        kind: if rng.below(12) == 0 { :one_way } else { :plain },
+        ratio: (if rng.below(5) == 0 { 2000 } else { 1000 }) * if faces_on { 1 } else { -1 },
+        clutch: if rng.below(8) == 0 { none } else { rng.below(layout.clutches.size) },
+      })
+    }
+  }
+
+  layout.rollers[0].kind = :pick(0)
+  Twins(layout)
+}
+
+fn run_gearbox(seed: u32) -> Twins {
+  var rng = random.new(seed), twins = gearbox(edit rng)
+  for _ in 0..5 {
+    twins.load_paper(0, Paper { length: 30 * mm, slack: 15 * mm })
+    for _ in 0..4 { twins.inject_slip(edit rng) }
+    for _ in 0..30 {
+      twins.set_motor(0, [1000, 1000, 1000, 2000, 0, -1000][rng.below(6)])
+      twins.work_clutches(edit rng)
+      _ = twins.wait(rng.below(6))
+    }
+
+    twins.clear_jams(edit rng)
+  }
+
+  twins
+}
+
+test "gears and clutches on one motor do as the model does" (seed: u32) { _ = run_gearbox(seed) }
+
 // The comparisons would pass without showing much if the paper always jammed at once.
 test "the drawn runs reach every kind of jam and of landing" {
   var seen = Set<Event>()
@@ -345,6 +442,7 @@ test "the drawn runs reach every kind of jam and of landing" {
     seen.add_all(run_duplexer(seed).model.events)
     seen.add_all(run_siding(seed).model.events)
     seen.add_all(run_cell(seed).model.events)
+    seen.add_all(run_gearbox(seed).model.events)
   }
 
   expect Event.all.filter(event => not seen.has(event)) == []
