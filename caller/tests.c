@@ -1,6 +1,7 @@
-// Tests of the driver, and of the library as C sees it.
+// Tests of the drivers, and of the library as C sees it.
 #include <stdlib.h>
 #include <string.h>
+#include "compact.h"
 #include "office.h"
 
 #define EXPECT(condition) expect(condition, #condition, __LINE__)
@@ -131,6 +132,38 @@ static void test_the_largest_load_runs_through_at_top_speed(void) {
   paper_drop_Printer(&printer);
 }
 
+static void test_one_motor_registers_each_sheet_and_sends_it_on(void) {
+  paper_Printer printer = new_compact_printer(3);
+  paper_Slip slip = {.sheet = 1, .roller = PICKUP_ROLLER, .percent = 100, .duration = 100};
+  MUST(paper_Printer_inject_slip(&printer, &slip));
+
+  for (int sheet = 0; sheet < 3; sheet++) {
+    EXPECT(is_in_tray(&printer, sheet, INPUT_TRAY) && register_sheet(&printer, 3));
+
+    // The head is less than a millisecond's travel into the registration roller.
+    paper_Place place = MUST(paper_Printer_locate(&printer, sheet)).ok;
+    EXPECT(place.kind == paper_Place_in_path && place.in_path.head.kind == paper_Spot_on_track);
+    EXPECT(MM(160) <= place.in_path.head.on_track.at && place.in_path.head.on_track.at < MM(160) + 200);
+
+    EXPECT(deliver_sheet(&printer) == PRINTED && is_in_tray(&printer, sheet, OUTPUT_TRAY));
+  }
+  EXPECT(!register_sheet(&printer, 3));
+  paper_drop_Printer(&printer);
+}
+
+static void test_a_bow_beyond_the_slack_crumples_at_the_registration_roller(void) {
+  paper_Printer printer = new_compact_printer(3);
+  EXPECT(register_sheet(&printer, 5) && deliver_sheet(&printer) == PRINTED);
+  EXPECT(register_sheet(&printer, 6) && deliver_sheet(&printer) == JAMMED);
+  paper_Jam jam = only_jam(&printer);
+  EXPECT(jam.sheet == 1 && jam.cause.kind == paper_Cause_crumpled);
+  EXPECT(jam.cause.crumpled.tail_side == TRANSPORT_ROLLER && jam.cause.crumpled.head_side == REGISTRATION_ROLLER);
+
+  clear_jams(&printer);
+  EXPECT(register_sheet(&printer, 3) && deliver_sheet(&printer) == PRINTED);
+  paper_drop_Printer(&printer);
+}
+
 int main(void) {
   test_a_job_is_stacked_in_order();
   test_a_failed_pick_can_be_tried_again();
@@ -139,5 +172,7 @@ int main(void) {
   test_a_jam_does_not_blame_the_coasting_pick_roller();
   test_mistakes_come_back_as_errors();
   test_the_largest_load_runs_through_at_top_speed();
+  test_one_motor_registers_each_sheet_and_sends_it_on();
+  test_a_bow_beyond_the_slack_crumples_at_the_registration_roller();
   puts("All of the C tests passed.");
 }

@@ -6,7 +6,7 @@ stet build --lib c paper.stet -o dist/c
 
 compile() {
   cc -O2 -Wall -Wextra -Werror -iquote dist/c "caller/$1.c" caller/office.c caller/driver.c \
-    dist/c/libpaper.a -o "dist/$1"
+    caller/compact.c dist/c/libpaper.a -o "dist/$1"
 }
 
 compile demo

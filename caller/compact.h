@@ -1,0 +1,22 @@
+// An invented compact printer with a single motor, and a driver for it.
+//
+//   input -> pick -> transport -> registration -> delivery -> output
+//           (clutch)                (clutch)     (0.5% fast)
+#ifndef COMPACT_H
+#define COMPACT_H
+
+#include "office.h"
+
+enum { PICKUP_ROLLER, TRANSPORT_ROLLER, REGISTRATION_ROLLER, DELIVERY_ROLLER, COMPACT_ROLLER_COUNT };
+
+// Builds the printer, with some A4 in its input tray. Free it with paper_drop_Printer.
+paper_Printer new_compact_printer(int sheets);
+
+// Picks a sheet, and bows it by `bow_mm` against the braked registration roller. It returns just
+// before that roller starts, or returns false if no sheet came. The motor is left running.
+bool register_sheet(paper_Printer *printer, int bow_mm);
+
+// Sees a registered sheet out, and brakes the registration roller for the next.
+Outcome deliver_sheet(paper_Printer *printer);
+
+#endif
