@@ -206,6 +206,12 @@ fn Printer.tick(edit self) -> List<SensorChange> {
 
   claim is_in_order(result)
 
+  // No motor or clutch moves a jammed sheet, or changes its jam.
+  claim every feed in old @stock.path {
+    if feed.jam is not none { @stock.path.has(feed) }
+  }
+
+  prove @stock.has_no_stray_grips(@mechanism.layout)
   @time += 1
   if @mechanism.tick() { @stock.regrip(@mechanism) }
   @stock.tick(@mechanism, edit @faults, @time)

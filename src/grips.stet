@@ -25,6 +25,10 @@ pub spec fn Grip.nip(self) -> Nip {
   Nip { roller: @roller, at: @at, is_forward: @is_forward, is_one_way: @is_one_way }
 }
 
+fn Grip.is_same_nip(self, other: Grip) -> Bool {
+  self == Grip { ..other, tail: @tail, is_coasting: @is_coasting }
+}
+
 pub spec fn holds(grips: [Grip], nip: Nip) -> Bool {
   any grip in grips { grip.nip() == nip }
 }
@@ -60,17 +64,40 @@ pub fn add_grip(edit grips: List<Grip>, grip: Grip) {
   grips.insert(grips.find_where(other => other.at > grip.at) else grips.size, grip)
 }
 
+// Whether each grip is one from before, or agrees with the next toward the head. If there's none,
+// its account is `by_head`.
+pub spec fn start_in_agreement(grips: [Grip], before: [Grip], by_head: Int) -> Bool {
+  every i, grip in grips {
+    before.has(grip) or grip.tail == (grips.get(i + 1)?.tail else by_head)
+  }
+}
+
+// Whether each account is `by_head`, or one that a grip had before.
+pub spec fn has_no_new_account(grips: [Grip], before: [Grip], by_head: Int) -> Bool {
+  every grip in grips {
+    grip.tail == by_head or any was in before { was.tail == grip.tail }
+  }
+}
+
 // Closes a roller on the sheet, unless it already holds it. It takes the account of the next grip
 // toward the head, and only keeps its own if there's none. If it shares a joint with another,
 // `is_head_side` says which of the two it is.
 pub fn close_grip(edit grips: List<Grip>, grip: Grip, is_head_side: Bool) {
+  claim if is_in_order(old grips) { is_in_order(grips) }
+  claim every was in old grips { grips.has(was) }
+  claim every other in grips { (old grips).has(other) or other.nip() == grip.nip() }
+  claim holds(grips, grip.nip())
+  claim if is_in_order(old grips) and holds(old grips, grip.nip()) { grips == old grips }
+  claim has_no_new_account(grips, old grips, grip.tail)
+  claim every before: List<Grip> {
+    if start_in_agreement(old grips, before, grip.tail) {
+      start_in_agreement(grips, before, grip.tail)
+    }
+  }
+
   from = grips.partition_point(other => other.at < grip.at)
   to = grips.partition_point(other => other.at <= grip.at)
-  if grips[from..to].any(
-    other => other.roller == grip.roller and other.is_forward == grip.is_forward
-  ) {
-    return
-  }
+  if grips[from..to].any(other => other.is_same_nip(grip)) { return }
 
   next = if is_head_side { to } else { from }
   grips.insert(next, Grip { ..grip, tail: grips.get(next)?.tail else grip.tail })

@@ -8,12 +8,18 @@ import ./refusal { Refusal }
 export const max_speed = 5000
 
 type Speed = Int where -max_speed <= it <= max_speed
+type Delay = Int where it >= 0
 
 type MotorState { wanted: Speed = 0, speed: Speed = 0 }
 type GateState { is_on: Bool = false, time_to_go: Int = 0 }
 
 // `time_to_go` only counts while the clutch isn't as it's wanted.
-type ClutchState { is_wanted: Bool = false, is_engaged: Bool = false, time_to_go: Int = 0 }
+type ClutchState { is_wanted: Bool = false, is_engaged: Bool = false, time_to_go: Delay = 0 }
+
+// How many milliseconds it takes until the clutch is as it's wanted, with the one in which it acts.
+spec fn ClutchState.acts_in(self) -> Int {
+  if @is_engaged == @is_wanted { 0 } else { @time_to_go + 1 }
+}
 
 // A roller's speed is worked out from the totals since time 0, so that rounding loses no travel.
 // The motor's travel only counts while the roller is engaged.
@@ -45,6 +51,7 @@ pub type Mechanism {
     if is_released(roller, @clutches) { @roller_speed(number) == 0 }
   }
   claim every method except [tick] { @gears == old @gears }
+  claim every method except [tick, set_clutch] { @clutches == old @clutches }
 
 spec fn is_released(roller: Roller, clutches: [ClutchState]) -> Bool {
   roller.clutch is some(clutch) and clutches.get(clutch)?.is_engaged == false
@@ -100,6 +107,18 @@ pub fn Mechanism.set_gate(edit self, gate: Int, is_on: Bool) fails Refusal {
 }
 
 pub fn Mechanism.set_clutch(edit self, clutch: Int, is_engaged: Bool) fails Refusal {
+  // A new command takes its delay and a millisecond, unless it only cancels the opposite one.
+  claim every other, was in old @clutches {
+    (state, delays) = (@clutches[other], @layout.clutches[other])
+    if other != clutch or was.is_wanted == is_engaged {
+      state == was
+    } else if was.is_engaged == is_engaged {
+      state.acts_in() == 0
+    } else {
+      state.acts_in() == 1 + if is_engaged { delays.engage_time } else { delays.release_time }
+    }
+  }
+
   edit state = @clutches.get(clutch) else fail :no_such_clutch
   if state.is_wanted == is_engaged { return }
 
@@ -151,6 +170,12 @@ pub fn Mechanism.tick(edit self) -> Bool {
   }
 
   claim every motor, was in old @motors { @motors[motor].wanted == was.wanted }
+
+  // A clutch gets a millisecond nearer to acting, even if a door is open.
+  claim every clutch, was in old @clutches {
+    @clutches[clutch].is_wanted == was.is_wanted
+      and @clutches[clutch].acts_in() == max(was.acts_in() - 1, 0)
+  }
 
   // A roller's travel is its motor's times its ratio, rounded toward 0. Its speed is the change.
   claim every number, was in old @gears {

@@ -3,8 +3,9 @@
 
 import ./faults { Losses }
 import ./grips {
-  Grip, Nip, Quarrel, add_grip, close_grip, find_quarrel, has_same_nips, holds, is_in_order,
-  is_worst_pair, let_go, places_edges, pull_through, span_of, suspects,
+  Grip, Nip, Quarrel, add_grip, close_grip, find_quarrel, has_no_new_account, has_same_nips, holds,
+  is_in_order, is_worst_pair, let_go, places_edges, pull_through, span_of, start_in_agreement,
+  suspects,
 }
 import ./layout { Layout, Roller }
 import ./mechanism { Mechanism }
@@ -67,6 +68,15 @@ spec fn Ribbon.is_held_by_all_but(self, open: [Bool], layout: Layout) -> Bool {
   @route.is_on(layout) and @route.surrounds(@span) and is_in_order(@grips) and every nip: Nip {
     holds(@grips, nip)
       == (@span.has(nip.at) and is_on_route(nip, @route.legs, layout) and is_closed(nip, open))
+  }
+}
+
+// The same, except that rollers may have opened or closed since.
+pub spec fn Ribbon.has_no_stray_grips(self, layout: Layout) -> Bool {
+  opaque
+
+  @route.is_on(layout) and @route.surrounds(@span) and is_in_order(@grips) and every nip: Nip {
+    if holds(@grips, nip) { @span.has(nip.at) and is_on_route(nip, @route.legs, layout) }
   }
 }
 
@@ -220,6 +230,8 @@ pub fn Ribbon.advance(edit self, mechanism: Mechanism, losses: Losses) -> Landin
     }
   }
 
+  claim if succeeds { @agrees_with_head() }
+
   // It's only damaged if two of them don't.
   claim if fails :crumpled(_) | :torn(_) {
     any a in @grips {
@@ -230,6 +242,17 @@ pub fn Ribbon.advance(edit self, mechanism: Mechanism, losses: Losses) -> Landin
   // And then the jam names the right two.
   claim if fails :crumpled(pair) { is_to_blame(pair, @grips, @slack, is_crumpled: true) }
   claim if fails :torn(pair) { is_to_blame(pair, @grips, @slack, is_crumpled: false) }
+
+  // Paper that no roller holds stays as it lies. Once it has moved, it lands or is stranded just if
+  // it's in no roller at all, open or not.
+  claim if (old @grips).is_empty() { succeeds and result is none and self == old self }
+  claim if (succeeds or fails :stranded)
+      and (old self).has_true_grips(mechanism)
+      and not (old @grips).is_empty() {
+    (succeeds and result is none) == any nip: Nip {
+      @span.has(nip.at) and is_on_route(nip, @route.legs, mechanism.layout)
+    }
+  }
 
   if @grips.is_empty() { return none }  // It waits for an open roller to close.
 
@@ -250,7 +273,24 @@ pub fn Ribbon.advance(edit self, mechanism: Mechanism, losses: Losses) -> Landin
 }
 
 fn Ribbon.is_in_open_roller(self, mechanism: Mechanism) -> Bool {
+  claim result == any nip: Nip {
+    @span.has(nip.at)
+      and is_on_route(nip, @route.legs, mechanism.layout)
+      and not is_closed(nip, mechanism.open_rollers())
+  }
+
   for number, roller in mechanism.layout.rollers {
+    prove every leg in @route.legs {
+      nip = Nip {
+        roller: number,
+        at: leg.position_of(roller.at),
+        is_forward: leg.is_forward,
+        is_one_way: roller.kind is not :plain,
+      }
+
+      if leg.track == roller.track { is_on_route(nip, @route.legs, mechanism.layout) }
+    }
+
     if mechanism.is_open(number) and @covers(roller.track, roller.at) { return true }
   }
 
@@ -260,12 +300,55 @@ fn Ribbon.is_in_open_roller(self, mechanism: Mechanism) -> Bool {
 // Takes the paper from the rollers that have opened, and then gives it to those that have closed.
 // The edges stay where they are, so any bow that's let go springs out in the next `advance`.
 pub fn Ribbon.regrip(edit self, mechanism: Mechanism) {
+  claim self == Ribbon { ..old self, grips: @grips }
+  claim if (old self).has_no_stray_grips(mechanism.layout) { @has_true_grips(mechanism) }
+
+  // A roller that stays closed keeps its account, and one that closes takes the paper as it lies.
+  claim every grip in old @grips {
+    if is_closed(grip.nip(), mechanism.open_rollers()) { @grips.has(grip) }
+  }
+
+  claim start_in_agreement(@grips, old @grips, @span.head - @length)
+
+  // So opening and closing can't damage it.
+  claim if (old self).bears_out(none) { @bears_out(none) }
+
   @grips.retain(grip => not mechanism.is_open(grip.roller))
-  for leg in @route.legs { close_rollers(edit @grips, mechanism, leg, @span, @length) }
+  spec kept = @grips
+  for done, leg in @route.legs {
+    invariant if is_in_order(old @grips) { is_in_order(@grips) }
+    invariant every grip in kept { @grips.has(grip) }
+    invariant start_in_agreement(@grips, old @grips, @span.head - @length)
+    invariant has_no_new_account(@grips, old @grips, @span.head - @length)
+    invariant every nip: Nip {
+      is_reached = @span.has(nip.at)
+        and is_on_route(nip, @route.legs[..done], mechanism.layout)
+        and is_closed(nip, mechanism.open_rollers())
+      holds(@grips, nip) == (holds(kept, nip) or is_reached)
+    }
+
+    close_rollers(edit @grips, mechanism, leg, @span, @length)
+  }
 }
 
 // Gives a grip to each of a leg's rollers that's under the paper and isn't open, if it has none.
 fn close_rollers(edit grips: List<Grip>, mechanism: Mechanism, leg: Leg, span: Span, length: Int) {
+  claim if is_in_order(old grips) { is_in_order(grips) }
+  claim every was in old grips { grips.has(was) }
+  claim has_no_new_account(grips, old grips, span.head - length)
+  claim every before: List<Grip> {
+    if start_in_agreement(old grips, before, span.head - length) {
+      start_in_agreement(grips, before, span.head - length)
+    }
+  }
+
+  claim every nip: Nip {
+    is_holding = span.has(nip.at)
+      and is_on_leg(nip, leg, mechanism.layout)
+      and is_closed(nip, mechanism.open_rollers())
+    holds(grips, nip) == (holds(old grips, nip) or is_holding)
+  }
+
   for number, roller in mechanism.layout.rollers {
     if roller.track != leg.track or mechanism.is_open(number) { continue }
 
@@ -306,10 +389,15 @@ pub spec fn Ribbon.bears_out(self, cause: Cause?) -> Bool {
   match cause {
     some(:crumpled(pair)) => is_to_blame(pair, @grips, @slack, is_crumpled: true)
     some(:torn(pair)) => is_to_blame(pair, @grips, @slack, is_crumpled: false)
-    else => every a in @grips {
+    else => (cause is not none or @agrees_with_head()) and every a in @grips {
       every b in @grips { a.tail - b.tail <= @slack }
     }
   }
+}
+
+// Whether a roller could close in agreement with the head, and be within the slack of the others.
+spec fn Ribbon.agrees_with_head(self) -> Bool {
+  every grip in @grips { (grip.tail + @length - @span.head).abs() <= @slack }
 }
 
 // Whether two rollers are the worst pair, and have pushed or pulled the paper beyond its slack.

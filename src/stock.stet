@@ -97,6 +97,12 @@ pub spec fn Stock.has_true_grips(self, mechanism: Mechanism) -> Bool {
   }
 }
 
+pub spec fn Stock.has_no_stray_grips(self, layout: Layout) -> Bool {
+  every feed in @path {
+    feed.jam is not none or feed.ribbon.has_no_stray_grips(layout)
+  }
+}
+
 pub spec fn Stock.has_jams_in_place(self, layout: Layout) -> Bool {
   every feed in @path {
     if feed.jam is some(jam) { feed.ribbon.lies_right_for(jam.cause, layout) }
@@ -237,6 +243,15 @@ pub fn Stock.covers(self, track: Int, at: Int) -> Bool {
 
 // Lets rollers open and close on the paper that hasn't jammed. Nothing moves until `tick`.
 pub fn Stock.regrip(edit self, mechanism: Mechanism) {
+  claim @path.size == old @path.size and every i, was in old @path {
+    ribbon = @path[i].ribbon
+    ribbon.span == was.ribbon.span
+      and ribbon.route == was.ribbon.route
+      and @path[i] == if was.jam is none { Feed { ..was, ribbon } } else { was }
+  }
+
+  claim if (old self).has_no_stray_grips(mechanism.layout) { @has_true_grips(mechanism) }
+
   for edit feed in @path {
     if feed.jam is none { feed.ribbon.regrip(mechanism) }
   }
