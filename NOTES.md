@@ -1,5 +1,11 @@
 # Notes
 
+## Open questions
+- Should a bow spring out when all the rollers that hold its sheet open at once? A bow springs out
+  when its roller opens, but a sheet that no roller holds stays as it lies. For now it stays.
+- Should a stopped roller catch an edge that springs out? For now it takes the edge wherever that
+  ends up, so a bow can shoot through a braked registration roller.
+
 ## What must always hold
 1. Every sheet is in exactly one tray, in the path or removed by hand.
 2. Rollers that disagree beyond a sheet's slack jam it, and rollers that stay within it don't. The
