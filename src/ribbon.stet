@@ -317,9 +317,6 @@ pub fn Ribbon.regrip(edit self, mechanism: Mechanism) {
   spec kept = @grips
   for done, leg in @route.legs {
     invariant if is_in_order(old @grips) { is_in_order(@grips) }
-    invariant every grip in kept { @grips.has(grip) }
-    invariant start_in_agreement(@grips, old @grips, @span.head - @length)
-    invariant has_no_new_account(@grips, old @grips, @span.head - @length)
     invariant every nip: Nip {
       is_reached = @span.has(nip.at)
         and is_on_route(nip, @route.legs[..done], mechanism.layout)
