@@ -1,10 +1,8 @@
 # Notes
 
 ## Open questions
-- Should a bow spring out when all the rollers that hold its sheet open at once? A bow springs out
-  when its roller opens, but a sheet that no roller holds stays as it lies. For now it stays.
-- Should a stopped roller catch an edge that springs out? For now it takes the edge wherever that
-  ends up, so a bow can shoot through a braked registration roller.
+- Should `put_back` take a sheet straight from a tray or the path? The ticket's cases all remove it
+  first. For now it's refused, so that a wrong number can't pull a sheet out of a stack or a jam.
 
 ## What must always hold
 1. Every sheet is in exactly one tray, in the path or removed by hand.
@@ -25,8 +23,11 @@
 9. A sheet that has hit a wall or a gate has an edge right at it, and none past it.
 10. However long the run, a roller's total travel is within a micrometer of its ratio times its
     motor's travel while engaged. A released roller drives nothing.
-11. Driver tests that leave out ratios and clutches build unchanged, and get the same answers. So a
-    new field or constant goes after the old ones, and a field that C leaves as zero is left out.
+11. Driver tests from before ratios, clutches or piles build unchanged, and get the same answers. So
+    a new field or constant goes after the old ones, and a field that C leaves as zero is left out.
+12. A pile that's put back keeps its order and its sheets' facings, unless it's turned over, which
+    reverses both. Each sheet keeps its number, length and slack, and any double feed or rest of a
+    slip that's still waiting for it.
 
 ## Other rules
 - One slack limits both pushing and pulling.
@@ -67,3 +68,7 @@
 - Sheets that land in one tray in the same millisecond are stacked in the order of their picks.
 - Trays never fill up. A sheet that lands in a tray with a pick roller can be picked again.
 - A sheet's doors are those of the tracks that it lies on, so trays have none.
+- A pile is refused if it lists a sheet twice, or one that hasn't been removed. The reason is the
+  tray if there's no such tray, even for an empty pile, and otherwise the first wrong sheet listed.
+- Sheets that were removed as a double feed no longer cling, so they can be put back in any order.
+- A pile goes on a tray's stack as loaded sheets do, and doesn't disturb paper that hangs over it.
