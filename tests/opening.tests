@@ -104,6 +104,18 @@ test "a sheet keeps its bow if all its rollers open at once, until one closes" {
   expect edges(printer) == Edges { head: on(0, 298 * mm), tail: on(0, 1 * mm) }
 }
 
+test "an edge that springs out isn't caught by a stopped roller" {
+  var layout = opening([2])
+  layout.clutches.push(Clutch { kind: :braking })
+  layout.rollers.push(Roller { track: 0, at: 237 * mm, motor: 0, clutch: 1 })
+  var printer = bowed(layout, [0])
+  printer.set_clutch(0, false)
+
+  // The braked roller holds the head where it ended up, 3.1 mm beyond it.
+  run_to(edit printer, each(2401, 2420))
+  expect edges(printer).head == on(0, 240_100) and printer.jams() == []
+}
+
 test "an open roller doesn't pick or use up a slip" {
   var printer = started(opening([0, 1]))
   printer.inject_slip(Slip { sheet: 0, roller: 1, percent: 100, duration: 10 })
