@@ -332,11 +332,11 @@ export fn Printer.remove_sheet(edit self, sheet: Int) fails Refusal {
       if feed.ribbon.is_behind(@mechanism.layout, door) { @mechanism.open_doors.has(door) }
     })
 
-  claim if succeeds { @stock.removed.has(sheet) }
+  claim if succeeds { @stock.is_removed[sheet] }
 
   // Only the sheets that cling to it come out too.
   claim if succeeds and (old @stock).feed_of(sheet) is some(feed) {
-    @stock.removed == old @stock.removed + feed.sheets and @stock.trays == old @stock.trays
+    @stock.has_removed_just(old @stock, feed.sheets) and @stock.trays == old @stock.trays
   }
 
   @stock.remove_sheet(@mechanism, sheet)

@@ -69,13 +69,15 @@ pub type Stock {
   pub readonly trays: List<List<Int>>,
   // In the order that they were picked.
   pub readonly path: List<Feed> = [],
-  pub readonly removed: List<Int> = [],
+  // Whether each sheet has been taken out by hand.
+  pub readonly is_removed: List<Bool> = [],
 }
+  claim @is_removed.size == @sheets.size
   // Every sheet is in exactly one tray, in the path or removed by hand, and no other sheet is.
   claim every sheet: Int {
     @trays.sum(stack => stack.count_of(sheet))
         + @path.sum(feed => feed.sheets.count_of(sheet))
-        + @removed.count_of(sheet)
+        + (if @is_removed.get(sheet) == true { 1 } else { 0 })
       == if 0 <= sheet < @sheets.size { 1 } else { 0 }
   }
   // A jam names the first of the sheets that jammed.
@@ -87,7 +89,7 @@ pub type Stock {
   // Paper in the path has the length and the slack that its sheets were loaded with.
   claim every feed in @path { feed.is_made_of(@sheets) }
   // Only a hand takes a sheet out of the printer, and only loading changes how many there are.
-  claim every method except [remove_sheet, empty_tray] { @removed == old @removed }
+  claim every method except [load, remove_sheet, empty_tray] { @is_removed == old @is_removed }
   claim every method except [load] { @sheets.size == old @sheets.size }
   claim every method { @trays.size == old @trays.size }
 
@@ -126,6 +128,13 @@ spec fn is_unbroken(layers: [Layer]) -> Bool {
   every i in 1..layers.size { layers[i - 1].head <= layers[i].head < layers[i - 1].tail }
 }
 
+// Whether the removed sheets are those of an earlier stock, and these.
+pub spec fn Stock.has_removed_just(self, was: Stock, sheets: [Int]) -> Bool {
+  every sheet, is_removed in @is_removed {
+    is_removed == (was.is_removed.get(sheet) == true or sheets.has(sheet))
+  }
+}
+
 // A sheet that's in the path or a tray has been loaded, and it isn't in both.
 proof fn has_one_place(stock: Stock, sheet: Int) {
   spec is_in_path = stock.path.any(feed => feed.sheets.has(sheet))
@@ -147,6 +156,7 @@ pub spec fn Stock.is_loaded_from(self, was: Stock, tray: Int, count: Int, paper:
     and @trays == was.trays.with_item_at(tray, @trays[tray])
     and @sheets.size == first + count
     and was.sheets.is_prefix_of(@sheets)
+    and @has_removed_just(was, [])
     and every sheet in @sheets[first..] {
       sheet.length == paper.length and sheet.slack == paper.slack and not sheet.is_turned_over
     }
@@ -165,6 +175,7 @@ pub fn Stock.load(edit self, tray: Int, count: Int, paper: Paper) -> Int fails R
 
   first = @sheets.size
   @sheets.grow_by(count, Sheet { length: paper.length, slack: paper.slack })
+  @is_removed.grow_by(count, false)
   for sheet in reverse first..first + count { @trays[tray].push(sheet) }
   first
 }
@@ -180,7 +191,7 @@ pub fn Stock.stack(self, tray: Int) -> List<StackedSheet> fails Refusal {
 
 pub fn Stock.empty_tray(edit self, tray: Int) fails Refusal {
   if not 0 <= tray < @trays.size { fail :no_such_tray }
-  @removed.append(replace(edit @trays[tray], []))
+  for sheet in replace(edit @trays[tray], []) { @is_removed[sheet] = true }
 }
 
 pub fn Stock.locate(self, sheet: Int) -> Place fails Refusal {
@@ -189,7 +200,7 @@ pub fn Stock.locate(self, sheet: Int) -> Place fails Refusal {
     match result {
       :in_tray(tray) => 0 <= tray < @trays.size and @trays[tray].has(sheet)
       :in_path(_) => @path.any(feed => feed.sheets.has(sheet))
-      :removed => @removed.has(sheet)
+      :removed => @is_removed[sheet]
     }
   }
 
@@ -228,12 +239,12 @@ pub fn Stock.remove_sheet(edit self, mechanism: Mechanism, sheet: Int) fails Ref
       if held.ribbon.is_behind(mechanism.layout, door) { mechanism.open_doors.has(door) }
     })
 
-  claim if succeeds { @removed.has(sheet) }
+  claim if succeeds { @is_removed[sheet] }
 
   index = @find_feed(sheet)
   doors = @path[index].ribbon.doors(mechanism.layout)
   if doors.any(door => not mechanism.open_doors.has(door)) { fail :door_closed }
-  @removed.append(@path.remove(index).sheets)
+  for taken in @path.remove(index).sheets { @is_removed[taken] = true }
 }
 
 // Returns whether any sheet is over a spot on a track.
