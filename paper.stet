@@ -352,3 +352,12 @@ export fn Printer.empty_tray(edit self, tray: Int) fails Refusal {
 
   @stock.empty_tray(tray)
 }
+
+// Puts a pile of removed sheets on top of any tray by hand. The pile is listed from the bottom up,
+// with no sheet twice. Turning it over reverses its order, and each sheet's facing. A sheet keeps
+// any double feed or rest of a slip that's still waiting for it.
+export fn Printer.put_back(edit self, tray: Int, pile: [Int], is_turned_over: Bool) fails Refusal {
+  claim if fails { identical(self, old self) }
+
+  @stock.put_back(tray, pile, is_turned_over)
+}

@@ -17,6 +17,8 @@ pub table Refusal | words: Str {
   not_in_path     | "the sheet isn't in the path"
   door_closed     | "a door over the sheet is closed"
   no_such_clutch  | "there's no such clutch"
+  not_removed     | "the sheet is still in a tray or the path"
+  listed_twice    | "the pile lists a sheet twice"
 }
 
 // Returns the reason in words. The text is a constant, so don't free it.

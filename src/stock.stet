@@ -69,7 +69,7 @@ pub type Stock {
   pub readonly trays: List<List<Int>>,
   // In the order that they were picked.
   pub readonly path: List<Feed> = [],
-  // Whether each sheet has been taken out by hand.
+  // Whether each sheet has been taken out by hand, and not put back.
   pub readonly is_removed: List<Bool> = [],
 }
   claim @is_removed.size == @sheets.size
@@ -88,8 +88,10 @@ pub type Stock {
   claim every feed in @path { feed.ribbon.bears_out(feed.jam?.cause) }
   // Paper in the path has the length and the slack that its sheets were loaded with.
   claim every feed in @path { feed.is_made_of(@sheets) }
-  // Only a hand takes a sheet out of the printer, and only loading changes how many there are.
-  claim every method except [load, remove_sheet, empty_tray] { @is_removed == old @is_removed }
+  // Only a hand takes a sheet out or puts it back, and only loading changes how many there are.
+  claim every method except [load, remove_sheet, empty_tray, put_back] {
+    @is_removed == old @is_removed
+  }
   claim every method except [load] { @sheets.size == old @sheets.size }
   claim every method { @trays.size == old @trays.size }
 
@@ -192,6 +194,31 @@ pub fn Stock.stack(self, tray: Int) -> List<StackedSheet> fails Refusal {
 pub fn Stock.empty_tray(edit self, tray: Int) fails Refusal {
   if not 0 <= tray < @trays.size { fail :no_such_tray }
   for sheet in replace(edit @trays[tray], []) { @is_removed[sheet] = true }
+}
+
+// Puts a pile of removed sheets, which is listed from the bottom up, on top of a tray.
+pub fn Stock.put_back(edit self, tray: Int, pile: [Int], is_turned_over: Bool) fails Refusal {
+  if not 0 <= tray < @trays.size { fail :no_such_tray }
+  @check_pile(pile)
+
+  for sheet in pile {
+    @is_removed[sheet] = false
+    if is_turned_over {
+      @sheets[sheet].is_turned_over = not @sheets[sheet].is_turned_over
+    }
+  }
+
+  @trays[tray].extend(if is_turned_over { pile.reversed() } else { pile })
+}
+
+// Refuses a pile that would put a sheet in two places, or that has one that was never loaded.
+fn Stock.check_pile(self, pile: [Int]) fails Refusal {
+  var seen = Set<Int>()
+  for sheet in pile {
+    if not @has_sheet(sheet) { fail :no_such_sheet }
+    if not @is_removed[sheet] { fail :not_removed }
+    if not seen.add(sheet) { fail :listed_twice }
+  }
 }
 
 pub fn Stock.locate(self, sheet: Int) -> Place fails Refusal {

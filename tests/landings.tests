@@ -2,12 +2,8 @@
 
 import /paper { Printer }
 import /src/layout { Roller, Sensor, Track }
-import /src/stock { StackedSheet }
-import ./office { a4, mm }
+import ./office { a4, as_loaded, mm, turned }
 import ./rigs { rig, run }
-
-fn as_loaded(sheet: Int) -> StackedSheet { StackedSheet { sheet, is_turned_over: false } }
-fn turned(sheet: Int) -> StackedSheet { StackedSheet { sheet, is_turned_over: true } }
 
 test "a double feed that backs into a tray unturned has its first sheet lowest" {
   var printer = rig(

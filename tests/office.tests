@@ -8,7 +8,7 @@
 import /paper { Printer, SensorChange }
 import /src/layout { Gate, Layout, Motor, Roller, Sensor, Track }
 import /src/route { Spot, TrackSpot }
-import /src/stock { Paper }
+import /src/stock { Paper, StackedSheet }
 
 pub const mm = 1000
 pub const a4 = Paper { length: 297 * mm, slack: 5 * mm }
@@ -76,5 +76,8 @@ pub fn times(changes: [SensorChange], sensor: Int) -> List<Int> {
 pub fn sheets_in(printer: Printer, tray: Int) -> List<Int> {
   printer.stack(tray).map(stacked => stacked.sheet)
 }
+
+pub fn as_loaded(sheet: Int) -> StackedSheet { StackedSheet { sheet, is_turned_over: false } }
+pub fn turned(sheet: Int) -> StackedSheet { StackedSheet { sheet, is_turned_over: true } }
 
 pub fn on(track: Int, at: Int) -> Spot { :on_track(TrackSpot { track, at }) }
