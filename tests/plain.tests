@@ -113,6 +113,7 @@ pub type Event =
   | closed_on_bow
   | closed_on_bowed_joint
   | closed_on_loose_bow
+  | turned_mixed_pile
 
 table event_of(cause: Cause) -> Event {
   :crumpled(_) => :crumpled
@@ -182,6 +183,23 @@ pub fn Model.load(edit self, tray: Int, paper: Paper) {
 }
 
 pub fn Model.empty_tray(edit self, tray: Int) { @trays[tray].clear() }
+
+// Returns whether the pile went in. It's turned over by dealing its sheets off the top, one by one.
+pub fn Model.put_back(edit self, tray: Int, take pile: List<Int>, is_turned_over: Bool) -> Bool {
+  in_hand = List.filled_by(@papers.size, sheet => sheet).filter(sheet => @locate(sheet) is :removed)
+  if in_hand.count(sheet => pile.has(sheet)) < pile.size { return false }
+
+  is_mixed = 0 < pile.count(sheet => @turns[sheet] % 2 == 1) < pile.size
+  if is_turned_over and is_mixed { @events.add(:turned_mixed_pile) }
+
+  while not pile.is_empty() {
+    sheet = pile.remove(if is_turned_over { pile.size - 1 } else { 0 })
+    if is_turned_over { @turns[sheet] = 1 - @turns[sheet] % 2 }
+    @trays[tray].push(sheet)
+  }
+
+  true
+}
 
 pub fn Model.set_clutch(edit self, clutch: Int, is_engaged: Bool) {
   @orders.retain(order => order.clutch != clutch or order.is_engaged == is_engaged)

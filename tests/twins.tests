@@ -81,6 +81,36 @@ fn Twins.remove_sheet(edit self, sheet: Int) {
   }
 }
 
+fn Twins.empty_tray(edit self, tray: Int) {
+  @printer.empty_tray(tray)
+  @model.empty_tray(tray)
+}
+
+// Perhaps empties a tray, and then puts back most of the removed sheets, in any order. Now and then
+// the pile has one more sheet, which may be anywhere or not exist.
+fn Twins.move_pile(edit self, edit rng: Rng) {
+  if rng.below(2) == 0 { @empty_tray(rng.below(@model.layout.tray_count)) }
+
+  var pile = List<Int>()
+  for sheet in 0..@model.papers.size {
+    if @model.locate(sheet) is :removed and rng.below(4) > 0 { pile.push(sheet) }
+  }
+
+  if rng.below(4) == 0 { pile.push(rng.below(@model.papers.size + 2) - 1) }
+  rng.shuffle(edit pile)
+
+  tray = rng.below(@model.layout.tray_count)
+  is_turned_over = rng.below(2) == 0
+  if @model.put_back(tray, pile, is_turned_over) {
+    @printer.put_back(tray, pile, is_turned_over)
+  } else {
+    expect @printer.put_back(tray, pile, is_turned_over) fails :no_such_sheet | :not_removed
+      | :listed_twice
+  }
+
+  @expect_the_same()
+}
+
 fn Twins.wait(edit self, duration: Int) -> List<SensorChange> {
   var changes = List<SensorChange>()
   for _ in 0..duration { changes.append(@model.tick()) }
@@ -151,7 +181,7 @@ fn tangle(edit rng: Rng, has_clutches: Bool) -> Twins {
   twins
 }
 
-fn run_tangle(seed: u32, has_clutches: Bool = false) -> Twins {
+fn run_tangle(seed: u32, has_clutches: Bool = false, has_piles: Bool = false) -> Twins {
   var rng = random.new(seed), twins = tangle(edit rng, has_clutches)
   for _ in 0..60 {
     match rng.below(50) {
@@ -161,17 +191,14 @@ fn run_tangle(seed: u32, has_clutches: Bool = false) -> Twins {
       }
       12..=19 => twins.set_motor(rng.below(4), (rng.below(5) - 2) * 1000)
       20..=25 => twins.set_gate(rng.below(2), rng.below(2) == 0)
-      26 => {
-        tray = rng.below(3)
-        twins.printer.empty_tray(tray)
-        twins.model.empty_tray(tray)
-      }
+      26 => twins.empty_tray(rng.below(3))
       27..=29 => twins.load(edit rng, rng.below(2))
       30..=34 => twins.inject_double_feed(edit rng)
       35..=39 => for _ in 0..20 { twins.inject_slip(edit rng) }
       else => twins.clear_jams(edit rng)
     }
 
+    if has_piles and rng.below(3) == 0 { twins.move_pile(edit rng) }
     twins.work_clutches(edit rng)
     _ = twins.wait(rng.below(12))
   }
@@ -183,6 +210,10 @@ test "any path does as the model does, whatever the commands" (seed: u32) { _ = 
 
 test "any path with clutches does as the model does" (seed: u32) {
   _ = run_tangle(seed, has_clutches: true)
+}
+
+test "sheets that are put back on any path do as the model does" (seed: u32, has_clutches: Bool) {
+  _ = run_tangle(seed, has_clutches, has_piles: true)
 }
 
 // Few sheets get far in a tangle. So here is a duplex printer, and a careless driver for it.
@@ -289,13 +320,14 @@ fn siding(edit rng: Rng, is_forward: Bool) -> Twins {
   twins
 }
 
-fn run_siding(seed: u32) -> Twins {
+fn run_siding(seed: u32, has_piles: Bool = false) -> Twins {
   var rng = random.new(seed)
   is_forward = rng.below(2) == 0
   var twins = siding(edit rng, is_forward)
   inward = if is_forward { 5000 } else { -5000 }
   for _ in 0..6 {
     for _ in 0..3 { twins.inject_double_feed(edit rng) }
+    if has_piles { twins.move_pile(edit rng) }
     twins.set_motor(0, 5000)
     twins.set_motor(1, inward)
     _ = twins.wait(3)
@@ -312,6 +344,10 @@ fn run_siding(seed: u32) -> Twins {
 
 test "paper that leaves a siding by either end does as the model does" (seed: u32) {
   _ = run_siding(seed)
+}
+
+test "sheets that are turned both by hand and by a siding do as the model does" (seed: u32) {
+  _ = run_siding(seed, has_piles: true)
 }
 
 // A sheet of 30 mm only just fits on track 1, and each of its edges has a motor of its own. Beyond
@@ -441,6 +477,7 @@ test "the drawn runs reach every kind of jam and of landing" {
     seen.add_all(run_tangle(seed).model.events)
     seen.add_all(run_duplexer(seed).model.events)
     seen.add_all(run_siding(seed).model.events)
+    seen.add_all(run_siding(seed, has_piles: true).model.events)
     seen.add_all(run_cell(seed).model.events)
     seen.add_all(run_gearbox(seed).model.events)
   }
