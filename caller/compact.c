@@ -90,3 +90,15 @@ Outcome deliver_sheet(paper_Printer *printer) {
   wait_for(printer, TRAVEL_TIME(SENSOR_GAP_MM + 10));
   return has_gone ? PRINTED : JAMMED;
 }
+
+void turn_stack_over(paper_Printer *printer) {
+  paper_StackedSheetList stack = MUST(paper_Printer_stack(printer, OUTPUT_TRAY)).ok;
+  int64_t *pile = malloc(stack.size * sizeof *pile);
+  if (!pile && stack.size > 0) abort();
+  for (size_t i = 0; i < stack.size; i++) pile[i] = stack.data[i].sheet;
+
+  MUST(paper_Printer_empty_tray(printer, OUTPUT_TRAY));
+  MUST(paper_Printer_put_back(printer, INPUT_TRAY, (paper_IntSlice){pile, stack.size}, true));
+  free(pile);
+  paper_drop_StackedSheetList(&stack);
+}

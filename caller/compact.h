@@ -19,4 +19,8 @@ bool register_sheet(paper_Printer *printer, int bow_mm);
 // Sees a registered sheet out, and brakes the registration roller for the next.
 Outcome deliver_sheet(paper_Printer *printer);
 
+// There's no turnover loop, so this does what a user would for the second sides: takes the stack out
+// of the output tray, turns it over and puts it in the input tray.
+void turn_stack_over(paper_Printer *printer);
+
 #endif

@@ -164,6 +164,44 @@ static void test_a_bow_beyond_the_slack_crumples_at_the_registration_roller(void
   paper_drop_Printer(&printer);
 }
 
+static void test_each_second_side_goes_on_the_right_sheet(void) {
+  paper_Printer printer = new_compact_printer(4);
+  for (int side = 0; side < 2; side++) {
+    if (side == 1) turn_stack_over(&printer);
+    for (int sheet = 0; sheet < 3; sheet++) {
+      EXPECT(register_sheet(&printer, 3) && deliver_sheet(&printer) == PRINTED);
+    }
+
+    paper_StackedSheetList stack = MUST(paper_Printer_stack(&printer, OUTPUT_TRAY)).ok;
+    EXPECT(stack.size == 3);
+    for (int i = 0; i < 3; i++) EXPECT(stack.data[i].sheet == i && stack.data[i].is_turned_over == (side == 1));
+    paper_drop_StackedSheetList(&stack);
+  }
+  EXPECT(is_in_tray(&printer, 3, INPUT_TRAY));
+  paper_drop_Printer(&printer);
+}
+
+static void test_a_pile_can_be_empty_or_larger_than_a_load(void) {
+  enum { COUNT = 2 * paper_max_count };
+  static int64_t pile[COUNT];
+  for (int i = 0; i < COUNT; i++) pile[i] = i;
+
+  paper_Printer printer = new_compact_printer(paper_max_count);
+  MUST(paper_Printer_load(&printer, INPUT_TRAY, paper_max_count, &(paper_Paper){.length = MM(210)}));
+  paper_NothingOrRefusal early = paper_Printer_put_back(&printer, OUTPUT_TRAY, (paper_IntSlice){pile, COUNT}, true);
+  EXPECT(early.kind == paper_NothingOrRefusal_failed && early.failed == paper_Refusal_not_removed);
+
+  MUST(paper_Printer_empty_tray(&printer, INPUT_TRAY));
+  MUST(paper_Printer_put_back(&printer, OUTPUT_TRAY, (paper_IntSlice){pile, COUNT}, true));
+  MUST(paper_Printer_put_back(&printer, OUTPUT_TRAY, (paper_IntSlice){NULL, 0}, true));
+
+  paper_StackedSheetList stack = MUST(paper_Printer_stack(&printer, OUTPUT_TRAY)).ok;
+  EXPECT(stack.size == COUNT);
+  for (int i = 0; i < COUNT; i++) EXPECT(stack.data[i].sheet == COUNT - 1 - i && stack.data[i].is_turned_over);
+  paper_drop_StackedSheetList(&stack);
+  paper_drop_Printer(&printer);
+}
+
 int main(void) {
   test_a_job_is_stacked_in_order();
   test_a_failed_pick_can_be_tried_again();
@@ -174,5 +212,7 @@ int main(void) {
   test_the_largest_load_runs_through_at_top_speed();
   test_one_motor_registers_each_sheet_and_sends_it_on();
   test_a_bow_beyond_the_slack_crumples_at_the_registration_roller();
+  test_each_second_side_goes_on_the_right_sheet();
+  test_a_pile_can_be_empty_or_larger_than_a_load();
   puts("All of the C tests passed.");
 }
