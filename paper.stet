@@ -358,6 +358,28 @@ export fn Printer.empty_tray(edit self, tray: Int) fails Refusal {
 // any double feed or rest of a slip that's still waiting for it.
 export fn Printer.put_back(edit self, tray: Int, pile: [Int], is_turned_over: Bool) fails Refusal {
   claim if fails { identical(self, old self) }
+  claim succeeds
+    == (0 <= tray < @mechanism.layout.tray_count and every sheet in pile {
+      (old @stock).is_removed.get(sheet) == true and pile.count_of(sheet) == 1
+    })
+
+  claim if succeeds {
+    @stock.is_put_back_from(old @stock, tray, pile, is_turned_over)
+  }
+
+  claim if pile.is_empty() { identical(self, old self) }
+
+  // No second side goes on the wrong sheet: one only changes ends of the pile if it has turned.
+  claim if succeeds {
+    every i, sheet in pile {
+      has_turned = @stock.sheets[sheet].is_turned_over != (old @stock).sheets[sheet].is_turned_over
+      above = if has_turned { i } else { pile.size - 1 - i }
+      @stock.trays[tray].get(@stock.trays[tray].size - 1 - above) == sheet
+    }
+  }
+
+  // No time passes, and no slip or double feed is lost.
+  claim identical(self, Printer { ..old self, stock: @stock })
 
   @stock.put_back(tray, pile, is_turned_over)
 }

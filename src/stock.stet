@@ -193,15 +193,50 @@ pub fn Stock.stack(self, tray: Int) -> List<StackedSheet> fails Refusal {
 
 pub fn Stock.empty_tray(edit self, tray: Int) fails Refusal {
   if not 0 <= tray < @trays.size { fail :no_such_tray }
-  for sheet in replace(edit @trays[tray], []) { @is_removed[sheet] = true }
+  mark_removed(edit @is_removed, replace(edit @trays[tray], []))
+}
+
+fn mark_removed(edit is_removed: [Bool], sheets: [Int]) {
+  claim every sheet, was in old is_removed { is_removed[sheet] == (was or sheets.has(sheet)) }
+
+  for sheet in sheets { is_removed[sheet] = true }
+}
+
+// Whether this is an earlier stock with a pile on top of a tray, and with no other change.
+pub spec fn Stock.is_put_back_from(
+  self,
+  was: Stock,
+  tray: Int,
+  pile: [Int],
+  is_turned_over: Bool,
+) -> Bool {
+  below = was.trays.get(tray) else return false
+  @trays
+      == was.trays.with_item_at(tray, below + if is_turned_over { pile.reversed() } else { pile })
+    and @path == was.path
+    and @sheets.size == was.sheets.size
+    and every sheet, earlier in was.sheets {
+      is_flipped = is_turned_over and pile.has(sheet)
+      @sheets[sheet] == Sheet { ..earlier, is_turned_over: earlier.is_turned_over != is_flipped }
+        and @is_removed[sheet] == (was.is_removed[sheet] and not pile.has(sheet))
+    }
 }
 
 // Puts a pile of removed sheets, which is listed from the bottom up, on top of a tray.
 pub fn Stock.put_back(edit self, tray: Int, pile: [Int], is_turned_over: Bool) fails Refusal {
+  claim if succeeds { @is_put_back_from(old self, tray, pile, is_turned_over) }
+
   if not 0 <= tray < @trays.size { fail :no_such_tray }
   @check_pile(pile)
 
-  for sheet in pile {
+  for done, sheet in pile {
+    invariant every other, was in old @sheets {
+      is_back = pile[..done].has(other)
+      @sheets[other]
+          == Sheet { ..was, is_turned_over: was.is_turned_over != (is_turned_over and is_back) }
+        and @is_removed[other] == ((old @is_removed)[other] and not is_back)
+    }
+
     @is_removed[sheet] = false
     if is_turned_over {
       @sheets[sheet].is_turned_over = not @sheets[sheet].is_turned_over
@@ -213,8 +248,17 @@ pub fn Stock.put_back(edit self, tray: Int, pile: [Int], is_turned_over: Bool) f
 
 // Refuses a pile that would put a sheet in two places, or that has one that was never loaded.
 fn Stock.check_pile(self, pile: [Int]) fails Refusal {
+  claim succeeds
+    == every sheet in pile { @is_removed.get(sheet) == true and pile.count_of(sheet) == 1 }
+
   var seen = Set<Int>()
-  for sheet in pile {
+  for done, sheet in pile {
+    invariant every other: Int {
+      pile[..done].count_of(other) == if seen.has(other) { 1 } else { 0 }
+    }
+
+    invariant every other in pile[..done] { @is_removed.get(other) == true }
+
     if not @has_sheet(sheet) { fail :no_such_sheet }
     if not @is_removed[sheet] { fail :not_removed }
     if not seen.add(sheet) { fail :listed_twice }
@@ -271,7 +315,7 @@ pub fn Stock.remove_sheet(edit self, mechanism: Mechanism, sheet: Int) fails Ref
   index = @find_feed(sheet)
   doors = @path[index].ribbon.doors(mechanism.layout)
   if doors.any(door => not mechanism.open_doors.has(door)) { fail :door_closed }
-  for taken in @path.remove(index).sheets { @is_removed[taken] = true }
+  mark_removed(edit @is_removed, @path.remove(index).sheets)
 }
 
 // Returns whether any sheet is over a spot on a track.
