@@ -48,3 +48,65 @@ rollers 1 and 2 at 100 mm and 200 mm.
 
 Two other limits that README.md names are as it says. A bow that's let go shoots through a stopped
 roller, which the owner has settled, and a `kind` that isn't in the header aborts the process.
+
+## 2027-01-08, a second review, at d18a67a
+
+No bug was found.
+
+### What was tried
+The library came from README.md's `stet release` command, and was called from C and C++.
+
+- 100,000 random printers, each beside a twin that describes the same printer in another way. The
+  twin had its parts renumbered, some inner tracks pointing backward, some motors reversed through
+  their ratios, a later start, each slip cut in two and each pile put back a sheet at a time. Their
+  sensors, jams, edges, doors and stacks always agreed.
+- Known answers. On 20,000 straight paths, the times of sensor changes, landings and strandings
+  matched a formula. 5,000 feeds of one to three sheets went round a turnover loop up to four times,
+  reversed by the exit roller while they hung over the tray. All had the right order and facing.
+- Old drivers. The C demos and tests from before piles and before clutches build unchanged, and
+  pass. 20,000 random runs gave the same answers as the library from before piles.
+- A layout with no parts, a sheet bowed against a roller that turns backward, a tight sheet whose
+  rollers all open, and one with exactly half of it over a tray.
+- One sheet was jammed, removed and put back a million times, in 4 s and 3 MB. 100,000 sheets with a
+  million slips, polled every millisecond, take 4 s.
+- One slow case, on input that's too unlikely to count. 2,000 sheets that all cling as one double
+  feed, with lags of 280 mm, print in 0.4 s. With a slip waiting on the last, they take 63 s.
+
+### For the owner to decide
+None of these breaks a rule in SPEC.md, README.md or NOTES.md, but each could mislead a driver's
+test. The paper and the straight printer are as above, and motors run at 100 mm/s.
+
+6. **A slip can put pages out of order, with no jam.** On the straight printer, load three sheets.
+   Let roller 2 slip on sheet 0 by 0 percent for 2500 ms, and then by 100 percent for 10,000 ms.
+   Sheet 0 stands in that roller while the others go through it, and tray 1 ends up with 1, 2, 0.
+   Two sheets that meet head on, on one track, pass through each other too. NOTES.md says that
+   moving sheets slide over each other. Should one be able to get right past another?
+7. **A sheet that's stopped at a gate has already taken its way.** Take 200 mm of track, with a pick
+   roller and one at 150 mm. It ends at a gate that takes 50 ms to swing, and leads to tray 1 when
+   off and tray 2 when on. Stop the motor as soon as a sensor at 200 mm is blocked, which leaves the
+   head at exactly 200 mm. Set the gate on, wait 1000 ms and go on. The sheet lands in tray 1, with
+   no jam. So does one that's held by a stopped roller at 200 mm, but at 199.9 mm it lands in
+   tray 2. Should an edge that hasn't passed a gate go by the new setting?
+8. **A driver can't count sheets that are fed back to back, at most of the speeds tried.** On the
+   straight printer, feed ten sheets past a sensor at 150 mm. It's blocked once at 100, 130, 200 or
+   250 mm/s, as if they overlapped, and ten times at 700. README.md says that a short gap may not be
+   seen, but not that a pick roller that keeps turning leaves such a gap. Should it say so, or
+   should a pick leave a gap that a sensor always sees?
+9. **A sheet that fails to feed blocks its tray, with no jam and no door to open.** On the straight
+   printer, give the pick roller a lasting slip of 100 percent on sheet 0. At 5000 ms, empty tray 0
+   and load new paper, as a user would. Sheet 0 never moved, but it's in the path, so it stays, and
+   none of the new paper is fed. Should `empty_tray` take a sheet that's still wholly over its tray?
+10. **A sheet that's never reversed can hit a wall behind it.** Track 0 is 104 mm long, and leads
+    into track 1, of 400 mm, whose `behind` is left out. That has an engaged opening roller at 96 mm
+    and a stopped roller at 296 mm. At 4030 ms the sheet has a bow of 3 mm. Open the first roller
+    and start the second. The tail springs back to the joint that it has just crossed, and hits
+    track 1's wall at 4031 ms. With `behind` leading `back_into` track 0, the sheet lands. Should
+    README.md tell a printer with opening clutches to name each `behind`?
+11. **Facing depends on how the way out is drawn.** Back a double feed into a tray that's straight
+    behind its track, and it's stacked 0, 1, with neither turned over. Have `behind` lead `into` a
+    chute of 1 mm that leads to the same tray, and it's stacked 1, 0, with both turned over. Only
+    NOTES.md gives the rule for when a landing turns a sheet. Should README.md give it too?
+
+paper.h says that a sensor that `remove_sheet` clears is reported in the next millisecond. It isn't
+if a new sheet covers it in that millisecond, as happens to one at the pick roller when the motor is
+still running. That's README.md's limit on short gaps.
