@@ -140,10 +140,10 @@ static void test_one_motor_registers_each_sheet_and_sends_it_on(void) {
   for (int sheet = 0; sheet < 3; sheet++) {
     EXPECT(is_in_tray(&printer, sheet, INPUT_TRAY) && register_sheet(&printer, 3));
 
-    // The head is less than a millisecond's travel into the registration roller.
+    // The head is right at the registration roller.
     paper_Place place = MUST(paper_Printer_locate(&printer, sheet)).ok;
     EXPECT(place.kind == paper_Place_in_path && place.in_path.head.kind == paper_Spot_on_track);
-    EXPECT(MM(160) <= place.in_path.head.on_track.at && place.in_path.head.on_track.at < MM(160) + 200);
+    EXPECT(place.in_path.head.on_track.at == MM(160));
 
     EXPECT(deliver_sheet(&printer) == PRINTED && is_in_tray(&printer, sheet, OUTPUT_TRAY));
   }

@@ -2,7 +2,7 @@
 
 import /paper { Printer }
 import /src/faults { Slip }
-import /src/layout { Clutch, Layout, Roller, Sensor, Track }
+import /src/layout { Clutch, Layout, Motor, Roller, Sensor, Track }
 import /src/stock { Edges, Jam }
 import ./office { mm, on }
 import ./straight {
@@ -104,16 +104,18 @@ test "a sheet keeps its bow if all its rollers open at once, until one closes" {
   expect edges(printer) == Edges { head: on(0, 298 * mm), tail: on(0, 1 * mm) }
 }
 
-test "an edge that springs out isn't caught by a stopped roller" {
-  var layout = opening([2])
+test "an edge that springs out is caught by a roller that's stopped or braked" {
+  var layout = Layout { ..opening([2]), motors: [Motor {}, Motor {}] }
   layout.clutches.push(Clutch { kind: :braking })
-  layout.rollers.push(Roller { track: 0, at: 237 * mm, motor: 0, clutch: 1 })
+  stopped = Roller { track: 0, at: 238 * mm, motor: 1 }
+  layout.rollers.push(each(stopped, Roller { ..stopped, motor: 0, clutch: 1 }))
   var printer = bowed(layout, [0])
   printer.set_clutch(0, false)
+  run_to(edit printer, 2401)
+  expect edges(printer).head == on(0, 238 * mm)
 
-  // The braked roller holds the head where it ended up, 3.1 mm beyond it.
-  run_to(edit printer, each(2401, 2420))
-  expect edges(printer).head == on(0, 240_100) and printer.jams() == []
+  run_to(edit printer, 3000)
+  expect printer.jams() == [crumpled_at(2431, 1, 3)] and edges(printer).head == on(0, 238 * mm)
 }
 
 test "an open roller doesn't pick or use up a slip" {

@@ -3,7 +3,7 @@
 import /paper { Printer, SensorChange }
 import /src/layout { Layout, Motor, Roller, Track }
 import /src/ribbon { RollerPair }
-import /src/stock { Edges, Jam }
+import /src/stock { Edges, Jam, Paper }
 import ./office { a4, mm }
 
 // A track of 300 mm from tray 0 to tray 1, with a pick roller and two plain ones.
@@ -20,11 +20,11 @@ pub fn straight() -> Layout {
   }
 }
 
-// A printer with one sheet of A4, and motor 0 set to 100 mm/s.
-pub fn started(layout: Layout) -> Printer {
+// A printer with one sheet, and motor 0 set to a speed.
+pub fn started(layout: Layout, speed: Int = 100, paper: Paper = a4) -> Printer {
   var printer = Printer(layout)
-  _ = printer.load(0, 1, a4)
-  printer.set_motor(0, 100)
+  _ = printer.load(0, 1, paper)
+  printer.set_motor(0, speed)
   printer
 }
 
