@@ -258,6 +258,13 @@ pub fn Mechanism.is_open(self, roller: Int) -> Bool {
   @layout.clutches[clutch].kind is :opening and not @clutches[clutch].is_engaged
 }
 
+// Whether a roller that isn't open stands still, as a one-way roller does while its motor reverses.
+pub spec fn Mechanism.stands_still(self, number: Int) -> Bool {
+  roller = @layout.rollers.get(number) else return false
+  speed = @roller_speed(number)
+  speed == 0 or (speed < 0 and roller.kind is :one_way | :pick(_))
+}
+
 // Returns where a gate leads, or none while it's swinging.
 pub fn Mechanism.way_through(self, gate: Int) -> Way? {
   state = @gates[gate]

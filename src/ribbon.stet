@@ -161,6 +161,28 @@ pub spec fn Ribbon.follows(self, was: Ribbon, mechanism: Mechanism, losses: Loss
   }
 }
 
+// Whether each edge that has come to stopped rollers is right at the first of them, unless that
+// would have left a bow beyond the slack.
+spec fn Ribbon.heeds_stopped_rollers(self, before: Span, mechanism: Mechanism) -> Bool {
+  opaque
+
+  every passed in @grips {
+    is_past_head = before.head < passed.at < @span.head
+    is_past_tail = @span.tail < passed.at < before.tail
+    if mechanism.stands_still(passed.roller) and (is_past_head or is_past_tail) {
+      any first in @grips {
+        mechanism.stands_still(first.roller) and any other in @grips {
+          if is_past_head {
+            before.head < first.at and other.tail + @length - first.at > @slack
+          } else {
+            first.at < before.tail and first.at - other.tail > @slack
+          }
+        }
+      }
+    }
+  }
+}
+
 // Whether paper that has hit a wall or a gate has an edge right at it, and none past it. With any
 // other cause, or with no jam, both edges have somewhere to go.
 pub spec fn Ribbon.lies_right_for(self, cause: Cause?, layout: Layout) -> Bool {
@@ -210,6 +232,11 @@ pub fn Ribbon.advance(edit self, mechanism: Mechanism, losses: Losses) -> Landin
   claim if (old self).has_true_grips(mechanism) { @follows(old self, mechanism, losses) }
   claim if succeeds and (old self).has_true_grips(mechanism) {
     @grips.is_empty() or places_edges(@grips, @span, @length)
+  }
+
+  // No edge is pushed into a stopped roller while the paper could bow instead.
+  claim if succeeds and (old self).has_true_grips(mechanism) {
+    @heeds_stopped_rollers(old @span, mechanism)
   }
 
   // An edge goes right up to what it hits, and the other keeps pace. Damaged paper doesn't move.

@@ -114,6 +114,10 @@ pub type Event =
   | closed_on_bowed_joint
   | closed_on_loose_bow
   | turned_mixed_pile
+  | head_caught
+  | tail_caught
+  | caught_leaving_last_roller
+  | pushed_into_stopped_roller
 
 table event_of(cause: Cause) -> Event {
   :crumpled(_) => :crumpled
@@ -390,28 +394,56 @@ fn Model.move_paper(edit self, edit strip: Strip) fails Cause {
   }
 
   var points = copy strip.points
+  var at_head = @grow(edit points, head, 1)
+  points.reverse()
+  var at_tail = @grow(edit points, tail, -1)
+  points.reverse()
+
+  // The points now end at anything that's in the way, which an edge may be caught short of.
+  (first, last) = (points[0].position, points[points.size - 1].position)
+  (tail_was, head_was) = (strip.tail(), strip.head())
+  ahead = points.filter(point => point.position > head_was)
+  behind = points.filter(point => point.position < tail_was).reversed()
+  head_catch = @catch_edge(ahead, 0, held, strip.paper.slack)
+  tail_catch = @catch_edge(behind, length, held, strip.paper.slack)
+  if (head_catch else last) < last { at_head = none }
+  if (tail_catch else first) > first { at_tail = none }
+
+  var (tail_stop, head_stop) = match (at_tail, at_head) {
+    (none, none) => (tail, head)
+    (none, some(_)) => (crept(tail_was, tail, last - head_was, head - head_was), last)
+    (some(_), none) => (first, crept(head_was, head, tail_was - first, tail_was - tail))
+    (some(_), some(_)) => (first, last)
+  }
+
+  // The roller that catches one edge has its say in where the other is.
+  if head_catch is some(position) and position < head_stop {
+    head_stop = position
+    all = held.map(point => (point.position, point.moved - length))
+      + [(position, position - length)]
+    tail_stop += edge(all) - tail
+    @events.add(if edge(all) == tail { :head_caught } else { :caught_leaving_last_roller })
+  }
+
+  if tail_catch is some(position) and position > tail_stop {
+    tail_stop = position
+    all = held.reversed().map(point => (-point.position, -point.moved))
+      + [(-position, -position - length)]
+    head_stop += -edge(all) - head
+    @events.add(if -edge(all) == head { :tail_caught } else { :caught_leaving_last_roller })
+  }
+
+  // A new roller takes the edge as it finds it.
+  held = still_held(held, tail_stop, 1, tail_stop + length)
+  held = still_held(held.reversed(), head_stop, -1, head_stop)
   for edit point in points {
     same = held.first_where(
       other => other.roller == point.roller
         and other.facing == point.facing
         and other.position == point.position
-    ) else continue
-    point.moved = same.moved
-  }
-
-  at_head = @grow(edit points, head, 1, head)
-  points.reverse()
-  at_tail = @grow(edit points, tail, -1, tail + length)
-  points.reverse()
-
-  // The points now end at anything that's in the way.
-  (first, last) = (points[0].position, points[points.size - 1].position)
-  (tail_was, head_was) = (strip.tail(), strip.head())
-  (tail_stop, head_stop) = match (at_tail, at_head) {
-    (none, none) => (tail, head)
-    (none, some(_)) => (crept(tail_was, tail, last - head_was, head - head_was), last)
-    (some(_), none) => (first, crept(head_was, head, tail_was - first, tail_was - tail))
-    (some(_), some(_)) => (first, last)
+    )
+    point.moved = same?.moved
+      else if point.position > head_was { head_stop } else { tail_stop + length }
   }
 
   strip.points = points
@@ -423,6 +455,26 @@ fn Model.move_paper(edit self, edit strip: Strip) fails Cause {
   if tail_stop % step != 0 { @events.add(:tail_stopped_between_steps) }
   if head_stop % step != 0 { @events.add(:head_stopped_between_steps) }
   if (at_head else at_tail) is some(cause) { fail cause }
+}
+
+// Returns where a stopped roller catches an edge on its way, if one does. The edge is at a distance
+// along the paper from its head.
+fn Model.catch_edge(edit self, way: [Point], distance: Int, held: List<Point>, slack: Int) -> Int? {
+  stopped = try way.first_where(point => {
+    @holds(point) and point.roller is some(number) and not @is_turning(number)
+  })
+
+  if damage(held + [Point { ..stopped, moved: stopped.position + distance }], slack) is none {
+    return stopped.position
+  }
+
+  @events.add(:pushed_into_stopped_roller)
+  none
+}
+
+fn Model.is_turning(self, roller: Int) -> Bool {
+  speed = @roller_speeds[roller]
+  speed > 0 or (speed < 0 and @layout.rollers[roller].kind is :plain)
 }
 
 // Moves an edge a micrometer at a time, while it has gone no greater a share of its way than the
@@ -452,8 +504,7 @@ fn Model.drive(edit self, edit held: List<Point>, strip: Strip) {
   for edit point in held { point.is_coasting = false }
   for number in 0..@layout.rollers.size {
     speed = @roller_speeds[number]
-    turns = speed > 0 or (speed < 0 and @layout.rollers[number].kind is :plain)
-    if not turns or not held.any(point => point.roller == number) { continue }
+    if not @is_turning(number) or not held.any(point => point.roller == number) { continue }
 
     lost = @slip(strip, number)
     for edit point in held {
@@ -508,13 +559,12 @@ fn still_held(take held: List<Point>, edge: Int, inward: Int, at_rest: Int) -> L
   held
 }
 
-// Adds points after the last, as far as an edge, and returns what stops that if anything does. A
-// new roller takes the edge as it finds it.
-fn Model.grow(self, edit points: List<Point>, edge: Int, outward: Int, moved: Int) -> Cause? {
+// Adds points after the last, as far as an edge, and returns what stops that if anything does.
+fn Model.grow(self, edit points: List<Point>, edge: Int, outward: Int) -> Cause? {
   while (edge - points[points.size - 1].position) * outward >= 0 {
     next = @beyond(points[points.size - 1], outward) catch cause { return cause }
     if (next.position - edge) * outward > 0 { break }
-    points.push(Point { ..next, reached: outward, moved })
+    points.push(Point { ..next, reached: outward })
   }
 
   none
