@@ -3,6 +3,8 @@
 ## Open questions
 - Should `put_back` take a sheet straight from a tray or the path? The ticket's cases all remove it
   first. For now it's refused, so that a wrong number can't pull a sheet out of a stack or a jam.
+- Is a one-way or pick roller stopped while its motor turns it backward? It drives nothing then, so
+  for now it is, and catches an edge. Otherwise a sheet could still tear as it backs away from one.
 
 ## What must always hold
 1. Every sheet is in exactly one tray, in the path or removed by hand.
@@ -23,11 +25,14 @@
 9. A sheet that has hit a wall or a gate has an edge right at it, and none past it.
 10. However long the run, a roller's total travel is within a micrometer of its ratio times its
     motor's travel while engaged. A released roller drives nothing.
-11. Driver tests from before ratios, clutches or piles build unchanged, and get the same answers. So
-    a new field or constant goes after the old ones, and a field that C leaves as zero is left out.
+11. Earlier driver tests build unchanged, and their answers only change where a ticket calls for
+    it. So a new field or constant goes after the old ones, and a field that C leaves as zero is
+    left out.
 12. A pile that's put back keeps its order and its sheets' facings, unless it's turned over, which
     reverses both. Each sheet keeps its number, length and slack, and any double feed or rest of a
     slip that's still waiting for it.
+13. An edge goes no further than the first stopped roller that it comes to, if the slack can take
+    that millisecond's bow. Being caught never damages a sheet in that millisecond.
 
 ## Other rules
 - One slack limits both pushing and pulling.
@@ -45,7 +50,11 @@
 - A gate that swings while a sheet lies across it doesn't disturb that sheet, and a sheet that's
   reversed before its tail is past a junction goes back the way that it came.
 - Moving sheets slide over each other, and only jam if their own rollers disagree.
-- An edge goes up to a millisecond's travel into a stopped roller before that holds it.
+- The slack can take a caught edge's bow if the stopped roller would agree, to within it, with every
+  other that holds the sheet. If not, the edge goes all its way, even through a second stopped one.
+- If one edge is caught as the other leaves its last roller, that one rests against the roller that
+  fed it out. If the sheet is too short for that, it lies flat.
+- A stopped roller that's right at a wall or a swinging gate doesn't keep an edge from hitting that.
 - A bowed sheet's trailing edge stays against the roller that fed it out until the bow is taken up.
   A tight sheet's springs forward. Two rollers that share a joint between tracks both hold an edge
   that rests there, and once both have fed it out, they let go of it together.
@@ -53,8 +62,8 @@
   millisecond can take the bow over from one that opens.
 - If all the rollers that hold a sheet open at once, it keeps its bow. When one closes on it again,
   the head stays and the tail springs out.
-- An edge that springs out goes all the way, even through a stopped roller, unless it hits a wall or
-  a swinging gate. A tight sheet's edge springs back in the same way.
+- An edge that springs out goes all the way, through any rollers that turn, unless it's caught or
+  hits a wall or a swinging gate. A tight sheet's edge springs back.
 - Of two rollers that share a joint, the one on the track nearer a sheet's head is toward the head.
 - A one-way or pick roller's total travel counts backward turns too, though they drive nothing.
 - A roller that's geared so low that it has no speed in some millisecond neither picks nor uses up a

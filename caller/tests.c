@@ -152,11 +152,15 @@ static void test_one_motor_registers_each_sheet_and_sends_it_on(void) {
 }
 
 static void test_a_bow_beyond_the_slack_crumples_at_the_registration_roller(void) {
-  paper_Printer printer = new_compact_printer(3);
+  paper_Printer printer = new_compact_printer(4);
+
+  // After the motor's ramp, the first head is seen 0.08 mm past the sensor. So its bow is 5.08 mm.
+  EXPECT(register_sheet(&printer, 5) && deliver_sheet(&printer) == JAMMED);
+  clear_jams(&printer);
   EXPECT(register_sheet(&printer, 5) && deliver_sheet(&printer) == PRINTED);
   EXPECT(register_sheet(&printer, 6) && deliver_sheet(&printer) == JAMMED);
   paper_Jam jam = only_jam(&printer);
-  EXPECT(jam.sheet == 1 && jam.cause.kind == paper_Cause_crumpled);
+  EXPECT(jam.sheet == 2 && jam.cause.kind == paper_Cause_crumpled);
   EXPECT(jam.cause.crumpled.tail_side == TRANSPORT_ROLLER && jam.cause.crumpled.head_side == REGISTRATION_ROLLER);
 
   clear_jams(&printer);

@@ -165,15 +165,53 @@ pub fn pull_through(edit grips: [Grip]) {
   }
 }
 
-// Whether this is the same grip, unless its roller has fed out an edge that now rests against it.
-pub spec fn Grip.is_kept_from(self, was: Grip, length: Int) -> Bool {
+// Whether this is the same grip, unless its roller has fed out an edge and now goes by that.
+pub spec fn Grip.is_kept_from(self, was: Grip, tail: Int, head: Int, length: Int) -> Bool {
   self == Grip { ..was, tail: @tail }
     and (@tail == was.tail
-      or (@tail == @at and was.tail > @tail)
-      or (@tail == @at - length and was.tail < @tail))
+      or (@tail == tail and @at <= min(tail, was.tail))
+      or (@tail + length == head and max(head, was.tail + length) <= @at))
 }
 
-// Drops the grips that an edge has passed, apart from the last one, which still places the sheet.
+// Whether this grip is as its roller drove it, or else has an edge resting on it, given that
+// `earlier` was kept from that.
+pub spec fn Grip.is_at_rest_from(self, earlier: Grip, tail: Int, head: Int, length: Int) -> Bool {
+  every was: Grip {
+    if earlier.is_kept_from(was, tail, head, length) { @is_kept_from(was, @at, @at, length) }
+  }
+}
+
+// Whether the grips all have one place and one account, as the last that an edge has passed do.
+pub spec fn are_as_one(grips: [Grip]) -> Bool {
+  every grip in grips { grip.at == grips[0].at and grip.tail == grips[0].tail }
+}
+
+// Whether an edge has passed both rollers of a joint, and this one just goes by the other.
+pub spec fn is_outer_twin(grips: [Grip], index: Int, length: Int) -> Bool {
+  grip = grips.get(index) else return false
+  are_as_one(grips)
+    and ((grip.at < grip.tail and index < grips.size - 1)
+      or (grip.tail + length < grip.at and index > 0))
+}
+
+// Whether an edge has passed none of the grips, or else all of them together.
+pub spec fn are_let_go(grips: [Grip], length: Int) -> Bool {
+  if grips.is_empty() { return false }
+
+  (first, last) = (grips[0], grips[grips.size - 1])
+  is_in_order(grips)
+    and (are_as_one(grips) or (first.tail <= first.at and last.at <= last.tail + length))
+}
+
+// Whether a position is under the sheet, or between it and the last grips that it has passed.
+pub spec fn is_in_reach(position: Int, grips: [Grip], length: Int) -> Bool {
+  if grips.is_empty() { return false }
+
+  (first, last) = (grips[0], grips[grips.size - 1])
+  min(first.tail, first.at) <= position <= max(last.tail + length, last.at)
+}
+
+// Drops the grips that an edge has passed, apart from the last, which still place the sheet.
 // A bow presses the edge back against the roller that has just fed it out. So that roller stays,
 // without feeding any more, until the next one has taken up the bow. If it shares a joint between
 // tracks with another that has fed the edge out, they both stay.
@@ -187,19 +225,23 @@ pub fn let_go(edit grips: List<Grip>, length: Int) {
 
   // No roller that's still under the sheet lets go.
   claim every grip in old grips {
-    if is_in_order(old grips) and grips[0].tail <= grip.at <= grips[grips.size - 1].tail + length {
-      holds(grips, grip.nip())
-    }
+    if is_in_order(old grips) and is_in_reach(grip.at, grips, length) { holds(grips, grip.nip()) }
   }
 
   // Those that an edge has passed do.
-  claim if is_in_order(old grips) and grips.size > 1 {
-    grips[0].tail <= grips[0].at and grips[grips.size - 1].at <= grips[grips.size - 1].tail + length
-  }
+  claim if is_in_order(old grips) and not grips.is_empty() { are_let_go(grips, length) }
 
   claim every grip in grips {
     if is_in_order(old grips) {
-      any was in old grips { grip.is_kept_from(was, length) }
+      any was in old grips {
+        grip.is_kept_from(was, grips[0].tail, grips[grips.size - 1].tail + length, length)
+      }
+    }
+  }
+
+  claim every i, grip in grips {
+    if is_in_order(old grips) and not is_outer_twin(grips, i, length) {
+      any was in old grips { grip.is_kept_from(was, grip.at, grip.at, length) }
     }
   }
 
@@ -214,14 +256,18 @@ fn let_tail_go(edit grips: List<Grip>) {
 
   claim 0 < grips.size <= old grips.size
     and has_same_nips(grips, (old grips)[old grips.size - grips.size..])
+  claim grips.last() == (old grips).last()
   claim if is_in_order(old grips) {
-    every i in 0..old grips.size - grips.size { (old grips)[i].at < grips[0].tail }
+    every i in 0..old grips.size - grips.size {
+      (old grips)[i].at < min(grips[0].tail, grips[0].at)
+    }
   }
 
   claim if is_in_order(old grips) {
-    (grips.size == 1 or grips[0].tail <= grips[0].at) and every i, grip in grips {
+    (are_as_one(grips) or grips[0].tail <= grips[0].at) and every i, grip in grips {
       was = (old grips)[old grips.size - grips.size + i]
-      grip == was or (grip == Grip { ..was, tail: was.at } and was.tail > was.at)
+      grip == was
+        or (grip == Grip { ..was, tail: grips[0].tail } and was.at <= min(grip.tail, was.tail))
     }
   }
 
@@ -230,7 +276,8 @@ fn let_tail_go(edit grips: List<Grip>) {
 
   tail = max(grips[first - 1].at, grips[first].tail)
   for i in 0..first { grips[i].tail = tail }
-  grips.remove_range(0, grips[..first].find_where(grip => grip.at >= tail) else first)
+  kept_from = min(tail, grips[first].at)
+  grips.remove_range(0, grips[..first].find_where(grip => grip.at >= kept_from) else first)
 }
 
 fn let_head_go(edit grips: List<Grip>, length: Int) {
@@ -240,13 +287,18 @@ fn let_head_go(edit grips: List<Grip>, length: Int) {
   claim grips[0] == (old grips)[0]
   claim if is_in_order(old grips) {
     every i in grips.size..old grips.size {
-      (old grips)[i].at > grips[grips.size - 1].tail + length
+      (old grips)[i].at > max(grips[grips.size - 1].tail + length, grips[grips.size - 1].at)
     }
   }
 
   claim if is_in_order(old grips) {
-    (grips.size == 1 or grips[grips.size - 1].at <= grips[grips.size - 1].tail + length)
-      and every i, grip in grips { grip.is_kept_from((old grips)[i], length) }
+    (are_as_one(grips) or grips[grips.size - 1].at <= grips[grips.size - 1].tail + length)
+      and every i, grip in grips {
+        was = (old grips)[i]
+        grip == was
+          or (grip == Grip { ..was, tail: grips[grips.size - 1].tail }
+            and max(grip.tail, was.tail) + length <= was.at)
+      }
   }
 
   var last = grips.size - 1
@@ -268,8 +320,83 @@ fn let_head_go(edit grips: List<Grip>, length: Int) {
     grips[i].tail = head - length
   }
 
-  if grips[last + 1..].find_where(grip => grip.at > head) is some(kept) {
+  kept_to = max(head, grips[last].at)
+  if grips[last + 1..].find_where(grip => grip.at > kept_to) is some(kept) {
     grips.truncate(last + 1 + kept)
+  }
+}
+
+// Returns where the sheet lies if one edge has passed its last rollers as the other was caught.
+// Only they could keep the bow, so that edge rests on them, or else the sheet lies flat.
+pub fn rest_on_last(edit grips: [Grip], from: Span, span: Span, length: Int) -> Span {
+  require not grips.is_empty()
+
+  spec rear = (old grips)[0]
+  spec front = (old grips)[old grips.size - 1]
+  claim has_same_nips(grips, old grips)
+  claim min(from.tail, span.tail) <= result.tail <= span.tail
+  claim span.head <= result.head <= max(from.head, span.head)
+  claim every slack: Int {
+    if agree(old grips, span, length, slack) { agree(grips, result, length, slack) }
+  }
+
+  // Each edge is where its grip put it, or was caught on its way out.
+  spec is_sound = are_let_go(old grips, length)
+    and (every grip in old grips { from.has(grip.at) })
+    and (span.tail == rear.tail or rear.tail < span.tail < from.tail)
+    and (span.head == front.tail + length or from.head < span.head < front.tail + length)
+
+  claim if is_sound {
+    min(rear.tail, rear.at) <= result.tail and result.head <= max(front.tail + length, front.at)
+  }
+
+  claim result.tail == span.tail or (result.head == span.head and from.tail <= result.tail)
+  claim result.head == span.head or result.head <= from.head
+  claim if is_sound and result == span { grips == old grips }
+  claim if is_sound and result != span {
+    are_as_one(old grips) and span.head - span.tail < length and not span.has(rear.at)
+  }
+
+  claim if is_sound and not result.has(rear.at) {
+    result.head == result.tail + length and every grip in grips { not result.has(grip.at) }
+  }
+
+  claim if is_sound and result.has(rear.at) {
+    (result.tail == grips[0].tail or rear.tail < result.tail < from.tail)
+      and (result.head == grips[grips.size - 1].tail + length
+        or from.head < result.head < front.tail + length)
+      and every i, grip in grips {
+        result.has(grip.at)
+          and grip.is_at_rest_from((old grips)[i], rear.tail, front.tail + length, length)
+      }
+  }
+
+  (first, last) = (grips[0].at, grips[grips.size - 1].at)
+  if span.head - span.tail >= length { return span }
+
+  if from.tail <= last < span.tail {
+    tail = max(last, span.head - length)
+    for edit grip in grips { grip.tail = tail }
+    return Span { ..span, tail }
+  }
+
+  if span.head < first <= from.head {
+    head = min(first, span.tail + length)
+    for edit grip in grips { grip.tail = head - length }
+    return Span { ..span, head }
+  }
+
+  span
+}
+
+// Whether the grips' accounts and the edges are all within the slack of each other.
+pub spec fn agree(grips: [Grip], span: Span, length: Int, slack: Int) -> Bool {
+  opaque
+
+  (span.head - span.tail - length).abs() <= slack and every a in grips {
+    (a.tail - span.tail).abs() <= slack
+      and (a.tail + length - span.head).abs() <= slack
+      and every b in grips { a.tail - b.tail <= slack }
   }
 }
 

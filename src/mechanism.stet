@@ -258,11 +258,18 @@ pub fn Mechanism.is_open(self, roller: Int) -> Bool {
   @layout.clutches[clutch].kind is :opening and not @clutches[clutch].is_engaged
 }
 
-// Whether a roller that isn't open stands still, as a one-way roller does while its motor reverses.
+// Whether a roller stands still, as a one-way roller does while its motor reverses.
 pub spec fn Mechanism.stands_still(self, number: Int) -> Bool {
   roller = @layout.rollers.get(number) else return false
   speed = @roller_speed(number)
   speed == 0 or (speed < 0 and roller.kind is :one_way | :pick(_))
+}
+
+// Returns whether a roller would stop an edge that came to it. A slip makes no difference.
+pub fn Mechanism.is_stopped(self, roller: Int) -> Bool {
+  claim result == (@stands_still(roller) and not @open_rollers()[roller])
+
+  @speed_of(roller) == 0 and not @is_open(roller)
 }
 
 // Returns where a gate leads, or none while it's swinging.

@@ -1,15 +1,18 @@
 // A length of paper in the path, and what a millisecond does to it. It's one sheet, or the sheets
 // of a double feed, which cling together and move as one.
 
+part ribbon_lemmas
+
 import ./faults { Losses }
 import ./grips {
-  Grip, Nip, Quarrel, add_grip, close_grip, find_quarrel, has_no_new_account, has_same_nips, holds,
-  is_in_order, is_worst_pair, let_go, places_edges, pull_through, span_of, start_in_agreement,
-  suspects,
+  Grip, Nip, Quarrel, add_grip, agree, are_let_go, close_grip, find_quarrel, has_no_new_account,
+  has_same_nips, holds, is_in_order, is_in_reach, is_outer_twin, is_worst_pair, let_go,
+  places_edges, pull_through, rest_on_last, span_of, start_in_agreement, suspects,
 }
 import ./layout { Layout, Roller }
 import ./mechanism { Mechanism }
 import ./route { Leg, Route, Span, Spot }
+import ./stops { has_stop_at, keeps_stops, passes_no_stop, room_to_move }
 
 // The two rollers that disagreed. The head is the edge that led when the sheet was picked, and the
 // pair is chosen in the same way whichever edge leads now.
@@ -149,9 +152,9 @@ spec fn keeps_account(grip: Grip, own: Int, length: Int) -> Bool {
 pub spec fn Ribbon.follows(self, was: Ribbon, mechanism: Mechanism, losses: Losses) -> Bool {
   opaque
 
-  every grip in @grips {
+  every i, grip in @grips {
     if was.span.has(grip.at) {
-      any earlier in was.grips {
+      is_outer_twin(@grips, i, @length) or any earlier in was.grips {
         earlier.nip() == grip.nip()
           and keeps_account(grip, driven(earlier, mechanism, losses), @length)
       }
@@ -196,14 +199,16 @@ pub spec fn Ribbon.lies_right_for(self, cause: Cause?, layout: Layout) -> Bool {
 }
 
 // Whether an edge that has met something was going at least that far, and one that hasn't has gone
-// the same share of its own way.
-spec fn Ribbon.is_cut_short(self, from: Span, to: Span) -> Bool {
+// the same share of its own way, or been caught short of that by a stopped roller.
+spec fn Ribbon.is_cut_short(self, from: Span, to: Span, mechanism: Mechanism) -> Bool {
   opaque
 
   (tail_gone, tail_way) = (from.tail - @span.tail, from.tail - to.tail)
   (head_gone, head_way) = (@span.head - from.head, to.head - from.head)
   is_tail_right = if @route.passes_tail(@span) {
     is_share(tail_gone, tail_way, head_gone, head_way)
+      or (is_under_share(tail_gone, tail_way, head_gone, head_way)
+        and has_stop_at(@span.tail, @route.legs, mechanism))
   } else {
     0 < tail_gone <= tail_way
   }
@@ -211,9 +216,15 @@ spec fn Ribbon.is_cut_short(self, from: Span, to: Span) -> Bool {
   is_tail_right
     and if @route.passes_head(@span) {
       is_share(head_gone, head_way, tail_gone, tail_way)
+        or (is_under_share(head_gone, head_way, tail_gone, tail_way)
+          and has_stop_at(@span.head, @route.legs, mechanism))
     } else {
       0 < head_gone <= head_way
     }
+}
+
+spec fn is_under_share(gone: Int, way: Int, part: Int, whole: Int) -> Bool {
+  0 < gone and gone * whole < way * part
 }
 
 // Whether `gone` is to `way` as `part` is to `whole`, when it's rounded toward 0.
@@ -234,8 +245,9 @@ pub fn Ribbon.advance(edit self, mechanism: Mechanism, losses: Losses) -> Landin
     @grips.is_empty() or places_edges(@grips, @span, @length)
   }
 
-  // No edge is pushed into a stopped roller while the paper could bow instead.
-  claim if succeeds and (old self).has_true_grips(mechanism) {
+  // No edge is pushed into a stopped roller while the paper could bow instead. The spans always
+  // meet, since no sheet is as short as a millisecond's travel.
+  claim if succeeds and (old self).has_true_grips(mechanism) and @span.meets(old @span) {
     @heeds_stopped_rollers(old @span, mechanism)
   }
 
@@ -245,7 +257,7 @@ pub fn Ribbon.advance(edit self, mechanism: Mechanism, losses: Losses) -> Landin
   }
 
   claim if fails :hit_wall(_) | :hit_gate(_) and (old self).has_true_grips(mechanism) {
-    not @grips.is_empty() and @is_cut_short(old @span, span_of(@grips, @length))
+    not @grips.is_empty() and @is_cut_short(old @span, span_of(@grips, @length), mechanism)
   }
 
   claim if fails :crumpled(_) | :torn(_) { @span == old @span }
@@ -285,16 +297,54 @@ pub fn Ribbon.advance(edit self, mechanism: Mechanism, losses: Losses) -> Landin
 
   drive(edit @grips, mechanism, losses)
   pull_through(edit @grips)
+  spec pulled = @grips
   let_go(edit @grips, @length)
   prove if (old self).has_true_grips(mechanism) {
     every grip in @grips { holds(old @grips, grip.nip()) and @span.has(grip.at) }
   }
 
+  prove if (old self).has_true_grips(mechanism) { @follows(old self, mechanism, losses) }
   if find_quarrel(@grips, @slack) is some(quarrel) { fail damage(quarrel) }
 
   before = @span
+  spec was_true = (old self).has_true_grips(mechanism)
   @move_to(mechanism, span_of(@grips, @length))
+  spec moved = self
+  prove if was_true {
+    is_in_order(@grips) and every grip in @grips { before.has(grip.at) }
+  }
+
+  prove every nip: Nip {
+    if was_true and @span.has(nip.at) { holds(@grips, nip) == holds(old @grips, nip) }
+  }
+
+  prove every grip in @grips {
+    if was_true and @span.has(grip.at) {
+      any was in pulled { grip.is_kept_from(was, grip.at, grip.at, @length) }
+    }
+  }
+
+  prove every grip in @grips {
+    if was_true and @span.has(grip.at) {
+      any earlier in old @grips {
+        earlier.nip() == grip.nip()
+          and keeps_account(grip, driven(earlier, mechanism, losses), @length)
+      }
+    }
+  }
+
   @hand_over(mechanism, before)
+  prove if was_true { @has_true_grips(mechanism) }
+  prove if was_true { @follows(old self, mechanism, losses) }
+  prove every grip in @grips {
+    if was_true {
+      holds(@grips, grip.nip())
+        and @span.has(grip.at)
+        and is_on_route(grip.nip(), @route.legs, mechanism.layout)
+    }
+  }
+
+  proof stops_take_hold(moved, self, before, mechanism)
   if not @grips.is_empty() or @is_in_open_roller(mechanism) { return none }
   @landing() else fail :stranded
 }
@@ -443,63 +493,145 @@ fn damage(quarrel: Quarrel) -> Cause {
   if tail_side.tail > head_side.tail { :crumpled(pair) } else { :torn(pair) }
 }
 
-// An edge that meets something goes right up to it. If both do, the jam names what the head met.
+// Whether each edge is where its nearest grip puts it, or has come to a stopped roller. Paper that
+// has left all its grips is flat.
+spec fn Ribbon.lies_by_grips(self, before: Span, mechanism: Mechanism) -> Bool {
+  if @grips.all(grip => not @span.has(grip.at)) {
+    return @span.head == @span.tail + @length and @grips.all(grip => grip.tail == @span.tail)
+  }
+
+  @grips.all(grip => @span.has(grip.at) and before.has(grip.at))
+    and (@span.tail == @grips[0].tail
+      or (@span.tail < before.tail and has_stop_at(@span.tail, @route.legs, mechanism)))
+    and (@span.head == @grips[@grips.size - 1].tail + @length
+      or (before.head < @span.head and has_stop_at(@span.head, @route.legs, mechanism)))
+}
+
+// Moves the edges to where the grips have put them. One that meets a stopped roller, a wall or a
+// gate goes right up to it. If both hit something, the jam names what the head hit.
 fn Ribbon.move_to(edit self, mechanism: Mechanism, span: Span) fails Cause {
-  proved require (span.head - span.tail - @length).abs() <= @slack
+  proved require places_edges(@grips, span, @length) and agree(@grips, span, @length, @slack)
 
   spec layout = mechanism.layout
   spec was_whole = (old @route).is_on(layout) and (old @route).surrounds(old @span)
-  claim @grips == old @grips
-  claim if succeeds { @span == span }
-  claim if succeeds and was_whole { @route.is_on(layout) and @route.surrounds(span) }
-
-  claim if fails cause and was_whole {
-    @lies_right_for(cause, layout) and @is_cut_short(old @span, span)
+  claim if fails cause {
+    cause is :hit_wall(_) | :hit_gate(_) and @grips == old @grips
   }
+
+  claim has_same_nips(@grips, old @grips)
+  claim if succeeds { agree(@grips, @span, @length, @slack) }
+  claim if succeeds and was_whole { @route.is_on(layout) and @route.surrounds(@span) }
+
+  claim if fails cause and was_whole { @lies_right_for(cause, layout) }
 
   // Where the paper lay before and still lies, it's on the same rollers.
   claim every nip: Nip {
-    if succeeds and was_whole and span.has(nip.at) and (old @span).has(nip.at) {
+    if succeeds and was_whole and @span.has(nip.at) and (old @span).has(nip.at) {
       is_on_route(nip, @route.legs, layout) == is_on_route(nip, old @route.legs, layout)
     }
   }
 
+  // Only a stopped roller keeps an edge from where its grip puts it, and none is passed for
+  // nothing.
+  spec was_held = was_whole
+    and are_let_go(old @grips, old @length)
+    and every grip in old @grips { (old @span).has(grip.at) }
+  claim if fails and was_held { @is_cut_short(old @span, span, mechanism) }
+  claim if succeeds and was_held { @lies_by_grips(old @span, mechanism) }
+  claim if succeeds and was_held and @span.meets(old @span) {
+    passes_no_stop(old @span, @span, @route.legs, @grips, @length, @slack, mechanism)
+  }
+
+  // The other edge can only be brought back as far as the last rollers that it left.
+  claim if succeeds and was_held {
+    every i, grip in @grips {
+      if @span.has(grip.at) {
+        grip.is_at_rest_from((old @grips)[i], span.tail, span.head, @length)
+      }
+    }
+  }
+
+  claim every position: Int {
+    if succeeds and was_held and @span.has(position) { is_in_reach(position, old @grips, @length) }
+  }
+
   at_head = @route.reach_head(mechanism, span)
   at_tail = @route.reach_tail(mechanism, span)
-  stop = cut_short(@span, span, at_tail.map(_ => @route.start()), at_head.map(_ => @route.end()))
+  prove @route.extends(old @route)
+  proof extending_keeps_nips(old @route, @route, @span, layout)
+  room = room_to_move(@span, span, @route, @grips, @length, @slack, mechanism)
+
+  // An edge that's caught doesn't hit what lies beyond that roller.
+  head_hit = if room.head < @route.end() { none } else { at_head }
+  tail_hit = if room.tail > @route.start() { none } else { at_tail }
+  var stop =
+    cut_short(@span, span, room, tail_hit.map(_ => @route.start()), head_hit.map(_ => @route.end()))
+  hit = head_hit else tail_hit
+  if hit is none { stop = rest_on_last(edit @grips, @span, stop, @length) }
+
+  spec reached = @route
   @route.trim(stop)
+  proof keeps_stops(reached, @route, stop, mechanism)
+  proof trimming_keeps_nips(reached, @route, stop, layout)
   @span = stop
-  match at_head else at_tail {
+  prove if was_whole { reached.is_on(layout) and @route.is_on(layout) }
+  prove if was_whole and hit is not none { @route.passes_head(stop) == (head_hit is none) }
+  prove if was_whole and hit is not none { @route.passes_tail(stop) == (tail_hit is none) }
+  prove if was_whole and hit is some(met) { @route.is_against(met, stop, layout) }
+  prove if was_held and hit is not none { @is_cut_short(old @span, span, mechanism) }
+  prove if was_held and hit is none and stop != room {
+    (stop.head == room.head and stop.tail >= (old @span).tail and room.head < span.head)
+      or (stop.tail == room.tail and stop.head <= (old @span).head and span.tail < room.tail)
+  }
+
+  match hit {
     some(:wall(track)) => fail :hit_wall(track)
     some(:gate(gate)) => fail :hit_gate(gate)
     none => {}
   }
 }
 
-// Returns how far paper gets, given where each edge is stopped, if it is. If only one is, the other
-// goes the same share of its way, which is rounded toward where it was.
-fn cut_short(from: Span, to: Span, tail_stop: Int?, head_stop: Int?) -> Span {
-  proved require if tail_stop is some(tail) { to.tail <= tail <= from.tail }
-  proved require if head_stop is some(head) { from.head <= head <= to.head }
+// Returns how far paper gets within its room, given where each edge hits something, if it does. If
+// only one does, the other goes the same share of its way, which is rounded toward where it was.
+fn cut_short(from: Span, to: Span, room: Span, tail_stop: Int?, head_stop: Int?) -> Span {
+  proved require room.tail == to.tail or to.tail < room.tail < from.tail
+  proved require room.head == to.head or from.head < room.head < to.head
+  proved require if tail_stop is some(tail) { room.tail <= tail <= from.tail }
+  proved require if head_stop is some(head) { from.head <= head <= room.head }
 
   claim if tail_stop is none and head_stop is some(head) {
-    is_share(from.tail - result.tail, from.tail - to.tail, head - from.head, to.head - from.head)
+    (gone, way) = (from.tail - result.tail, from.tail - to.tail)
+    is_share(gone, way, head - from.head, to.head - from.head)
+      or (to.tail < room.tail
+        and result.tail == room.tail
+        and is_under_share(gone, way, head - from.head, to.head - from.head))
   }
 
   claim if head_stop is none and tail_stop is some(tail) {
-    is_share(result.head - from.head, to.head - from.head, from.tail - tail, from.tail - to.tail)
+    (gone, way) = (result.head - from.head, to.head - from.head)
+    is_share(gone, way, from.tail - tail, from.tail - to.tail)
+      or (room.head < to.head
+        and result.head == room.head
+        and is_under_share(gone, way, from.tail - tail, from.tail - to.tail))
   }
 
   // So it's no more bowed or stretched than it was, or than it would have been.
   spec before = from.head - from.tail
-  spec after = to.head - to.tail
-  claim min(before, after) <= result.head - result.tail <= max(before, after)
+  claim min(before, room.head - room.tail)
+    <= result.head - result.tail
+    <= max(before, to.head - to.tail)
 
   (tail_way, head_way) = (to.tail - from.tail, to.head - from.head)
   match (tail_stop, head_stop) {
-    (none, none) => to
-    (none, some(head)) => Span { tail: from.tail + tail_way * (head - from.head) / head_way, head }
-    (some(tail), none) => Span { tail, head: from.head + head_way * (tail - from.tail) / tail_way }
+    (none, none) => room
+    (none, some(head)) => Span {
+      tail: max(min(room.tail, from.tail), from.tail + tail_way * (head - from.head) / head_way),
+      head,
+    }
+    (some(tail), none) => Span {
+      tail,
+      head: min(max(room.head, from.head), from.head + head_way * (tail - from.tail) / tail_way),
+    }
     (some(tail), some(head)) => Span { tail, head }
   }
 }
@@ -510,14 +642,14 @@ spec fn is_fresh(grip: Grip, before: Span, span: Span, length: Int) -> Bool {
     and grip.tail == if grip.at > before.head { span.head - length } else { span.tail }
 }
 
-// Whether the outermost grips place the edges, and will still do so after fresh ones are added.
-// That's so if the paper is flat, or if there are grips for the fresh ones to go outside of.
-spec fn can_add_to(grips: [Grip], before: Span, span: Span, length: Int) -> Bool {
-  if span.head == span.tail + length and grips.all(grip => grip.tail == span.tail) { return true }
-  if not places_edges(grips, span, length) { return false }
+// Whether any grips that have been added are outside the others, and beyond an earlier span.
+spec fn keeps_ends(grips: [Grip], was: [Grip], before: Span) -> Bool {
+  if was.is_empty() or was.any(grip => not before.has(grip.at)) { return true }
+  if grips.is_empty() { return false }
 
   (first, last) = (grips[0], grips[grips.size - 1])
-  span.tail <= first.at <= before.head and before.tail <= last.at <= span.head
+  (first == was[0] or first.at < before.tail)
+    and (last == was[was.size - 1] or last.at > before.head)
 }
 
 // Gives the paper to the rollers that its edges have just reached, and takes it from the last of
@@ -528,8 +660,12 @@ fn Ribbon.hand_over(edit self, mechanism: Mechanism, before: Span) {
     (old @grips).has(grip) or is_fresh(grip, before, @span, @length)
   }
 
-  claim if is_in_order(old @grips) and can_add_to(old @grips, before, @span, @length) {
-    can_add_to(@grips, before, @span, @length)
+  claim if is_in_order(old @grips) and (old @grips).all(grip => @span.has(grip.at)) {
+    keeps_ends(@grips, old @grips, before)
+  }
+
+  claim every was in old @grips {
+    if @span.has(was.at) { @grips.has(was) }
   }
 
   claim if is_in_order(old @grips) { is_in_order(@grips) }
@@ -537,7 +673,9 @@ fn Ribbon.hand_over(edit self, mechanism: Mechanism, before: Span) {
     is_reached = not before.has(nip.at)
       and is_on_route(nip, @route.legs, mechanism.layout)
       and is_closed(nip, mechanism.open_rollers())
-    holds(@grips, nip) == (@span.has(nip.at) and (holds(old @grips, nip) or is_reached))
+    if @route.is_on(mechanism.layout) {
+      holds(@grips, nip) == (@span.has(nip.at) and (holds(old @grips, nip) or is_reached))
+    }
   }
 
   span = @span
@@ -546,7 +684,9 @@ fn Ribbon.hand_over(edit self, mechanism: Mechanism, before: Span) {
   for leg in @route.legs {
     invariant if is_in_order(old @grips) { is_in_order(@grips) }
 
-    take_hold(edit @grips, mechanism, leg, before, span, @length)
+    if leg.is_entered(before, span) {
+      take_hold(edit @grips, mechanism, leg, before, span, @length)
+    }
   }
 }
 
@@ -563,8 +703,11 @@ fn take_hold(
     (old grips).has(grip) or is_fresh(grip, before, span, length)
   }
 
-  claim if is_in_order(old grips) and can_add_to(old grips, before, span, length) {
-    can_add_to(grips, before, span, length)
+  claim every was in old grips { grips.has(was) }
+  claim every was: List<Grip> {
+    if is_in_order(old grips) and keeps_ends(old grips, was, before) {
+      keeps_ends(grips, was, before)
+    }
   }
 
   claim if is_in_order(old grips) { is_in_order(grips) }

@@ -10,6 +10,8 @@ pub data Span { tail: Int, head: Int }
 
 pub spec fn Span.has(self, position: Int) -> Bool { @tail <= position <= @head }
 
+pub spec fn Span.meets(self, other: Span) -> Bool { @tail <= other.head and other.tail <= @head }
+
 // Where an edge is.
 pub type Spot = on_track(TrackSpot) | over_tray(Int)
 pub data TrackSpot { track: Int, at: Int }
@@ -45,6 +47,11 @@ pub spec fn Leg.position_of(self, at: Int) -> Int {
 
 pub spec fn Leg.meets(self, span: Span) -> Bool {
   @start <= span.head and span.tail <= @start + @length
+}
+
+// Returns whether either edge comes to any new spot on the leg, as a sheet moves.
+pub fn Leg.is_entered(self, from: Span, to: Span) -> Bool {
+  from.head < min(to.head, @end()) or max(to.tail, @start) < from.tail
 }
 
 spec fn Leg.is_covered_at(self, at: Int, span: Span) -> Bool {

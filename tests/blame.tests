@@ -140,7 +140,7 @@ test "a sheet still jams if the roller that pulled it through a one-way roller h
   )
 
   run(edit printer, [1000, 1000, 1000, 1000, 1000], 349)
-  run(edit printer, [0, 0, 0, -4000, 0], 1)  // This stretches the tail back into rollers 1 and 2.
+  run(edit printer, [0, 1, 1, -4000, 0], 1)  // This stretches the tail back into rollers 1 and 2.
 
   // Roller 3 pulls the sheet through roller 2, and then the head springs back out of 4 and 3.
   expect jams_at(printer, [0, -5000, 0, 1000, -2000]) == jammed(351, torn(1, 2))

@@ -117,6 +117,7 @@ pub type Event =
   | head_caught
   | tail_caught
   | caught_leaving_last_roller
+  | caught_as_other_edge_hit
   | pushed_into_stopped_roller
 
 table event_of(cause: Cause) -> Event {
@@ -443,7 +444,7 @@ fn Model.move_paper(edit self, edit strip: Strip) fails Cause {
         and other.position == point.position
     )
     point.moved = same?.moved
-      else if point.position > head_was { head_stop } else { tail_stop + length }
+      else if point.position > min(head, head_was) { head_stop } else { tail_stop + length }
   }
 
   strip.points = points
@@ -454,7 +455,13 @@ fn Model.move_paper(edit self, edit strip: Strip) fails Cause {
 
   if tail_stop % step != 0 { @events.add(:tail_stopped_between_steps) }
   if head_stop % step != 0 { @events.add(:head_stopped_between_steps) }
-  if (at_head else at_tail) is some(cause) { fail cause }
+  cause = at_head else at_tail else return
+  if (at_head is none and head_catch == head_stop)
+      or (at_tail is none and tail_catch == tail_stop) {
+    @events.add(:caught_as_other_edge_hit)
+  }
+
+  fail cause
 }
 
 // Returns where a stopped roller catches an edge on its way, if one does. The edge is at a distance

@@ -351,8 +351,9 @@ test "sheets that are turned both by hand and by a siding do as the model does" 
 }
 
 // A sheet of 30 mm only just fits on track 1, and each of its edges has a motor of its own. Beyond
-// each end is a wall or a gate, perhaps after a stub of track. Every step has a sensor.
-fn cell(edit rng: Rng, is_forward: Bool) -> Twins {
+// each end is a wall or a gate, perhaps after a stub of track. Every step has a sensor. Any outer
+// rollers are near the ends, and stop once the sheet is in.
+fn cell(edit rng: Rng, is_forward: Bool, has_outer_rollers: Bool) -> Twins {
   ends =
     List.filled_by(4, i => [Way.wall, :gate(0), :into(2 + i)][rng.below(if i < 2 { 3 } else { 2 })])
   var layout = Layout {
@@ -367,10 +368,16 @@ fn cell(edit rng: Rng, is_forward: Bool) -> Twins {
       Roller { track: 1, at: 12 * mm, motor: 1 },
       Roller { track: 1, at: 20 * mm, motor: 2 },
     ],
-    motors: List.filled(3, Motor {}),
+    motors: List.filled(4, Motor {}),
     gates: [Gate { off: :tray(0), on: :wall, swing_time: rng.below(5) }],
     tray_count: 1,
     door_count: 4,
+  }
+
+  if has_outer_rollers {
+    for at in [rng.below(3) * step, layout.tracks[1].length - rng.below(3) * step] {
+      if rng.below(3) > 0 { layout.rollers.push(Roller { track: 1, at, motor: 3 }) }
+    }
   }
 
   for track in 1..4 {
@@ -382,16 +389,26 @@ fn cell(edit rng: Rng, is_forward: Bool) -> Twins {
   twins
 }
 
-fn run_cell(seed: u32) -> Twins {
+fn run_cell(seed: u32, has_outer_rollers: Bool = false) -> Twins {
   var rng = random.new(seed)
   is_forward = rng.below(2) == 0
-  var twins = cell(edit rng, is_forward)
+  var twins = cell(edit rng, is_forward, has_outer_rollers)
   twins.set_motor(0, 4500)
-  for motor in [1, 2] {
+  for motor in [1, 2, 3] {
     twins.set_motor(motor, if is_forward { 4500 } else { -4500 })
   }
 
   _ = twins.wait(9)
+
+  // The sheet is squeezed and then stretched, so that both edges go out at once.
+  if has_outer_rollers {
+    for inward in [2000, -4000] {
+      twins.set_motor(1, inward)
+      twins.set_motor(2, -inward + rng.below(3) * step)
+      _ = twins.wait(1)
+      twins.set_motor(3, 0)
+    }
+  }
 
   for _ in 0..6 {
     twins.set_gate(0, rng.below(2) == 0)
@@ -404,6 +421,43 @@ fn run_cell(seed: u32) -> Twins {
 
 test "paper that's shaken between walls and gates does as the model does" (seed: u32) {
   _ = run_cell(seed)
+}
+
+test "paper that's shaken between stopped rollers does as the model does" (seed: u32) {
+  _ = run_cell(seed, has_outer_rollers: true)
+}
+
+// Each track is about as long as the sheet, which so leaves one joint's rollers just as it comes to
+// the next. The joints take turns at two motors.
+fn run_relay(seed: u32) -> Twins {
+  var rng = random.new(seed)
+  var layout = Layout { tracks: [], rollers: [], motors: [Motor {}, Motor {}], tray_count: 2 }
+  for track in 0..6 {
+    length = 18 * mm + rng.below(6) * step
+    ahead: Way = if track < 5 { :into(track + 1) } else { :tray(1) }
+    behind: Way = if track > 0 { :back_into(track - 1) } else { :tray(0) }
+    layout.tracks.push(Track { length, ahead, behind })
+    layout.rollers.push(Roller { track, at: 0, motor: track % 2 })
+    layout.rollers.push(Roller { track, at: length, motor: (track + 1) % 2 })
+  }
+
+  layout.rollers[0].kind = :pick(0)
+  var twins = Twins(layout)
+  twins.load_paper(0, Paper { length: 20 * mm, slack: [mm, 10 * mm][rng.below(2)] })
+  for _ in 0..40 {
+    speed = [5000, 3500, 3500, -4500][rng.below(4)]
+    for motor in [0, 1] {
+      twins.set_motor(motor, if rng.below(5) == 0 { 0 } else { speed })
+    }
+
+    _ = twins.wait(1)
+  }
+
+  twins
+}
+
+test "paper that only just reaches each roller does as the model does" (seed: u32) {
+  _ = run_relay(seed)
 }
 
 // One motor drives a row of short tracks, which face either way and have a roller at each end. Some
@@ -479,6 +533,8 @@ test "the drawn runs reach every kind of jam and of landing" {
     seen.add_all(run_siding(seed).model.events)
     seen.add_all(run_siding(seed, has_piles: true).model.events)
     seen.add_all(run_cell(seed).model.events)
+    seen.add_all(run_cell(seed, has_outer_rollers: true).model.events)
+    seen.add_all(run_relay(seed).model.events)
     seen.add_all(run_gearbox(seed).model.events)
   }
 

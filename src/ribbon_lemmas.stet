@@ -1,0 +1,100 @@
+// Lemmas for the proofs in ribbon.stet. None of this is built into the library.
+
+part of ribbon
+
+// Once the stopped rollers hold the paper, what `move_to` says of them can be said of its grips.
+proof fn stops_take_hold(moved: Ribbon, held: Ribbon, before: Span, mechanism: Mechanism) {
+  spec span = held.span
+  spec legs = held.route.legs
+  spec is_handed_over = held.has_true_grips(mechanism)
+    and held.span == moved.span
+    and held.route == moved.route
+    and held.length == moved.length
+    and held.slack == moved.slack
+    and not moved.grips.is_empty()
+    and moved.lies_by_grips(before, mechanism)
+    and (every grip in held.grips {
+      moved.grips.has(grip) or is_fresh(grip, before, span, held.length)
+    })
+    and (every grip in moved.grips {
+      if span.has(grip.at) { held.grips.has(grip) }
+    })
+    and if moved.grips.all(grip => span.has(grip.at)) {
+      keeps_ends(held.grips, moved.grips, before)
+    }
+
+  claim if is_handed_over {
+    held.grips.is_empty() or places_edges(held.grips, span, held.length)
+  }
+
+  claim if is_handed_over
+      and span.meets(before)
+      and passes_no_stop(before, span, legs, moved.grips, held.length, held.slack, mechanism) {
+    held.heeds_stopped_rollers(before, mechanism)
+  }
+
+  if not is_handed_over { return }
+
+  prove is_in_order(held.grips)
+    and every grip in held.grips { holds(held.grips, grip.nip()) and span.has(grip.at) }
+  prove every at: Int {
+    if span.has(at) {
+      has_stop_at(at, legs, mechanism)
+        == held.grips.any(grip => grip.at == at and mechanism.stands_still(grip.roller))
+    }
+  } by {
+    stop_is_grip(held, at, mechanism)
+  }
+}
+
+proof fn stop_is_grip(ribbon: Ribbon, at: Int, mechanism: Mechanism) {
+  require ribbon.has_true_grips(mechanism), ribbon.span.has(at)
+
+  claim has_stop_at(at, ribbon.route.legs, mechanism)
+    == ribbon.grips.any(grip => grip.at == at and mechanism.stands_still(grip.roller))
+
+  prove every grip in ribbon.grips { holds(ribbon.grips, grip.nip()) }
+  prove every leg in ribbon.route.legs {
+    every number, roller in mechanism.layout.rollers {
+      nip = Nip {
+        roller: number,
+        at,
+        is_forward: leg.is_forward,
+        is_one_way: roller.kind is not :plain,
+      }
+
+      if roller.track == leg.track
+          and at == leg.position_of(roller.at)
+          and is_closed(nip, mechanism.open_rollers()) {
+        holds(ribbon.grips, nip)
+      }
+    }
+  }
+}
+
+proof fn extending_keeps_nips(route: Route, longer: Route, span: Span, layout: Layout) {
+  require layout.is_sound()
+
+  claim every nip: Nip {
+    if longer.extends(route)
+        and longer.is_on(layout)
+        and route.surrounds(span)
+        and span.has(nip.at) {
+      is_on_route(nip, longer.legs, layout) == is_on_route(nip, route.legs, layout)
+    }
+  }
+}
+
+proof fn trimming_keeps_nips(route: Route, trimmed: Route, span: Span, layout: Layout) {
+  require layout.is_sound()
+  require every leg in trimmed.legs { route.legs.has(leg) }
+  require every leg in route.legs {
+    if leg.meets(span) { trimmed.legs.has(leg) }
+  }
+
+  claim every nip: Nip {
+    if route.is_on(layout) and span.has(nip.at) {
+      is_on_route(nip, trimmed.legs, layout) == is_on_route(nip, route.legs, layout)
+    }
+  }
+}
