@@ -3,7 +3,10 @@ import /src/faults { Slip }
 import /src/layout { Layout, Motor, Roller, Track }
 import /src/ribbon { RollerPair }
 import /src/stock { Edges, Jam, Paper }
-import ./office { feed_sensor, mm, office, on, pick, pick_motor, print_sensor, sheets_in, times }
+import ./office {
+  a4, feed_sensor, mm, office, on, pick, pick_motor, print_sensor, sheets_in, times,
+}
+import ./straight { edges, expect_landing_at, run_to, started, straight }
 
 test "a slip at the pick roller makes only its own sheet late" {
   var printer = office(2)
@@ -48,6 +51,47 @@ test "slips follow one another, so a roller can begin to slip partway along a sh
   _ = printer.advance(10_000)
   expect printer.jams()
     is [Jam { time: 3001, cause: :torn(RollerPair { tail_side: 1, head_side: 2 }), .. }]
+}
+
+test "a small slip at a low speed takes only its percent" {
+  var printer = started(straight(), 30)
+  printer.inject_slip(Slip { sheet: 0, roller: 2, percent: 1, duration: 60_000 })
+  run_to(edit printer, 7667)
+  expect edges(printer).head == on(0, 229_710)
+  expect_landing_at(edit printer, 16_667)
+}
+
+test "each slip starts afresh" {
+  var printer = started(straight(), 1)
+  for _ in 0..2 {
+    printer.inject_slip(Slip { sheet: 0, roller: 0, percent: 50, duration: 3 })
+  }
+
+  run_to(edit printer, 6)
+  expect edges(printer).head == on(0, 2)
+}
+
+// Sheet 1 is on top, and one of the slips begins a millisecond after the other.
+test "of two equal slips in a double feed, the first sheet's counts" {
+  (late, head) = each((0, 2), (1, 1))
+  var printer = started(straight(), 1)
+  printer.inject_double_feed(printer.load(0, 1, a4), 0)
+  printer.inject_slip(Slip { sheet: late, roller: 0, percent: 0, duration: 1 })
+  for sheet in [0, 1] {
+    printer.inject_slip(Slip { sheet, roller: 0, percent: 50, duration: 9 })
+  }
+
+  run_to(edit printer, 4)
+  expect edges(printer).head == on(0, head)
+}
+
+test "a slip keeps its sum while a higher one counts" {
+  var printer = started(straight(), 1)
+  printer.inject_double_feed(printer.load(0, 1, a4), 0)
+  printer.inject_slip(Slip { sheet: 0, roller: 0, percent: 100, duration: 3 })
+  printer.inject_slip(Slip { sheet: 1, roller: 0, percent: 50, duration: 9 })
+  run_to(edit printer, 4)
+  expect edges(printer).head == on(0, 1)
 }
 
 test "a bad slip is refused" {
