@@ -148,6 +148,8 @@ pub type Model {
   // The faults that are still to come.
   pub slips: List<Slip> = [],
   pub double_feeds: Map<Int, Int> = Map(),
+  // For each slip that has begun, the sum of its roller's speeds while it ran.
+  slip_sums: Map<Int, Int> = Map(),
   speeds: List<Int>,
   // How far each gate has swung from off, in milliseconds.
   swung: List<Int>,
@@ -513,9 +515,9 @@ fn Model.drive(edit self, edit held: List<Point>, strip: Strip) {
     speed = @roller_speeds[number]
     if not @is_turning(number) or not held.any(point => point.roller == number) { continue }
 
-    lost = @slip(strip, number)
+    travel = @slip(strip, number, speed)
     for edit point in held {
-      if point.roller == number { point.moved += point.facing * speed * (100 - lost) / 100 }
+      if point.roller == number { point.moved += point.facing * travel }
     }
   }
 
@@ -533,9 +535,9 @@ fn Model.drive(edit self, edit held: List<Point>, strip: Strip) {
   }
 }
 
-// Uses a millisecond of the next slip of each sheet in a roller, and returns the worst percentage.
-fn Model.slip(edit self, strip: Strip, roller: Int) -> Int {
-  var worst = 0
+// Uses a millisecond of the next slip of each sheet in a roller, and returns how far it drives.
+fn Model.slip(edit self, strip: Strip, roller: Int, speed: Int) -> Int {
+  var running = List<Int>()
   for i, sheet in strip.sheets {
     head = strip.position_at(strip.lags[i])
     tail = strip.position_at(strip.lags[i] + @papers[sheet].length)
@@ -543,15 +545,18 @@ fn Model.slip(edit self, strip: Strip, roller: Int) -> Int {
       continue
     }
 
-    edit slip = @slips.first_where(slip => {
+    index = @slips.find_where(slip => {
       slip.sheet == sheet and slip.roller == roller and slip.duration > 0
     }) else continue
 
-    slip.duration -= 1
-    worst = max(worst, slip.percent)
+    @slips[index].duration -= 1
+    @slip_sums.get_or_insert(index, 0) += speed
+    running.push(index)
   }
 
-  worst
+  worst = running.sorted_by(index => -@slips[index].percent).first() else return speed
+  (sum, share) = (@slip_sums[worst], 100 - @slips[worst].percent)
+  sum * share / 100 - (sum - speed) * share / 100
 }
 
 // Leaves out the rollers that an edge has passed, apart from the last. They're listed from that

@@ -94,6 +94,46 @@ test "a slip keeps its sum while a higher one counts" {
   expect edges(printer).head == on(0, 1)
 }
 
+type Percent = Int where 0 <= it <= 100
+type Speed = Int where -150 <= it <= 150
+type Time = Int where 0 <= it <= 50
+type Runs = List<(Speed, Time)> where it.size <= 6
+
+// Only roller 2 holds the sheet, and the runs can't take its tail as far as either roller.
+test "every slip leaves its share of its roller's travel, however that starts, stops and reverses" (
+  slips: List<(Percent, Time)>,
+  runs: Runs,
+) {
+  var printer = started(straight(), 1000)
+  run_to(edit printer, 297 + 150)
+  for (percent, duration) in slips {
+    printer.inject_slip(Slip { sheet: 0, roller: 2, percent, duration })
+  }
+
+  var turns = List<Int>()
+  for (speed, time) in runs {
+    printer.set_motor(0, speed)
+    _ = printer.advance(time)
+    if speed != 0 { turns.grow_by(time, speed) }
+
+    var tail = 150 * mm, done = 0
+    for (percent, duration) in slips {
+      during = turns[done..].first_items(duration)
+      tail += during.sum() * (100 - percent) / 100
+      done += during.size
+    }
+
+    expect edges(printer).tail == on(0, tail + turns[done..].sum())
+  }
+}
+
+test "a slip of a million milliseconds loses no more than its percent" {
+  var printer = started(straight(), 7)
+  printer.inject_slip(Slip { sheet: 0, roller: 0, percent: 99, duration: Int.max_value() })
+  run_to(edit printer, 1_000_000)
+  expect edges(printer).head == on(0, 70 * mm)
+}
+
 test "a bad slip is refused" {
   var printer = office(1)
   slip = Slip { sheet: 0, roller: 0, percent: 50, duration: 10 }
