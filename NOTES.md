@@ -33,6 +33,7 @@
     slip that's still waiting for it.
 13. An edge goes no further than the first stopped roller that it comes to, if the slack can take
     that millisecond's bow. Being caught never damages a sheet in that millisecond.
+14. However long a slip runs, it takes its percent to within a micrometer.
 
 ## Other rules
 - One slack limits both pushing and pulling.
@@ -41,10 +42,11 @@
 - A sheet doesn't move in the millisecond in which it's crumpled or torn.
 - A slipping roller still holds the sheet, so a long slip makes it disagree with its neighbors and
   jam, and a short one only makes the sheet late.
+- A slip that's interrupted keeps its sum, even if its sheet is removed and put back.
 - A sheet that's longer than a ring of tracks can be in one roller twice. A slip then takes the same
   from both layers, and lasts no less long.
 - In a double feed, a slip only runs while its roller is between its own sheet's edges, as `locate`
-  gives them. It then slows all the sheets, and if several slip at once, the worst counts.
+  gives them. It then slows all the sheets. One that runs but doesn't count still adds to its sum.
 - A sheet is in the path from the moment that it's picked, even if the pick roller slips and it
   doesn't move.
 - A gate that swings while a sheet lies across it doesn't disturb that sheet, and a sheet that's

@@ -5,18 +5,39 @@
 pub data Slip {
   sheet: Int,
   roller: Int,
-  // How much of the roller's speed is lost, from 0 to 100. What's left is rounded toward 0.
+  // How much of the roller's speed is lost, from 0 to 100. The roller's signed speed is summed
+  // while the slip runs, and it drives the sheet by what's left of that, rounded toward 0.
   percent: Int,
   // How long it lasts. Only the time in which the roller turns on the sheet counts.
   duration: Int,
 }
 
-// The percentage of its speed that each slipping roller loses in one millisecond.
-pub type Losses = Map<Int, Int>
+// What a slip does in one millisecond. `speed` is what it leaves of its roller's.
+pub data Loss { percent: Int, speed: Int }
+
+// The loss that counts for each slipping roller.
+pub type Losses = Map<Int, Loss>
+
+// A slip's speed is worked out from the totals since it began, so that rounding loses no travel.
+type SlipState { percent: Int, time_to_go: Int, roller_travel: Int = 0, travel: Int = 0 }
+  claim @travel == @roller_travel * (100 - @percent) / 100
+  // So however long it runs, it takes its percent to within a micrometer.
+  claim (100 * (@roller_travel - @travel) - @percent * @roller_travel).abs() < 100
+
+fn SlipState.run(edit self, roller_speed: Int) -> Loss {
+  claim @roller_travel == old @roller_travel + roller_speed
+  claim result.speed == @travel - old @travel
+
+  before = @travel
+  @time_to_go -= 1
+  @roller_travel += roller_speed
+  @travel = @roller_travel * (100 - @percent) / 100
+  Loss { percent: @percent, speed: @travel - before }
+}
 
 pub type Faults {
   // The slips for each sheet and roller, which happen one after another. No queue is empty.
-  slips: Map<(Int, Int), Deque<Slip>> = Map(),
+  slips: Map<(Int, Int), Deque<SlipState>> = Map(),
   // For each sheet that will drag another with it, how far behind that one will be.
   pub readonly double_feeds: Map<Int, Int> = Map(),
 }
@@ -25,24 +46,23 @@ pub fn Faults.new() -> Faults { Faults {} }
 
 pub fn Faults.add_slip(edit self, slip: Slip) {
   if slip.duration == 0 { return }
-  @slips.get_or_insert((slip.sheet, slip.roller), Deque()).push_back(slip)
+  @slips.get_or_insert((slip.sheet, slip.roller), Deque())
+    .push_back(SlipState { percent: slip.percent, time_to_go: slip.duration })
 }
 
 pub fn Faults.has_slips(self) -> Bool { not @slips.is_empty() }
 
 pub fn Faults.has_slip(self, sheet: Int, roller: Int) -> Bool { @slips.has((sheet, roller)) }
 
-// Uses up a millisecond of a roller's next slip on a sheet, and returns the percentage of its speed
-// that's lost.
-pub fn Faults.take_slip(edit self, sheet: Int, roller: Int) -> Int {
+// Uses up a millisecond of a roller's next slip on a sheet, while the roller turns at a speed.
+pub fn Faults.take_slip(edit self, sheet: Int, roller: Int, speed: Int) -> Loss {
   require @has_slip(sheet, roller)
 
   edit queue = @slips[(sheet, roller)]
-  percent = queue[0].percent
-  queue[0].duration -= 1
-  if queue[0].duration == 0 { _ = queue.pop_front() }
+  loss = queue[0].run(speed)
+  if queue[0].time_to_go == 0 { _ = queue.pop_front() }
   if queue.is_empty() { _ = @slips.swap_remove((sheet, roller)) }
-  percent
+  loss
 }
 
 pub fn Faults.add_double_feed(edit self, sheet: Int, lag: Int) { @double_feeds[sheet] = lag }

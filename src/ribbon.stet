@@ -125,11 +125,9 @@ pub fn Ribbon.new(
 
 // Where a grip's account would be after a millisecond, if only its own roller moved the paper.
 spec fn driven(grip: Grip, mechanism: Mechanism, losses: Losses) -> Int {
-  roller = mechanism.layout.rollers.get(grip.roller) else return grip.tail
-  speed = mechanism.roller_speed(grip.roller)
-  if speed < 0 and roller.kind is :one_way | :pick(_) { return grip.tail }
+  if mechanism.stands_still(grip.roller) { return grip.tail }
 
-  travel = if losses.get(grip.roller) is some(lost) { speed * (100 - lost) / 100 } else { speed }
+  travel = losses.get(grip.roller)?.speed else mechanism.roller_speed(grip.roller)
   if grip.is_forward { grip.tail + travel } else { grip.tail - travel }
 }
 
@@ -443,14 +441,14 @@ fn grip_on(leg: Leg, number: Int, roller: Roller, tail: Int) -> Grip {
   }
 }
 
-// Turns each roller for a millisecond. What a slip leaves of its speed is rounded toward 0.
+// Turns each roller for a millisecond.
 fn drive(edit grips: [Grip], mechanism: Mechanism, losses: Losses) {
   claim has_same_nips(grips, old grips)
   claim every i, grip in grips { grip.tail == driven((old grips)[i], mechanism, losses) }
 
   for edit grip in grips {
     var speed = mechanism.speed_of(grip.roller)
-    if losses.get(grip.roller) is some(percent) { speed = speed * (100 - percent) / 100 }
+    if speed != 0 and losses.get(grip.roller) is some(loss) { speed = loss.speed }
     grip.tail += if grip.is_forward { speed } else { -speed }
   }
 }

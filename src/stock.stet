@@ -541,14 +541,16 @@ fn Feed.take_slips(self, mechanism: Mechanism, edit faults: Faults) -> Losses {
   if not faults.has_slips() { return losses }
 
   for grip in @ribbon.grips {
-    is_turning = mechanism.speed_of(grip.roller) != 0
-    if not is_turning or losses.has(grip.roller) { continue }
+    speed = mechanism.speed_of(grip.roller)
+    if speed == 0 or losses.has(grip.roller) { continue }
 
-    // If several of the sheets in the roller slip, the worst counts.
+    // If several of the sheets in the roller slip, the highest percent counts, and the first in a
+    // tie.
     for index, sheet in @sheets {
       if faults.has_slip(sheet, grip.roller) and @ribbon.is_in_roller(@layers[index], grip.roller) {
-        edit worst = losses.get_or_insert(grip.roller, 0)
-        worst = max(worst, faults.take_slip(sheet, grip.roller))
+        loss = faults.take_slip(sheet, grip.roller, speed)
+        edit worst = losses.get_or_insert(grip.roller, loss)
+        if loss.percent > worst.percent { worst = loss }
       }
     }
   }
