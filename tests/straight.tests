@@ -35,6 +35,7 @@ pub fn changes_to(edit printer: Printer, time: Int) -> List<SensorChange> {
 }
 
 pub fn blocked_at(time: Int) -> SensorChange { SensorChange { time, sensor: 0, is_blocked: true } }
+pub fn clear_at(time: Int) -> SensorChange { SensorChange { time, sensor: 0, is_blocked: false } }
 
 pub fn torn_at(time: Int, tail_side: Int, head_side: Int) -> Jam {
   Jam { sheet: 0, time, cause: :torn(RollerPair { tail_side, head_side }) }
