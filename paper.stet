@@ -38,12 +38,7 @@ pub type Printer {
 // Whether a sensor is between the edges of any paper in the path.
 spec fn Printer.is_covered(self, sensor: Int) -> Bool {
   spot = @mechanism.layout.sensors.get(sensor) else return false
-  any feed in @stock.path {
-    any leg in feed.ribbon.route.legs {
-      position = leg.start + if leg.is_forward { spot.at } else { leg.length - spot.at }
-      leg.track == spot.track and feed.ribbon.span.tail <= position <= feed.ribbon.span.head
-    }
-  }
+  any feed in @stock.path { feed.ribbon.lies_over(spot) }
 }
 
 // Builds a printer at time 0, with its trays empty, its motors stopped, its gates off and its
@@ -190,18 +185,16 @@ export fn Printer.advance(edit self, duration: Int) -> List<SensorChange> fails 
 fn Printer.tick(edit self) -> List<SensorChange> {
   claim every sensor, is_blocked in @reported { is_blocked == @is_covered(sensor) }
 
-  // Only real changes are reported, so a signal isn't broken while any sheet covers its sensor.
-  claim every change in result {
-    change.time == @time
-      and change.is_blocked == @is_covered(change.sensor)
-      and (old @reported).get(change.sensor) == not change.is_blocked
-  }
+  claim every change in result { change.time == @time and 0 <= change.sensor < @reported.size }
 
-  // And none is missed.
+  // A signal goes on just while it's the same paper, or paper that overlaps it. Any other ends, and
+  // any other paper begins a new one.
   claim every sensor, was_blocked in old @reported {
-    if was_blocked != @is_covered(sensor) {
-      any change in result { change.sensor == sensor }
-    }
+    goes_on = was_blocked and @stock.carries_signal(old @stock, @mechanism.layout.sensors[sensor])
+    result.has(SensorChange { time: @time, sensor, is_blocked: false })
+        == (was_blocked and not goes_on)
+      and result.has(SensorChange { time: @time, sensor, is_blocked: true })
+        == (@is_covered(sensor) and not goes_on)
   }
 
   claim is_in_order(result)

@@ -9,7 +9,7 @@ import ./grips {
   has_same_nips, holds, is_in_order, is_in_reach, is_outer_twin, is_worst_pair, let_go,
   places_edges, pull_through, rest_on_last, span_of, start_in_agreement, suspects,
 }
-import ./layout { Layout, Roller }
+import ./layout { Layout, Roller, Sensor }
 import ./mechanism { Mechanism }
 import ./route { Leg, Route, Span, Spot }
 import ./stops { has_stop_at, keeps_stops, passes_no_stop, room_to_move }
@@ -764,6 +764,12 @@ pub fn Ribbon.is_in_roller(self, layer: Layer, roller: Int) -> Bool {
 
 // Returns whether the paper is over a spot on a track.
 pub fn Ribbon.covers(self, track: Int, at: Int) -> Bool { @route.covers(@span, track, at) }
+
+pub spec fn Ribbon.lies_over(self, sensor: Sensor) -> Bool {
+  any leg in @route.legs {
+    leg.track == sensor.track and @span.has(leg.position_of(sensor.at))
+  }
+}
 
 // Whether some spot on a track is under both.
 pub spec fn Ribbon.shares_a_spot(self, other: Ribbon) -> Bool {

@@ -2,7 +2,7 @@
 // numbered from 0 in the order that they were loaded.
 
 import ./faults { Faults, Losses }
-import ./layout { Layout, max_count, max_length }
+import ./layout { Layout, Sensor, max_count, max_length }
 import ./mechanism { Mechanism }
 import ./refusal { Refusal }
 import ./ribbon { Cause, Landing, Layer, Ribbon }
@@ -321,6 +321,26 @@ pub fn Stock.remove_sheet(edit self, mechanism: Mechanism, sheet: Int) fails Ref
 // Returns whether any sheet is over a spot on a track.
 pub fn Stock.covers(self, track: Int, at: Int) -> Bool {
   @path.any(feed => feed.ribbon.covers(track, at))
+}
+
+// Whether any paper that covered a sensor in an earlier stock is, or touches, any that covers it in
+// this one. They may touch in either.
+pub spec fn Stock.carries_signal(self, was: Stock, sensor: Sensor) -> Bool {
+  any earlier in was.path {
+    earlier.ribbon.lies_over(sensor) and any later in @path {
+      (a, b) = (earlier.sheets.first(), later.sheets.first())
+      later.ribbon.lies_over(sensor) and (a == b or was.has_touching(a, b) or @has_touching(a, b))
+    }
+  }
+}
+
+// Each feed is known by its first sheet.
+spec fn Stock.has_touching(self, a: Int?, b: Int?) -> Bool {
+  any feed in @path {
+    feed.sheets.first() == a and any other in @path {
+      other.sheets.first() == b and feed.ribbon.shares_a_spot(other.ribbon)
+    }
+  }
 }
 
 // Lets rollers open and close on the paper that hasn't jammed. Nothing moves until `tick`.

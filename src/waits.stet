@@ -30,7 +30,8 @@ spec fn is_wait(before: Printer, duration: Int, after: Printer, changes: [Sensor
 spec fn is_in_order(changes: [SensorChange]) -> Bool {
   every i in 1..changes.size {
     (a, b) = (changes[i - 1], changes[i])
-    a.time < b.time or (a.time == b.time and a.sensor < b.sensor)
+    is_gap = a.sensor == b.sensor and not a.is_blocked and b.is_blocked
+    a.time < b.time or (a.time == b.time and (a.sensor < b.sensor or is_gap))
   }
 }
 

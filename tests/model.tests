@@ -68,6 +68,18 @@ test "sensors follow every sheet's edges when one motor drives everything" (
       edges = edges.map(((tail, head)) => (tail + speed, head + speed))
       for sensor, at in sensors_mm {
         is_blocked = edges.any(((tail, head)) => tail <= at * mm <= head)
+
+        // Only the sheets of one feed overlap, so a signal ends with any gap that has gone by.
+        has_gap = edges.any(((tail, _)) => {
+          at * mm < tail <= at * mm + speed
+            and not edges.any(((other, head)) => other < tail <= head)
+        })
+
+        if has_gap {
+          expected.push(SensorChange { time, sensor, is_blocked: false })
+          blocked[sensor] = false
+        }
+
         if is_blocked != blocked[sensor] {
           expected.push(SensorChange { time, sensor, is_blocked })
         }

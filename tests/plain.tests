@@ -42,6 +42,10 @@ fn Strip.head(self) -> Int { @points[@points.size - 1].position }
 fn Strip.is_bowed(self) -> Bool { @head() - @tail() < @paper.length }
 fn Strip.covers(self, spot: Spot) -> Bool { @points.any(point => point.spot == spot) }
 
+fn Strip.touches(self, other: Strip) -> Bool {
+  @points.any(point => point.spot is :on_track(_) and other.covers(point.spot))
+}
+
 // A track is preferred to a tray, and at a joint, the one that's toward the head.
 fn Strip.point_at(self, position: Int) -> Point {
   exact = @points.last_where(point => point.position == position and point.spot is :on_track(_))
@@ -119,6 +123,9 @@ pub type Event =
   | caught_leaving_last_roller
   | caught_as_other_edge_hit
   | pushed_into_stopped_roller
+  | short_gap
+  | gap_by_hand
+  | joined_signals
 
 table event_of(cause: Cause) -> Event {
   :crumpled(_) => :crumpled
@@ -228,6 +235,7 @@ pub fn Model.remove_sheet(edit self, sheet: Int) -> Bool {
 
 // Lets a millisecond pass.
 pub fn Model.tick(edit self) -> List<SensorChange> {
+  earlier = copy @path
   @time += 1
   for number, motor in @layout.motors {
     gap = @wanted[number] - @speeds[number]
@@ -269,6 +277,11 @@ pub fn Model.tick(edit self) -> List<SensorChange> {
   var changes = List<SensorChange>()
   for sensor in 0..@layout.sensors.size {
     is_blocked = @is_blocked(sensor)
+    if is_blocked and @was_blocked[sensor] and @has_seen_gap(sensor, earlier) {
+      changes.push(SensorChange { time: @time, sensor, is_blocked: false })
+      @was_blocked[sensor] = false
+    }
+
     if is_blocked != @was_blocked[sensor] {
       changes.push(SensorChange { time: @time, sensor, is_blocked })
     }
@@ -277,6 +290,27 @@ pub fn Model.tick(edit self) -> List<SensorChange> {
   }
 
   changes
+}
+
+// Whether the paper over a sensor has nothing to do with what was over it in an earlier path.
+fn Model.has_seen_gap(edit self, sensor: Int, earlier: [Strip]) -> Bool {
+  spot = on(@layout.sensors[sensor].track, @layout.sensors[sensor].at)
+  (gone, come) = (sheets_over(earlier, spot), sheets_over(@path, spot))
+  if gone.any(sheet => come.has(sheet)) { return false }
+
+  is_joined = any_touch(earlier, gone, come) or any_touch(@path, gone, come)
+  @events.add(
+    if is_joined { :joined_signals } else if gone.is_empty() { :gap_by_hand } else { :short_gap }
+  )
+  not is_joined
+}
+
+fn sheets_over(path: [Strip], spot: Spot) -> List<Int> {
+  path.filter_map(strip => if strip.covers(spot) { strip.sheets.first() } else { none })
+}
+
+fn any_touch(path: [Strip], these: [Int], those: [Int]) -> Bool {
+  path.any(a => these.has(a.sheets[0]) and path.any(b => those.has(b.sheets[0]) and a.touches(b)))
 }
 
 // Whether there's a roller at a point, and it isn't open.
@@ -319,10 +353,7 @@ fn Model.pile_up(edit self) {
   for edit strip in @path {
     if strip.jam is not none { continue }
 
-    other = jammed.first_where(other => {
-      strip.points.any(point => point.spot is :on_track(_) and other.covers(point.spot))
-    }) else continue
-
+    other = jammed.first_where(other => strip.touches(other)) else continue
     strip.jam = Jam { sheet: strip.sheets[0], time: @time, cause: :piled_up(other.sheets[0]) }
   }
 }

@@ -460,6 +460,43 @@ test "paper that only just reaches each roller does as the model does" (seed: u3
   _ = run_relay(seed)
 }
 
+// Sheets are fed back to back past a row of sensors. They close up or draw apart, since the rollers
+// on each side of those have a motor of their own, and now and then one is taken out.
+fn run_convoy(seed: u32) -> Twins {
+  var rng = random.new(seed)
+  var twins = Twins(Layout {
+    tracks: [Track { length: 30 * mm, ahead: :tray(1) }],
+    rollers: [
+      Roller { track: 0, at: 0, motor: 0, kind: :pick(0) },
+      Roller { track: 0, at: 12 * mm, motor: 0, kind: :one_way },
+      Roller { track: 0, at: 30 * mm, motor: 1 },
+    ],
+    sensors: List.filled_by(16, i => Sensor { track: 0, at: i * 2 * mm }),
+    motors: [Motor {}, Motor {}],
+    tray_count: 2,
+  })
+
+  for _ in 0..8 {
+    twins.load_paper(0, Paper { length: 20 * mm + rng.below(8) * step, slack: 10 * mm })
+  }
+
+  for _ in 0..50 {
+    for motor in [0, 1] { twins.set_motor(motor, (3 - motor + rng.below(3)) * 1000) }
+    _ = twins.wait(1)
+    if rng.below(4) == 0 {
+      twins.set_door(0, true)
+      twins.remove_sheet(rng.below(8))
+      twins.set_door(0, false)
+    }
+  }
+
+  twins
+}
+
+test "sheets that follow each other closely do as the model does" (seed: u32) {
+  _ = run_convoy(seed)
+}
+
 // One motor drives a row of short tracks, which face either way and have a roller at each end. Some
 // are geared fast, and most have clutches, so they often open and close on a bow.
 fn gearbox(edit rng: Rng) -> Twins {
@@ -535,6 +572,7 @@ test "the drawn runs reach every kind of jam and of landing" {
     seen.add_all(run_cell(seed).model.events)
     seen.add_all(run_cell(seed, has_outer_rollers: true).model.events)
     seen.add_all(run_relay(seed).model.events)
+    seen.add_all(run_convoy(seed).model.events)
     seen.add_all(run_gearbox(seed).model.events)
   }
 
