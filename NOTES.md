@@ -11,7 +11,7 @@
 2. Rollers that disagree beyond a sheet's slack jam it, and rollers that stay within it don't. The
    rollers that hold a sheet are just those under it that aren't open, and all of them count.
 3. A sensor is blocked exactly while paper covers it, so overlapping sheets give one unbroken
-   signal.
+   signal. Separate sheets give separate signals, however short the gap.
 4. The same commands at the same times give the same jam, however the waits are divided up.
 5. A jammed sheet stays where it is, with the same jam, until it's removed, whatever the motors and
    clutches do. The listed doors are just those over jammed paper, and opening them is enough to
@@ -77,6 +77,8 @@
 - A jam spreads along a row of overlapping sheets within its millisecond, and each names the one
   that stopped it. A sheet that's stopped by several at once names the one that was picked first.
 - Sheets that land in one tray in the same millisecond are stacked in the order of their picks.
+- Sheets touch if some spot on a track is under both. One that has been removed by hand no longer
+  counts as having covered a sensor, or as touching another.
 - Trays never fill up. A sheet that lands in a tray with a pick roller can be picked again.
 - A sheet's doors are those of the tracks that it lies on, so trays have none.
 - A pile is refused if it lists a sheet twice, or one that hasn't been removed. The reason is the

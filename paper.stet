@@ -7,6 +7,7 @@
 part src/waits
 
 import ./src/faults { Faults, Slip }
+import ./src/footprints { Footprint }
 import ./src/layout { BadLayout, Layout, max_count, max_length }
 import ./src/mechanism { Mechanism, is_in_range }
 import ./src/refusal { Refusal }
@@ -23,6 +24,8 @@ pub type Printer {
   time: Int = 0,
   // Whether each sensor was blocked, as of the last change that was returned for it.
   reported: List<Bool>,
+  // Only used within a millisecond. It's kept so that the next needn't allocate one.
+  footprints: List<Footprint> = [],
 }
   claim @reported.size == @mechanism.layout.sensors.size
   claim @stock.trays.size == @mechanism.layout.tray_count
@@ -143,7 +146,8 @@ export fn Printer.inject_double_feed(edit self, sheet: Int, lag: Int) fails Refu
 }
 
 // Lets some milliseconds pass, and returns the sensors' changes, in order of time and then of
-// sensor. A jam isn't among them, since a driver has to notice that for itself.
+// sensor. One that passes between separate sheets within a millisecond is clear and then blocked,
+// both at that time. A jam isn't among them, since a driver has to notice that for itself.
 export fn Printer.advance(edit self, duration: Int) -> List<SensorChange> fails Refusal {
   claim if fails { identical(self, old self) }
   claim succeeds == (duration >= 0)
@@ -181,20 +185,32 @@ export fn Printer.advance(edit self, duration: Int) -> List<SensorChange> fails 
   changes
 }
 
+// Whether a millisecond's changes have a sensor clear just if its signal has ended, and blocked
+// just if a new one has begun.
+spec fn Printer.reports(
+  self,
+  changes: [SensorChange],
+  sensor: Int,
+  was_blocked: Bool,
+  was: Stock,
+) -> Bool {
+  spot = @mechanism.layout.sensors.get(sensor) else return false
+  goes_on = was_blocked and @stock.carries_signal(was, spot)
+  changes.any(change => change.sensor == sensor and not change.is_blocked)
+      == (was_blocked and not goes_on)
+    and changes.any(change => change.sensor == sensor and change.is_blocked)
+      == (@is_covered(sensor) and not goes_on)
+}
+
 // Lets one millisecond pass, and returns how the sensors changed.
 fn Printer.tick(edit self) -> List<SensorChange> {
   claim every sensor, is_blocked in @reported { is_blocked == @is_covered(sensor) }
 
   claim every change in result { change.time == @time and 0 <= change.sensor < @reported.size }
 
-  // A signal goes on just while it's the same paper, or paper that overlaps it. Any other ends, and
-  // any other paper begins a new one.
+  // A signal goes on just while it's the same paper, or paper that overlaps it.
   claim every sensor, was_blocked in old @reported {
-    goes_on = was_blocked and @stock.carries_signal(old @stock, @mechanism.layout.sensors[sensor])
-    result.has(SensorChange { time: @time, sensor, is_blocked: false })
-        == (was_blocked and not goes_on)
-      and result.has(SensorChange { time: @time, sensor, is_blocked: true })
-        == (@is_covered(sensor) and not goes_on)
+    @reports(result, sensor, was_blocked, old @stock)
   }
 
   claim is_in_order(result)
@@ -205,16 +221,31 @@ fn Printer.tick(edit self) -> List<SensorChange> {
   }
 
   prove @stock.has_no_stray_grips(@mechanism.layout)
+  @stock.trace_path(edit @footprints)
   @time += 1
   if @mechanism.tick() { @stock.regrip(@mechanism) }
   @stock.tick(@mechanism, edit @faults, @time)
 
   var changes = List<SensorChange>()
   for sensor, spot in @mechanism.layout.sensors {
-    is_blocked = @stock.covers(spot.track, spot.at)
-    if is_blocked != @reported[sensor] {
-      @reported[sensor] = is_blocked
-      changes.push(SensorChange { time: @time, sensor, is_blocked })
+    invariant is_in_order(changes)
+      and every change in changes { change.time == @time and 0 <= change.sensor < sensor }
+    invariant every other, was_blocked in old @reported {
+      @reported[other] == if other < sensor { @is_covered(other) } else { was_blocked }
+    }
+
+    invariant every other, was_blocked in old @reported {
+      if other < sensor { @reports(changes, other, was_blocked, old @stock) }
+    }
+
+    if @reported[sensor] {
+      if @stock.is_unbroken(spot, @footprints) { continue }
+      changes.push(SensorChange { time: @time, sensor, is_blocked: false })
+    }
+
+    @reported[sensor] = @stock.covers(spot.track, spot.at)
+    if @reported[sensor] {
+      changes.push(SensorChange { time: @time, sensor, is_blocked: true })
     }
   }
 
@@ -317,7 +348,8 @@ export fn Printer.set_door(edit self, door: Int, is_open: Bool) fails Refusal {
 }
 
 // Takes a sheet out of the path by hand, along with any that cling to it. Every door over them has
-// to be open. A sensor that this clears is reported in the next millisecond.
+// to be open. A sensor that this clears is reported in the next millisecond, even if new paper
+// covers it then.
 export fn Printer.remove_sheet(edit self, sheet: Int) fails Refusal {
   claim if fails { identical(self, old self) }
   claim succeeds
