@@ -46,6 +46,12 @@ fn Strip.touches(self, other: Strip) -> Bool {
   @points.any(point => point.spot is :on_track(_) and other.covers(point.spot))
 }
 
+// Where a track meets the tray, one of the two points is enough.
+fn Strip.is_all_over(self, tray: Int) -> Bool {
+  over = @points.filter(point => point.spot == :over_tray(tray)).map(point => point.position)
+  @points.all(point => over.has(point.position))
+}
+
 // A track is preferred to a tray, and at a joint, the one that's toward the head.
 fn Strip.point_at(self, position: Int) -> Point {
   exact = @points.last_where(point => point.position == position and point.spot is :on_track(_))
@@ -126,6 +132,8 @@ pub type Event =
   | short_gap
   | gap_by_hand
   | joined_signals
+  | emptied_behind
+  | emptied_ahead
 
 table event_of(cause: Cause) -> Event {
   :crumpled(_) => :crumpled
@@ -196,7 +204,15 @@ pub fn Model.load(edit self, tray: Int, paper: Paper) {
   @turns.push(0)
 }
 
-pub fn Model.empty_tray(edit self, tray: Int) { @trays[tray].clear() }
+pub fn Model.empty_tray(edit self, tray: Int) {
+  @trays[tray].clear()
+  for strip in @path.filter(strip => strip.is_all_over(tray)) {
+    @events.add(if strip.points[0].spot is :over_tray(_) { :emptied_behind } else { :emptied_ahead })
+    @take_out(strip.sheets[0])
+  }
+}
+
+fn Model.take_out(edit self, sheet: Int) { @path.retain(strip => not strip.sheets.has(sheet)) }
 
 // Returns whether the pile went in. It's turned over by dealing its sheets off the top, one by one.
 pub fn Model.put_back(edit self, tray: Int, take pile: List<Int>, is_turned_over: Bool) -> Bool {
@@ -229,7 +245,7 @@ pub fn Model.remove_sheet(edit self, sheet: Int) -> Bool {
   doors = @doors_over(sheet) else return false
   if not doors.all(door => @is_open[door]) { return false }
 
-  @path.retain(strip => not strip.sheets.has(sheet))
+  @take_out(sheet)
   true
 }
 

@@ -51,13 +51,15 @@ fn Twins.set_door(edit self, door: Int, is_open: Bool) {
 }
 
 fn Twins.inject_slip(edit self, edit rng: Rng) {
-  slip = Slip {
+  @add_slip(Slip {
     sheet: rng.below(@model.papers.size),
     roller: rng.below(@model.layout.rollers.size),
     percent: rng.below(3) * 50,
     duration: rng.below(9),
-  }
+  })
+}
 
+fn Twins.add_slip(edit self, slip: Slip) {
   @printer.inject_slip(slip)
   @model.slips.push(slip)
 }
@@ -350,6 +352,38 @@ test "sheets that are turned both by hand and by a siding do as the model does" 
   _ = run_siding(seed, has_piles: true)
 }
 
+// A user keeps emptying the siding's tray and pulling sheets out while it runs, and puts them back.
+fn run_meddler(seed: u32) -> Twins {
+  var rng = random.new(seed)
+  is_forward = rng.below(2) == 0
+  var twins = siding(edit rng, is_forward)
+  for _ in 0..80 {
+    speed = (4 + rng.below(2)) * 1000
+    twins.set_motor(0, speed)
+    twins.set_motor(1, if is_forward { speed } else { -speed })
+    _ = twins.wait(1)
+
+    twins.empty_tray(0)
+    if rng.below(8) == 0 {
+      twins.set_door(0, true)
+      twins.remove_sheet(rng.below(4))
+      twins.set_door(0, false)
+    }
+
+    twins.move_pile(edit rng)
+    twins.inject_double_feed(edit rng)
+    if rng.below(8) == 0 {
+      twins.add_slip(Slip { sheet: rng.below(4), roller: 0, percent: 100, duration: 1 })
+    }
+  }
+
+  twins
+}
+
+test "paper that's taken out while the printer runs does as the model does" (seed: u32) {
+  _ = run_meddler(seed)
+}
+
 // A sheet of 30 mm only just fits on track 1, and each of its edges has a motor of its own. Beyond
 // each end is a wall or a gate, perhaps after a stub of track. Every step has a sensor. Any outer
 // rollers are near the ends, and stop once the sheet is in.
@@ -573,6 +607,7 @@ test "the drawn runs reach every kind of jam and of landing" {
     seen.add_all(run_cell(seed, has_outer_rollers: true).model.events)
     seen.add_all(run_relay(seed).model.events)
     seen.add_all(run_convoy(seed).model.events)
+    seen.add_all(run_meddler(seed).model.events)
     seen.add_all(run_gearbox(seed).model.events)
   }
 
