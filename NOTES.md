@@ -80,7 +80,8 @@
 - Sheets touch if some spot on a track is under both. One that has been removed by hand no longer
   counts as having covered a sensor, or as touching another.
 - Trays never fill up. A sheet that lands in a tray with a pick roller can be picked again.
-- A sheet's doors are those of the tracks that it lies on, so trays have none.
+- A sheet's doors are those of the tracks that it lies on, so trays have none. It lies on a track
+  even if only an edge is at that track's very end.
 - A pile is refused if it lists a sheet twice, or one that hasn't been removed. The reason is the
   tray if there's no such tray, even for an empty pile, and otherwise the first wrong sheet listed.
 - Sheets that were removed as a double feed no longer cling, so they can be put back in any order.

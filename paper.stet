@@ -367,12 +367,15 @@ export fn Printer.remove_sheet(edit self, sheet: Int) fails Refusal {
   @stock.remove_sheet(@mechanism, sheet)
 }
 
-// Takes all the sheets out of a tray by hand.
+// Takes all the sheets out of a tray by hand, and any paper in the path that lies wholly over it,
+// jammed or not. An edge that's right where a track meets the tray is over it. No door has to be
+// open.
 export fn Printer.empty_tray(edit self, tray: Int) fails Refusal {
   claim if fails { identical(self, old self) }
   claim succeeds == (0 <= tray < @mechanism.layout.tray_count)
   claim if succeeds {
-    @stock.trays == (old @stock.trays).with_item_at(tray, []) and @stock.path == old @stock.path
+    @stock.trays == (old @stock.trays).with_item_at(tray, [])
+      and @stock.path == (old @stock.path).filter(feed => not feed.ribbon.is_wholly_over(tray))
   }
 
   @stock.empty_tray(tray)

@@ -765,6 +765,12 @@ pub fn Ribbon.is_in_roller(self, layer: Layer, roller: Int) -> Bool {
 // Returns whether the paper is over a spot on a track.
 pub fn Ribbon.covers(self, track: Int, at: Int) -> Bool { @route.covers(@span, track, at) }
 
+// Returns whether all of the paper is over a tray. An edge that's right at the track's end counts.
+pub fn Ribbon.is_wholly_over(self, tray: Int) -> Bool {
+  (@route.tail_tray == tray and @span.head <= @route.start())
+    or (@route.head_tray == tray and @span.tail >= @route.end())
+}
+
 pub spec fn Ribbon.lies_over(self, sensor: Sensor) -> Bool {
   any leg in @route.legs {
     leg.track == sensor.track and @span.has(leg.position_of(sensor.at))

@@ -90,7 +90,7 @@ pub type Stock {
   // Paper in the path has the length and the slack that its sheets were loaded with.
   claim every feed in @path { feed.is_made_of(@sheets) }
   // Only a hand takes a sheet out or puts it back, and only loading changes how many there are.
-  claim every method except [load, remove_sheet, empty_tray, put_back] {
+  claim every method except [load, remove_sheet, empty_tray, take_out, put_back] {
     @is_removed == old @is_removed
   }
   claim every method except [load] { @sheets.size == old @sheets.size }
@@ -192,9 +192,29 @@ pub fn Stock.stack(self, tray: Int) -> List<StackedSheet> fails Refusal {
   stack.map(sheet => StackedSheet { sheet, is_turned_over: @sheets[sheet].is_turned_over })
 }
 
+// Removes a tray's stack, and any paper in the path that's wholly over it.
 pub fn Stock.empty_tray(edit self, tray: Int) fails Refusal {
+  claim if succeeds {
+    @path == (old @path).filter(feed => not feed.ribbon.is_wholly_over(tray))
+  }
+
   if not 0 <= tray < @trays.size { fail :no_such_tray }
   mark_removed(edit @is_removed, replace(edit @trays[tray], []))
+
+  for index in reverse 0..@path.size {
+    invariant @path
+      == (old @path)[..index]
+        + (old @path)[index..].filter(feed => not feed.ribbon.is_wholly_over(tray))
+
+    if @path[index].ribbon.is_wholly_over(tray) { @take_out(index) }
+  }
+}
+
+// Removes a feed from the path by hand.
+fn Stock.take_out(edit self, index: Int) {
+  claim @path == (old @path).without(index) and @trays == old @trays
+
+  mark_removed(edit @is_removed, @path.remove(index).sheets)
 }
 
 fn mark_removed(edit is_removed: [Bool], sheets: [Int]) {
@@ -316,7 +336,7 @@ pub fn Stock.remove_sheet(edit self, mechanism: Mechanism, sheet: Int) fails Ref
   index = @find_feed(sheet)
   doors = @path[index].ribbon.doors(mechanism.layout)
   if doors.any(door => not mechanism.open_doors.has(door)) { fail :door_closed }
-  mark_removed(edit @is_removed, @path.remove(index).sheets)
+  @take_out(index)
 }
 
 // Returns whether any sheet is over a spot on a track.

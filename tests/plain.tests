@@ -207,7 +207,9 @@ pub fn Model.load(edit self, tray: Int, paper: Paper) {
 pub fn Model.empty_tray(edit self, tray: Int) {
   @trays[tray].clear()
   for strip in @path.filter(strip => strip.is_all_over(tray)) {
-    @events.add(if strip.points[0].spot is :over_tray(_) { :emptied_behind } else { :emptied_ahead })
+    @events.add(
+      if strip.points[0].spot is :over_tray(_) { :emptied_behind } else { :emptied_ahead }
+    )
     @take_out(strip.sheets[0])
   }
 }
