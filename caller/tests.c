@@ -104,6 +104,29 @@ static void test_a_jam_does_not_blame_the_coasting_pick_roller(void) {
   EXPECT(jam.cause.torn.tail_side == FEED_ROLLER && jam.cause.torn.head_side == DRUM_ROLLER);
 }
 
+// Jams a two-sided sheet at a roller, clears it, and puts it in the output tray as it is.
+static bool is_turned_over_after_jam(int roller, int64_t time) {
+  paper_Printer printer = new_office_printer(1);
+  paper_Slip slip = {.sheet = 0, .roller = roller, .percent = 100, .duration = 1000};
+  MUST(paper_Printer_inject_slip(&printer, &slip));
+  EXPECT(print_sheet(&printer, true, NULL) == JAMMED);
+  paper_Jam jam = only_jam(&printer);
+  EXPECT(jam.time == time && jam.cause.kind == paper_Cause_crumpled);
+
+  clear_jams(&printer);
+  MUST(paper_Printer_put_back(&printer, OUTPUT_TRAY, (paper_IntSlice){&jam.sheet, 1}, false));
+  paper_StackedSheetList stack = MUST(paper_Printer_stack(&printer, OUTPUT_TRAY)).ok;
+  bool is_turned_over = stack.data[0].is_turned_over;
+  paper_drop_StackedSheetList(&stack);
+  paper_drop_Printer(&printer);
+  return is_turned_over;
+}
+
+static void test_a_cleared_sheet_is_turned_over_once_it_is_all_in_the_loop(void) {
+  EXPECT(!is_turned_over_after_jam(UPPER_LOOP_ROLLER, 4411));
+  EXPECT(is_turned_over_after_jam(EXIT_ROLLER, 8411));
+}
+
 static void test_mistakes_come_back_as_errors(void) {
   paper_Track track = {.length = MM(100), .ahead = {.kind = paper_Way_into, .into = 1}};
   paper_Layout layout = {.tracks = {.data = &track, .size = 1}, .door_count = 1};
@@ -212,6 +235,7 @@ int main(void) {
   test_a_double_feed_is_noticed_and_sent_out();
   test_a_slip_at_any_roller_jams_the_same_way_every_time();
   test_a_jam_does_not_blame_the_coasting_pick_roller();
+  test_a_cleared_sheet_is_turned_over_once_it_is_all_in_the_loop();
   test_mistakes_come_back_as_errors();
   test_the_largest_load_runs_through_at_top_speed();
   test_one_motor_registers_each_sheet_and_sends_it_on();

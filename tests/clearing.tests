@@ -2,6 +2,7 @@ import /paper { Printer, SensorChange }
 import /src/stock { Edges, Jam, Paper }
 import ./office {
   a4, feed_sensor, main_motor, mm, office, office_layout, on, pick, print_motor, sheets_in,
+  spur_motor,
 }
 
 // Sheet 0 crumples against the stopped print rollers, under doors 0 and 1.
@@ -66,6 +67,28 @@ test "a sheet that isn't jammed can be removed too" {
   for door in [1, 2] { printer.set_door(door, true) }
   printer.remove_sheet(0)
   expect printer.locate(0) == :removed
+}
+
+// The pair goes 340 mm into the spur, and is then backed into the loop.
+test "removed sheets are turned over once they have wholly left the spur" {
+  (time, was_turned) = (each(1000, 3400, 3401, 8000), each(false, true))
+  var printer = office(2)
+  printer.empty_tray(0)
+  printer.put_back(0, [1], is_turned_over: false)
+  printer.put_back(0, [0], was_turned)
+  printer.inject_double_feed(0, 30 * mm)
+  printer.set_gate(0, true)
+  pick(edit printer)
+  _ = printer.advance(6900)
+  printer.set_motor(spur_motor, -100)
+  _ = printer.advance(time)
+
+  for door in printer.doors_over(0) { printer.set_door(door, true) }
+  printer.remove_sheet(0)
+  printer.put_back(1, [0, 1], is_turned_over: false)
+  has_turned = time > 3400
+  expect printer.stack(1).map(sheet => sheet.is_turned_over)
+    == [was_turned != has_turned, has_turned]
 }
 
 test "emptying a tray leaves the sheet that's partly out of it" {
