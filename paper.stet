@@ -364,6 +364,8 @@ export fn Printer.remove_sheet(edit self, sheet: Int) fails Refusal {
     @stock.has_removed_just(old @stock, feed.sheets) and @stock.trays == old @stock.trays
   }
 
+  claim if succeeds { @stock.faces_as_removed(old @stock) }
+
   @stock.remove_sheet(@mechanism, sheet)
 }
 
@@ -377,6 +379,8 @@ export fn Printer.empty_tray(edit self, tray: Int) fails Refusal {
     @stock.trays == (old @stock.trays).with_item_at(tray, [])
       and @stock.path == (old @stock.path).filter(feed => not feed.ribbon.is_wholly_over(tray))
   }
+
+  claim if succeeds { @stock.faces_as_removed(old @stock) }
 
   @stock.empty_tray(tray)
 }

@@ -138,6 +138,18 @@ pub spec fn Stock.has_removed_just(self, was: Stock, sheets: [Int]) -> Bool {
   }
 }
 
+// Whether the sheets are those of an earlier stock, and the only ones turned over have been removed
+// from its path with their heads toward the start of every track that they lay on.
+pub spec fn Stock.faces_as_removed(self, was: Stock) -> Bool {
+  every sheet, earlier in was.sheets {
+    is_flipped = @is_removed.get(sheet) == true and any feed in was.path {
+      feed.sheets.has(sheet) and every leg in feed.ribbon.route.legs { not leg.is_forward }
+    }
+
+    @sheets.get(sheet) == Sheet { ..earlier, is_turned_over: earlier.is_turned_over != is_flipped }
+  }
+}
+
 // A sheet that's in the path or a tray has been loaded, and it isn't in both.
 proof fn has_one_place(stock: Stock, sheet: Int) {
   spec is_in_path = stock.path.any(feed => feed.sheets.has(sheet))

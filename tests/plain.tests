@@ -134,6 +134,8 @@ pub type Event =
   | joined_signals
   | emptied_behind
   | emptied_ahead
+  | removed_turned
+  | removed_half_turned
 
 table event_of(cause: Cause) -> Event {
   :crumpled(_) => :crumpled
@@ -214,7 +216,18 @@ pub fn Model.empty_tray(edit self, tray: Int) {
   }
 }
 
-fn Model.take_out(edit self, sheet: Int) { @path.retain(strip => not strip.sheets.has(sheet)) }
+fn Model.take_out(edit self, sheet: Int) {
+  index = @path.find_where(strip => strip.sheets.has(sheet)) else panic("it's in the path")
+  strip = @path.remove(index)
+  facings = strip.points.filter(point => point.spot is :on_track(_)).map(point => point.facing)
+  if facings.has(-1) {
+    @events.add(if facings.has(1) { :removed_half_turned } else { :removed_turned })
+  }
+
+  if facings.has(1) { return }
+
+  for turned in strip.sheets { @turns[turned] = 1 - @turns[turned] % 2 }
+}
 
 // Returns whether the pile went in. It's turned over by dealing its sheets off the top, one by one.
 pub fn Model.put_back(edit self, tray: Int, take pile: List<Int>, is_turned_over: Bool) -> Bool {
