@@ -85,4 +85,5 @@
 - A pile is refused if it lists a sheet twice, or one that hasn't been removed. The reason is the
   tray if there's no such tray, even for an empty pile, and otherwise the first wrong sheet listed.
 - Sheets that were removed as a double feed no longer cling, so they can be put back in any order.
+  Their removal turns all of them over or none, going by the tracks under the whole feed.
 - A pile goes on a tray's stack as loaded sheets do, and doesn't disturb paper that hangs over it.

@@ -349,7 +349,8 @@ export fn Printer.set_door(edit self, door: Int, is_open: Bool) fails Refusal {
 
 // Takes a sheet out of the path by hand, along with any that cling to it. Every door over them has
 // to be open. A sensor that this clears is reported in the next millisecond, even if new paper
-// covers it then.
+// covers it then. They're turned over if their heads point toward the start of every track that
+// they lie on.
 export fn Printer.remove_sheet(edit self, sheet: Int) fails Refusal {
   claim if fails { identical(self, old self) }
   claim succeeds

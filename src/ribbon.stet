@@ -771,6 +771,10 @@ pub fn Ribbon.is_wholly_over(self, tray: Int) -> Bool {
     or (@route.head_tray == tray and @span.tail >= @route.end())
 }
 
+// Returns whether the head points toward the start of every track that the paper lies on, as it
+// does once it's wholly into a turnover loop.
+pub fn Ribbon.is_turned_over(self) -> Bool { @route.legs.all(leg => not leg.is_forward) }
+
 pub spec fn Ribbon.lies_over(self, sensor: Sensor) -> Bool {
   any leg in @route.legs {
     leg.track == sensor.track and @span.has(leg.position_of(sensor.at))

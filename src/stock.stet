@@ -141,12 +141,34 @@ pub spec fn Stock.has_removed_just(self, was: Stock, sheets: [Int]) -> Bool {
 // Whether the sheets are those of an earlier stock, and the only ones turned over have been removed
 // from its path with their heads toward the start of every track that they lay on.
 pub spec fn Stock.faces_as_removed(self, was: Stock) -> Bool {
+  opaque
+
   every sheet, earlier in was.sheets {
     is_flipped = @is_removed.get(sheet) == true and any feed in was.path {
       feed.sheets.has(sheet) and every leg in feed.ribbon.route.legs { not leg.is_forward }
     }
 
     @sheets.get(sheet) == Sheet { ..earlier, is_turned_over: earlier.is_turned_over != is_flipped }
+  }
+}
+
+// Whether the path is that of an earlier stock, less some paper that has been removed.
+spec fn Stock.is_left_of(self, was: Stock) -> Bool {
+  (every feed in @path { was.path.has(feed) }) and every feed in was.path {
+    @path.has(feed) or every sheet in feed.sheets { @is_removed.get(sheet) == true }
+  }
+}
+
+proof fn removals_add_up(first: Stock, second: Stock, third: Stock) {
+  require second.is_left_of(first), second.faces_as_removed(first), third.faces_as_removed(second)
+  require every sheet, is_removed in second.is_removed {
+    if is_removed { third.is_removed.get(sheet) == true }
+  }
+
+  claim third.faces_as_removed(first)
+
+  prove every feed in second.path {
+    every sheet in feed.sheets { second.is_removed.get(sheet) != true }
   }
 }
 
@@ -210,6 +232,12 @@ pub fn Stock.empty_tray(edit self, tray: Int) fails Refusal {
     @path == (old @path).filter(feed => not feed.ribbon.is_wholly_over(tray))
   }
 
+  claim if succeeds {
+    @trays == (old @trays).with_item_at(tray, []) and @faces_as_removed(old self)
+  }
+
+  claim succeeds == (0 <= tray < @trays.size) and if fails { identical(self, old self) }
+
   if not 0 <= tray < @trays.size { fail :no_such_tray }
   mark_removed(edit @is_removed, replace(edit @trays[tray], []))
 
@@ -218,15 +246,52 @@ pub fn Stock.empty_tray(edit self, tray: Int) fails Refusal {
       == (old @path)[..index]
         + (old @path)[index..].filter(feed => not feed.ribbon.is_wholly_over(tray))
 
-    if @path[index].ribbon.is_wholly_over(tray) { @take_out(index) }
+    invariant @faces_as_removed(old self) and @is_left_of(old self)
+
+    if not @path[index].ribbon.is_wholly_over(tray) { continue }
+
+    spec earlier = self
+    @take_out(index)
+    proof removals_add_up(old self, earlier, self)
   }
 }
 
 // Removes a feed from the path by hand.
 fn Stock.take_out(edit self, index: Int) {
   claim @path == (old @path).without(index) and @trays == old @trays
+  claim @has_removed_just(old self, (old @path)[index].sheets) and @faces_as_removed(old self)
 
-  mark_removed(edit @is_removed, @path.remove(index).sheets)
+  feed = @path.remove(index)
+  prove every sheet: Int {
+    feed.sheets.count_of(sheet) + @path.sum(other => other.sheets.count_of(sheet)) <= 1
+  }
+
+  prove every other in @path {
+    every sheet in other.sheets { not feed.sheets.has(sheet) }
+  }
+
+  prove every other in @path {
+    every sheet in other.sheets { @is_removed.get(sheet) != true }
+  }
+
+  mark_removed(edit @is_removed, feed.sheets)
+  if feed.ribbon.is_turned_over() { turn_over(edit @sheets, feed.sheets) }
+}
+
+fn turn_over(edit all: [Sheet], sheets: [Int]) {
+  proved require every sheet: Int { sheets.count_of(sheet) <= 1 }
+
+  claim every sheet, was in old all {
+    all[sheet] == Sheet { ..was, is_turned_over: was.is_turned_over != sheets.has(sheet) }
+  }
+
+  for done, sheet in sheets {
+    invariant every other, was in old all {
+      all[other] == Sheet { ..was, is_turned_over: was.is_turned_over != sheets[..done].has(other) }
+    }
+
+    all[sheet].is_turned_over = not all[sheet].is_turned_over
+  }
 }
 
 fn mark_removed(edit is_removed: [Bool], sheets: [Int]) {
@@ -712,14 +777,5 @@ fn Stock.land(edit self, index: Int, landing: Landing) {
   @trays[landing.tray].extend(
     if landing.is_turned_over { feed.sheets.reversed() } else { feed.sheets }
   )
-  if landing.is_turned_over {
-    for done, sheet in feed.sheets {
-      invariant every other, was in old @sheets {
-        is_flipped = feed.sheets[..done].has(other)
-        @sheets[other] == Sheet { ..was, is_turned_over: was.is_turned_over != is_flipped }
-      }
-
-      @sheets[sheet].is_turned_over = not @sheets[sheet].is_turned_over
-    }
-  }
+  if landing.is_turned_over { turn_over(edit @sheets, feed.sheets) }
 }
