@@ -1,8 +1,6 @@
 # Notes
 
 ## Open questions
-- Should `put_back` take a sheet straight from a tray or the path? The ticket's cases all remove it
-  first. For now it's refused, so that a wrong number can't pull a sheet out of a stack or a jam.
 - Is a one-way or pick roller stopped while its motor turns it backward? It drives nothing then, so
   for now it is, and catches an edge. Otherwise a sheet could still tear as it backs away from one.
 
@@ -51,7 +49,6 @@
   doesn't move.
 - A gate that swings while a sheet lies across it doesn't disturb that sheet, and a sheet that's
   reversed before its tail is past a junction goes back the way that it came.
-- Moving sheets slide over each other, and only jam if their own rollers disagree.
 - The slack can take a caught edge's bow if the stopped roller would agree, to within it, with every
   other that holds the sheet. If not, the edge goes all its way, even through a second stopped one.
 - If one edge is caught as the other leaves its last roller, that one rests against the roller that
@@ -72,8 +69,6 @@
   slip in it.
 - A double feed has the least slack of its sheets. Injecting a second one for the same sheet
   replaces the first.
-- A sheet lands turned over if its head points toward the start of the track that it leaves by. A
-  second such landing turns it back.
 - A jam spreads along a row of overlapping sheets within its millisecond, and each names the one
   that stopped it. A sheet that's stopped by several at once names the one that was picked first.
 - Sheets that land in one tray in the same millisecond are stacked in the order of their picks.
