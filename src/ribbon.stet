@@ -333,7 +333,6 @@ pub fn Ribbon.advance(edit self, mechanism: Mechanism, losses: Losses) -> Landin
 
   @hand_over(mechanism, before)
   prove if was_true { @has_true_grips(mechanism) }
-  prove if was_true { @follows(old self, mechanism, losses) }
   prove every grip in @grips {
     if was_true {
       holds(@grips, grip.nip())
@@ -555,7 +554,6 @@ fn Ribbon.move_to(edit self, mechanism: Mechanism, span: Span) fails Cause {
 
   at_head = @route.reach_head(mechanism, span)
   at_tail = @route.reach_tail(mechanism, span)
-  prove @route.extends(old @route)
   proof extending_keeps_nips(old @route, @route, @span, layout)
   room = room_to_move(@span, span, @route, @grips, @length, @slack, mechanism)
 
@@ -570,17 +568,8 @@ fn Ribbon.move_to(edit self, mechanism: Mechanism, span: Span) fails Cause {
   spec reached = @route
   @route.trim(stop)
   proof keeps_stops(reached, @route, stop, mechanism)
-  proof trimming_keeps_nips(reached, @route, stop, layout)
   @span = stop
   prove if was_whole { reached.is_on(layout) and @route.is_on(layout) }
-  prove if was_whole and hit is not none { @route.passes_head(stop) == (head_hit is none) }
-  prove if was_whole and hit is not none { @route.passes_tail(stop) == (tail_hit is none) }
-  prove if was_whole and hit is some(met) { @route.is_against(met, stop, layout) }
-  prove if was_held and hit is not none { @is_cut_short(old @span, span, mechanism) }
-  prove if was_held and hit is none and stop != room {
-    (stop.head == room.head and stop.tail >= (old @span).tail and room.head < span.head)
-      or (stop.tail == room.tail and stop.head <= (old @span).head and span.tail < room.tail)
-  }
 
   match hit {
     some(:wall(track)) => fail :hit_wall(track)

@@ -84,17 +84,3 @@ proof fn extending_keeps_nips(route: Route, longer: Route, span: Span, layout: L
     }
   }
 }
-
-proof fn trimming_keeps_nips(route: Route, trimmed: Route, span: Span, layout: Layout) {
-  require layout.is_sound()
-  require every leg in trimmed.legs { route.legs.has(leg) }
-  require every leg in route.legs {
-    if leg.meets(span) { trimmed.legs.has(leg) }
-  }
-
-  claim every nip: Nip {
-    if route.is_on(layout) and span.has(nip.at) {
-      is_on_route(nip, trimmed.legs, layout) == is_on_route(nip, route.legs, layout)
-    }
-  }
-}

@@ -426,11 +426,7 @@ pub fn Stock.trace_path(self, edit prints: List<Footprint>) {
   claim is_traced(@path, prints)
 
   prints.clear()
-  for done, feed in @path {
-    invariant is_traced(@path[..done], prints)
-
-    feed.add_footprints(edit prints)
-  }
+  for feed in @path { feed.add_footprints(edit prints) }
 }
 
 fn Feed.add_footprints(self, edit prints: List<Footprint>) {

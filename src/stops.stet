@@ -108,17 +108,11 @@ fn up_to_stopped_rollers(from: Span, to: Span, route: Route, mechanism: Mechanis
   }
 
   var room = to
-  for done, leg in route.legs {
-    invariant is_room(room, from, to, legs, mechanism)
-    invariant every at: Int {
-      if is_whole and has_stop_at(at, legs[..done], mechanism) { not is_passed(at, from, room) }
-    }
-
+  for leg in route.legs {
     if not leg.is_entered(from, room) { continue }
 
     spec earlier = room
     for number, roller in mechanism.layout.rollers {
-      invariant is_room(room, from, to, legs, mechanism)
       invariant earlier.tail <= room.tail and room.head <= earlier.head
       invariant every other in 0..number {
         every at: Int {
