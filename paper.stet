@@ -348,9 +348,8 @@ export fn Printer.set_door(edit self, door: Int, is_open: Bool) fails Refusal {
 }
 
 // Takes a sheet out of the path by hand, along with any that cling to it. Every door over them has
-// to be open. A sensor that this clears is reported in the next millisecond, even if new paper
-// covers it then. They're turned over if their heads point toward the start of every track that
-// they lie on.
+// to be open. They're turned over if their heads point toward the start of every track that they
+// lie on. A sensor that this clears is reported in the next millisecond, even if it's covered then.
 export fn Printer.remove_sheet(edit self, sheet: Int) fails Refusal {
   claim if fails { identical(self, old self) }
   claim succeeds
@@ -371,8 +370,7 @@ export fn Printer.remove_sheet(edit self, sheet: Int) fails Refusal {
 }
 
 // Takes all the sheets out of a tray by hand, and any paper in the path that lies wholly over it,
-// jammed or not. An edge that's right where a track meets the tray is over it. No door has to be
-// open.
+// jammed or not. An edge right where a track meets the tray is over it. No door has to be open.
 export fn Printer.empty_tray(edit self, tray: Int) fails Refusal {
   claim if fails { identical(self, old self) }
   claim succeeds == (0 <= tray < @mechanism.layout.tray_count)

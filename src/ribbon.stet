@@ -145,6 +145,18 @@ spec fn keeps_account(grip: Grip, own: Int, length: Int) -> Bool {
   grip.is_one_way and (is_dragged or is_at_tail or is_at_head)
 }
 
+spec fn is_driven_from(
+  grip: Grip,
+  was: [Grip],
+  length: Int,
+  mechanism: Mechanism,
+  losses: Losses,
+) -> Bool {
+  any earlier in was {
+    earlier.nip() == grip.nip() and keeps_account(grip, driven(earlier, mechanism, losses), length)
+  }
+}
+
 // Whether each grip follows from one of a millisecond ago and its roller's speed, or else belongs
 // to a roller that has just been reached, and has taken an edge as it found it.
 pub spec fn Ribbon.follows(self, was: Ribbon, mechanism: Mechanism, losses: Losses) -> Bool {
@@ -152,10 +164,8 @@ pub spec fn Ribbon.follows(self, was: Ribbon, mechanism: Mechanism, losses: Loss
 
   every i, grip in @grips {
     if was.span.has(grip.at) {
-      is_outer_twin(@grips, i, @length) or any earlier in was.grips {
-        earlier.nip() == grip.nip()
-          and keeps_account(grip, driven(earlier, mechanism, losses), @length)
-      }
+      is_outer_twin(@grips, i, @length)
+        or is_driven_from(grip, was.grips, @length, mechanism, losses)
     } else {
       is_fresh(grip, was.span, @span, @length)
     }
@@ -293,23 +303,25 @@ pub fn Ribbon.advance(edit self, mechanism: Mechanism, losses: Losses) -> Landin
 
   if @grips.is_empty() { return none }  // It waits for an open roller to close.
 
+  spec was_true = (old self).has_true_grips(mechanism)
   drive(edit @grips, mechanism, losses)
   pull_through(edit @grips)
   spec pulled = @grips
   let_go(edit @grips, @length)
-  prove if (old self).has_true_grips(mechanism) {
-    every grip in @grips { holds(old @grips, grip.nip()) and @span.has(grip.at) }
+  prove every grip in @grips {
+    if was_true { holds(old @grips, grip.nip()) and @span.has(grip.at) }
   }
 
-  prove if (old self).has_true_grips(mechanism) { @follows(old self, mechanism, losses) }
+  prove if was_true { @follows(old self, mechanism, losses) }
   if find_quarrel(@grips, @slack) is some(quarrel) { fail damage(quarrel) }
 
   before = @span
-  spec was_true = (old self).has_true_grips(mechanism)
   @move_to(mechanism, span_of(@grips, @length))
   spec moved = self
+
+  // The rollers still under the paper hold it as they drove it, unless an edge rests on them.
   prove if was_true {
-    is_in_order(@grips) and every grip in @grips { before.has(grip.at) }
+    is_in_order(@grips) and @grips.all(grip => before.has(grip.at))
   }
 
   prove every nip: Nip {
@@ -318,29 +330,12 @@ pub fn Ribbon.advance(edit self, mechanism: Mechanism, losses: Losses) -> Landin
 
   prove every grip in @grips {
     if was_true and @span.has(grip.at) {
-      any was in pulled { grip.is_kept_from(was, grip.at, grip.at, @length) }
-    }
-  }
-
-  prove every grip in @grips {
-    if was_true and @span.has(grip.at) {
-      any earlier in old @grips {
-        earlier.nip() == grip.nip()
-          and keeps_account(grip, driven(earlier, mechanism, losses), @length)
-      }
+      pulled.any(was => grip.is_kept_from(was, grip.at, grip.at, @length))
+        and is_driven_from(grip, old @grips, @length, mechanism, losses)
     }
   }
 
   @hand_over(mechanism, before)
-  prove if was_true { @has_true_grips(mechanism) }
-  prove every grip in @grips {
-    if was_true {
-      holds(@grips, grip.nip())
-        and @span.has(grip.at)
-        and is_on_route(grip.nip(), @route.legs, mechanism.layout)
-    }
-  }
-
   proof stops_take_hold(moved, self, before, mechanism)
   if not @grips.is_empty() or @is_in_open_roller(mechanism) { return none }
   @landing() else fail :stranded
@@ -528,8 +523,7 @@ fn Ribbon.move_to(edit self, mechanism: Mechanism, span: Span) fails Cause {
     }
   }
 
-  // Only a stopped roller keeps an edge from where its grip puts it, and none is passed for
-  // nothing.
+  // Only a stopped roller keeps an edge from where its grip puts it, and does if the slack allows.
   spec was_held = was_whole
     and are_let_go(old @grips, old @length)
     and every grip in old @grips { (old @span).has(grip.at) }

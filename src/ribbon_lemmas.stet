@@ -33,6 +33,12 @@ proof fn stops_take_hold(moved: Ribbon, held: Ribbon, before: Span, mechanism: M
     held.heeds_stopped_rollers(before, mechanism)
   }
 
+  claim every grip in held.grips {
+    if is_handed_over {
+      span.has(grip.at) and is_on_route(grip.nip(), legs, mechanism.layout)
+    }
+  }
+
   if not is_handed_over { return }
 
   prove is_in_order(held.grips)

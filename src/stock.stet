@@ -730,8 +730,7 @@ fn Feed.take_slips(self, mechanism: Mechanism, edit faults: Faults) -> Losses {
     speed = mechanism.speed_of(grip.roller)
     if speed == 0 or losses.has(grip.roller) { continue }
 
-    // If several of the sheets in the roller slip, the highest percent counts, and the first in a
-    // tie.
+    // If several sheets in the roller slip, the highest percent counts, and the first in a tie.
     for index, sheet in @sheets {
       if faults.has_slip(sheet, grip.roller) and @ribbon.is_in_roller(@layers[index], grip.roller) {
         loss = faults.take_slip(sheet, grip.roller, speed)
