@@ -1,9 +1,5 @@
 # Notes
 
-## Open questions
-- Is a one-way or pick roller stopped while its motor turns it backward? It drives nothing then, so
-  for now it is, and catches an edge. Otherwise a sheet could still tear as it backs away from one.
-
 ## What must always hold
 1. Every sheet is in exactly one tray, in the path or removed by hand.
 2. Rollers that disagree beyond a sheet's slack jam it, and rollers that stay within it don't. The
@@ -22,7 +18,8 @@
    stacked in the order of their pick, as single sheets are, unless that landing turns them.
 9. A sheet that has hit a wall or a gate has an edge right at it, and none past it.
 10. However long the run, a roller's total travel is within a micrometer of its ratio times its
-    motor's travel while engaged. A released roller drives nothing.
+    motor's travel while engaged, and a slip takes its percent to within a micrometer. A released
+    roller drives nothing.
 11. Earlier driver tests build unchanged, and their answers only change where a ticket calls for
     it. So a new field or constant goes after the old ones, and a field that C leaves as zero is
     left out.
@@ -31,54 +28,49 @@
     slip that's still waiting for it.
 13. An edge goes no further than the first stopped roller that it comes to, if the slack can take
     that millisecond's bow. Being caught never damages a sheet in that millisecond.
-14. However long a slip runs, it takes its percent to within a micrometer.
 
 ## Other rules
-- One slack limits both pushing and pulling.
-- A jam doesn't stop the motors, since noticing it is the driver's job.
-- An open door doesn't stop the gates.
-- A sheet doesn't move in the millisecond in which it's crumpled or torn.
-- A slipping roller still holds the sheet, so a long slip makes it disagree with its neighbors and
-  jam, and a short one only makes the sheet late.
-- A slip that's interrupted keeps its sum, even if its sheet is removed and put back.
-- A sheet that's longer than a ring of tracks can be in one roller twice. A slip then takes the same
-  from both layers, and lasts no less long.
-- In a double feed, a slip only runs while its roller is between its own sheet's edges, as `locate`
-  gives them. It then slows all the sheets. One that runs but doesn't count still adds to its sum.
-- A sheet is in the path from the moment that it's picked, even if the pick roller slips and it
-  doesn't move.
-- A gate that swings while a sheet lies across it doesn't disturb that sheet, and a sheet that's
-  reversed before its tail is past a junction goes back the way that it came.
-- The slack can take a caught edge's bow if the stopped roller would agree, to within it, with every
-  other that holds the sheet. If not, the edge goes all its way, even through a second stopped one.
-- If one edge is caught as the other leaves its last roller, that one rests against the roller that
-  fed it out. If the sheet is too short for that, it lies flat.
-- A stopped roller that's right at a wall or a swinging gate doesn't keep an edge from hitting that.
-- A bowed sheet's trailing edge stays against the roller that fed it out until the bow is taken up.
-  A tight sheet's springs forward. Two rollers that share a joint between tracks both hold an edge
-  that rests there, and once both have fed it out, they let go of it together.
-- A bow springs out after the rollers have opened and closed. So a roller that closes in the same
-  millisecond can take the bow over from one that opens.
-- If all the rollers that hold a sheet open at once, it keeps its bow. When one closes on it again,
-  the head stays and the tail springs out.
-- An edge that springs out goes all the way, through any rollers that turn, unless it's caught or
-  hits a wall or a swinging gate. A tight sheet's edge springs back.
-- Of two rollers that share a joint, the one on the track nearer a sheet's head is toward the head.
-- A one-way or pick roller's total travel counts backward turns too, though they drive nothing.
-- A roller that's geared so low that it has no speed in some millisecond neither picks nor uses up a
-  slip in it.
-- A double feed has the least slack of its sheets. Injecting a second one for the same sheet
-  replaces the first.
-- A jam spreads along a row of overlapping sheets within its millisecond, and each names the one
-  that stopped it. A sheet that's stopped by several at once names the one that was picked first.
-- Sheets that land in one tray in the same millisecond are stacked in the order of their picks.
-- Sheets touch if some spot on a track is under both. One that has been removed by hand no longer
-  counts as having covered a sensor, or as touching another.
-- Trays never fill up. A sheet that lands in a tray with a pick roller can be picked again.
-- A sheet's doors are those of the tracks that it lies on, so trays have none. It lies on a track
-  even if only an edge is at that track's very end.
-- A pile is refused if it lists a sheet twice, or one that hasn't been removed. The reason is the
-  tray if there's no such tray, even for an empty pile, and otherwise the first wrong sheet listed.
-- Sheets that were removed as a double feed no longer cling, so they can be put back in any order.
-  Their removal turns all of them over or none, going by the tracks under the whole feed.
-- A pile goes on a tray's stack as loaded sheets do, and doesn't disturb paper that hangs over it.
+- **Slack.** One slack limits both pushing and pulling.
+- **What keeps moving.** A jam doesn't stop the motors, since noticing it is the driver's job. An
+  open door doesn't stop the gates.
+- **Picks.** A sheet is in the path from the moment that it's picked, even if the pick roller slips
+  and it doesn't move. A second double feed that's injected for a sheet replaces the first.
+- **Junctions.** A gate that swings while a sheet lies across it doesn't disturb that sheet, and a
+  sheet that's reversed before its tail is past a junction goes back the way that it came.
+- **Springing edges.** A bowed sheet's trailing edge rests against the roller that fed it out until
+  the bow is taken up. A tight sheet's edge springs toward the rest of the sheet as it's let go. An
+  edge that springs goes all the way, through any rollers that turn, unless it's caught or hits a
+  wall or a swinging gate. It does so after the rollers have opened and closed, so one that closes
+  can take the bow over from one that opens in the same millisecond. When a roller closes on a bowed
+  sheet that no other holds, the head stays and the tail springs out.
+- **Caught edges.** The slack can take a caught edge's bow if the stopped roller would agree, to
+  within it, with every other that holds the sheet. If not, the edge goes all its way, even through
+  a second stopped one. If one edge is caught as the other leaves its last roller, that one rests
+  against the roller that fed it out, or lies flat if the sheet is too short for that. A stopped
+  roller that's right at a wall or a swinging gate doesn't keep an edge from hitting that.
+- **Joints.** Of two rollers that share a joint between tracks, the one on the track nearer a
+  sheet's head is toward the head. Both hold an edge that rests there, and once both have fed it
+  out, they let go of it together.
+- **Slips.** A slipping roller still holds the sheet, so a long slip makes it disagree with its
+  neighbors and jam, and a short one only makes the sheet late. A slip keeps its sum when it's
+  interrupted, even if its sheet is removed and put back, and adds to it while it runs but another
+  counts. In a double feed, it only runs while its roller is between its own sheet's edges, as
+  `locate` gives them, and it then slows all the sheets. If a sheet is in one roller twice, as it can
+  be in a ring of tracks, a slip takes the same from both layers, and lasts no less long.
+- **Gears.** A one-way or pick roller's total travel counts backward turns too, though they drive
+  nothing. A roller that's geared so low that it has no speed in some millisecond neither picks nor
+  uses up a slip in it.
+- **Touching.** Sheets touch if some spot on a track is under both. One that has been removed by hand
+  no longer counts as having covered a sensor, or as touching another.
+- **Pile-ups.** A jam spreads along a row of overlapping sheets within its millisecond, and each
+  names the one that stopped it. A sheet that's stopped by several at once names the one that was
+  picked first.
+- **Trays.** Trays never fill up. Sheets that land in one tray in the same millisecond are stacked in
+  the order of their picks, and a sheet that lands in a tray with a pick roller can be picked again.
+- **Doors.** A sheet's doors are those of the tracks that it lies on, so trays have none. It lies on
+  a track even if only an edge is at that track's very end.
+- **Removed double feeds.** Their removal turns all of their sheets over or none, going by the tracks
+  under the whole feed. The sheets then no longer cling, so they can be put back in any order.
+- **Piles.** A pile that's put back doesn't disturb paper that hangs over its tray. If there's no
+  such tray, it's refused for that, even if it's empty, and otherwise for the first wrong sheet
+  that's listed.
