@@ -6,7 +6,7 @@ import /src/faults { Slip }
 import /src/layout { Layout, Motor, Roller, RollerKind, Track }
 import /src/ribbon { Cause, RollerPair }
 import /src/stock { Jam }
-import ./office { a4, mm }
+import ./helpers { a4, mm }
 
 fn crumpled(tail_side: Int, head_side: Int) -> Cause {
   :crumpled(RollerPair { tail_side, head_side })

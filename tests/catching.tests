@@ -3,9 +3,7 @@
 import /src/faults { Slip }
 import /src/layout { Clutch, Layout, Motor, Roller, Sensor, Track }
 import /src/stock { Edges, Jam, Paper }
-import ./office { a4, mm, on }
-import ./rigs { rig, run }
-import ./straight { changes_to, crumpled_at, edges, run_to, started, straight }
+import ./helpers { a4, changes_to, crumpled_at, edges, mm, on, rig, run, run_to, started, straight }
 
 // Roller 2 is never started. At 150 mm/s, the head would be 0.05 mm past it at 2667 ms.
 fn dead_end() -> Layout {

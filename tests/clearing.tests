@@ -1,6 +1,6 @@
 import /paper { Printer, SensorChange }
 import /src/stock { Edges, Jam, Paper }
-import ./office {
+import ./helpers {
   a4, feed_sensor, main_motor, mm, office, office_layout, on, pick, print_motor, sheets_in,
   spur_motor,
 }

@@ -1,8 +1,7 @@
 import /paper { Printer }
 import /src/layout { BadLayout, Clutch, Flaw, Layout, Sensor }
-import ./office { mm, on }
-import ./straight {
-  blocked_at, changes_to, crumpled_at, edges, expect_landing_at, run_to, started, straight,
+import ./helpers {
+  blocked_at, changes_to, crumpled_at, edges, expect_landing_at, mm, on, run_to, started, straight,
 }
 
 // The rollers share a braking clutch, which takes 20 ms to engage and 10 ms to release.

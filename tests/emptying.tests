@@ -3,8 +3,7 @@
 import /paper { Printer }
 import /src/faults { Slip }
 import /src/layout { Layout, Sensor }
-import ./office { a4, mm, on }
-import ./straight { blocked_at, clear_at, edges, run_to, started, straight }
+import ./helpers { a4, blocked_at, clear_at, edges, mm, on, run_to, started, straight }
 
 // At 5000 ms, the pick roller has been slipping on sheet 0 all along. It has a sensor.
 fn slipping(percent: Int) -> Printer {

@@ -1,8 +1,7 @@
 import /src/faults { Slip }
 import /src/layout { Layout, Motor, Sensor }
-import ./office { mm, on }
-import ./straight {
-  blocked_at, changes_to, edges, expect_landing_at, run_to, started, straight, torn_at,
+import ./helpers {
+  blocked_at, changes_to, edges, expect_landing_at, mm, on, run_to, started, straight, torn_at,
 }
 
 fn geared(roller: Int, ratio: Int) -> Layout {

@@ -4,7 +4,7 @@ import /paper { Printer }
 import /src/layout { Layout, Motor, Roller, Track }
 import /src/ribbon { Cause, RollerPair }
 import /src/stock { Edges, Jam, Paper }
-import ./office { mm, on }
+import ./helpers { mm, on }
 
 fn Printer.run(edit self, speeds: [Int], duration: Int) {
   for motor, speed in speeds { @set_motor(motor, speed) }

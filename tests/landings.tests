@@ -2,8 +2,7 @@
 
 import /paper { Printer }
 import /src/layout { Roller, Sensor, Track }
-import ./office { a4, as_loaded, mm, turned }
-import ./rigs { rig, run }
+import ./helpers { a4, as_loaded, mm, rig, run, turned }
 
 test "a double feed that backs into a tray unturned has its first sheet lowest" {
   var printer = rig(

@@ -3,9 +3,7 @@
 import /src/faults { Slip }
 import /src/layout { Clutch, Gate, Layout, Motor, Roller, Track, Way }
 import /src/stock { Jam }
-import ./office { a4, mm, sheets_in }
-import ./rigs { rig, run }
-import ./straight { run_to, started, straight }
+import ./helpers { a4, mm, rig, run, run_to, sheets_in, started, straight }
 
 test "sheets pass one that's slipping, and land before it" {
   var printer = started(straight())

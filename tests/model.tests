@@ -4,7 +4,7 @@ import /paper { Printer, SensorChange }
 import /src/faults { Slip }
 import /src/layout { Layout, Motor, Roller, RollerKind, Sensor, Track }
 import /src/stock { Paper }
-import ./office { mm, sheets_in }
+import ./helpers { mm, sheets_in }
 
 // Three tracks of 20 mm, with a roller every 15 mm. The sensors include ones at both ends, at a
 // joint and at a roller.

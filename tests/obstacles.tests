@@ -3,8 +3,7 @@
 import /paper { Printer, SensorChange }
 import /src/layout { Gate, Roller, Sensor, Track, Way }
 import /src/stock { Edges, Jam }
-import ./office { mm, on, times }
-import ./rigs { rig, run }
+import ./helpers { mm, on, rig, run, times }
 
 fn blocked(time: Int) -> SensorChange { SensorChange { time, sensor: 0, is_blocked: true } }
 

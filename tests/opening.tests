@@ -4,9 +4,8 @@ import /paper { Printer }
 import /src/faults { Slip }
 import /src/layout { Clutch, Layout, Motor, Roller, Sensor, Track }
 import /src/stock { Edges, Jam }
-import ./office { mm, on }
-import ./straight {
-  blocked_at, changes_to, crumpled_at, edges, expect_landing_at, run_to, started, straight,
+import ./helpers {
+  blocked_at, changes_to, crumpled_at, edges, expect_landing_at, mm, on, run_to, started, straight,
 }
 
 // Each of the rollers gets an opening clutch of its own, in turn.

@@ -2,7 +2,7 @@ import /paper { Printer }
 import /src/faults { Slip }
 import /src/layout { Roller, Track }
 import /src/stock { Edges, Jam, Paper, StackedSheet }
-import ./office {
+import ./helpers {
   a4, feed_sensor, mm, office, office_layout, on, pick, pick_motor, print_motor, print_sensor,
   sheets_in, spur_motor, times,
 }

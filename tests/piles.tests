@@ -3,8 +3,9 @@
 import /paper { Printer }
 import /src/faults { Slip }
 import /src/stock { Edges, Paper }
-import ./office { a4, as_loaded, mm, on, sheets_in, turned }
-import ./straight { crumpled_at, edges, expect_landing_at, run_to, straight }
+import ./helpers {
+  a4, as_loaded, crumpled_at, edges, expect_landing_at, mm, on, run_to, sheets_in, straight, turned,
+}
 
 fn loaded() -> Printer {
   var printer = Printer(straight())

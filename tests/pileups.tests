@@ -3,7 +3,7 @@
 import /paper { Printer }
 import /src/layout { Layout, Motor, Roller, Track }
 import /src/stock { Edges, Jam, Paper }
-import ./office { mm, on }
+import ./helpers { mm, on }
 
 // Three trays feed track 3, which ends at a wall. Each sheet overlaps the one before by 10 mm, and
 // the first has just hit the wall. The last is still partly on its tray's track.

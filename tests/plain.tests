@@ -9,7 +9,7 @@ import /src/layout { Layout, Way }
 import /src/ribbon { Cause, RollerPair }
 import /src/route { Spot }
 import /src/stock { Edges, Jam, Paper, Place, StackedSheet }
-import ./office { on }
+import ./helpers { on }
 
 pub const step = 500
 

@@ -1,7 +1,7 @@
 import /paper { Printer, SensorChange }
 import /src/layout { BadLayout, Layout, Roller, max_count, max_length }
 import /src/stock { Jam, Paper, StackedSheet, min_sheet_length }
-import ./office {
+import ./helpers {
   a4, feed_sensor, main_motor, mm, office, office_layout, pick, pick_motor, print_motor,
   print_sensor, sheets_in, spur_motor, spur_sensor, times,
 }

@@ -3,9 +3,7 @@
 import /paper { Printer, SensorChange }
 import /src/layout { Layout, Motor, Roller, Sensor, Track }
 import /src/stock { Paper }
-import ./office { a4, mm }
-import ./rigs { run }
-import ./straight { blocked_at, clear_at, run_to, straight }
+import ./helpers { a4, blocked_at, clear_at, mm, run, run_to, straight }
 
 // The straight printer, with one sensor and with motor 0 set to 100 mm/s.
 fn counting(sheets: Int, sensor_at: Int) -> Printer {

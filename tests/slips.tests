@@ -3,10 +3,10 @@ import /src/faults { Slip }
 import /src/layout { Layout, Motor, Roller, Track }
 import /src/ribbon { RollerPair }
 import /src/stock { Edges, Jam, Paper }
-import ./office {
-  a4, feed_sensor, mm, office, on, pick, pick_motor, print_sensor, sheets_in, times,
+import ./helpers {
+  a4, edges, expect_landing_at, feed_sensor, mm, office, on, pick, pick_motor, print_sensor, run_to,
+  sheets_in, started, straight, times,
 }
-import ./straight { edges, expect_landing_at, run_to, started, straight }
 
 test "a slip at the pick roller makes only its own sheet late" {
   var printer = office(2)

@@ -5,8 +5,7 @@ import random { Rng }
 import /paper { Printer, SensorChange }
 import /src/faults { Slip }
 import /src/stock { Paper }
-import ./drawn { draw_layout, track_count, tray_count }
-import ./office { mm, sheets_in }
+import ./helpers { draw_layout, mm, sheets_in, track_count, tray_count }
 
 const sheet_count = 16
 

@@ -5,8 +5,7 @@ import /paper { Printer, SensorChange }
 import /src/faults { Slip }
 import /src/layout { Clutch, Gate, Layout, Motor, Roller, RollerKind, Sensor, Track, Way }
 import /src/stock { Paper }
-import ./drawn { draw_layout }
-import ./office { mm }
+import ./helpers { draw_layout, mm }
 import ./plain { Event, Model, step }
 
 type Twins { printer: Printer, model: Model }

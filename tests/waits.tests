@@ -3,7 +3,7 @@
 import /paper { Printer, SensorChange }
 import /src/layout { Layout, Motor, Roller, Sensor, Track }
 import /src/stock { Paper }
-import ./office { mm }
+import ./helpers { mm }
 
 const duration = 210_000
 
