@@ -6,31 +6,18 @@ import /src/faults { Slip }
 import /src/layout { Layout, Motor, Roller, RollerKind, Track }
 import /src/ribbon { Cause, RollerPair }
 import /src/stock { Jam }
-import ./helpers { a4, mm }
-
-fn crumpled(tail_side: Int, head_side: Int) -> Cause {
-  :crumpled(RollerPair { tail_side, head_side })
-}
-
-fn torn(tail_side: Int, head_side: Int) -> Cause { :torn(RollerPair { tail_side, head_side }) }
-
-fn jammed(time: Int, cause: Cause) -> List<Jam> { [Jam { sheet: 0, time, cause }] }
+import ./helpers { a4, crumpled_at, mm, run, torn_at }
 
 // A printer with a motor for each roller, and a sheet of A4 in its tray.
-fn loaded(tracks: [Track], rollers: [Roller]) -> Printer {
+fn with_own_motors(tracks: [Track], rollers: [Roller]) -> Printer {
   motors = rollers.map(_ => Motor {})
   var printer = Printer(Layout { tracks, rollers, motors, tray_count: 1 })
   _ = printer.load(0, 1, a4)
   printer
 }
 
-fn run(edit printer: Printer, speeds: [Int], duration: Int) {
-  for motor, speed in speeds { printer.set_motor(motor, speed) }
-  _ = printer.advance(duration)
-}
-
 fn jams_at(take printer: Printer, speeds: [Int]) -> List<Jam> {
-  run(edit printer, speeds, 300)
+  _ = run(edit printer, speeds, 300)
   printer.jams()
 }
 
@@ -45,8 +32,8 @@ fn row(first: RollerKind, others: [RollerKind]) -> List<Roller> {
 // A flat sheet, whose head has gone 200 mm along a row that begins with a pick roller.
 fn head_first(kinds: [RollerKind]) -> Printer {
   rollers = row(:pick(0), kinds)
-  var printer = loaded([Track { length: 600 * mm, ahead: :wall }], rollers)
-  run(edit printer, rollers.map(_ => 100), 2000)
+  var printer = with_own_motors([Track { length: 600 * mm, ahead: :wall }], rollers)
+  _ = run(edit printer, rollers.map(_ => 100), 2000)
   printer
 }
 
@@ -64,11 +51,11 @@ fn tail_first(kinds: [RollerKind]) -> Printer {
   rollers.push(Roller { track: 1, at: 0, motor: rollers.size, kind: :pick(0) })
   rollers.push(Roller { track: 2, at: 10 * mm, motor: rollers.size })
 
-  var printer = loaded(tracks, rollers)
-  run(edit printer, rollers.map(_ => 1000), 10 + 297 + 3)  // The tail is 3 mm into the spur.
+  var printer = with_own_motors(tracks, rollers)
+  _ = run(edit printer, rollers.map(_ => 1000), 10 + 297 + 3)  // The tail is 3 mm into the spur.
   printer.set_motor(rollers.size - 1, -1000)
   _ = printer.advance(3 + 100 + 200)
-  run(edit printer, rollers.map(_ => 0), 2000 - printer.now())
+  _ = run(edit printer, rollers.map(_ => 0), 2000 - printer.now())
   printer
 }
 
@@ -76,43 +63,43 @@ const all_plain: List<RollerKind> = [:plain, :plain, :plain]
 const second_one_way: List<RollerKind> = [:plain, :one_way, :plain]
 
 test "the rollers that disagree most are named, even if they aren't neighbors" {
-  expect jams_at(head_first(all_plain), [120, 120, 110, 100]) == jammed(2251, crumpled(1, 3))
-  expect jams_at(tail_first(all_plain), [120, 120, 110, 100]) == jammed(2251, crumpled(3, 1))
+  expect jams_at(head_first(all_plain), [120, 120, 110, 100]) == [crumpled_at(2251, 1, 3)]
+  expect jams_at(tail_first(all_plain), [120, 120, 110, 100]) == [crumpled_at(2251, 3, 1)]
 }
 
 test "of pairs that disagree equally, the innermost is named" {
-  expect jams_at(head_first(all_plain), [100, 100, 100, 0]) == jammed(2051, crumpled(2, 3))
-  expect jams_at(tail_first(all_plain), [100, 100, 0, 0]) == jammed(2051, crumpled(2, 1))
+  expect jams_at(head_first(all_plain), [100, 100, 100, 0]) == [crumpled_at(2051, 2, 3)]
+  expect jams_at(tail_first(all_plain), [100, 100, 0, 0]) == [crumpled_at(2051, 2, 1)]
 }
 
 test "of several innermost pairs, the one nearest the tail is named" {
-  expect jams_at(head_first(all_plain), [100, 100, 0, 100]) == jammed(2051, crumpled(1, 2))
-  expect jams_at(tail_first(all_plain), [100, 100, 0, 100]) == jammed(2051, torn(3, 2))
+  expect jams_at(head_first(all_plain), [100, 100, 0, 100]) == [crumpled_at(2051, 1, 2)]
+  expect jams_at(tail_first(all_plain), [100, 100, 0, 100]) == [torn_at(2051, 3, 2)]
 }
 
 test "a one-way roller that coasts isn't named" {
-  expect jams_at(head_first(second_one_way), [0, 0, 0, 100]) == jammed(2051, torn(1, 3))
-  expect jams_at(tail_first(second_one_way), [0, 0, 0, 100]) == jammed(2051, torn(3, 1))
+  expect jams_at(head_first(second_one_way), [0, 0, 0, 100]) == [torn_at(2051, 1, 3)]
+  expect jams_at(tail_first(second_one_way), [0, 0, 0, 100]) == [torn_at(2051, 3, 1)]
 }
 
 test "a one-way roller that drives is named" {
-  expect jams_at(head_first(second_one_way), [0, 0, 100, 100]) == jammed(2051, torn(1, 2))
-  expect jams_at(tail_first(second_one_way), [0, 0, 100, 100]) == jammed(2051, torn(2, 1))
+  expect jams_at(head_first(second_one_way), [0, 0, 100, 100]) == [torn_at(2051, 1, 2)]
+  expect jams_at(tail_first(second_one_way), [0, 0, 100, 100]) == [torn_at(2051, 2, 1)]
 }
 
 test "a pick roller that drives is named" {
-  expect jams_at(head_first(all_plain), [100, 0, 0, 0]) == jammed(2051, crumpled(0, 1))
+  expect jams_at(head_first(all_plain), [100, 0, 0, 0]) == [crumpled_at(2051, 0, 1)]
 }
 
 test "only the jam's own millisecond decides whether a roller is coasting" {
   (earlier, last, named) = each((0, 100, 2), (100, 99, 3))
   var printer = head_first(second_one_way)
-  run(edit printer, [0, 0, earlier, 100], 50)
-  expect jams_at(printer, [0, 0, last, 100]) == jammed(2051, torn(1, named))
+  _ = run(edit printer, [0, 0, earlier, 100], 50)
+  expect jams_at(printer, [0, 0, last, 100]) == [torn_at(2051, 1, named)]
 }
 
 test "rollers on the two sides of a joint between tracks are named in their order" {
-  var printer = loaded(
+  var printer = with_own_motors(
     [Track { length: 100 * mm, ahead: :into(1) }, Track { length: 500 * mm, ahead: :wall }],
     [
       Roller { track: 0, at: 0, motor: 0, kind: :pick(0) },
@@ -121,14 +108,14 @@ test "rollers on the two sides of a joint between tracks are named in their orde
     ],
   )
 
-  run(edit printer, [100, 100, 100], 3000)  // The sheet has left the pick roller.
-  expect jams_at(printer, [100, 100, 0]) == jammed(3051, crumpled(1, 2))
-  expect jams_at(printer, [0, 0, 100]) == jammed(3051, torn(1, 2))
+  _ = run(edit printer, [100, 100, 100], 3000)  // The sheet has left the pick roller.
+  expect jams_at(printer, [100, 100, 0]) == [crumpled_at(3051, 1, 2)]
+  expect jams_at(printer, [0, 0, 100]) == [torn_at(3051, 1, 2)]
 }
 
 // Roller 2 is coasting, but only rollers 1 and 2 are left, so there is no other pair to name.
 test "a sheet still jams if the roller that pulled it through a one-way roller has just let go" {
-  var printer = loaded(
+  var printer = with_own_motors(
     [Track { length: 600 * mm, ahead: :wall }],
     [
       Roller { track: 0, at: 0, motor: 0, kind: :pick(0) },
@@ -139,22 +126,24 @@ test "a sheet still jams if the roller that pulled it through a one-way roller h
     ],
   )
 
-  run(edit printer, [1000, 1000, 1000, 1000, 1000], 349)
-  run(edit printer, [0, 1, 1, -4000, 0], 1)  // This stretches the tail back into rollers 1 and 2.
+  _ = run(edit printer, [1000, 1000, 1000, 1000, 1000], 349)
+
+  // This stretches the tail back into rollers 1 and 2.
+  _ = run(edit printer, [0, 1, 1, -4000, 0], 1)
 
   // Roller 3 pulls the sheet through roller 2, and then the head springs back out of 4 and 3.
-  expect jams_at(printer, [0, -5000, 0, 1000, -2000]) == jammed(351, torn(1, 2))
+  expect jams_at(printer, [0, -5000, 0, 1000, -2000]) == [torn_at(351, 1, 2)]
 }
 
 // The rest is a plain model of a row of rollers, which uses none of the printer's code. Its lists
 // are in the row's order, and `moved` is how far the sheet has gone forward through each roller.
-type Model { kinds: List<RollerKind>, moved: List<Int>, is_coasting: List<Bool> }
+type RowModel { kinds: List<RollerKind>, moved: List<Int>, is_coasting: List<Bool> }
 
-fn Model.new(kinds: [RollerKind]) -> Model {
-  Model { kinds, moved: kinds.map(_ => 0), is_coasting: kinds.map(_ => false) }
+fn RowModel.new(kinds: [RollerKind]) -> RowModel {
+  RowModel { kinds, moved: kinds.map(_ => 0), is_coasting: kinds.map(_ => false) }
 }
 
-fn Model.tick(edit self, speeds: [Int]) {
+fn RowModel.tick(edit self, speeds: [Int]) {
   for i, kind in reverse @kinds {
     @moved[i] += if kind is :plain { speeds[i] } else { max(speeds[i], 0) }
     @is_coasting[i] = kind is not :plain and @moved.get(i + 1) is some(next) and next > @moved[i]
@@ -162,7 +151,7 @@ fn Model.tick(edit self, speeds: [Int]) {
   }
 }
 
-fn Model.damage(self, is_head_first: Bool) -> Cause? {
+fn RowModel.damage(self, is_head_first: Bool) -> Cause? {
   var rollers = List.filled_by(@kinds.size, i => i).filter(i => not @is_coasting[i])
   if not is_head_first { rollers.reverse() }
   toward_head = rollers.map(i => if is_head_first { @moved[i] } else { -@moved[i] })
@@ -191,7 +180,7 @@ fn compare_with_model(edit rng: Rng, is_head_first: Bool) {
   }
 
   var printer = if is_head_first { head_first(kinds) } else { tail_first(kinds) }
-  var model = Model([RollerKind.one_way] + kinds)
+  var model = RowModel([RollerKind.one_way] + kinds)
   for _ in 0..8 {
     duration = 1 + rng.below(30)
     var speeds = List<Int>()

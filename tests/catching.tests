@@ -6,7 +6,7 @@ import /src/stock { Edges, Jam, Paper }
 import ./helpers { a4, changes_to, crumpled_at, edges, mm, on, rig, run, run_to, started, straight }
 
 // Roller 2 is never started. At 150 mm/s, the head would be 0.05 mm past it at 2667 ms.
-fn dead_end() -> Layout {
+fn with_stopped_roller() -> Layout {
   var layout = Layout { ..straight(), motors: [Motor {}, Motor {}] }
   layout.tracks[0].length = 700 * mm
   layout.rollers[1].at = 200 * mm
@@ -15,7 +15,7 @@ fn dead_end() -> Layout {
 }
 
 test "a sheet that's bowed against a stopped roller backs away from it" {
-  var printer = started(dead_end(), 150)
+  var printer = started(with_stopped_roller(), 150)
   run_to(edit printer, 2667)
   expect edges(printer) == Edges { head: on(0, 400 * mm), tail: on(0, 103_050) }
 
@@ -28,7 +28,7 @@ test "a sheet that's bowed against a stopped roller backs away from it" {
 
 test "it backs away at any speed" {
   for speed in 50..=500 {
-    var printer = started(dead_end(), speed)
+    var printer = started(with_stopped_roller(), speed)
     time = 402 * mm / speed
     run_to(edit printer, time)
     _ = run(edit printer, [-speed], 200)
@@ -38,14 +38,14 @@ test "it backs away at any speed" {
 
 test "the edge goes in if the slack can't take that millisecond's bow" {
   slack = each(0, 49, 50)
-  var printer = started(dead_end(), 150, Paper { ..a4, slack })
+  var printer = started(with_stopped_roller(), 150, Paper { ..a4, slack })
   run_to(edit printer, 3000)
   expect printer.jams() == [crumpled_at(2668, 1, 2)]
   expect edges(printer).head == on(0, if slack < 50 { 400_050 } else { 400 * mm })
 }
 
 test "a tail is caught too, and is drawn away again" {
-  var printer = started(dead_end(), 150)
+  var printer = started(with_stopped_roller(), 150)
   _ = run(edit printer, [150, 150], 3400)
   _ = run(edit printer, [0, -150], 87)
   expect edges(printer) == Edges { head: on(0, 496_950), tail: on(0, 200 * mm) }
@@ -55,7 +55,7 @@ test "a tail is caught too, and is drawn away again" {
 }
 
 test "a caught edge reaches no sensor, roller or wall beyond the first stopped roller" {
-  var layout = Layout { ..dead_end(), sensors: [Sensor { track: 0, at: 400_001 }] }
+  var layout = Layout { ..with_stopped_roller(), sensors: [Sensor { track: 0, at: 400_001 }] }
   layout.tracks[0] = Track { length: 400_020, ahead: :wall }
   layout.rollers.insert(each(2, 3), Roller { track: 0, at: 400_010, motor: 1 })
   var printer = started(layout, 150)
@@ -64,7 +64,7 @@ test "a caught edge reaches no sensor, roller or wall beyond the first stopped r
 }
 
 test "an edge still hits a wall that's right at the stopped roller" {
-  var layout = dead_end()
+  var layout = with_stopped_roller()
   layout.tracks[0] = Track { length: 400 * mm, ahead: :wall }
   var printer = started(layout, 150)
   run_to(edit printer, 2680)
@@ -73,7 +73,7 @@ test "an edge still hits a wall that's right at the stopped roller" {
 }
 
 test "a roller that's open isn't stopped" {
-  var layout = Layout { ..dead_end(), clutches: [Clutch { kind: :opening }] }
+  var layout = Layout { ..with_stopped_roller(), clutches: [Clutch { kind: :opening }] }
   layout.rollers[2].clutch = 0
   var printer = started(layout, 150)
   run_to(edit printer, 2667)
@@ -81,14 +81,14 @@ test "a roller that's open isn't stopped" {
 }
 
 test "nor is one that turns but slips entirely" {
-  var printer = started(dead_end())
+  var printer = started(with_stopped_roller())
   printer.inject_slip(Slip { sheet: 0, roller: 2, percent: 100, duration: 1000 })
   _ = run(edit printer, [150, 150], 2680)
   expect edges(printer).head == on(0, 400_050)
 }
 
 test "a one-way roller is stopped while its motor runs backward" {
-  var layout = dead_end()
+  var layout = with_stopped_roller()
   layout.rollers[2].kind = :one_way
   var printer = started(layout)
   _ = run(edit printer, [150, -150], 2680)

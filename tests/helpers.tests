@@ -11,7 +11,7 @@ import /src/stock { Edges, Jam, Paper, StackedSheet }
 pub const mm = 1000
 pub const a4 = Paper { length: 297 * mm, slack: 5 * mm }
 
-// A track of 300 mm from tray 0 to tray 1, with a pick roller and two plain ones.
+// A track of 300 mm from tray 0 to tray 1, with a pick roller and two plain ones on one motor.
 pub fn straight() -> Layout {
   Layout {
     tracks: [Track { length: 300 * mm, ahead: :tray(1) }],

@@ -2,14 +2,8 @@
 
 import /paper { Printer }
 import /src/layout { Layout, Motor, Roller, Track }
-import /src/ribbon { Cause, RollerPair }
-import /src/stock { Edges, Jam, Paper }
-import ./helpers { mm, on }
-
-fn Printer.run(edit self, speeds: [Int], duration: Int) {
-  for motor, speed in speeds { @set_motor(motor, speed) }
-  _ = @advance(duration)
-}
+import /src/stock { Edges, Paper }
+import ./helpers { crumpled_at, mm, on, run }
 
 // A flat sheet of 100 mm, whose head has gone `distance_mm` from the tray. Each roller has its own
 // motor, and rollers 2 and 3 share the joint.
@@ -32,14 +26,14 @@ fn fed(distance_mm: Int) -> Printer {
   })
 
   _ = printer.load(0, 1, Paper { length: 100 * mm, slack: 5 * mm })
-  printer.run([1000; 6], distance_mm)
+  _ = run(edit printer, [1000; 6], distance_mm)
   printer
 }
 
 // The joint's rollers have fed the tail out against roller 4, which has left a bow of 2 mm.
 fn tail_resting() -> Printer {
   var printer = fed(298)
-  printer.run([0, 0, 1000, 1000, 0, 0], 4)
+  _ = run(edit printer, [0, 0, 1000, 1000, 0, 0], 4)
   expect printer.locate(0) == :in_path(Edges { head: on(1, 98 * mm), tail: on(1, 0) })
   printer
 }
@@ -47,31 +41,29 @@ fn tail_resting() -> Printer {
 // The same for the head, which they've fed out backward against roller 5.
 fn head_resting() -> Printer {
   var printer = fed(202)
-  printer.run([0, 0, -1000, -1000, 0, 0], 4)
+  _ = run(edit printer, [0, 0, -1000, -1000, 0, 0], 4)
   expect printer.locate(0) == :in_path(Edges { head: on(1, 0), tail: on(0, 102 * mm) })
   printer
 }
 
 test "a bowed sheet can't back through the outer roller of a joint that its tail rests on" {
   var printer = tail_resting()
-  printer.run([0, 0, 0, -1000, -1000, -1000], 20)
-  cause = Cause.crumpled(RollerPair { tail_side: 2, head_side: 4 })
-  expect printer.jams() == [Jam { sheet: 0, time: 302 + 4, cause }]
+  _ = run(edit printer, [0, 0, 0, -1000, -1000, -1000], 20)
+  expect printer.jams() == [crumpled_at(302 + 4, 2, 4)]
 }
 
 test "nor can it go forward through the outer roller of one that its head rests on" {
   var printer = head_resting()
-  printer.run([0, 0, 1000, 0, 1000, 1000], 20)
-  cause = Cause.crumpled(RollerPair { tail_side: 5, head_side: 3 })
-  expect printer.jams() == [Jam { sheet: 0, time: 206 + 4, cause }]
+  _ = run(edit printer, [0, 0, 1000, 0, 1000, 1000], 20)
+  expect printer.jams() == [crumpled_at(206 + 4, 5, 3)]
 }
 
 test "an edge that rests on a joint is drawn away from it, even if both its rollers stop" {
   var printer = tail_resting()
-  printer.run([0, 0, 0, 0, 1000, 0], 20)
+  _ = run(edit printer, [0, 0, 0, 0, 1000, 0], 20)
   expect printer.locate(0) == :in_path(Edges { head: on(1, 118 * mm), tail: on(1, 18 * mm) })
 
   printer = head_resting()
-  printer.run([0, -1000, 0, 0, 0, -1000], 20)
+  _ = run(edit printer, [0, -1000, 0, 0, 0, -1000], 20)
   expect printer.locate(0) == :in_path(Edges { head: on(0, 182 * mm), tail: on(0, 82 * mm) })
 }

@@ -10,7 +10,7 @@ import ./helpers { mm, sheets_in }
 // joint and at a roller.
 const sensors_mm = [0, 20, 30, 47, 60]
 
-fn straight(motor_of: fn(Int) -> Int) -> Printer {
+fn three_tracks(motor_of: fn(Int) -> Int) -> Printer {
   Printer(Layout {
     tracks: [
       Track { length: 20 * mm, ahead: :into(1) },
@@ -44,7 +44,7 @@ test "sensors follow every sheet's edges when one motor drives everything" (
   sheets: Sheets,
   runs: Runs,
 ) {
-  var printer = straight(_ => 0)
+  var printer = three_tracks(_ => 0)
   var waiting = List<(Int, Lag?)>()
   for (length, lag) in sheets {
     sheet = printer.load(0, 1, Paper { length, slack: 0 })
@@ -105,7 +105,7 @@ test "two speeds jam a sheet in the first millisecond that they differ by more t
   front: Walking,
   slack: Slack,
 ) {
-  var printer = straight(roller => if roller < 3 { 0 } else { 1 })
+  var printer = three_tracks(roller => if roller < 3 { 0 } else { 1 })
   _ = printer.load(0, 1, Paper { length: 100 * mm, slack })
   for motor in [0, 1] { printer.set_motor(motor, 1000) }
   _ = printer.advance(60)
@@ -133,7 +133,7 @@ test "a slip first shows when its roller has turned on its own sheet for longer 
   roller: Size,
   delay: Wait,
 ) {
-  var sound = straight(_ => 0)
+  var sound = three_tracks(_ => 0)
   for _, (length, lag) in reverse sheets {
     sound.inject_double_feed(sound.load(0, 1, Paper { length, slack: 0 }), lag)
   }

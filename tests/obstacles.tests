@@ -1,16 +1,14 @@
 // Edges that come to a wall or a swinging gate.
 
-import /paper { Printer, SensorChange }
+import /paper { Printer }
 import /src/layout { Gate, Roller, Sensor, Track, Way }
 import /src/stock { Edges, Jam }
-import ./helpers { mm, on, rig, run, times }
-
-fn blocked(time: Int) -> SensorChange { SensorChange { time, sensor: 0, is_blocked: true } }
+import ./helpers { blocked_at, mm, on, rig, run, times }
 
 test "a sheet that hits a wall blocks the sensor at the wall" {
   var printer =
     rig([Track { length: 200 * mm, ahead: :wall }], sensors: [Sensor { track: 0, at: 200 * mm }])
-  expect run(edit printer, [100], 3000) == [blocked(2000)]
+  expect run(edit printer, [100], 3000) == [blocked_at(2000)]
   expect printer.jams() == [Jam { sheet: 0, time: 2000, cause: :hit_wall(0) }]
   expect printer.locate(0) == :in_path(Edges { head: on(0, 200 * mm), tail: :over_tray(0) })
 }
@@ -21,7 +19,7 @@ test "a sheet lies on a track that it only reaches in the jam's millisecond" {
     sensors: [Sensor { track: 0, at: 199 * mm }],
   )
 
-  expect run(edit printer, [3000], 100) == [blocked(67)]
+  expect run(edit printer, [3000], 100) == [blocked_at(67)]
   expect printer.jams() == [Jam { sheet: 0, time: 67, cause: :hit_wall(1) }]
   expect printer.locate(0) == :in_path(Edges { head: on(1, mm), tail: :over_tray(0) })
   expect printer.doors_to_open() == [0, 1]
@@ -39,7 +37,7 @@ test "a sheet that hits a swinging gate lies right up to it, and on nothing beyo
 
   expect run(edit printer, [300], 600) == []
   printer.set_gate(0, true)
-  expect printer.advance(1000) == [blocked(667)]
+  expect printer.advance(1000) == [blocked_at(667)]
   expect printer.jams() == [Jam { sheet: 0, time: 667, cause: :hit_gate(0) }]
   expect printer.locate(0) == :in_path(Edges { head: on(0, 200 * mm), tail: :over_tray(0) })
   expect printer.doors_to_open() == [0]
