@@ -6,7 +6,7 @@ import /src/faults { Slip }
 import /src/layout { Clutch, Gate, Layout, Motor, Roller, RollerKind, Sensor, Track, Way }
 import /src/stock { Paper }
 import ./helpers { draw_layout, mm }
-import ./plain { Event, Model, step }
+import ./model { Event, Model, step }
 
 type Twins { printer: Printer, model: Model }
 
