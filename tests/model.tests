@@ -2,6 +2,7 @@
 // It keeps paper as a row of points, half a millimeter apart, that each know where they are. So
 // whatever lies under a sheet is found by looking at its points, and no roller can be missed. Every
 // length and speed has to be a whole number of steps. Only a jam leaves an edge between two.
+// twins.tests compares it with the library.
 
 import /paper { SensorChange }
 import /src/faults { Slip }
@@ -78,6 +79,14 @@ fn point_on(layout: Layout, track: Int, at: Int, position: Int, facing: Int) -> 
 fn edge(held: [(Int, Int)]) -> Int {
   (position, by_roller) = held[0]
   if held.size == 1 or by_roller < position { by_roller } else { max(position, edge(held[1..])) }
+}
+
+fn tail_by(held: [Point], length: Int) -> Int {
+  edge(held.map(point => (point.position, point.moved - length)))
+}
+
+fn head_by(held: [Point]) -> Int {
+  -edge(held.reversed().map(point => (-point.position, -point.moved)))
 }
 
 // The crumple or the tear, as README.md gives it, if these rollers disagree beyond the slack.
@@ -444,100 +453,138 @@ fn Model.run(edit self, take strip: Strip) {
   @path.push(strip)
 }
 
+// Gives a millisecond to paper that some roller holds.
 fn Model.move_paper(edit self, edit strip: Strip) fails Cause {
-  length = strip.paper.length
+  Paper { length, slack } = strip.paper
   var held = strip.points.filter(point => @holds(point))
   @drive(edit held, strip)
 
-  tail = edge(held.map(point => (point.position, point.moved - length)))
-  held = still_held(held, tail, 1, tail + length)
-  head = -edge(held.reversed().map(point => (-point.position, -point.moved)))
-  held = still_held(held.reversed(), head, -1, head).reversed()
+  tail_goal = tail_by(held, length)
+  held = still_held(held, tail_goal, 1, tail_goal + length)
+  head_goal = head_by(held)
+  held = still_held(held.reversed(), head_goal, -1, head_goal).reversed()
 
-  if damage(held, strip.paper.slack) is some(cause) {
-    fail damage(held.filter(point => not point.is_coasting), strip.paper.slack) else cause
+  if damage(held, slack) is some(cause) {
+    fail damage(held.filter(point => not point.is_coasting), slack) else cause
   }
 
-  var points = copy strip.points
-  var at_head = @grow(edit points, head, 1)
-  points.reverse()
-  var at_tail = @grow(edit points, tail, -1)
-  points.reverse()
+  var head = @set_out(edit strip.points, head_goal, 1, held, strip.paper)
+  strip.points.reverse()
+  var tail = @set_out(edit strip.points, tail_goal, -1, held, strip.paper)
+  strip.points.reverse()
 
-  // The points now end at anything that's in the way, which an edge may be caught short of.
-  (first, last) = (points[0].position, points[points.size - 1].position)
-  (tail_was, head_was) = (strip.tail(), strip.head())
-  ahead = points.filter(point => point.position > head_was)
-  behind = points.filter(point => point.position < tail_was).reversed()
-  head_catch = @catch_edge(ahead, 0, held, strip.paper.slack)
-  tail_catch = @catch_edge(behind, length, held, strip.paper.slack)
-  if (head_catch else last) < last { at_head = none }
-  if (tail_catch else first) > first { at_tail = none }
+  keep_pace(edit tail, head)
+  keep_pace(edit head, tail)
+  @catch_edges(edit tail, edit head, held, length)
+  strip.hand_over(held, tail, head)
+  strip.cut_to(tail.stop, head.stop)
 
-  var (tail_stop, head_stop) = match (at_tail, at_head) {
-    (none, none) => (tail, head)
-    (none, some(_)) => (crept(tail_was, tail, last - head_was, head - head_was), last)
-    (some(_), none) => (first, crept(head_was, head, tail_was - first, tail_was - tail))
-    (some(_), some(_)) => (first, last)
+  @note_stops(tail, head)
+  if (head.hit else tail.hit) is some(cause) { fail cause }
+}
+
+// An edge's travel in one millisecond.
+type Trip {
+  from: Int,
+  // Where the rollers would put it.
+  goal: Int,
+  // Where it stops, as far as that has been worked out.
+  stop: Int,
+  // The wall or the gate that it hits.
+  hit: Cause?,
+  // The stopped roller that catches it, if it gets that far.
+  catcher: Point?,
+}
+
+// Adds points after the last, along the way of the edge that's there, and looks at what's on them.
+fn Model.set_out(
+  edit self,
+  edit points: List<Point>,
+  goal: Int,
+  outward: Int,
+  held: List<Point>,
+  paper: Paper,
+) -> Trip {
+  from = points[points.size - 1].position
+  obstacle = @grow(edit points, goal, outward)
+  end = points[points.size - 1].position
+
+  way = points.filter(point => (point.position - from) * outward > 0)
+  catcher = @find_catcher(way, if outward > 0 { 0 } else { paper.length }, held, paper.slack)
+  hit = if (catcher?.position else end) == end { obstacle } else { none }
+  Trip { from, goal, stop: if hit is none { goal } else { end }, hit, catcher }
+}
+
+// If only the other edge hits something, this one goes the same share of its way.
+fn keep_pace(edit trip: Trip, other: Trip) {
+  if trip.hit is not none or other.hit is none { return }
+
+  (gone, whole) = ((other.stop - other.from).abs(), (other.goal - other.from).abs())
+  trip.stop = crept(trip.from, trip.goal, gone, whole)
+}
+
+// Stops each edge at the roller that catches it, which then has its say in where the other is.
+fn Model.catch_edges(edit self, edit tail: Trip, edit head: Trip, held: List<Point>, length: Int) {
+  if head.catcher is some(catcher) and catcher.position < head.stop {
+    head.stop = catcher.position
+    shift = tail_by(held + [catcher], length) - tail.goal
+    tail.stop += shift
+    @events.add(if shift == 0 { :head_caught } else { :caught_leaving_last_roller })
   }
 
-  // The roller that catches one edge has its say in where the other is.
-  if head_catch is some(position) and position < head_stop {
-    head_stop = position
-    all = held.map(point => (point.position, point.moved - length))
-      + [(position, position - length)]
-    tail_stop += edge(all) - tail
-    @events.add(if edge(all) == tail { :head_caught } else { :caught_leaving_last_roller })
+  if tail.catcher is some(catcher) and catcher.position > tail.stop {
+    tail.stop = catcher.position
+    shift = head_by([catcher] + held) - head.goal
+    head.stop += shift
+    @events.add(if shift == 0 { :tail_caught } else { :caught_leaving_last_roller })
   }
+}
 
-  if tail_catch is some(position) and position > tail_stop {
-    tail_stop = position
-    all = held.reversed().map(point => (-point.position, -point.moved))
-      + [(-position, -position - length)]
-    head_stop += -edge(all) - head
-    @events.add(if -edge(all) == head { :tail_caught } else { :caught_leaving_last_roller })
-  }
-
-  // A new roller takes the edge as it finds it.
-  held = still_held(held, tail_stop, 1, tail_stop + length)
-  held = still_held(held.reversed(), head_stop, -1, head_stop)
-  for edit point in points {
+// Writes down how far each roller has moved the paper. A new one takes the edge as it finds it.
+fn Strip.hand_over(edit self, take held: List<Point>, tail: Trip, head: Trip) {
+  by_tail = tail.stop + @paper.length
+  held = still_held(held, tail.stop, 1, by_tail)
+  held = still_held(held.reversed(), head.stop, -1, head.stop)
+  for edit point in @points {
     same = held.first_where(
       other => other.roller == point.roller
         and other.facing == point.facing
         and other.position == point.position
     )
     point.moved = same?.moved
-      else if point.position > min(head, head_was) { head_stop } else { tail_stop + length }
+      else if point.position > min(head.goal, head.from) { head.stop } else { by_tail }
   }
-
-  strip.points = points
-  strip.cut_to(tail_stop, head_stop)
-  if at_tail is not none {
-    @events.add(if at_head is none { :hit_by_tail } else { :hit_by_both })
-  }
-
-  if tail_stop % step != 0 { @events.add(:tail_stopped_between_steps) }
-  if head_stop % step != 0 { @events.add(:head_stopped_between_steps) }
-  cause = at_head else at_tail else return
-  if (at_head is none and head_catch == head_stop)
-      or (at_tail is none and tail_catch == tail_stop) {
-    @events.add(:caught_as_other_edge_hit)
-  }
-
-  fail cause
 }
 
-// Returns where a stopped roller catches an edge on its way, if one does. The edge is at a distance
-// along the paper from its head.
-fn Model.catch_edge(edit self, way: [Point], distance: Int, held: List<Point>, slack: Int) -> Int? {
+fn Model.note_stops(edit self, tail: Trip, head: Trip) {
+  if tail.hit is not none {
+    @events.add(if head.hit is none { :hit_by_tail } else { :hit_by_both })
+  }
+
+  if tail.stop % step != 0 { @events.add(:tail_stopped_between_steps) }
+  if head.stop % step != 0 { @events.add(:head_stopped_between_steps) }
+  for (one, other) in [(tail, head), (head, tail)] {
+    if one.hit is none and one.catcher?.position == one.stop and other.hit is not none {
+      @events.add(:caught_as_other_edge_hit)
+    }
+  }
+}
+
+// Returns the stopped roller that catches an edge on its way, if one does, as it would then hold
+// the paper. The edge is at a distance along the paper from its head.
+fn Model.find_catcher(
+  edit self,
+  way: [Point],
+  distance: Int,
+  held: List<Point>,
+  slack: Int,
+) -> Point? {
   stopped = try way.first_where(point => {
     @holds(point) and point.roller is some(number) and not @is_turning(number)
   })
 
-  if damage(held + [Point { ..stopped, moved: stopped.position + distance }], slack) is none {
-    return stopped.position
-  }
+  catcher = Point { ..stopped, moved: stopped.position + distance }
+  if damage(held + [catcher], slack) is none { return catcher }
 
   @events.add(:pushed_into_stopped_roller)
   none
