@@ -87,12 +87,16 @@ test "nor is one that turns but slips entirely" {
   expect edges(printer).head == on(0, 400_050)
 }
 
-test "a one-way roller is stopped while its motor runs backward" {
+test "a one-way roller is stopped while its motor runs backward, so a sheet backs away from it" {
   var layout = with_stopped_roller()
   layout.rollers[2].kind = :one_way
   var printer = started(layout)
   _ = run(edit printer, [150, -150], 2680)
-  expect edges(printer).head == on(0, 400 * mm)
+  expect edges(printer) == Edges { head: on(0, 400 * mm), tail: on(0, 105 * mm) }
+
+  _ = run(edit printer, [-150], 100)
+  expect edges(printer) == Edges { head: on(0, 387 * mm), tail: on(0, 90 * mm) }
+  expect printer.jams() == []
 }
 
 // Two rollers share the joint at 200 mm. At 3314 ms, the tail would go from 0.05 mm before them to

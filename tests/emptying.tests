@@ -2,8 +2,10 @@
 
 import /paper { Printer }
 import /src/faults { Slip }
-import /src/layout { Layout, Sensor }
-import ./helpers { a4, blocked_at, clear_at, edges, mm, on, run_to, started, straight }
+import /src/layout { Layout, Roller, Sensor, Track }
+import ./helpers {
+  a4, blocked_at, clear_at, edges, mm, on, rig, run, run_to, started, straight, turned,
+}
 
 // At 5000 ms, the pick roller has been slipping on sheet 0 all along. It has a sensor.
 fn slipping(percent: Int) -> Printer {
@@ -45,6 +47,24 @@ test "a sheet on its way out goes once its tail is right at the tray" {
   }
 
   expect printer.locate(0) == :removed
+}
+
+test "a sheet that's emptied from the path is turned over if it lies backward on its track" {
+  var printer = rig(
+    [
+      Track { length: 100 * mm, ahead: :back_into(1) },
+      Track { length: 200 * mm, ahead: :wall, behind: :tray(1) },
+    ],
+    [Roller { track: 1, at: 0, motor: 1 }, Roller { track: 1, at: 150 * mm, motor: 1 }],
+  )
+
+  _ = run(edit printer, [100, -100], 5970)
+  expect edges(printer).tail == on(1, 0)
+  printer.empty_tray(1)
+  expect printer.locate(0) == :removed
+
+  printer.put_back(1, [0], is_turned_over: false)
+  expect printer.stack(1) == [turned(0)]
 }
 
 test "a sheet with both edges over the tray stays if its middle is on a track" {

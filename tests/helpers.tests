@@ -25,10 +25,10 @@ pub fn straight() -> Layout {
   }
 }
 
-// A printer with one sheet, and motor 0 set to a speed.
-pub fn started(layout: Layout, speed: Int = 100, paper: Paper = a4) -> Printer {
+// A printer with paper in tray 0, and motor 0 set to a speed. Sheet 0 is on top.
+pub fn started(layout: Layout, speed: Int = 100, paper: Paper = a4, sheets: Int = 1) -> Printer {
   var printer = Printer(layout)
-  _ = printer.load(0, 1, paper)
+  _ = printer.load(0, sheets, paper)
   printer.set_motor(0, speed)
   printer
 }
@@ -185,12 +185,12 @@ pub fn pick(edit printer: Printer) {
   printer.set_motor(pick_motor, 0)
 }
 
-// Runs until sheet 0 has landed in tray 1, which has to be at just this time.
-pub fn expect_landing_at(edit printer: Printer, time: Int) {
+// Runs until sheet 0 has landed in a tray, which has to be at just this time.
+pub fn expect_landing_at(edit printer: Printer, time: Int, tray: Int = 1) {
   run_to(edit printer, time - 1)
   expect printer.locate(0) is :in_path(_)
   run_to(edit printer, time)
-  expect printer.locate(0) == :in_tray(1)
+  expect printer.locate(0) == :in_tray(tray)
 }
 
 // Returns where sheet 0's edges are.

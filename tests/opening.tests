@@ -5,7 +5,8 @@ import /src/faults { Slip }
 import /src/layout { Clutch, Layout, Motor, Roller, Sensor, Track }
 import /src/stock { Edges, Jam }
 import ./helpers {
-  blocked_at, changes_to, crumpled_at, edges, expect_landing_at, mm, on, run_to, started, straight,
+  blocked_at, changes_to, crumpled_at, edges, expect_landing_at, mm, on, run_to, sheets_in, started,
+  straight,
 }
 
 // Each of the rollers gets an opening clutch of its own, in turn.
@@ -34,6 +35,21 @@ test "a sheet waits in an open roller, even if most of it hangs over a tray" {
 
   printer.set_clutch(0, true)
   expect_landing_at(edit printer, 6000)
+}
+
+test "sheets gather in an open roller, and land together in the order of their picks" {
+  var printer = started(opening([2]), sheets: 3)
+  run_to(edit printer, 12_000)
+  for sheet in 0..3 {
+    expect printer.locate(sheet) is :in_path(found) and found.tail == on(0, 100_100)
+  }
+
+  expect printer.jams() == []
+  printer.set_clutch(0, true)
+  run_to(edit printer, 12_999)
+  expect sheets_in(printer, 1) == []
+  run_to(edit printer, 13_000)
+  expect sheets_in(printer, 1) == [0, 1, 2]
 }
 
 test "it waits if the open roller is right at its edge, but not if it has passed that" {

@@ -1,10 +1,10 @@
 import /paper { Printer }
 import /src/faults { Slip }
-import /src/layout { Roller, Track }
+import /src/layout { Layout, Roller, Sensor, Track }
 import /src/stock { Edges, Jam, Paper, StackedSheet }
 import ./helpers {
-  a4, feed_sensor, mm, office, office_layout, on, pick, pick_motor, print_motor, print_sensor,
-  sheets_in, spur_motor, times,
+  a4, blocked_at, clear_at, feed_sensor, mm, office, office_layout, on, pick, pick_motor,
+  print_motor, print_sensor, sheets_in, spur_motor, started, straight, times,
 }
 
 test "a double feed looks like one long sheet, and stacks two" {
@@ -14,6 +14,14 @@ test "a double feed looks like one long sheet, and stacks two" {
   pick(edit printer)
   expect times(printer.advance(20_000), feed_sensor) == [1200, 4171 + lag / 100]
   expect sheets_in(printer, 0) == [2] and sheets_in(printer, 1) == [0, 1]
+}
+
+test "a second double feed for a sheet replaces the first" {
+  var printer =
+    started(Layout { ..straight(), sensors: [Sensor { track: 0, at: 150 * mm }] }, sheets: 2)
+  for lag in [100 * mm, 30 * mm] { printer.inject_double_feed(0, lag) }
+  expect printer.advance(10_000) == [blocked_at(1500), clear_at(4771)]
+  expect sheets_in(printer, 1) == [0, 1]
 }
 
 test "each sheet of a triple feed has its own edges" {

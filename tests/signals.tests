@@ -3,14 +3,11 @@
 import /paper { Printer, SensorChange }
 import /src/layout { Layout, Motor, Roller, Sensor, Track }
 import /src/stock { Paper }
-import ./helpers { a4, blocked_at, clear_at, mm, run, run_to, straight }
+import ./helpers { a4, blocked_at, clear_at, mm, run, run_to, started, straight }
 
 // The straight printer, with one sensor and with motor 0 set to 100 mm/s.
 fn counting(sheets: Int, sensor_at: Int) -> Printer {
-  var printer = Printer(Layout { ..straight(), sensors: [Sensor { track: 0, at: sensor_at }] })
-  _ = printer.load(0, sheets, a4)
-  printer.set_motor(0, 100)
-  printer
+  started(Layout { ..straight(), sensors: [Sensor { track: 0, at: sensor_at }] }, sheets: sheets)
 }
 
 test "a gap that passes within a millisecond is reported as clear and then blocked" {

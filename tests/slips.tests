@@ -94,6 +94,20 @@ test "a slip keeps its sum while a higher one counts" {
   expect edges(printer).head == on(0, 1)
 }
 
+test "a slip keeps its sum when its sheet is removed and put back" {
+  var printer = started(straight(), 1)
+  printer.inject_slip(Slip { sheet: 0, roller: 0, percent: 50, duration: 1000 })
+  run_to(edit printer, 3)
+  expect edges(printer).head == on(0, 1)
+
+  printer.set_door(0, true)
+  printer.remove_sheet(0)
+  printer.put_back(0, [0], is_turned_over: false)
+  printer.set_door(0, false)
+  run_to(edit printer, 4)
+  expect edges(printer).head == on(0, 1)
+}
+
 type Percent = Int where 0 <= it <= 100
 type Speed = Int where -150 <= it <= 150
 type Time = Int where 0 <= it <= 50
