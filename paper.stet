@@ -146,8 +146,9 @@ export fn Printer.inject_double_feed(edit self, sheet: Int, lag: Int) fails Refu
 }
 
 // Lets some milliseconds pass, and returns the sensors' changes, in order of time and then of
-// sensor. One that passes between separate sheets within a millisecond is clear and then blocked,
-// both at that time. A jam isn't among them, since a driver has to notice that for itself.
+// sensor. If one sheet leaves a sensor and a separate one covers it within a millisecond, it's
+// reported clear and then blocked, both at that time. A jam isn't reported, since a driver has to
+// notice that for itself.
 export fn Printer.advance(edit self, duration: Int) -> List<SensorChange> fails Refusal {
   claim if fails { identical(self, old self) }
   claim succeeds == (duration >= 0)

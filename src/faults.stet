@@ -12,8 +12,8 @@ pub data Slip {
   duration: Int,
 }
 
-// What a slip does in one millisecond. `speed` is what it leaves of its roller's.
-pub data Loss { percent: Int, speed: Int }
+// What a slip does in one millisecond: the percent that it takes, and the speed that it leaves.
+pub data Loss { percent: Int, kept_speed: Int }
 
 // The loss that counts for each slipping roller.
 pub type Losses = Map<Int, Loss>
@@ -26,13 +26,13 @@ type SlipState { percent: Int, time_to_go: Int, roller_travel: Int = 0, travel: 
 
 fn SlipState.run(edit self, roller_speed: Int) -> Loss {
   claim @roller_travel == old @roller_travel + roller_speed
-  claim result.speed == @travel - old @travel
+  claim result.kept_speed == @travel - old @travel
 
   before = @travel
   @time_to_go -= 1
   @roller_travel += roller_speed
   @travel = @roller_travel * (100 - @percent) / 100
-  Loss { percent: @percent, speed: @travel - before }
+  Loss { percent: @percent, kept_speed: @travel - before }
 }
 
 pub type Faults {

@@ -9,8 +9,8 @@ pub data Grip {
   roller: Int,
   // The roller's position on the sheet's route.
   at: Int,
-  // Where the tail would be, if the sheet lay flat from this roller.
-  tail: Int,
+  // How far it has moved the sheet, as where the tail would be if the sheet lay flat from here.
+  account: Int,
   // Whether the roller's forward direction is toward the head.
   is_forward: Bool = true,
   is_one_way: Bool = false,
@@ -26,7 +26,7 @@ pub spec fn Grip.nip(self) -> Nip {
 }
 
 fn Grip.is_same_nip(self, other: Grip) -> Bool {
-  self == Grip { ..other, tail: @tail, is_coasting: @is_coasting }
+  self == Grip { ..other, account: @account, is_coasting: @is_coasting }
 }
 
 pub spec fn holds(grips: [Grip], nip: Nip) -> Bool {
@@ -68,14 +68,14 @@ pub fn add_grip(edit grips: List<Grip>, grip: Grip) {
 // its account is `by_head`.
 pub spec fn start_in_agreement(grips: [Grip], before: [Grip], by_head: Int) -> Bool {
   every i, grip in grips {
-    before.has(grip) or grip.tail == (grips.get(i + 1)?.tail else by_head)
+    before.has(grip) or grip.account == (grips.get(i + 1)?.account else by_head)
   }
 }
 
 // Whether each account is `by_head`, or one that a grip had before.
 pub spec fn has_no_new_account(grips: [Grip], before: [Grip], by_head: Int) -> Bool {
   every grip in grips {
-    grip.tail == by_head or any was in before { was.tail == grip.tail }
+    grip.account == by_head or any was in before { was.account == grip.account }
   }
 }
 
@@ -88,10 +88,10 @@ pub fn close_grip(edit grips: List<Grip>, grip: Grip, is_head_side: Bool) {
   claim every other in grips { (old grips).has(other) or other.nip() == grip.nip() }
   claim holds(grips, grip.nip())
   claim if is_in_order(old grips) and holds(old grips, grip.nip()) { grips == old grips }
-  claim has_no_new_account(grips, old grips, grip.tail)
+  claim has_no_new_account(grips, old grips, grip.account)
   claim every before: List<Grip> {
-    if start_in_agreement(old grips, before, grip.tail) {
-      start_in_agreement(grips, before, grip.tail)
+    if start_in_agreement(old grips, before, grip.account) {
+      start_in_agreement(grips, before, grip.account)
     }
   }
 
@@ -100,27 +100,27 @@ pub fn close_grip(edit grips: List<Grip>, grip: Grip, is_head_side: Bool) {
   if grips[from..to].any(other => other.is_same_nip(grip)) { return }
 
   next = if is_head_side { to } else { from }
-  grips.insert(next, Grip { ..grip, tail: grips.get(next)?.tail else grip.tail })
+  grips.insert(next, Grip { ..grip, account: grips.get(next)?.account else grip.account })
 }
 
 // Each edge is where the roller that's nearest to it has put it.
 pub spec fn places_edges(grips: [Grip], span: Span, length: Int) -> Bool {
   not grips.is_empty()
-    and span.tail == grips[0].tail
-    and span.head == grips[grips.size - 1].tail + length
+    and span.tail == grips[0].account
+    and span.head == grips[grips.size - 1].account + length
 }
 
 pub fn span_of(grips: [Grip], length: Int) -> Span {
   require not grips.is_empty()
 
-  Span { tail: grips[0].tail, head: grips[grips.size - 1].tail + length }
+  Span { tail: grips[0].account, head: grips[grips.size - 1].account + length }
 }
 
 // What a grip's account becomes, given those of its neighbors.
 spec fn pulled(was: Grip, grips: [Grip], index: Int) -> Int {
-  next = grips.get(if was.is_forward { index + 1 } else { index - 1 }) else return was.tail
-  if not was.is_one_way { return was.tail }
-  if was.is_forward { max(was.tail, next.tail) } else { min(was.tail, next.tail) }
+  next = grips.get(if was.is_forward { index + 1 } else { index - 1 }) else return was.account
+  if not was.is_one_way { return was.account }
+  if was.is_forward { max(was.account, next.account) } else { min(was.account, next.account) }
 }
 
 // Lets each one-way roller be dragged along by the next roller in its own forward direction.
@@ -128,11 +128,11 @@ pub fn pull_through(edit grips: [Grip]) {
   claim has_same_nips(grips, old grips)
 
   // A one-way roller never lags behind the next, and isn't dragged any further than that.
-  claim every i, was in old grips { grips[i].tail == pulled(was, grips, i) }
+  claim every i, was in old grips { grips[i].account == pulled(was, grips, i) }
 
   // A roller coasts if it's dragged, and not otherwise.
   claim every i, grip in grips {
-    dragged = grip.tail - (old grips)[i].tail
+    dragged = grip.account - (old grips)[i].account
     if grip.is_coasting {
       grip.is_one_way and if grip.is_forward { dragged > 0 } else { dragged < 0 }
     } else {
@@ -144,22 +144,25 @@ pub fn pull_through(edit grips: [Grip]) {
 
   for i in reverse 1..grips.size {
     invariant every j, was in old grips {
-      grips[j].tail == if was.is_forward and j >= i - 1 { pulled(was, grips, j) } else { was.tail }
+      grips[j].account
+        == if was.is_forward and j >= i - 1 { pulled(was, grips, j) } else { was.account }
     }
 
-    if grips[i - 1].is_one_way and grips[i - 1].is_forward and grips[i].tail > grips[i - 1].tail {
-      grips[i - 1].tail = grips[i].tail
+    if grips[i - 1].is_one_way
+        and grips[i - 1].is_forward
+        and grips[i].account > grips[i - 1].account {
+      grips[i - 1].account = grips[i].account
       grips[i - 1].is_coasting = true
     }
   }
 
   for i in 1..grips.size {
     invariant every j, was in old grips {
-      grips[j].tail == if was.is_forward or j < i { pulled(was, grips, j) } else { was.tail }
+      grips[j].account == if was.is_forward or j < i { pulled(was, grips, j) } else { was.account }
     }
 
-    if grips[i].is_one_way and not grips[i].is_forward and grips[i - 1].tail < grips[i].tail {
-      grips[i].tail = grips[i - 1].tail
+    if grips[i].is_one_way and not grips[i].is_forward and grips[i - 1].account < grips[i].account {
+      grips[i].account = grips[i - 1].account
       grips[i].is_coasting = true
     }
   }
@@ -167,10 +170,10 @@ pub fn pull_through(edit grips: [Grip]) {
 
 // Whether this is the same grip, unless its roller has fed out an edge and now goes by that.
 pub spec fn Grip.is_kept_from(self, was: Grip, tail: Int, head: Int, length: Int) -> Bool {
-  self == Grip { ..was, tail: @tail }
-    and (@tail == was.tail
-      or (@tail == tail and @at <= min(tail, was.tail))
-      or (@tail + length == head and max(head, was.tail + length) <= @at))
+  self == Grip { ..was, account: @account }
+    and (@account == was.account
+      or (@account == tail and @at <= min(tail, was.account))
+      or (@account + length == head and max(head, was.account + length) <= @at))
 }
 
 // Whether this grip is as its roller drove it, or else has an edge resting on it, given that
@@ -183,15 +186,15 @@ pub spec fn Grip.is_at_rest_from(self, earlier: Grip, tail: Int, head: Int, leng
 
 // Whether the grips all have one place and one account, as the last that an edge has passed do.
 pub spec fn are_as_one(grips: [Grip]) -> Bool {
-  every grip in grips { grip.at == grips[0].at and grip.tail == grips[0].tail }
+  every grip in grips { grip.at == grips[0].at and grip.account == grips[0].account }
 }
 
 // Whether an edge has passed both rollers of a joint, and this one just goes by the other.
 pub spec fn is_outer_twin(grips: [Grip], index: Int, length: Int) -> Bool {
   grip = grips.get(index) else return false
   are_as_one(grips)
-    and ((grip.at < grip.tail and index < grips.size - 1)
-      or (grip.tail + length < grip.at and index > 0))
+    and ((grip.at < grip.account and index < grips.size - 1)
+      or (grip.account + length < grip.at and index > 0))
 }
 
 // Whether an edge has passed none of the grips, or else all of them together.
@@ -200,7 +203,7 @@ pub spec fn are_let_go(grips: [Grip], length: Int) -> Bool {
 
   (first, last) = (grips[0], grips[grips.size - 1])
   is_in_order(grips)
-    and (are_as_one(grips) or (first.tail <= first.at and last.at <= last.tail + length))
+    and (are_as_one(grips) or (first.account <= first.at and last.at <= last.account + length))
 }
 
 // Whether a position is under the sheet, or between it and the last grips that it has passed.
@@ -208,7 +211,7 @@ pub spec fn is_in_reach(position: Int, grips: [Grip], length: Int) -> Bool {
   if grips.is_empty() { return false }
 
   (first, last) = (grips[0], grips[grips.size - 1])
-  min(first.tail, first.at) <= position <= max(last.tail + length, last.at)
+  min(first.account, first.at) <= position <= max(last.account + length, last.at)
 }
 
 // Drops the grips that an edge has passed, apart from the last, which still place the sheet.
@@ -234,7 +237,7 @@ pub fn let_go(edit grips: List<Grip>, length: Int) {
   claim every grip in grips {
     if is_in_order(old grips) {
       any was in old grips {
-        grip.is_kept_from(was, grips[0].tail, grips[grips.size - 1].tail + length, length)
+        grip.is_kept_from(was, grips[0].account, grips[grips.size - 1].account + length, length)
       }
     }
   }
@@ -259,23 +262,24 @@ fn let_tail_go(edit grips: List<Grip>) {
   claim grips.last() == (old grips).last()
   claim if is_in_order(old grips) {
     every i in 0..old grips.size - grips.size {
-      (old grips)[i].at < min(grips[0].tail, grips[0].at)
+      (old grips)[i].at < min(grips[0].account, grips[0].at)
     }
   }
 
   claim if is_in_order(old grips) {
-    (are_as_one(grips) or grips[0].tail <= grips[0].at) and every i, grip in grips {
+    (are_as_one(grips) or grips[0].account <= grips[0].at) and every i, grip in grips {
       was = (old grips)[old grips.size - grips.size + i]
       grip == was
-        or (grip == Grip { ..was, tail: grips[0].tail } and was.at <= min(grip.tail, was.tail))
+        or (grip == Grip { ..was, account: grips[0].account }
+          and was.at <= min(grip.account, was.account))
     }
   }
 
-  first = grips.find_where(grip => grip.tail < grip.at) else (grips.size - 1)
+  first = grips.find_where(grip => grip.account < grip.at) else (grips.size - 1)
   if first == 0 { return }
 
-  tail = max(grips[first - 1].at, grips[first].tail)
-  for i in 0..first { grips[i].tail = tail }
+  tail = max(grips[first - 1].at, grips[first].account)
+  for i in 0..first { grips[i].account = tail }
   kept_from = min(tail, grips[first].at)
   grips.remove_range(0, grips[..first].find_where(grip => grip.at >= kept_from) else first)
 }
@@ -287,37 +291,37 @@ fn let_head_go(edit grips: List<Grip>, length: Int) {
   claim grips[0] == (old grips)[0]
   claim if is_in_order(old grips) {
     every i in grips.size..old grips.size {
-      (old grips)[i].at > max(grips[grips.size - 1].tail + length, grips[grips.size - 1].at)
+      (old grips)[i].at > max(grips[grips.size - 1].account + length, grips[grips.size - 1].at)
     }
   }
 
   claim if is_in_order(old grips) {
-    (are_as_one(grips) or grips[grips.size - 1].at <= grips[grips.size - 1].tail + length)
+    (are_as_one(grips) or grips[grips.size - 1].at <= grips[grips.size - 1].account + length)
       and every i, grip in grips {
         was = (old grips)[i]
         grip == was
-          or (grip == Grip { ..was, tail: grips[grips.size - 1].tail }
-            and max(grip.tail, was.tail) + length <= was.at)
+          or (grip == Grip { ..was, account: grips[grips.size - 1].account }
+            and max(grip.account, was.account) + length <= was.at)
       }
   }
 
   var last = grips.size - 1
-  while last > 0 and grips[last].tail + length <= grips[last].at {
-    invariant every i in last + 1..grips.size { grips[i].tail + length <= grips[i].at }
+  while last > 0 and grips[last].account + length <= grips[last].at {
+    invariant every i in last + 1..grips.size { grips[i].account + length <= grips[i].at }
 
     last -= 1
   }
 
   if last == grips.size - 1 { return }
 
-  head = min(grips[last + 1].at, grips[last].tail + length)
+  head = min(grips[last + 1].at, grips[last].account + length)
   for i in last + 1..grips.size {
     invariant grips.size == old grips.size and every j, was in old grips {
-      grips[j] == Grip { ..was, tail: grips[j].tail }
-        and grips[j].tail == if last < j < i { head - length } else { was.tail }
+      grips[j] == Grip { ..was, account: grips[j].account }
+        and grips[j].account == if last < j < i { head - length } else { was.account }
     }
 
-    grips[i].tail = head - length
+    grips[i].account = head - length
   }
 
   kept_to = max(head, grips[last].at)
@@ -343,11 +347,12 @@ pub fn rest_on_last(edit grips: [Grip], from: Span, span: Span, length: Int) -> 
   // Each edge is where its grip put it, or was caught on its way out.
   spec is_sound = are_let_go(old grips, length)
     and (every grip in old grips { from.has(grip.at) })
-    and (span.tail == rear.tail or rear.tail < span.tail < from.tail)
-    and (span.head == front.tail + length or from.head < span.head < front.tail + length)
+    and (span.tail == rear.account or rear.account < span.tail < from.tail)
+    and (span.head == front.account + length or from.head < span.head < front.account + length)
 
   claim if is_sound {
-    min(rear.tail, rear.at) <= result.tail and result.head <= max(front.tail + length, front.at)
+    min(rear.account, rear.at) <= result.tail
+      and result.head <= max(front.account + length, front.at)
   }
 
   claim result.tail == span.tail or (result.head == span.head and from.tail <= result.tail)
@@ -362,12 +367,12 @@ pub fn rest_on_last(edit grips: [Grip], from: Span, span: Span, length: Int) -> 
   }
 
   claim if is_sound and result.has(rear.at) {
-    (result.tail == grips[0].tail or rear.tail < result.tail < from.tail)
-      and (result.head == grips[grips.size - 1].tail + length
-        or from.head < result.head < front.tail + length)
+    (result.tail == grips[0].account or rear.account < result.tail < from.tail)
+      and (result.head == grips[grips.size - 1].account + length
+        or from.head < result.head < front.account + length)
       and every i, grip in grips {
         result.has(grip.at)
-          and grip.is_at_rest_from((old grips)[i], rear.tail, front.tail + length, length)
+          and grip.is_at_rest_from((old grips)[i], rear.account, front.account + length, length)
       }
   }
 
@@ -376,13 +381,13 @@ pub fn rest_on_last(edit grips: [Grip], from: Span, span: Span, length: Int) -> 
 
   if from.tail <= last < span.tail {
     tail = max(last, span.head - length)
-    for edit grip in grips { grip.tail = tail }
+    for edit grip in grips { grip.account = tail }
     return Span { ..span, tail }
   }
 
   if span.head < first <= from.head {
     head = min(first, span.tail + length)
-    for edit grip in grips { grip.tail = head - length }
+    for edit grip in grips { grip.account = head - length }
     return Span { ..span, head }
   }
 
@@ -394,19 +399,19 @@ pub spec fn agree(grips: [Grip], span: Span, length: Int, slack: Int) -> Bool {
   opaque
 
   (span.head - span.tail - length).abs() <= slack and every a in grips {
-    (a.tail - span.tail).abs() <= slack
-      and (a.tail + length - span.head).abs() <= slack
-      and every b in grips { a.tail - b.tail <= slack }
+    (a.account - span.tail).abs() <= slack
+      and (a.account + length - span.head).abs() <= slack
+      and every b in grips { a.account - b.account <= slack }
   }
 }
 
 // The grips that a jam may name. Those that coast are left out, unless the rest all agree.
 pub spec fn suspects(grips: [Grip], slack: Int) -> [Grip] {
   rest = grips.filter(grip => not grip.is_coasting)
-  if rest.any(a => rest.any(b => a.tail - b.tail > slack)) { rest } else { grips }
+  if rest.any(a => rest.any(b => a.account - b.account > slack)) { rest } else { grips }
 }
 
-spec fn disagreement(a: Grip, b: Grip) -> Int { (a.tail - b.tail).abs() }
+spec fn disagreement(a: Grip, b: Grip) -> Int { (a.account - b.account).abs() }
 
 // Whether no pair disagrees more than the one at these two indexes, and none that disagrees as much
 // has a roller between them or is nearer the tail.
@@ -438,7 +443,7 @@ spec fn Quarrel.is_worst_of(self, grips: [Grip]) -> Bool {
 // If any rollers differ by more than the slack, returns the two that a jam should name.
 pub fn find_quarrel(grips: [Grip], slack: Size) -> Quarrel? {
   claim (result is not none) == any a in grips {
-    any b in grips { a.tail - b.tail > slack }
+    any b in grips { a.account - b.account > slack }
   }
 
   claim if result is some(found) {
@@ -458,12 +463,12 @@ pub fn find_quarrel(grips: [Grip], slack: Size) -> Quarrel? {
 fn worst_quarrel(grips: [Grip], slack: Size) -> Quarrel? {
   claim if result is some(found) { found.is_worst_of(grips) }
 
-  fastest = try grips.find_max_by(grip => grip.tail)
-  slowest = try grips.find_min_by(grip => grip.tail)
-  if grips[fastest].tail - grips[slowest].tail <= slack { return none }
+  fastest = try grips.find_max_by(grip => grip.account)
+  slowest = try grips.find_min_by(grip => grip.account)
+  if grips[fastest].account - grips[slowest].account <= slack { return none }
 
   // Each is the nearest to the tail of any that tie with it, so only the tail side can move inward.
   (first, second) = (min(fastest, slowest), max(fastest, slowest))
-  closer = grips[first + 1..second].last_where(grip => grip.tail == grips[first].tail)
+  closer = grips[first + 1..second].last_where(grip => grip.account == grips[first].account)
   Quarrel { tail_side: closer else grips[first], head_side: grips[second] }
 }

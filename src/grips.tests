@@ -1,14 +1,18 @@
 const length = 1000
 
-// Plain rollers, from their positions and their accounts of the tail.
+// Plain rollers, from their positions and their accounts.
 fn held(pairs: [(Int, Int)]) -> List<Grip> {
-  List.filled_by(pairs.size, roller => Grip { roller, at: pairs[roller].0, tail: pairs[roller].1 })
+  List.filled_by(pairs.size, roller => Grip {
+    roller,
+    at: pairs[roller].0,
+    account: pairs[roller].1,
+  })
 }
 
 fn after_letting_go(pairs: [(Int, Int)]) -> List<(Int, Int)> {
   var grips = held(pairs)
   let_go(edit grips, length)
-  grips.map(grip => (grip.at, grip.tail))
+  grips.map(grip => (grip.at, grip.account))
 }
 
 test "rollers may differ by the slack, in either direction, and no more" {
@@ -57,10 +61,11 @@ test "one-way rollers are pulled forward, but not pushed or pulled back" {
   for i in [0, 1, 3] { grips[i].is_one_way = true }
 
   // The same rollers, for a sheet that goes through them tail first.
-  var mirrored = grips.reversed().map(grip => Grip { ..grip, tail: -grip.tail, is_forward: false })
+  var mirrored =
+    grips.reversed().map(grip => Grip { ..grip, account: -grip.account, is_forward: false })
 
   pull_through(edit grips)
   pull_through(edit mirrored)
-  expect grips.map(grip => grip.tail) == [9, 9, 9, 0, -9]
-  expect mirrored.map(grip => grip.tail) == [9, 0, -9, -9, -9]
+  expect grips.map(grip => grip.account) == [9, 9, 9, 0, -9]
+  expect mirrored.map(grip => grip.account) == [9, 0, -9, -9, -9]
 }

@@ -48,7 +48,7 @@ pub type Mechanism {
   }
   // A released roller drives nothing.
   claim every number, roller in @layout.rollers {
-    if is_released(roller, @clutches) { @roller_speed(number) == 0 }
+    if is_released(roller, @clutches) { @turning_speed(number) == 0 }
   }
   claim every method except [tick] { @gears == old @gears }
   claim every method except [tick, set_clutch] { @clutches == old @clutches }
@@ -141,7 +141,7 @@ pub spec fn Mechanism.clutch_settings(self) -> [Bool] { @clutches.map(state => s
 pub spec fn Mechanism.motor_speed(self, motor: Int) -> Int { @motors.get(motor)?.speed else 0 }
 
 // How fast a roller is turning, even if that's the way in which it doesn't drive.
-pub spec fn Mechanism.roller_speed(self, number: Int) -> Int {
+pub spec fn Mechanism.turning_speed(self, number: Int) -> Int {
   roller = @layout.rollers.get(number) else return 0
   @gears.get(number)?.speed else @speed_while_engaged(roller)
 }
@@ -182,7 +182,7 @@ pub fn Mechanism.tick(edit self) -> Bool {
     (roller, state) = (@layout.rollers[number], @gears[number])
     state.motor_travel == was.motor_travel + @speed_while_engaged(roller)
       and state.travel == nanometers(roller, state.motor_travel) / 1000
-      and @roller_speed(number) == state.travel - was.travel
+      and @turning_speed(number) == state.travel - was.travel
   }
 
   for motor, edit state in @motors {
@@ -235,8 +235,9 @@ fn GearState.turn(edit self, motor_speed: Int, ratio: Int) {
   @travel = travel
 }
 
-// Returns how fast a roller drives paper toward the end of its track.
-pub fn Mechanism.speed_of(self, number: Int) -> Int {
+// Returns how fast a roller drives paper toward the end of its track. That's its turning speed,
+// except that a one-way or pick roller doesn't drive backward.
+pub fn Mechanism.driving_speed(self, number: Int) -> Int {
   roller = @layout.rollers[number]
   speed = @gears.get(number)?.speed else input_speed(roller, @motors, @clutches)
   if roller.kind is :plain { speed } else { max(speed, 0) }
@@ -258,18 +259,20 @@ pub fn Mechanism.is_open(self, roller: Int) -> Bool {
   @layout.clutches[clutch].kind is :opening and not @clutches[clutch].is_engaged
 }
 
-// Whether a roller stands still, as a one-way roller does while its motor reverses.
-pub spec fn Mechanism.stands_still(self, number: Int) -> Bool {
+// Whether a roller has no driving speed. It may be open, or be a one-way roller that turns
+// backward.
+pub spec fn Mechanism.drives_nothing(self, number: Int) -> Bool {
   roller = @layout.rollers.get(number) else return false
-  speed = @roller_speed(number)
+  speed = @turning_speed(number)
   speed == 0 or (speed < 0 and roller.kind is :one_way | :pick(_))
 }
 
-// Returns whether a roller would stop an edge that came to it. A slip makes no difference.
-pub fn Mechanism.is_stopped(self, roller: Int) -> Bool {
-  claim result == (@stands_still(roller) and not @open_rollers()[roller])
+// Returns whether a roller is closed and drives nothing, which README.md calls stopped. A slip
+// makes no difference.
+pub fn Mechanism.catches_edges(self, roller: Int) -> Bool {
+  claim result == (@drives_nothing(roller) and not @open_rollers()[roller])
 
-  @speed_of(roller) == 0 and not @is_open(roller)
+  @driving_speed(roller) == 0 and not @is_open(roller)
 }
 
 // Returns where a gate leads, or none while it's swinging.

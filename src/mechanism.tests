@@ -18,7 +18,7 @@ fn bench(
 fn Mechanism.speeds(edit self, ticks: Size) -> List<Int> {
   List.filled_by(ticks, _ => {
     _ = @tick()
-    @speed_of(0)
+    @driving_speed(0)
   })
 }
 
@@ -50,7 +50,7 @@ test "one-way and pick rollers don't drive backward" {
   var mechanism = bench(kind: each(:one_way, :pick(0)))
   mechanism.set_motor(0, -100)
   _ = mechanism.tick()
-  expect mechanism.speed_of(0) == 0
+  expect mechanism.driving_speed(0) == 0
 }
 
 test "a geared roller's total travel is rounded toward 0, on both sides of 0" {

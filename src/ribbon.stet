@@ -119,29 +119,31 @@ pub fn Ribbon.new(
     slack,
     span: Span { tail: -length, head: 0 },
     route: Route(layout, tray, layout.rollers[roller].track),
-    grips: [Grip { roller, at: 0, tail: -length, is_one_way: true }],
+    grips: [Grip { roller, at: 0, account: -length, is_one_way: true }],
   }
 }
 
 // Where a grip's account would be after a millisecond, if only its own roller moved the paper.
 spec fn driven(grip: Grip, mechanism: Mechanism, losses: Losses) -> Int {
-  if mechanism.stands_still(grip.roller) { return grip.tail }
+  if mechanism.drives_nothing(grip.roller) { return grip.account }
 
-  travel = losses.get(grip.roller)?.speed else mechanism.roller_speed(grip.roller)
-  if grip.is_forward { grip.tail + travel } else { grip.tail - travel }
+  travel = losses.get(grip.roller)?.kept_speed else mechanism.turning_speed(grip.roller)
+  if grip.is_forward { grip.account + travel } else { grip.account - travel }
 }
 
 // Whether a roller has moved the paper just as far as it drove it, which would have put its account
 // at `own`. If not, the paper was pulled forward through it, or an edge that it fed out rests on
 // it.
 spec fn keeps_account(grip: Grip, own: Int, length: Int) -> Bool {
-  is_at_tail = grip.tail == grip.at
-  is_at_head = grip.tail + length == grip.at
+  is_at_tail = grip.account == grip.at
+  is_at_head = grip.account + length == grip.at
   if not grip.is_coasting {
-    return grip.tail == own or (is_at_tail and own > grip.tail) or (is_at_head and own < grip.tail)
+    return grip.account == own
+      or (is_at_tail and own > grip.account)
+      or (is_at_head and own < grip.account)
   }
 
-  is_dragged = if grip.is_forward { grip.tail > own } else { grip.tail < own }
+  is_dragged = if grip.is_forward { grip.account > own } else { grip.account < own }
   grip.is_one_way and (is_dragged or is_at_tail or is_at_head)
 }
 
@@ -180,13 +182,13 @@ spec fn Ribbon.heeds_stopped_rollers(self, before: Span, mechanism: Mechanism) -
   every passed in @grips {
     is_past_head = before.head < passed.at < @span.head
     is_past_tail = @span.tail < passed.at < before.tail
-    if mechanism.stands_still(passed.roller) and (is_past_head or is_past_tail) {
+    if mechanism.drives_nothing(passed.roller) and (is_past_head or is_past_tail) {
       any first in @grips {
-        mechanism.stands_still(first.roller) and any other in @grips {
+        mechanism.drives_nothing(first.roller) and any other in @grips {
           if is_past_head {
-            before.head < first.at and other.tail + @length - first.at > @slack
+            before.head < first.at and other.account + @length - first.at > @slack
           } else {
-            first.at < before.tail and first.at - other.tail > @slack
+            first.at < before.tail and first.at - other.account > @slack
           }
         }
       }
@@ -273,7 +275,7 @@ pub fn Ribbon.advance(edit self, mechanism: Mechanism, losses: Losses) -> Landin
   // Paper only escapes damage while all the rollers on it agree to within its slack.
   claim if succeeds or fails :hit_wall(_) | :hit_gate(_) | :stranded {
     every a in @grips {
-      every b in @grips { a.tail - b.tail <= @slack }
+      every b in @grips { a.account - b.account <= @slack }
     }
   }
 
@@ -282,7 +284,7 @@ pub fn Ribbon.advance(edit self, mechanism: Mechanism, losses: Losses) -> Landin
   // It's only damaged if two of them don't.
   claim if fails :crumpled(_) | :torn(_) {
     any a in @grips {
-      any b in @grips { a.tail - b.tail > @slack }
+      any b in @grips { a.account - b.account > @slack }
     }
   }
 
@@ -425,11 +427,11 @@ fn close_rollers(edit grips: List<Grip>, mechanism: Mechanism, leg: Leg, span: S
   }
 }
 
-fn grip_on(leg: Leg, number: Int, roller: Roller, tail: Int) -> Grip {
+fn grip_on(leg: Leg, number: Int, roller: Roller, account: Int) -> Grip {
   Grip {
     roller: number,
     at: leg.to_line(roller.at),
-    tail,
+    account,
     is_forward: leg.is_forward,
     is_one_way: roller.kind is not :plain,
   }
@@ -438,12 +440,12 @@ fn grip_on(leg: Leg, number: Int, roller: Roller, tail: Int) -> Grip {
 // Turns each roller for a millisecond.
 fn drive(edit grips: [Grip], mechanism: Mechanism, losses: Losses) {
   claim has_same_nips(grips, old grips)
-  claim every i, grip in grips { grip.tail == driven((old grips)[i], mechanism, losses) }
+  claim every i, grip in grips { grip.account == driven((old grips)[i], mechanism, losses) }
 
   for edit grip in grips {
-    var speed = mechanism.speed_of(grip.roller)
-    if speed != 0 and losses.get(grip.roller) is some(loss) { speed = loss.speed }
-    grip.tail += if grip.is_forward { speed } else { -speed }
+    var speed = mechanism.driving_speed(grip.roller)
+    if speed != 0 and losses.get(grip.roller) is some(loss) { speed = loss.kept_speed }
+    grip.account += if grip.is_forward { speed } else { -speed }
   }
 }
 
@@ -456,14 +458,14 @@ pub spec fn Ribbon.bears_out(self, cause: Cause?) -> Bool {
     some(:crumpled(pair)) => is_to_blame(pair, @grips, @slack, is_crumpled: true)
     some(:torn(pair)) => is_to_blame(pair, @grips, @slack, is_crumpled: false)
     else => (cause is not none or @agrees_with_head()) and every a in @grips {
-      every b in @grips { a.tail - b.tail <= @slack }
+      every b in @grips { a.account - b.account <= @slack }
     }
   }
 }
 
 // Whether a roller could close in agreement with the head, and be within the slack of the others.
 spec fn Ribbon.agrees_with_head(self) -> Bool {
-  every grip in @grips { (grip.tail + @length - @span.head).abs() <= @slack }
+  every grip in @grips { (grip.account + @length - @span.head).abs() <= @slack }
 }
 
 // Whether two rollers are the worst pair, and have pushed or pulled the paper beyond its slack.
@@ -474,7 +476,7 @@ spec fn is_to_blame(pair: RollerPair, all: [Grip], slack: Int, is_crumpled: Bool
       is_worst_pair(held, i, j)
         and a.roller == pair.tail_side
         and b.roller == pair.head_side
-        and if is_crumpled { a.tail - b.tail > slack } else { b.tail - a.tail > slack }
+        and if is_crumpled { a.account - b.account > slack } else { b.account - a.account > slack }
     }
   }
 }
@@ -482,20 +484,20 @@ spec fn is_to_blame(pair: RollerPair, all: [Grip], slack: Int, is_crumpled: Bool
 fn damage(quarrel: Quarrel) -> Cause {
   Quarrel { tail_side, head_side } = quarrel
   pair = RollerPair { tail_side: tail_side.roller, head_side: head_side.roller }
-  if tail_side.tail > head_side.tail { :crumpled(pair) } else { :torn(pair) }
+  if tail_side.account > head_side.account { :crumpled(pair) } else { :torn(pair) }
 }
 
 // Whether each edge is where its nearest grip puts it, or has come to a stopped roller. Paper that
 // has left all its grips is flat.
 spec fn Ribbon.lies_by_grips(self, before: Span, mechanism: Mechanism) -> Bool {
   if @grips.all(grip => not @span.has(grip.at)) {
-    return @span.head == @span.tail + @length and @grips.all(grip => grip.tail == @span.tail)
+    return @span.head == @span.tail + @length and @grips.all(grip => grip.account == @span.tail)
   }
 
   @grips.all(grip => @span.has(grip.at) and before.has(grip.at))
-    and (@span.tail == @grips[0].tail
+    and (@span.tail == @grips[0].account
       or (@span.tail < before.tail and has_stop_at(@span.tail, @route.legs, mechanism)))
-    and (@span.head == @grips[@grips.size - 1].tail + @length
+    and (@span.head == @grips[@grips.size - 1].account + @length
       or (before.head < @span.head and has_stop_at(@span.head, @route.legs, mechanism)))
 }
 
@@ -620,7 +622,7 @@ fn cut_short(from: Span, to: Span, room: Span, tail_stop: Int?, head_stop: Int?)
 // Whether a roller has just been reached by an edge, and has taken that as it found it.
 spec fn is_fresh(grip: Grip, before: Span, span: Span, length: Int) -> Bool {
   not before.has(grip.at)
-    and grip.tail == if grip.at > before.head { span.head - length } else { span.tail }
+    and grip.account == if grip.at > before.head { span.head - length } else { span.tail }
 }
 
 // Whether any grips that have been added are outside the others, and beyond an earlier span.
@@ -707,8 +709,8 @@ fn take_hold(
     if before.tail <= at <= before.head or not span.tail <= at <= span.head { continue }
     if mechanism.is_open(number) { continue }
 
-    tail = if at > before.head { span.head - length } else { span.tail }
-    add_grip(edit grips, grip_on(leg, number, roller, tail))
+    account = if at > before.head { span.head - length } else { span.tail }
+    add_grip(edit grips, grip_on(leg, number, roller, account))
   }
 }
 

@@ -46,7 +46,7 @@ proof fn stops_take_hold(moved: Ribbon, held: Ribbon, before: Span, mechanism: M
   prove every at: Int {
     if span.has(at) {
       has_stop_at(at, legs, mechanism)
-        == held.grips.any(grip => grip.at == at and mechanism.stands_still(grip.roller))
+        == held.grips.any(grip => grip.at == at and mechanism.drives_nothing(grip.roller))
     }
   } by {
     stop_is_grip(held, at, mechanism)
@@ -57,7 +57,7 @@ proof fn stop_is_grip(ribbon: Ribbon, at: Int, mechanism: Mechanism) {
   require ribbon.has_true_grips(mechanism), ribbon.span.has(at)
 
   claim has_stop_at(at, ribbon.route.legs, mechanism)
-    == ribbon.grips.any(grip => grip.at == at and mechanism.stands_still(grip.roller))
+    == ribbon.grips.any(grip => grip.at == at and mechanism.drives_nothing(grip.roller))
 
   prove every grip in ribbon.grips { holds(ribbon.grips, grip.nip()) }
   prove every leg in ribbon.route.legs {

@@ -549,7 +549,7 @@ pub fn Stock.tick(edit self, mechanism: Mechanism, edit faults: Faults, now: Int
 
   for number, roller in mechanism.layout.rollers {
     :pick(tray) = roller.kind else continue
-    if mechanism.speed_of(number) > 0 and not @covers(roller.track, roller.at) {
+    if mechanism.driving_speed(number) > 0 and not @covers(roller.track, roller.at) {
       @pick(mechanism, edit faults, tray, number)
     }
   }
@@ -727,7 +727,7 @@ fn Feed.take_slips(self, mechanism: Mechanism, edit faults: Faults) -> Losses {
   if not faults.has_slips() { return losses }
 
   for grip in @ribbon.grips {
-    speed = mechanism.speed_of(grip.roller)
+    speed = mechanism.driving_speed(grip.roller)
     if speed == 0 or losses.has(grip.roller) { continue }
 
     // If several sheets in the roller slip, the highest percent counts, and the first in a tie.

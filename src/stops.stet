@@ -19,7 +19,7 @@ spec fn is_stop(number: Int, position: Int, leg: Leg, mechanism: Mechanism) -> B
   roller.track == leg.track
     and position == leg.position_of(roller.at)
     and mechanism.open_rollers().get(number) == false
-    and mechanism.stands_still(number)
+    and mechanism.drives_nothing(number)
 }
 
 // Whether each edge has room for all its way, or else for as far as a stopped roller.
@@ -49,13 +49,13 @@ pub spec fn passes_no_stop(
     if has_stop_at(passed, legs, mechanism) {
       (if to.tail < passed < from.tail {
         any first in passed..from.tail {
-          has_stop_at(first, legs, mechanism) and grips.any(grip => first - grip.tail > slack)
+          has_stop_at(first, legs, mechanism) and grips.any(grip => first - grip.account > slack)
         }
       })
         and if from.head < passed < to.head {
           any first in from.head + 1..=passed {
             has_stop_at(first, legs, mechanism)
-              and grips.any(grip => grip.tail + length - first > slack)
+              and grips.any(grip => grip.account + length - first > slack)
           }
         }
     }
@@ -94,8 +94,8 @@ pub fn room_to_move(
   var room = up_to_stopped_rollers(from, to, route, mechanism)
   if room == to { return to }
 
-  if grips.any(grip => room.tail - grip.tail > slack) { room.tail = to.tail }
-  if grips.any(grip => grip.tail + length - room.head > slack) { room.head = to.head }
+  if grips.any(grip => room.tail - grip.account > slack) { room.tail = to.tail }
+  if grips.any(grip => grip.account + length - room.head > slack) { room.head = to.head }
   room
 }
 
@@ -123,8 +123,8 @@ fn up_to_stopped_rollers(from: Span, to: Span, route: Route, mechanism: Mechanis
       if roller.track != leg.track { continue }
 
       at = leg.to_line(roller.at)
-      if from.head < at < room.head and mechanism.is_stopped(number) { room.head = at }
-      if room.tail < at < from.tail and mechanism.is_stopped(number) { room.tail = at }
+      if from.head < at < room.head and mechanism.catches_edges(number) { room.head = at }
+      if room.tail < at < from.tail and mechanism.catches_edges(number) { room.tail = at }
     }
   }
 

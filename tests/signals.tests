@@ -1,4 +1,4 @@
-// Sensors that pass from one sheet to another within a millisecond.
+// One sheet leaves a sensor, and another covers it within the same millisecond.
 
 import /paper { Printer, SensorChange }
 import /src/layout { Layout, Motor, Roller, Sensor, Track }
