@@ -5,9 +5,18 @@
 #ifndef COMPACT_H
 #define COMPACT_H
 
-#include "office.h"
+#include "common.h"
 
+enum { ONLY_MOTOR };
+enum { PICK_CLUTCH, REGISTRATION_CLUTCH, CLUTCH_COUNT };
+enum { REGISTRATION_SENSOR, DELIVERY_SENSOR, COMPACT_SENSOR_COUNT };
 enum { PICKUP_ROLLER, TRANSPORT_ROLLER, REGISTRATION_ROLLER, DELIVERY_ROLLER, COMPACT_ROLLER_COUNT };
+
+// The clutches' delays.
+enum { ENGAGE_TIME = 20, RELEASE_TIME = 10 };
+
+// Where the registration and delivery rollers are, and how far each sensor is before its roller.
+enum { REGISTRATION_MM = 160, PATH_MM = 300, SENSOR_GAP_MM = 20 };
 
 // Builds the printer, with some A4 in its input tray. Free it with paper_drop_Printer.
 paper_Printer new_compact_printer(int sheets);

@@ -1,16 +1,9 @@
-// The office printer's paper path, and its user.
-#include <stdlib.h>
+// The office printer's paper path.
 #include "office.h"
 
 enum { FEED, PRINT, EXIT, SPUR, LOOP, TRACK_COUNT };
 
 #define INTO(track) {.kind = paper_Way_into, .into = (track)}
-
-void refused(const char *call, paper_Refusal refusal) {
-  paper_Str message = paper_Refusal_message(refusal);
-  fprintf(stderr, "%s: %.*s\n", call, (int)message.size, message.data);
-  exit(1);
-}
 
 paper_Printer new_office_printer(int sheets) {
   // A way that's left out is a wall.
@@ -41,7 +34,7 @@ paper_Printer new_office_printer(int sheets) {
   paper_Motor motors[MOTOR_COUNT] = {{.acceleration = 10}, {.acceleration = 10}, {.acceleration = 10}};
   paper_Gate gates[GATE_COUNT] = {{.off = INTO(EXIT), .on = INTO(SPUR), .swing_time = 50}};
 
-  paper_PrinterOrBadLayout made = paper_Printer_new(&(paper_Layout){
+  paper_Layout layout = {
     .tracks = {.data = tracks, .size = TRACK_COUNT},
     .rollers = {.data = rollers, .size = ROLLER_COUNT},
     .sensors = {.data = sensors, .size = SENSOR_COUNT},
@@ -49,25 +42,6 @@ paper_Printer new_office_printer(int sheets) {
     .gates = {.data = gates, .size = GATE_COUNT},
     .tray_count = TRAY_COUNT,
     .door_count = DOOR_COUNT,
-  });
-  if (made.kind == paper_PrinterOrBadLayout_failed) {
-    paper_Text message = paper_BadLayout_message(&made.failed);
-    fprintf(stderr, "%.*s\n", (int)message.size, message.data);
-    paper_drop_Text(&message);
-    exit(1);
-  }
-
-  paper_Paper a4 = {.length = MM(297), .slack = MM(5)};
-  MUST(paper_Printer_load(&made.ok, INPUT_TRAY, sheets, &a4));
-  return made.ok;
-}
-
-void clear_jams(paper_Printer *printer) {
-  paper_IntList doors = paper_Printer_doors_to_open(printer);
-  paper_JamList jams = paper_Printer_jams(printer);
-  for (size_t i = 0; i < doors.size; i++) MUST(paper_Printer_set_door(printer, doors.data[i], true));
-  for (size_t i = 0; i < jams.size; i++) MUST(paper_Printer_remove_sheet(printer, jams.data[i].sheet));
-  for (size_t i = 0; i < doors.size; i++) MUST(paper_Printer_set_door(printer, doors.data[i], false));
-  paper_drop_JamList(&jams);
-  paper_drop_IntList(&doors);
+  };
+  return new_printer(&layout, sheets);
 }
