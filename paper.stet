@@ -7,14 +7,11 @@
 part src/waits
 
 import ./src/faults { Faults, Slip }
-import ./src/footprints { Footprint }
 import ./src/layout { BadLayout, Layout, max_count, max_length }
 import ./src/mechanism { Mechanism, is_in_range }
 import ./src/refusal { Refusal }
+import ./src/signals { SensorChange, Signals, is_covered, is_in_order, reports }
 import ./src/stock { Jam, Paper, Place, StackedSheet, Stock, min_sheet_length }
-
-// A sensor that became blocked or clear during the millisecond that ended at `time`.
-pub data SensorChange { time: Int, sensor: Int, is_blocked: Bool }
 
 // A command that's refused changes nothing. Each one claims that, and says when it's refused.
 pub type Printer {
@@ -22,12 +19,9 @@ pub type Printer {
   stock: Stock,
   faults: Faults = Faults(),
   time: Int = 0,
-  // Whether each sensor was blocked, as of the last change that was returned for it.
-  reported: List<Bool>,
-  // Only used within a millisecond. It's kept so that the next needn't allocate one.
-  footprints: List<Footprint> = [],
+  signals: Signals,
 }
-  claim @reported.size == @mechanism.layout.sensors.size
+  claim @signals.reported.size == @mechanism.layout.sensors.size
   claim @stock.trays.size == @mechanism.layout.tray_count
   // Paper that hasn't jammed is held by just the rollers under it that aren't open.
   claim @stock.has_true_grips(@mechanism)
@@ -41,18 +35,14 @@ pub type Printer {
 // Whether a sensor is between the edges of any paper in the path.
 spec fn Printer.is_covered(self, sensor: Int) -> Bool {
   spot = @mechanism.layout.sensors.get(sensor) else return false
-  any feed in @stock.path { feed.ribbon.lies_over(spot) }
+  is_covered(@stock, spot)
 }
 
 // Builds a printer at time 0, with its trays empty, its motors stopped, its gates off and its
 // clutches released. It keeps its own copy of the layout.
 export fn Printer.new(layout: Layout) -> Printer fails BadLayout {
   mechanism = Mechanism(layout)
-  Printer {
-    mechanism,
-    stock: Stock(layout.tray_count),
-    reported: List.filled(layout.sensors.size, false),
-  }
+  Printer { mechanism, stock: Stock(layout.tray_count), signals: Signals(layout.sensors.size) }
 }
 
 // Puts from 1 to `max_count` new sheets on top of a tray, and returns the number of the uppermost.
@@ -161,7 +151,7 @@ export fn Printer.advance(edit self, duration: Int) -> List<SensorChange> fails 
   }
 
   // A driver that keeps each sensor's latest change knows which ones are covered.
-  claim every sensor, was_blocked in old @reported {
+  claim every sensor, was_blocked in old @signals.reported {
     if succeeds and duration > 0 { latest(result, sensor, was_blocked) == @is_covered(sensor) }
   }
 
@@ -175,9 +165,9 @@ export fn Printer.advance(edit self, duration: Int) -> List<SensorChange> fails 
     // Each millisecond's changes are later than all those before them.
     invariant (every change in changes { old @time < change.time <= @time })
       and is_in_order(changes)
-    invariant every sensor, was_blocked in old @reported {
-      latest(changes, sensor, was_blocked) == @reported[sensor]
-        and if done > 0 { @reported[sensor] == @is_covered(sensor) }
+    invariant every sensor, was_blocked in old @signals.reported {
+      latest(changes, sensor, was_blocked) == @signals.reported[sensor]
+        and if done > 0 { @signals.reported[sensor] == @is_covered(sensor) }
     }
 
     changes.append(@tick())
@@ -186,32 +176,17 @@ export fn Printer.advance(edit self, duration: Int) -> List<SensorChange> fails 
   changes
 }
 
-// Whether a millisecond's changes have a sensor clear just if its signal has ended, and blocked
-// just if a new one has begun.
-spec fn Printer.reports(
-  self,
-  changes: [SensorChange],
-  sensor: Int,
-  was_blocked: Bool,
-  was: Stock,
-) -> Bool {
-  spot = @mechanism.layout.sensors.get(sensor) else return false
-  goes_on = was_blocked and @stock.carries_signal(was, spot)
-  changes.any(change => change.sensor == sensor and not change.is_blocked)
-      == (was_blocked and not goes_on)
-    and changes.any(change => change.sensor == sensor and change.is_blocked)
-      == (@is_covered(sensor) and not goes_on)
-}
-
 // Lets one millisecond pass, and returns how the sensors changed.
 fn Printer.tick(edit self) -> List<SensorChange> {
-  claim every sensor, is_blocked in @reported { is_blocked == @is_covered(sensor) }
+  claim every sensor, is_blocked in @signals.reported { is_blocked == @is_covered(sensor) }
 
-  claim every change in result { change.time == @time and 0 <= change.sensor < @reported.size }
+  claim every change in result {
+    change.time == @time and 0 <= change.sensor < @signals.reported.size
+  }
 
   // A signal goes on just while it's the same paper, or paper that overlaps it.
-  claim every sensor, was_blocked in old @reported {
-    @reports(result, sensor, was_blocked, old @stock)
+  claim every sensor, was_blocked in old @signals.reported {
+    reports(result, sensor, @mechanism.layout.sensors[sensor], was_blocked, old @stock, @stock)
   }
 
   claim is_in_order(result)
@@ -222,35 +197,11 @@ fn Printer.tick(edit self) -> List<SensorChange> {
   }
 
   prove @stock.has_no_stray_grips(@mechanism.layout)
-  @stock.trace_path(edit @footprints)
+  @signals.trace(@stock)
   @time += 1
   if @mechanism.tick() { @stock.regrip(@mechanism) }
   @stock.tick(@mechanism, edit @faults, @time)
-
-  var changes = List<SensorChange>()
-  for sensor, spot in @mechanism.layout.sensors {
-    invariant is_in_order(changes)
-      and every change in changes { change.time == @time and 0 <= change.sensor < sensor }
-    invariant every other, was_blocked in old @reported {
-      @reported[other] == if other < sensor { @is_covered(other) } else { was_blocked }
-    }
-
-    invariant every other, was_blocked in old @reported {
-      if other < sensor { @reports(changes, other, was_blocked, old @stock) }
-    }
-
-    if @reported[sensor] {
-      if @stock.is_unbroken(spot, @footprints) { continue }
-      changes.push(SensorChange { time: @time, sensor, is_blocked: false })
-    }
-
-    @reported[sensor] = @stock.covers(spot.track, spot.at)
-    if @reported[sensor] {
-      changes.push(SensorChange { time: @time, sensor, is_blocked: true })
-    }
-  }
-
-  changes
+  @signals.read(@mechanism.layout.sensors, @stock, @time)
 }
 
 // Returns how many milliseconds have passed.

@@ -49,6 +49,11 @@ pub spec fn Leg.meets(self, span: Span) -> Bool {
   @start <= span.head and span.tail <= @start + @length
 }
 
+// Returns whether a sheet covers a spot on a track, where it lies on this leg.
+pub fn Leg.covers(self, span: Span, track: Int, at: Int) -> Bool {
+  @track == track and span.tail <= @to_line(at) <= span.head
+}
+
 // Returns whether either edge comes to any new spot on the leg, as a sheet moves.
 pub fn Leg.is_entered(self, from: Span, to: Span) -> Bool {
   from.head < min(to.head, @end()) or max(to.tail, @start) < from.tail
@@ -284,7 +289,7 @@ pub fn Route.trim(edit self, span: Span) {
 }
 
 pub fn Route.covers(self, span: Span, track: Int, at: Int) -> Bool {
-  @legs.any(leg => leg.track == track and span.tail <= leg.to_line(at) <= span.head)
+  @legs.any(leg => leg.covers(span, track, at))
 }
 
 // The position has to be under the sheet.

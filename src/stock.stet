@@ -2,8 +2,7 @@
 // numbered from 0 in the order that they were loaded.
 
 import ./faults { Faults, Losses }
-import ./footprints { Footprint, were_touching }
-import ./layout { Layout, Sensor, max_count, max_length }
+import ./layout { Layout, max_count, max_length }
 import ./mechanism { Mechanism }
 import ./refusal { Refusal }
 import ./ribbon { Cause, Landing, Layer, Ribbon }
@@ -419,94 +418,6 @@ pub fn Stock.remove_sheet(edit self, mechanism: Mechanism, sheet: Int) fails Ref
 // Returns whether any sheet is over a spot on a track.
 pub fn Stock.covers(self, track: Int, at: Int) -> Bool {
   @path.any(feed => feed.ribbon.covers(track, at))
-}
-
-// Replaces some footprints with those of all the paper in the path.
-pub fn Stock.trace_path(self, edit prints: List<Footprint>) {
-  claim is_traced(@path, prints)
-
-  prints.clear()
-  for feed in @path { feed.add_footprints(edit prints) }
-}
-
-fn Feed.add_footprints(self, edit prints: List<Footprint>) {
-  claim every print: Footprint {
-    prints.has(print) == ((old prints).has(print) or @leaves(print))
-  }
-
-  for leg in @ribbon.route.legs {
-    prints.push(Footprint { sheet: @sheets[0], span: @ribbon.span, leg })
-  }
-}
-
-spec fn Feed.leaves(self, print: Footprint) -> Bool {
-  @sheets.first() == print.sheet
-    and @ribbon.span == print.span
-    and @ribbon.route.legs.has(print.leg)
-}
-
-spec fn is_traced(path: [Feed], prints: [Footprint]) -> Bool {
-  (every print in prints {
-    any feed in path { feed.leaves(print) }
-  })
-    and every feed in path {
-      every leg in feed.ribbon.route.legs {
-        feed.sheets.first() is some(sheet)
-          and prints.has(Footprint { sheet, span: feed.ribbon.span, leg })
-      }
-    }
-}
-
-// Returns whether a sensor's signal has gone on since the paper left some footprints.
-pub fn Stock.is_unbroken(self, sensor: Sensor, prints: [Footprint]) -> Bool {
-  claim every was: Stock {
-    if is_traced(was.path, prints) { result == @carries_signal(was, sensor) }
-  }
-
-  @path.any(feed => {
-    feed.ribbon.covers(sensor.track, sensor.at)
-      and prints.any(
-        print => print.covers(sensor) and @are_joined(print.sheet, feed.sheets[0], prints)
-      )
-  })
-}
-
-// Returns whether two feeds are the same one, touched as they left some footprints, or touch now.
-fn Stock.are_joined(self, a: Int, b: Int, prints: [Footprint]) -> Bool {
-  claim every was: Stock {
-    if is_traced(was.path, prints) {
-      result == (a == b or was.has_touching(a, b) or @has_touching(a, b))
-    }
-  }
-
-  if a == b or were_touching(prints, a, b) { return true }
-
-  @path.any(feed => {
-    feed.sheets[0] == a
-      and @path.any(other => other.sheets[0] == b and feed.ribbon.touches(other.ribbon))
-  })
-}
-
-// Whether any paper that covered a sensor in an earlier stock is, or touches, any that covers it in
-// this one. They may touch in either.
-pub spec fn Stock.carries_signal(self, was: Stock, sensor: Sensor) -> Bool {
-  opaque
-
-  any earlier in was.path {
-    earlier.ribbon.lies_over(sensor) and any later in @path {
-      (a, b) = (earlier.sheets.first(), later.sheets.first())
-      later.ribbon.lies_over(sensor) and (a == b or was.has_touching(a, b) or @has_touching(a, b))
-    }
-  }
-}
-
-// Each feed is known by its first sheet.
-spec fn Stock.has_touching(self, a: Int?, b: Int?) -> Bool {
-  any feed in @path {
-    feed.sheets.first() == a and any other in @path {
-      other.sheets.first() == b and feed.ribbon.shares_a_spot(other.ribbon)
-    }
-  }
 }
 
 // Lets rollers open and close on the paper that hasn't jammed. Nothing moves until `tick`.

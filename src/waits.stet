@@ -27,14 +27,6 @@ spec fn is_wait(before: Printer, duration: Int, after: Printer, changes: [Sensor
     and found.changes == changes
 }
 
-spec fn is_in_order(changes: [SensorChange]) -> Bool {
-  every i in 1..changes.size {
-    (a, b) = (changes[i - 1], changes[i])
-    is_gap = a.sensor == b.sensor and not a.is_blocked and b.is_blocked
-    a.time < b.time or (a.time == b.time and (a.sensor < b.sensor or is_gap))
-  }
-}
-
 // What a sensor's last change says, or `before` if it has had none.
 spec fn latest(changes: [SensorChange], sensor: Int, before: Bool) -> Bool {
   changes.last_where(change => change.sensor == sensor)?.is_blocked else before

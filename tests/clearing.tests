@@ -1,4 +1,5 @@
-import /paper { Printer, SensorChange }
+import /paper { Printer }
+import /src/signals { SensorChange }
 import /src/stock { Edges, Jam, Paper }
 import ./helpers {
   a4, feed_sensor, main_motor, mm, office, office_layout, on, pick, print_motor, sheets_in,

@@ -2,10 +2,11 @@
 // the answers to expect. There are no tests here.
 
 import random { Rng }
-import /paper { Printer, SensorChange }
+import /paper { Printer }
 import /src/layout { Gate, Layout, Motor, Roller, RollerKind, Sensor, Track, Way }
 import /src/ribbon { RollerPair }
 import /src/route { Spot, TrackSpot }
+import /src/signals { SensorChange }
 import /src/stock { Edges, Jam, Paper, StackedSheet }
 
 pub const mm = 1000

@@ -4,11 +4,11 @@
 // length and speed has to be a whole number of steps. Only a jam leaves an edge between two.
 // twins.tests compares it with the library.
 
-import /paper { SensorChange }
 import /src/faults { Slip }
 import /src/layout { Layout, Way }
 import /src/ribbon { Cause, RollerPair }
 import /src/route { Spot }
+import /src/signals { SensorChange }
 import /src/stock { Edges, Jam, Paper, Place, StackedSheet }
 import ./helpers { on }
 

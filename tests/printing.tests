@@ -1,5 +1,6 @@
-import /paper { Printer, SensorChange }
+import /paper { Printer }
 import /src/layout { BadLayout, Layout, Roller, max_count, max_length }
+import /src/signals { SensorChange }
 import /src/stock { Jam, Paper, StackedSheet, min_sheet_length }
 import ./helpers {
   a4, feed_sensor, main_motor, mm, office, office_layout, pick, pick_motor, print_motor,

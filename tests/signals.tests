@@ -1,7 +1,8 @@
 // One sheet leaves a sensor, and another covers it within the same millisecond.
 
-import /paper { Printer, SensorChange }
+import /paper { Printer }
 import /src/layout { Layout, Motor, Roller, Sensor, Track }
+import /src/signals { SensorChange }
 import /src/stock { Paper }
 import ./helpers { a4, blocked_at, clear_at, mm, run, run_to, started, straight }
 

@@ -1,9 +1,10 @@
 // Compares the printer with small models of a straight path, which use none of its code. The model
 // of the whole printer is in model.tests.
 
-import /paper { Printer, SensorChange }
+import /paper { Printer }
 import /src/faults { Slip }
 import /src/layout { Layout, Motor, Roller, RollerKind, Sensor, Track }
+import /src/signals { SensorChange }
 import /src/stock { Paper }
 import ./helpers { mm, sheets_in }
 

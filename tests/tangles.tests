@@ -2,8 +2,9 @@
 // send.
 
 import random { Rng }
-import /paper { Printer, SensorChange }
+import /paper { Printer }
 import /src/faults { Slip }
+import /src/signals { SensorChange }
 import /src/stock { Paper }
 import ./helpers { draw_layout, mm, sheets_in, track_count, tray_count }
 

@@ -1,9 +1,10 @@
 // Sends the same commands to a printer and to the plain model, and compares all that a caller sees.
 
 import random { Rng }
-import /paper { Printer, SensorChange }
+import /paper { Printer }
 import /src/faults { Slip }
 import /src/layout { Clutch, Gate, Layout, Motor, Roller, RollerKind, Sensor, Track, Way }
+import /src/signals { SensorChange }
 import /src/stock { Paper }
 import ./helpers { draw_layout, mm }
 import ./model { Event, Model, step }

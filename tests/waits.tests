@@ -1,7 +1,8 @@
 // Waits that are far longer than the other tests', with sensor changes in every millisecond.
 
-import /paper { Printer, SensorChange }
+import /paper { Printer }
 import /src/layout { Layout, Motor, Roller, Sensor, Track }
+import /src/signals { SensorChange }
 import /src/stock { Paper }
 import ./helpers { mm }
 
