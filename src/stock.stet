@@ -238,7 +238,7 @@ pub fn Stock.empty_tray(edit self, tray: Int) fails Refusal {
   claim succeeds == (0 <= tray < @trays.size) and if fails { identical(self, old self) }
 
   if not 0 <= tray < @trays.size { fail :no_such_tray }
-  mark_removed(edit @is_removed, replace(edit @trays[tray], []))
+  set_removed(edit @is_removed, replace(edit @trays[tray], []), true)
 
   for index in reverse 0..@path.size {
     invariant @path
@@ -273,7 +273,7 @@ fn Stock.take_out(edit self, index: Int) {
     every sheet in other.sheets { @is_removed.get(sheet) != true }
   }
 
-  mark_removed(edit @is_removed, feed.sheets)
+  set_removed(edit @is_removed, feed.sheets, true)
   if feed.ribbon.is_turned_over() { turn_over(edit @sheets, feed.sheets) }
 }
 
@@ -293,10 +293,12 @@ fn turn_over(edit all: [Sheet], sheets: [Int]) {
   }
 }
 
-fn mark_removed(edit is_removed: [Bool], sheets: [Int]) {
-  claim every sheet, was in old is_removed { is_removed[sheet] == (was or sheets.has(sheet)) }
+fn set_removed(edit flags: [Bool], sheets: [Int], is_removed: Bool) {
+  claim every sheet, was in old flags {
+    flags[sheet] == if sheets.has(sheet) { is_removed } else { was }
+  }
 
-  for sheet in sheets { is_removed[sheet] = true }
+  for sheet in sheets { flags[sheet] = is_removed }
 }
 
 // Whether this is an earlier stock with a pile on top of a tray, and with no other change.
@@ -326,20 +328,8 @@ pub fn Stock.put_back(edit self, tray: Int, pile: [Int], is_turned_over: Bool) f
   if not 0 <= tray < @trays.size { fail :no_such_tray }
   @check_pile(pile)
 
-  for done, sheet in pile {
-    invariant every other, was in old @sheets {
-      is_back = pile[..done].has(other)
-      @sheets[other]
-          == Sheet { ..was, is_turned_over: was.is_turned_over != (is_turned_over and is_back) }
-        and @is_removed[other] == ((old @is_removed)[other] and not is_back)
-    }
-
-    @is_removed[sheet] = false
-    if is_turned_over {
-      @sheets[sheet].is_turned_over = not @sheets[sheet].is_turned_over
-    }
-  }
-
+  set_removed(edit @is_removed, pile, false)
+  if is_turned_over { turn_over(edit @sheets, pile) }
   @trays[tray].extend(if is_turned_over { pile.reversed() } else { pile })
 }
 
