@@ -7,11 +7,12 @@
 part src/waits
 
 import ./src/faults { Faults, Slip }
+import ./src/feed { Jam }
 import ./src/layout { BadLayout, Layout, max_count, max_length }
 import ./src/mechanism { Mechanism, is_in_range }
 import ./src/refusal { Refusal }
 import ./src/signals { SensorChange, Signals, is_covered, is_in_order, reports }
-import ./src/stock { Jam, Paper, Place, StackedSheet, Stock, min_sheet_length }
+import ./src/stock { Paper, Place, StackedSheet, Stock, min_sheet_length }
 
 // A command that's refused changes nothing. Each one claims that, and says when it's refused.
 pub type Printer {

@@ -1,9 +1,10 @@
 // Decides what the sensors report in each millisecond. A signal goes on while the paper over a
 // sensor is the same, or touches what was there before. Any other paper begins a new one.
 
+import ./feed { Feed }
 import ./layout { Sensor }
 import ./route { Leg, Span }
-import ./stock { Feed, Stock }
+import ./stock { Stock }
 
 // A sensor that became blocked or clear during the millisecond that ended at `time`.
 pub data SensorChange { time: Int, sensor: Int, is_blocked: Bool }

@@ -1,8 +1,9 @@
 // Edges that come to a stopped roller.
 
 import /src/faults { Slip }
+import /src/feed { Jam }
 import /src/layout { Clutch, Layout, Motor, Roller, Sensor, Track }
-import /src/stock { Edges, Jam, Paper }
+import /src/stock { Edges, Paper }
 import ./helpers { a4, changes_to, crumpled_at, edges, mm, on, rig, run, run_to, started, straight }
 
 // Roller 2 is never started. At 150 mm/s, the head would be 0.05 mm past it at 2667 ms.

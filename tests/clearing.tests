@@ -1,6 +1,7 @@
 import /paper { Printer }
+import /src/feed { Jam }
 import /src/signals { SensorChange }
-import /src/stock { Edges, Jam, Paper }
+import /src/stock { Edges, Paper }
 import ./helpers {
   a4, feed_sensor, main_motor, mm, office, office_layout, on, pick, print_motor, sheets_in,
   spur_motor,

@@ -3,11 +3,12 @@
 
 import random { Rng }
 import /paper { Printer }
+import /src/feed { Jam }
 import /src/layout { Gate, Layout, Motor, Roller, RollerKind, Sensor, Track, Way }
 import /src/ribbon { RollerPair }
 import /src/route { Spot, TrackSpot }
 import /src/signals { SensorChange }
-import /src/stock { Edges, Jam, Paper, StackedSheet }
+import /src/stock { Edges, Paper, StackedSheet }
 
 pub const mm = 1000
 pub const a4 = Paper { length: 297 * mm, slack: 5 * mm }

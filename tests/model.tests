@@ -5,11 +5,12 @@
 // twins.tests compares it with the library.
 
 import /src/faults { Slip }
+import /src/feed { Jam }
 import /src/layout { Layout, Way }
 import /src/ribbon { Cause, RollerPair }
 import /src/route { Spot }
 import /src/signals { SensorChange }
-import /src/stock { Edges, Jam, Paper, Place, StackedSheet }
+import /src/stock { Edges, Paper, Place, StackedSheet }
 import ./helpers { on }
 
 pub const step = 500

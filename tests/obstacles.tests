@@ -1,8 +1,9 @@
 // Edges that come to a wall or a swinging gate.
 
 import /paper { Printer }
+import /src/feed { Jam }
 import /src/layout { Gate, Roller, Sensor, Track, Way }
-import /src/stock { Edges, Jam }
+import /src/stock { Edges }
 import ./helpers { blocked_at, mm, on, rig, run, times }
 
 test "a sheet that hits a wall blocks the sensor at the wall" {

@@ -2,8 +2,9 @@
 
 import /paper { Printer }
 import /src/faults { Slip }
+import /src/feed { Jam }
 import /src/layout { Clutch, Layout, Motor, Roller, Sensor, Track }
-import /src/stock { Edges, Jam }
+import /src/stock { Edges }
 import ./helpers {
   blocked_at, changes_to, crumpled_at, edges, expect_landing_at, mm, on, run_to, sheets_in, started,
   straight,

@@ -1,7 +1,8 @@
 import /paper { Printer }
 import /src/faults { Slip }
+import /src/feed { Jam }
 import /src/layout { Layout, Roller, Sensor, Track }
-import /src/stock { Edges, Jam, Paper, StackedSheet }
+import /src/stock { Edges, Paper, StackedSheet }
 import ./helpers {
   a4, blocked_at, clear_at, feed_sensor, mm, office, office_layout, on, pick, pick_motor,
   print_motor, print_sensor, sheets_in, spur_motor, started, straight, times,

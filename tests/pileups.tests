@@ -1,8 +1,9 @@
 // A jam that spreads along a row of overlapping sheets.
 
 import /paper { Printer }
+import /src/feed { Jam }
 import /src/layout { Layout, Motor, Roller, Track }
-import /src/stock { Edges, Jam, Paper }
+import /src/stock { Edges, Paper }
 import ./helpers { mm, on }
 
 // Three trays feed track 3, which ends at a wall. Each sheet overlaps the one before by 10 mm, and

@@ -1,7 +1,8 @@
 import /paper { Printer }
+import /src/feed { Jam }
 import /src/layout { BadLayout, Layout, Roller, max_count, max_length }
 import /src/signals { SensorChange }
-import /src/stock { Jam, Paper, StackedSheet, min_sheet_length }
+import /src/stock { Paper, StackedSheet, min_sheet_length }
 import ./helpers {
   a4, feed_sensor, main_motor, mm, office, office_layout, pick, pick_motor, print_motor,
   print_sensor, sheets_in, spur_motor, spur_sensor, times,

@@ -1,8 +1,8 @@
 // What README.md says may surprise a driver's test.
 
 import /src/faults { Slip }
+import /src/feed { Jam }
 import /src/layout { Clutch, Gate, Layout, Motor, Roller, Track, Way }
-import /src/stock { Jam }
 import ./helpers { a4, mm, rig, run, run_to, sheets_in, started, straight }
 
 test "sheets pass one that's slipping, and land before it" {
