@@ -1,8 +1,9 @@
 // The sheets of one pick while they're in the path: which they are, their slips and their jam.
 
+import ./blame { Cause }
 import ./faults { Faults, Losses }
 import ./mechanism { Mechanism }
-import ./ribbon { Cause, Landing, Layer, Ribbon }
+import ./ribbon { Landing, Layer, Ribbon }
 
 pub data Sheet { length: Size, slack: Size, is_turned_over: Bool = false }
 

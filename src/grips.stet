@@ -404,71 +404,3 @@ pub spec fn agree(grips: [Grip], span: Span, length: Int, slack: Int) -> Bool {
       and every b in grips { a.account - b.account <= slack }
   }
 }
-
-// The grips that a jam may name. Those that coast are left out, unless the rest all agree.
-pub spec fn suspects(grips: [Grip], slack: Int) -> [Grip] {
-  rest = grips.filter(grip => not grip.is_coasting)
-  if rest.any(a => rest.any(b => a.account - b.account > slack)) { rest } else { grips }
-}
-
-spec fn disagreement(a: Grip, b: Grip) -> Int { (a.account - b.account).abs() }
-
-// Whether no pair disagrees more than the one at these two indexes, and none that disagrees as much
-// has a roller between them or is nearer the tail.
-pub spec fn is_worst_pair(grips: [Grip], tail_side: Int, head_side: Int) -> Bool {
-  if not 0 <= tail_side < head_side < grips.size { return false }
-
-  most = disagreement(grips[tail_side], grips[head_side])
-  every b in 0..grips.size {
-    every a in 0..b {
-      disagreement(grips[a], grips[b]) <= most
-        and if disagreement(grips[a], grips[b]) == most {
-          head_side <= b and not tail_side < a < head_side
-        }
-    }
-  }
-}
-
-// Two rollers that disagree. One has moved the sheet further toward its head than the other has.
-pub data Quarrel { tail_side: Grip, head_side: Grip }
-
-spec fn Quarrel.is_worst_of(self, grips: [Grip]) -> Bool {
-  any i, a in grips {
-    any j, b in grips {
-      is_worst_pair(grips, i, j) and a == @tail_side and b == @head_side
-    }
-  }
-}
-
-// If any rollers differ by more than the slack, returns the two that a jam should name.
-pub fn find_quarrel(grips: [Grip], slack: Size) -> Quarrel? {
-  claim (result is not none) == any a in grips {
-    any b in grips { a.account - b.account > slack }
-  }
-
-  claim if result is some(found) {
-    grips.has(found.tail_side)
-      and grips.has(found.head_side)
-      and disagreement(found.tail_side, found.head_side) > slack
-      and found.is_worst_of(suspects(grips, slack))
-  }
-
-  // A coasting roller has the same account as the one that pulled the sheet through it. So it's
-  // only needed for a pair if that one has just let go.
-  among_all = try worst_quarrel(grips, slack)
-  worst_quarrel(grips.filter(grip => not grip.is_coasting), slack) else among_all
-}
-
-// Returns the two rollers that differ most, if that's by more than the slack.
-fn worst_quarrel(grips: [Grip], slack: Size) -> Quarrel? {
-  claim if result is some(found) { found.is_worst_of(grips) }
-
-  fastest = try grips.find_max_by(grip => grip.account)
-  slowest = try grips.find_min_by(grip => grip.account)
-  if grips[fastest].account - grips[slowest].account <= slack { return none }
-
-  // Each is the nearest to the tail of any that tie with it, so only the tail side can move inward.
-  (first, second) = (min(fastest, slowest), max(fastest, slowest))
-  closer = grips[first + 1..second].last_where(grip => grip.account == grips[first].account)
-  Quarrel { tail_side: closer else grips[first], head_side: grips[second] }
-}

@@ -15,21 +15,6 @@ fn after_letting_go(pairs: [(Int, Int)]) -> List<(Int, Int)> {
   grips.map(grip => (grip.at, grip.account))
 }
 
-test "rollers may differ by the slack, in either direction, and no more" {
-  sign = each(-1, 1)
-  expect find_quarrel(held([(100, 0), (500, sign * 30)]), 30) is none
-  expect find_quarrel(held([(100, 0), (500, sign * 31)]), 30) is not none
-}
-
-test "a middle roller can disagree while the outer ones agree" {
-  found = find_quarrel(held([(100, 0), (300, 31), (500, 0)]), 30) else panic("no quarrel")
-  expect (found.tail_side.roller, found.head_side.roller) == (0, 1)
-}
-
-test "small differences add up along the sheet" {
-  expect find_quarrel(held([(100, 40), (300, 20), (500, 0)]), 30) is not none
-}
-
 test "a flat sheet is let go when its edge has passed the roller" {
   expect after_letting_go([(100, 100), (500, 100)]) == [(100, 100), (500, 100)]
   expect after_letting_go([(100, 101), (500, 101)]) == [(500, 101)]

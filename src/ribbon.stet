@@ -3,42 +3,17 @@
 
 part ribbon_lemmas
 
+import ./blame { Cause, blames_rightly, find_damage }
 import ./faults { Losses }
 import ./grips {
-  Grip, Nip, Quarrel, add_grip, agree, are_let_go, close_grip, find_quarrel, has_no_new_account,
-  has_same_nips, holds, is_in_order, is_in_reach, is_outer_twin, is_worst_pair, let_go,
-  places_edges, pull_through, rest_on_last, span_of, start_in_agreement, suspects,
+  Grip, Nip, add_grip, agree, are_let_go, close_grip, has_no_new_account, has_same_nips, holds,
+  is_in_order, is_in_reach, is_outer_twin, let_go, places_edges, pull_through, rest_on_last,
+  span_of, start_in_agreement,
 }
 import ./layout { Layout, Roller, Sensor }
 import ./mechanism { Mechanism }
 import ./route { Leg, Route, Span, Spot }
 import ./stops { has_stop_at, keeps_stops, passes_no_stop, room_to_move }
-
-// The two rollers that disagreed. The head is the edge that led when the sheet was picked, and the
-// pair is chosen in the same way whichever edge leads now.
-// 1. A one-way or pick roller is left out if it's coasting: in the jam's millisecond, the next
-//    roller pulled the sheet through it further than it drove the sheet itself.
-// 2. Of the other rollers that hold the sheet, these two disagree most.
-// 3. Of pairs that disagree equally, this one has no roller of another between its two, and of
-//    those it's the nearest to the tail.
-// If step 1 leaves no two that disagree beyond the slack, it's skipped. That takes a roller that
-// pulls the sheet through another and lets go of it in the same millisecond.
-pub data RollerPair { tail_side: Int, head_side: Int }
-
-// Why a sheet jammed.
-pub type Cause =
-  // Two rollers pushed more than its slack together.
-  | crumpled(RollerPair)
-  // Two rollers pulled it apart by more than its slack.
-  | torn(RollerPair)
-  // It reached a wall at an end of this track, and has an edge right at it.
-  | hit_wall(Int)
-  // It reached this gate while that was swinging, and has an edge right at it.
-  | hit_gate(Int)
-  // It left one roller without reaching another, and most of it wasn't over a tray.
-  | stranded
-  // It touched this sheet, which had already jammed.
-  | piled_up(Int)
 
 // How a sheet falls into a tray.
 pub data Landing { tray: Int, is_turned_over: Bool }
@@ -289,8 +264,9 @@ pub fn Ribbon.advance(edit self, mechanism: Mechanism, losses: Losses) -> Landin
   }
 
   // And then the jam names the right two.
-  claim if fails :crumpled(pair) { is_to_blame(pair, @grips, @slack, is_crumpled: true) }
-  claim if fails :torn(pair) { is_to_blame(pair, @grips, @slack, is_crumpled: false) }
+  claim if fails cause and cause is :crumpled(_) | :torn(_) {
+    blames_rightly(cause, @grips, @slack)
+  }
 
   // Paper that no roller holds stays as it lies. Once it has moved, it lands or is stranded just if
   // it's in no roller at all, open or not.
@@ -315,7 +291,7 @@ pub fn Ribbon.advance(edit self, mechanism: Mechanism, losses: Losses) -> Landin
   }
 
   prove if was_true { @follows(old self, mechanism, losses) }
-  if find_quarrel(@grips, @slack) is some(quarrel) { fail damage(quarrel) }
+  if find_damage(@grips, @slack) is some(damage) { fail damage }
 
   before = @span
   @move_to(mechanism, span_of(@grips, @length))
@@ -454,37 +430,18 @@ fn drive(edit grips: [Grip], mechanism: Mechanism, losses: Losses) {
 pub spec fn Ribbon.bears_out(self, cause: Cause?) -> Bool {
   opaque
 
-  match cause {
-    some(:crumpled(pair)) => is_to_blame(pair, @grips, @slack, is_crumpled: true)
-    some(:torn(pair)) => is_to_blame(pair, @grips, @slack, is_crumpled: false)
-    else => (cause is not none or @agrees_with_head()) and every a in @grips {
-      every b in @grips { a.account - b.account <= @slack }
-    }
+  if cause is some(damage) and damage is :crumpled(_) | :torn(_) {
+    return blames_rightly(damage, @grips, @slack)
+  }
+
+  (cause is not none or @agrees_with_head()) and every a in @grips {
+    every b in @grips { a.account - b.account <= @slack }
   }
 }
 
 // Whether a roller could close in agreement with the head, and be within the slack of the others.
 spec fn Ribbon.agrees_with_head(self) -> Bool {
   every grip in @grips { (grip.account + @length - @span.head).abs() <= @slack }
-}
-
-// Whether two rollers are the worst pair, and have pushed or pulled the paper beyond its slack.
-spec fn is_to_blame(pair: RollerPair, all: [Grip], slack: Int, is_crumpled: Bool) -> Bool {
-  held = suspects(all, slack)
-  any i, a in held {
-    any j, b in held {
-      is_worst_pair(held, i, j)
-        and a.roller == pair.tail_side
-        and b.roller == pair.head_side
-        and if is_crumpled { a.account - b.account > slack } else { b.account - a.account > slack }
-    }
-  }
-}
-
-fn damage(quarrel: Quarrel) -> Cause {
-  Quarrel { tail_side, head_side } = quarrel
-  pair = RollerPair { tail_side: tail_side.roller, head_side: head_side.roller }
-  if tail_side.account > head_side.account { :crumpled(pair) } else { :torn(pair) }
 }
 
 // Whether each edge is where its nearest grip puts it, or has come to a stopped roller. Paper that

@@ -1,3 +1,4 @@
+import ./blame { RollerPair }
 import ./layout { Motor, Roller, Track, Way }
 
 // A ribbon of 100 mm, with 5 mm of slack, on a track of 200 mm. Each roller has its own motor.

@@ -4,12 +4,13 @@
 
 part stock/tick
 
+import ./blame { Cause }
 import ./faults { Faults }
 import ./feed { Feed, Jam, Sheet, all_overlap }
 import ./layout { Layout, max_count, max_length }
 import ./mechanism { Mechanism }
 import ./refusal { Refusal }
-import ./ribbon { Cause, Landing, Layer, Ribbon }
+import ./ribbon { Landing, Layer, Ribbon }
 import ./route { Spot }
 
 // The shortest sheet. Even at its most bowed, it's longer than a millisecond's travel.

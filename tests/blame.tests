@@ -2,10 +2,10 @@
 
 import random { Rng }
 import /paper { Printer }
+import /src/blame { Cause, RollerPair }
 import /src/faults { Slip }
 import /src/feed { Jam }
 import /src/layout { Layout, Motor, Roller, RollerKind, Track }
-import /src/ribbon { Cause, RollerPair }
 import ./helpers { a4, crumpled_at, mm, run, torn_at }
 
 // A printer with a motor for each roller, and a sheet of A4 in its tray.

@@ -3,9 +3,9 @@
 
 import random { Rng }
 import /paper { Printer }
+import /src/blame { RollerPair }
 import /src/feed { Jam }
 import /src/layout { Gate, Layout, Motor, Roller, RollerKind, Sensor, Track, Way }
-import /src/ribbon { RollerPair }
 import /src/route { Spot, TrackSpot }
 import /src/signals { SensorChange }
 import /src/stock { Edges, Paper, StackedSheet }

@@ -4,10 +4,10 @@
 // length and speed has to be a whole number of steps. Only a jam leaves an edge between two.
 // twins.tests compares it with the library.
 
+import /src/blame { Cause, RollerPair }
 import /src/faults { Slip }
 import /src/feed { Jam }
 import /src/layout { Layout, Way }
-import /src/ribbon { Cause, RollerPair }
 import /src/route { Spot }
 import /src/signals { SensorChange }
 import /src/stock { Edges, Paper, Place, StackedSheet }

@@ -1,8 +1,8 @@
 import /paper { Printer }
+import /src/blame { RollerPair }
 import /src/faults { Slip }
 import /src/feed { Jam }
 import /src/layout { Layout, Motor, Roller, Track }
-import /src/ribbon { RollerPair }
 import /src/stock { Edges, Paper }
 import ./helpers {
   a4, edges, expect_landing_at, feed_sensor, mm, office, on, pick, pick_motor, print_sensor, run_to,
