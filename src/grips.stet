@@ -168,7 +168,8 @@ pub fn pull_through(edit grips: [Grip]) {
   }
 }
 
-// Whether this is the same grip, unless its roller has fed out an edge and now goes by that.
+// Whether this is the same grip, unless its roller has fed out an edge and now goes by that. The
+// edges are at `tail` and `head`, and that one may be beyond the roller.
 pub spec fn Grip.is_kept_from(self, was: Grip, tail: Int, head: Int, length: Int) -> Bool {
   self == Grip { ..was, account: @account }
     and (@account == was.account
@@ -176,11 +177,19 @@ pub spec fn Grip.is_kept_from(self, was: Grip, tail: Int, head: Int, length: Int
       or (@account + length == head and max(head, was.account + length) <= @at))
 }
 
+// Whether this is the same grip, unless its roller has fed out an edge that now rests right on it.
+pub spec fn Grip.is_kept_or_rested_on(self, was: Grip, length: Int) -> Bool {
+  self == Grip { ..was, account: @account }
+    and (@account == was.account
+      or (@account == @at and @at <= was.account)
+      or (@account + length == @at and was.account + length <= @at))
+}
+
 // Whether this grip is as its roller drove it, or else has an edge resting on it, given that
 // `earlier` was kept from that.
 pub spec fn Grip.is_at_rest_from(self, earlier: Grip, tail: Int, head: Int, length: Int) -> Bool {
   every was: Grip {
-    if earlier.is_kept_from(was, tail, head, length) { @is_kept_from(was, @at, @at, length) }
+    if earlier.is_kept_from(was, tail, head, length) { @is_kept_or_rested_on(was, length) }
   }
 }
 
@@ -234,6 +243,7 @@ pub fn let_go(edit grips: List<Grip>, length: Int) {
   // Those that an edge has passed do.
   claim if is_in_order(old grips) and not grips.is_empty() { are_let_go(grips, length) }
 
+  // An account only changes if its roller has fed out an edge, and then it goes by that edge.
   claim every grip in grips {
     if is_in_order(old grips) {
       any was in old grips {
@@ -242,9 +252,11 @@ pub fn let_go(edit grips: List<Grip>, length: Int) {
     }
   }
 
+  // That edge is right at the roller, too. The exception is an edge that has passed both rollers of
+  // a joint, when they're the last on the sheet. Both stay, and the outer goes by the inner.
   claim every i, grip in grips {
     if is_in_order(old grips) and not is_outer_twin(grips, i, length) {
-      any was in old grips { grip.is_kept_from(was, grip.at, grip.at, length) }
+      any was in old grips { grip.is_kept_or_rested_on(was, length) }
     }
   }
 
@@ -254,6 +266,7 @@ pub fn let_go(edit grips: List<Grip>, length: Int) {
   let_head_go(edit grips, length)
 }
 
+// This and `let_head_go` mirror each other, line for line.
 fn let_tail_go(edit grips: List<Grip>) {
   require not grips.is_empty()
 
@@ -261,73 +274,71 @@ fn let_tail_go(edit grips: List<Grip>) {
     and has_same_nips(grips, (old grips)[old grips.size - grips.size..])
   claim grips.last() == (old grips).last()
   claim if is_in_order(old grips) {
-    every i in 0..old grips.size - grips.size {
-      (old grips)[i].at < min(grips[0].account, grips[0].at)
-    }
+    outer = grips[0]
+    every i in 0..old grips.size - grips.size { (old grips)[i].at < min(outer.account, outer.at) }
   }
 
   claim if is_in_order(old grips) {
-    (are_as_one(grips) or grips[0].account <= grips[0].at) and every i, grip in grips {
+    outer = grips[0]
+    (are_as_one(grips) or outer.account <= outer.at) and every i, grip in grips {
       was = (old grips)[old grips.size - grips.size + i]
       grip == was
-        or (grip == Grip { ..was, account: grips[0].account }
+        or (grip == Grip { ..was, account: outer.account }
           and was.at <= min(grip.account, was.account))
     }
   }
 
-  first = grips.find_where(grip => grip.account < grip.at) else (grips.size - 1)
-  if first == 0 { return }
+  // The holder is the nearest grip to the edge that hasn't fed it out, or else the furthest.
+  holder = grips.find_where(grip => grip.account < grip.at) else (grips.size - 1)
+  if holder == 0 { return }
 
-  tail = max(grips[first - 1].at, grips[first].account)
-  for i in 0..first { grips[i].account = tail }
-  kept_from = min(tail, grips[first].at)
-  grips.remove_range(0, grips[..first].find_where(grip => grip.at >= kept_from) else first)
+  // The edge goes by the holder, unless it rests on the roller before that.
+  tail = max(grips[holder - 1].at, grips[holder].account)
+  set_accounts(edit grips[..holder], tail)
+
+  kept_from = min(tail, grips[holder].at)
+  first = grips.find_where(grip => grip.at >= kept_from) else holder
+  grips.remove_range(0, first)
 }
 
 fn let_head_go(edit grips: List<Grip>, length: Int) {
   require not grips.is_empty()
 
   claim 0 < grips.size <= old grips.size and has_same_nips(grips, (old grips)[..grips.size])
-  claim grips[0] == (old grips)[0]
+  claim grips.first() == (old grips).first()
   claim if is_in_order(old grips) {
+    outer = grips[grips.size - 1]
     every i in grips.size..old grips.size {
-      (old grips)[i].at > max(grips[grips.size - 1].account + length, grips[grips.size - 1].at)
+      (old grips)[i].at > max(outer.account + length, outer.at)
     }
   }
 
   claim if is_in_order(old grips) {
-    (are_as_one(grips) or grips[grips.size - 1].at <= grips[grips.size - 1].account + length)
-      and every i, grip in grips {
-        was = (old grips)[i]
-        grip == was
-          or (grip == Grip { ..was, account: grips[grips.size - 1].account }
-            and max(grip.account, was.account) + length <= was.at)
-      }
-  }
-
-  var last = grips.size - 1
-  while last > 0 and grips[last].account + length <= grips[last].at {
-    invariant every i in last + 1..grips.size { grips[i].account + length <= grips[i].at }
-
-    last -= 1
-  }
-
-  if last == grips.size - 1 { return }
-
-  head = min(grips[last + 1].at, grips[last].account + length)
-  for i in last + 1..grips.size {
-    invariant grips.size == old grips.size and every j, was in old grips {
-      grips[j] == Grip { ..was, account: grips[j].account }
-        and grips[j].account == if last < j < i { head - length } else { was.account }
+    outer = grips[grips.size - 1]
+    (are_as_one(grips) or outer.account + length >= outer.at) and every i, grip in grips {
+      was = (old grips)[i]
+      grip == was
+        or (grip == Grip { ..was, account: outer.account }
+          and was.at >= max(grip.account, was.account) + length)
     }
-
-    grips[i].account = head - length
   }
 
-  kept_to = max(head, grips[last].at)
-  if grips[last + 1..].find_where(grip => grip.at > kept_to) is some(kept) {
-    grips.truncate(last + 1 + kept)
-  }
+  holder = grips.find_last_where(grip => grip.account + length > grip.at) else 0
+  prove every i in holder + 1..grips.size { grips[i].account + length <= grips[i].at }
+  if holder == grips.size - 1 { return }
+
+  head = min(grips[holder + 1].at, grips[holder].account + length)
+  set_accounts(edit grips[holder + 1..], head - length)
+
+  kept_to = max(head, grips[holder].at)
+  last = grips.find_last_where(grip => grip.at <= kept_to) else holder
+  grips.remove_range(last + 1, grips.size)
+}
+
+pub fn set_accounts(edit grips: [Grip], account: Int) {
+  claim every i, was in old grips { grips[i] == Grip { ..was, account } }
+
+  for edit grip in grips { grip.account = account }
 }
 
 // Returns where the sheet lies if one edge has passed its last rollers as the other was caught.
@@ -381,13 +392,13 @@ pub fn rest_on_last(edit grips: [Grip], from: Span, span: Span, length: Int) -> 
 
   if from.tail <= last < span.tail {
     tail = max(last, span.head - length)
-    for edit grip in grips { grip.account = tail }
+    set_accounts(edit grips, tail)
     return Span { ..span, tail }
   }
 
   if span.head < first <= from.head {
     head = min(first, span.tail + length)
-    for edit grip in grips { grip.account = head - length }
+    set_accounts(edit grips, head - length)
     return Span { ..span, head }
   }
 

@@ -41,6 +41,23 @@ test "two rollers on a joint keep an edge, or let go of it, together" {
   expect after_letting_go([(100, -520), (500, -500), (500, -500)]) == [(100, -520)]
 }
 
+type Place = Int where 0 <= it <= 3
+type Account = Int where -1 <= it <= 4
+type Row = List<(Place, Account)> where 1 <= it.size <= 6
+
+// The same grips, with the sheet's head and tail exchanged.
+fn turned_around(grips: [Grip]) -> List<Grip> {
+  grips.reversed().map(grip => Grip { ..grip, at: -grip.at, account: -grip.account - length })
+}
+
+test "a head is let go just as a tail is" (row: Row) {
+  var by_tail = held(row.map(((at, account)) => (Int(at), Int(account))).sorted_by(((at, _)) => at))
+  var by_head = turned_around(by_tail)
+  let_tail_go(edit by_tail)
+  let_head_go(edit by_head, length)
+  expect by_head == turned_around(by_tail)
+}
+
 test "one-way rollers are pulled forward, but not pushed or pulled back" {
   var grips = held([(100, 0), (200, 0), (300, 9), (400, 0), (500, -9)])
   for i in [0, 1, 3] { grips[i].is_one_way = true }

@@ -308,7 +308,7 @@ pub fn Ribbon.advance(edit self, mechanism: Mechanism, losses: Losses) -> Landin
 
   prove every grip in @grips {
     if was_true and @span.has(grip.at) {
-      pulled.any(was => grip.is_kept_from(was, grip.at, grip.at, @length))
+      pulled.any(was => grip.is_kept_or_rested_on(was, @length))
         and is_driven_from(grip, old @grips, @length, mechanism, losses)
     }
   }
