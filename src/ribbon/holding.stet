@@ -90,14 +90,9 @@ fn close_rollers(edit grips: List<Grip>, mechanism: Mechanism, leg: Leg, span: S
     holds(grips, nip) == (holds(old grips, nip) or is_holding)
   }
 
-  for number, roller in mechanism.layout.rollers {
-    if roller.track != leg.track or mechanism.is_open(number) { continue }
-
-    grip = grip_on(leg, number, roller, span.head - length)
-    if span.tail <= grip.at <= span.head {
-      close_grip(edit grips, grip, is_head_side: grip.at == leg.start)
-    }
-  }
+  for_closed_rollers(mechanism, leg, span, span.head - length, grip => {
+    close_grip(edit grips, grip, is_head_side: grip.at == leg.start)
+  })
 }
 
 // Whether a roller has just been reached by an edge, and has taken that as it found it.
@@ -183,24 +178,30 @@ fn take_hold(
     holds(grips, nip) == (holds(old grips, nip) or is_reached)
   }
 
+  for_closed_rollers(mechanism, leg, span, span.head - length, grip => {
+    if grip.at > before.head {
+      add_grip(edit grips, grip)
+    } else if grip.at < before.tail {
+      add_grip(edit grips, Grip { ..grip, account: span.tail })
+    }
+  })
+}
+
+// Offers a new grip for each of a leg's rollers that's within a span and isn't open.
+inline fn for_closed_rollers(
+  mechanism: Mechanism,
+  leg: Leg,
+  span: Span,
+  account: Int,
+  offer: fn(Grip),
+) {
   for number, roller in mechanism.layout.rollers {
     if roller.track != leg.track { continue }
 
     at = leg.to_line(roller.at)
-    if before.tail <= at <= before.head or not span.tail <= at <= span.head { continue }
-    if mechanism.is_open(number) { continue }
-
-    account = if at > before.head { span.head - length } else { span.tail }
-    add_grip(edit grips, grip_on(leg, number, roller, account))
-  }
-}
-
-fn grip_on(leg: Leg, number: Int, roller: Roller, account: Int) -> Grip {
-  Grip {
-    roller: number,
-    at: leg.to_line(roller.at),
-    account,
-    is_forward: leg.is_forward,
-    is_one_way: roller.kind is not :plain,
+    if span.tail <= at <= span.head and not mechanism.is_open(number) {
+      is_one_way = roller.kind is not :plain
+      offer(Grip { roller: number, at, account, is_forward: leg.is_forward, is_one_way })
+    }
   }
 }
