@@ -341,70 +341,6 @@ pub fn set_accounts(edit grips: [Grip], account: Int) {
   for edit grip in grips { grip.account = account }
 }
 
-// Returns where the sheet lies if one edge has passed its last rollers as the other was caught.
-// Only they could keep the bow, so that edge rests on them, or else the sheet lies flat.
-pub fn rest_on_last(edit grips: [Grip], from: Span, span: Span, length: Int) -> Span {
-  require not grips.is_empty()
-
-  spec rear = (old grips)[0]
-  spec front = (old grips)[old grips.size - 1]
-  claim has_same_nips(grips, old grips)
-  claim min(from.tail, span.tail) <= result.tail <= span.tail
-  claim span.head <= result.head <= max(from.head, span.head)
-  claim every slack: Int {
-    if agree(old grips, span, length, slack) { agree(grips, result, length, slack) }
-  }
-
-  // Each edge is where its grip put it, or was caught on its way out.
-  spec is_sound = are_let_go(old grips, length)
-    and (every grip in old grips { from.has(grip.at) })
-    and (span.tail == rear.account or rear.account < span.tail < from.tail)
-    and (span.head == front.account + length or from.head < span.head < front.account + length)
-
-  claim if is_sound {
-    min(rear.account, rear.at) <= result.tail
-      and result.head <= max(front.account + length, front.at)
-  }
-
-  claim result.tail == span.tail or (result.head == span.head and from.tail <= result.tail)
-  claim result.head == span.head or result.head <= from.head
-  claim if is_sound and result == span { grips == old grips }
-  claim if is_sound and result != span {
-    are_as_one(old grips) and span.head - span.tail < length and not span.has(rear.at)
-  }
-
-  claim if is_sound and not result.has(rear.at) {
-    result.head == result.tail + length and every grip in grips { not result.has(grip.at) }
-  }
-
-  claim if is_sound and result.has(rear.at) {
-    (result.tail == grips[0].account or rear.account < result.tail < from.tail)
-      and (result.head == grips[grips.size - 1].account + length
-        or from.head < result.head < front.account + length)
-      and every i, grip in grips {
-        result.has(grip.at)
-          and grip.is_at_rest_from((old grips)[i], rear.account, front.account + length, length)
-      }
-  }
-
-  (first, last) = (grips[0].at, grips[grips.size - 1].at)
-  if span.head - span.tail >= length { return span }
-
-  if from.tail <= last < span.tail {
-    tail = max(last, span.head - length)
-    set_accounts(edit grips, tail)
-    return Span { ..span, tail }
-  }
-
-  if span.head < first <= from.head {
-    head = min(first, span.tail + length)
-    set_accounts(edit grips, head - length)
-    return Span { ..span, head }
-  }
-
-  span
-}
-
 // Whether the grips' accounts and the edges are all within the slack of each other.
 pub spec fn agree(grips: [Grip], span: Span, length: Int, slack: Int) -> Bool {
   opaque

@@ -1,19 +1,19 @@
 // A length of paper in the path, and what a millisecond does to it. It's one sheet, or the sheets
-// of a double feed, which cling together and move as one.
+// of a double feed, which cling together and move as one. `Ribbon.advance` gives the order of the
+// work, and the parts say which rollers hold the paper, where its edges stop and how it lands.
 
-part ribbon/holding, ribbon/landing, ribbon/lemmas
+part ribbon/holding, ribbon/landing, ribbon/lemmas, ribbon/stops
 
 import ./blame { Cause, blames_rightly, find_damage }
 import ./faults { Losses }
 import ./grips {
-  Grip, Nip, add_grip, agree, are_let_go, close_grip, has_no_new_account, has_same_nips, holds,
-  is_in_order, is_in_reach, is_outer_twin, let_go, places_edges, pull_through, rest_on_last,
+  Grip, Nip, add_grip, agree, are_as_one, are_let_go, close_grip, has_no_new_account, has_same_nips,
+  holds, is_in_order, is_in_reach, is_outer_twin, let_go, places_edges, pull_through, set_accounts,
   span_of, start_in_agreement,
 }
-import ./layout { Layout, Roller, Sensor }
+import ./layout { Layout, Sensor }
 import ./mechanism { Mechanism }
 import ./route { Leg, Route, Span, Spot }
-import ./stops { has_stop_at, keeps_stops, passes_no_stop, room_to_move }
 
 // One sheet's part of a ribbon, as how far along the paper its edges are from the ribbon's head.
 pub data Layer { head: Int, tail: Int }
@@ -109,19 +109,19 @@ pub spec fn Ribbon.follows(self, was: Ribbon, mechanism: Mechanism, losses: Loss
 
 // Whether each edge that has come to stopped rollers is right at the first of them, unless that
 // would have left a bow beyond the slack.
-spec fn Ribbon.heeds_stopped_rollers(self, before: Span, mechanism: Mechanism) -> Bool {
+spec fn Ribbon.heeds_stopped_rollers(self, from: Span, mechanism: Mechanism) -> Bool {
   opaque
 
   every passed in @grips {
-    is_past_head = before.head < passed.at < @span.head
-    is_past_tail = @span.tail < passed.at < before.tail
+    is_past_head = from.head < passed.at < @span.head
+    is_past_tail = @span.tail < passed.at < from.tail
     if mechanism.drives_nothing(passed.roller) and (is_past_head or is_past_tail) {
       any first in @grips {
         mechanism.drives_nothing(first.roller) and any other in @grips {
           if is_past_head {
-            before.head < first.at and other.account + @length - first.at > @slack
+            from.head < first.at and other.account + @length - first.at > @slack
           } else {
-            first.at < before.tail and first.at - other.account > @slack
+            first.at < from.tail and first.at - other.account > @slack
           }
         }
       }
@@ -139,41 +139,6 @@ pub spec fn Ribbon.lies_right_for(self, cause: Cause?, layout: Layout) -> Bool {
     some(:hit_gate(gate)) => @route.is_against(:gate(gate), @span, layout)
     else => @route.surrounds(@span)
   }
-}
-
-// Whether an edge that has met something was going at least that far, and one that hasn't has gone
-// the same share of its own way, or been caught short of that by a stopped roller.
-spec fn Ribbon.is_cut_short(self, from: Span, to: Span, mechanism: Mechanism) -> Bool {
-  opaque
-
-  (tail_gone, tail_way) = (from.tail - @span.tail, from.tail - to.tail)
-  (head_gone, head_way) = (@span.head - from.head, to.head - from.head)
-  is_tail_right = if @route.passes_tail(@span) {
-    is_share(tail_gone, tail_way, head_gone, head_way)
-      or (is_under_share(tail_gone, tail_way, head_gone, head_way)
-        and has_stop_at(@span.tail, @route.legs, mechanism))
-  } else {
-    0 < tail_gone <= tail_way
-  }
-
-  is_tail_right
-    and if @route.passes_head(@span) {
-      is_share(head_gone, head_way, tail_gone, tail_way)
-        or (is_under_share(head_gone, head_way, tail_gone, tail_way)
-          and has_stop_at(@span.head, @route.legs, mechanism))
-    } else {
-      0 < head_gone <= head_way
-    }
-}
-
-spec fn is_under_share(gone: Int, way: Int, part: Int, whole: Int) -> Bool {
-  0 < gone and gone * whole < way * part
-}
-
-// Whether `gone` is to `way` as `part` is to `whole`, when it's rounded toward 0.
-spec fn is_share(gone: Int, way: Int, part: Int, whole: Int) -> Bool {
-  min(0, way) <= gone <= max(0, way)
-    and gone.abs() * whole <= way.abs() * part < (gone.abs() + 1) * whole
 }
 
 // Moves the paper for a millisecond, and returns its landing if it has left the path. After a
@@ -251,13 +216,13 @@ pub fn Ribbon.advance(edit self, mechanism: Mechanism, losses: Losses) -> Landin
   prove if was_true { @follows(old self, mechanism, losses) }
   if find_damage(@grips, @slack) is some(damage) { fail damage }
 
-  before = @span
+  from = @span
   @move_to(mechanism, span_of(@grips, @length))
   spec moved = self
 
   // The rollers still under the paper hold it as they drove it, unless an edge rests on them.
   prove if was_true {
-    is_in_order(@grips) and @grips.all(grip => before.has(grip.at))
+    is_in_order(@grips) and @grips.all(grip => from.has(grip.at))
   }
 
   prove every nip: Nip {
@@ -271,8 +236,8 @@ pub fn Ribbon.advance(edit self, mechanism: Mechanism, losses: Losses) -> Landin
     }
   }
 
-  @hand_over(mechanism, before)
-  proof stops_take_hold(moved, self, before, mechanism)
+  @hand_over(mechanism, from)
+  proof stops_take_hold(moved, self, from, mechanism)
   if not @grips.is_empty() or @is_in_open_roller(mechanism) { return none }
   @landing() else fail :stranded
 }
@@ -306,138 +271,6 @@ pub spec fn Ribbon.bears_out(self, cause: Cause?) -> Bool {
 // Whether a roller could close in agreement with the head, and be within the slack of the others.
 spec fn Ribbon.agrees_with_head(self) -> Bool {
   every grip in @grips { (grip.account + @length - @span.head).abs() <= @slack }
-}
-
-// Whether each edge is where its nearest grip puts it, or has come to a stopped roller. Paper that
-// has left all its grips is flat.
-spec fn Ribbon.lies_by_grips(self, before: Span, mechanism: Mechanism) -> Bool {
-  if @grips.all(grip => not @span.has(grip.at)) {
-    return @span.head == @span.tail + @length and @grips.all(grip => grip.account == @span.tail)
-  }
-
-  @grips.all(grip => @span.has(grip.at) and before.has(grip.at))
-    and (@span.tail == @grips[0].account
-      or (@span.tail < before.tail and has_stop_at(@span.tail, @route.legs, mechanism)))
-    and (@span.head == @grips[@grips.size - 1].account + @length
-      or (before.head < @span.head and has_stop_at(@span.head, @route.legs, mechanism)))
-}
-
-// Moves the edges to where the grips have put them. One that meets a stopped roller, a wall or a
-// gate goes right up to it. If both hit something, the jam names what the head hit.
-fn Ribbon.move_to(edit self, mechanism: Mechanism, span: Span) fails Cause {
-  proved require places_edges(@grips, span, @length) and agree(@grips, span, @length, @slack)
-
-  spec layout = mechanism.layout
-  spec was_whole = (old @route).is_on(layout) and (old @route).surrounds(old @span)
-  claim if fails cause {
-    cause is :hit_wall(_) | :hit_gate(_) and @grips == old @grips
-  }
-
-  claim has_same_nips(@grips, old @grips)
-  claim if succeeds { agree(@grips, @span, @length, @slack) }
-  claim if succeeds and was_whole { @route.is_on(layout) and @route.surrounds(@span) }
-
-  claim if fails cause and was_whole { @lies_right_for(cause, layout) }
-
-  // Where the paper lay before and still lies, it's on the same rollers.
-  claim every nip: Nip {
-    if succeeds and was_whole and @span.has(nip.at) and (old @span).has(nip.at) {
-      is_on_route(nip, @route.legs, layout) == is_on_route(nip, old @route.legs, layout)
-    }
-  }
-
-  // Only a stopped roller keeps an edge from where its grip puts it, and does if the slack allows.
-  spec was_held = was_whole
-    and are_let_go(old @grips, old @length)
-    and every grip in old @grips { (old @span).has(grip.at) }
-  claim if fails and was_held { @is_cut_short(old @span, span, mechanism) }
-  claim if succeeds and was_held { @lies_by_grips(old @span, mechanism) }
-  claim if succeeds and was_held and @span.meets(old @span) {
-    passes_no_stop(old @span, @span, @route.legs, @grips, @length, @slack, mechanism)
-  }
-
-  // The other edge can only be brought back as far as the last rollers that it left.
-  claim if succeeds and was_held {
-    every i, grip in @grips {
-      if @span.has(grip.at) {
-        grip.is_at_rest_from((old @grips)[i], span.tail, span.head, @length)
-      }
-    }
-  }
-
-  claim every position: Int {
-    if succeeds and was_held and @span.has(position) { is_in_reach(position, old @grips, @length) }
-  }
-
-  at_head = @route.reach_head(mechanism, span)
-  at_tail = @route.reach_tail(mechanism, span)
-  proof extending_keeps_nips(old @route, @route, @span, layout)
-  room = room_to_move(@span, span, @route, @grips, @length, @slack, mechanism)
-
-  // An edge that's caught doesn't hit what lies beyond that roller.
-  head_hit = if room.head < @route.end() { none } else { at_head }
-  tail_hit = if room.tail > @route.start() { none } else { at_tail }
-  var stop =
-    cut_short(@span, span, room, tail_hit.map(_ => @route.start()), head_hit.map(_ => @route.end()))
-  hit = head_hit else tail_hit
-  if hit is none { stop = rest_on_last(edit @grips, @span, stop, @length) }
-
-  spec reached = @route
-  @route.trim(stop)
-  proof keeps_stops(reached, @route, stop, mechanism)
-  @span = stop
-  prove if was_whole { reached.is_on(layout) and @route.is_on(layout) }
-
-  match hit {
-    some(:wall(track)) => fail :hit_wall(track)
-    some(:gate(gate)) => fail :hit_gate(gate)
-    none => {}
-  }
-}
-
-// Returns how far paper gets within its room, given where each edge hits something, if it does. If
-// only one does, the other goes the same share of its way, which is rounded toward where it was.
-fn cut_short(from: Span, to: Span, room: Span, tail_stop: Int?, head_stop: Int?) -> Span {
-  proved require room.tail == to.tail or to.tail < room.tail < from.tail
-  proved require room.head == to.head or from.head < room.head < to.head
-  proved require if tail_stop is some(tail) { room.tail <= tail <= from.tail }
-  proved require if head_stop is some(head) { from.head <= head <= room.head }
-
-  claim if tail_stop is none and head_stop is some(head) {
-    (gone, way) = (from.tail - result.tail, from.tail - to.tail)
-    is_share(gone, way, head - from.head, to.head - from.head)
-      or (to.tail < room.tail
-        and result.tail == room.tail
-        and is_under_share(gone, way, head - from.head, to.head - from.head))
-  }
-
-  claim if head_stop is none and tail_stop is some(tail) {
-    (gone, way) = (result.head - from.head, to.head - from.head)
-    is_share(gone, way, from.tail - tail, from.tail - to.tail)
-      or (room.head < to.head
-        and result.head == room.head
-        and is_under_share(gone, way, from.tail - tail, from.tail - to.tail))
-  }
-
-  // So it's no more bowed or stretched than it was, or than it would have been.
-  spec before = from.head - from.tail
-  claim min(before, room.head - room.tail)
-    <= result.head - result.tail
-    <= max(before, to.head - to.tail)
-
-  (tail_way, head_way) = (to.tail - from.tail, to.head - from.head)
-  match (tail_stop, head_stop) {
-    (none, none) => room
-    (none, some(head)) => Span {
-      tail: max(min(room.tail, from.tail), from.tail + tail_way * (head - from.head) / head_way),
-      head,
-    }
-    (some(tail), none) => Span {
-      tail,
-      head: min(max(room.head, from.head), from.head + head_way * (tail - from.tail) / tail_way),
-    }
-    (some(tail), some(head)) => Span { tail, head }
-  }
 }
 
 // Converts a distance behind the head to a position on the route. Any bow is spread evenly.

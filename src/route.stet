@@ -189,53 +189,65 @@ pub fn Route.new(layout: Layout, tray: Int, track: Int) -> Route {
 pub fn Route.start(self) -> Int { @legs[0].start }
 pub fn Route.end(self) -> Int { @legs[@legs.size - 1].end() }
 
+// Returns whether an edge has come to the route's end, with no tray beyond that.
+pub fn Route.ends_at_head(self, span: Span) -> Bool { @head_tray is none and span.head >= @end() }
+pub fn Route.ends_at_tail(self, span: Span) -> Bool { @tail_tray is none and span.tail <= @start() }
+
 // Adds the tracks that the head has reached, by the way that the gates are set now. A track that's
-// already under the sheet stays, so a gate can be moved for the next sheet. If the head meets
-// something, that's returned, and the route ends at it.
-pub fn Route.reach_head(edit self, mechanism: Mechanism, span: Span) -> Obstacle? {
-  claim (result is none) == @passes_head(span)
-  claim if result is some(met) { @has_at_head(met, mechanism.layout) }
+// already under the sheet stays, so a gate can be moved for the next sheet. If the head comes to an
+// obstacle, the route ends at that.
+pub fn Route.reach_head(edit self, mechanism: Mechanism, span: Span) {
+  claim @passes_head(span) or @beyond_head(mechanism) is :obstacle(_)
   claim @legs[0] == (old @legs)[0] and @tail_tray == old @tail_tray
   claim @extends(old self) and if (old self).is_on(mechanism.layout) { @is_on(mechanism.layout) }
 
-  while @head_tray is none and span.head >= @end() {
-    last = @legs[@legs.size - 1]
-    match exit(mechanism, last.track, by_end: last.is_forward) {
-      :obstacle(met) => return met
+  while @ends_at_head(span) {
+    match @beyond_head(mechanism) {
+      :obstacle(_) => return
       :tray(tray) => @head_tray = tray
       :track(track, length, by_start) => {
-        @legs.push(Leg { track, start: last.end(), length, is_forward: by_start })
+        @legs.push(Leg { track, start: @end(), length, is_forward: by_start })
       }
     }
   }
-
-  none
 }
 
 // The same for the tail.
-pub fn Route.reach_tail(edit self, mechanism: Mechanism, span: Span) -> Obstacle? {
-  claim (result is none) == @passes_tail(span)
-  claim if result is some(met) { @has_at_tail(met, mechanism.layout) }
+pub fn Route.reach_tail(edit self, mechanism: Mechanism, span: Span) {
+  claim @passes_tail(span) or @beyond_tail(mechanism) is :obstacle(_)
   claim @legs.last() == (old @legs).last() and @head_tray == old @head_tray
   claim @extends(old self) and if (old self).is_on(mechanism.layout) { @is_on(mechanism.layout) }
 
-  while @tail_tray is none and span.tail <= @start() {
-    first = @legs[0]
-    match exit(mechanism, first.track, by_end: not first.is_forward) {
-      :obstacle(met) => return met
+  while @ends_at_tail(span) {
+    match @beyond_tail(mechanism) {
+      :obstacle(_) => return
       :tray(tray) => @tail_tray = tray
       :track(track, length, by_start) => {
-        @legs.insert(0, Leg {
-          track,
-          start: first.start - length,
-          length,
-          is_forward: not by_start,
-        })
+        @legs.insert(0, Leg { track, start: @start() - length, length, is_forward: not by_start })
       }
     }
   }
+}
 
+// Returns the obstacle that an edge has come to, if any. If both have, it's the head's.
+pub fn Route.obstacle_met(self, mechanism: Mechanism, span: Span) -> Obstacle? {
+  if @ends_at_head(span) and @beyond_head(mechanism) is :obstacle(met) { return met }
+  if @ends_at_tail(span) and @beyond_tail(mechanism) is :obstacle(met) { return met }
   none
+}
+
+fn Route.beyond_head(self, mechanism: Mechanism) -> Beyond {
+  claim if result is :obstacle(met) { @has_at_head(met, mechanism.layout) }
+
+  last = @legs[@legs.size - 1]
+  exit(mechanism, last.track, by_end: last.is_forward)
+}
+
+fn Route.beyond_tail(self, mechanism: Mechanism) -> Beyond {
+  claim if result is :obstacle(met) { @has_at_tail(met, mechanism.layout) }
+
+  first = @legs[0]
+  exit(mechanism, first.track, by_end: not first.is_forward)
 }
 
 // What lies beyond an end of a track. Another track comes with its length, and whether it's entered

@@ -18,7 +18,9 @@ fn bench() -> Mechanism {
 
 fn Route.move_to(edit self, mechanism: Mechanism, tail: Int, head: Int) {
   span = Span { tail, head }
-  if (@reach_head(mechanism, span) else @reach_tail(mechanism, span)) is some(met) { fail met }
+  @reach_head(mechanism, span)
+  @reach_tail(mechanism, span)
+  if @obstacle_met(mechanism, span) is some(met) { fail met }
   @trim(span)
 }
 

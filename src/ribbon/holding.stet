@@ -96,31 +96,30 @@ fn close_rollers(edit grips: List<Grip>, mechanism: Mechanism, leg: Leg, span: S
 }
 
 // Whether a roller has just been reached by an edge, and has taken that as it found it.
-spec fn is_fresh(grip: Grip, before: Span, span: Span, length: Int) -> Bool {
-  not before.has(grip.at)
-    and grip.account == if grip.at > before.head { span.head - length } else { span.tail }
+spec fn is_fresh(grip: Grip, from: Span, span: Span, length: Int) -> Bool {
+  not from.has(grip.at)
+    and grip.account == if grip.at > from.head { span.head - length } else { span.tail }
 }
 
 // Whether any grips that have been added are outside the others, and beyond an earlier span.
-spec fn keeps_ends(grips: [Grip], was: [Grip], before: Span) -> Bool {
-  if was.is_empty() or was.any(grip => not before.has(grip.at)) { return true }
+spec fn keeps_ends(grips: [Grip], was: [Grip], from: Span) -> Bool {
+  if was.is_empty() or was.any(grip => not from.has(grip.at)) { return true }
   if grips.is_empty() { return false }
 
   (first, last) = (grips[0], grips[grips.size - 1])
-  (first == was[0] or first.at < before.tail)
-    and (last == was[was.size - 1] or last.at > before.head)
+  (first == was[0] or first.at < from.tail) and (last == was[was.size - 1] or last.at > from.head)
 }
 
 // Gives the paper to the rollers that its edges have just reached, and takes it from the last of
 // the others if an edge has passed that.
-fn Ribbon.hand_over(edit self, mechanism: Mechanism, before: Span) {
+fn Ribbon.hand_over(edit self, mechanism: Mechanism, from: Span) {
   // A new roller takes the edge as it finds it, and so brings no disagreement of its own.
   claim every grip in @grips {
-    (old @grips).has(grip) or is_fresh(grip, before, @span, @length)
+    (old @grips).has(grip) or is_fresh(grip, from, @span, @length)
   }
 
   claim if is_in_order(old @grips) and (old @grips).all(grip => @span.has(grip.at)) {
-    keeps_ends(@grips, old @grips, before)
+    keeps_ends(@grips, old @grips, from)
   }
 
   claim every was in old @grips {
@@ -129,7 +128,7 @@ fn Ribbon.hand_over(edit self, mechanism: Mechanism, before: Span) {
 
   claim if is_in_order(old @grips) { is_in_order(@grips) }
   claim every nip: Nip {
-    is_reached = not before.has(nip.at)
+    is_reached = not from.has(nip.at)
       and is_on_route(nip, @route.legs, mechanism.layout)
       and is_closed(nip, mechanism.open_rollers())
     if @route.is_on(mechanism.layout) {
@@ -143,9 +142,7 @@ fn Ribbon.hand_over(edit self, mechanism: Mechanism, before: Span) {
   for leg in @route.legs {
     invariant if is_in_order(old @grips) { is_in_order(@grips) }
 
-    if leg.is_entered(before, span) {
-      take_hold(edit @grips, mechanism, leg, before, span, @length)
-    }
+    if leg.is_entered(from, span) { take_hold(edit @grips, mechanism, leg, from, span, @length) }
   }
 }
 
@@ -154,34 +151,30 @@ fn take_hold(
   edit grips: List<Grip>,
   mechanism: Mechanism,
   leg: Leg,
-  before: Span,
+  from: Span,
   span: Span,
   length: Int,
 ) {
-  claim every grip in grips {
-    (old grips).has(grip) or is_fresh(grip, before, span, length)
-  }
+  claim every grip in grips { (old grips).has(grip) or is_fresh(grip, from, span, length) }
 
   claim every was in old grips { grips.has(was) }
   claim every was: List<Grip> {
-    if is_in_order(old grips) and keeps_ends(old grips, was, before) {
-      keeps_ends(grips, was, before)
-    }
+    if is_in_order(old grips) and keeps_ends(old grips, was, from) { keeps_ends(grips, was, from) }
   }
 
   claim if is_in_order(old grips) { is_in_order(grips) }
   claim every nip: Nip {
     is_reached = span.has(nip.at)
-      and not before.has(nip.at)
+      and not from.has(nip.at)
       and is_on_leg(nip, leg, mechanism.layout)
       and is_closed(nip, mechanism.open_rollers())
     holds(grips, nip) == (holds(old grips, nip) or is_reached)
   }
 
   for_closed_rollers(mechanism, leg, span, span.head - length, grip => {
-    if grip.at > before.head {
+    if grip.at > from.head {
       add_grip(edit grips, grip)
-    } else if grip.at < before.tail {
+    } else if grip.at < from.tail {
       add_grip(edit grips, Grip { ..grip, account: span.tail })
     }
   })

@@ -1,9 +1,9 @@
-// Lemmas for the proofs in ribbon.stet. None of this is built into the library.
+// Lemmas for the proofs in ribbon.stet and its parts. None of this is built into the library.
 
 part of ribbon
 
 // Once the stopped rollers hold the paper, what `move_to` says of them can be said of its grips.
-proof fn stops_take_hold(moved: Ribbon, held: Ribbon, before: Span, mechanism: Mechanism) {
+proof fn stops_take_hold(moved: Ribbon, held: Ribbon, from: Span, mechanism: Mechanism) {
   spec span = held.span
   spec legs = held.route.legs
   spec is_handed_over = held.has_true_grips(mechanism)
@@ -12,25 +12,23 @@ proof fn stops_take_hold(moved: Ribbon, held: Ribbon, before: Span, mechanism: M
     and held.length == moved.length
     and held.slack == moved.slack
     and not moved.grips.is_empty()
-    and moved.lies_by_grips(before, mechanism)
+    and moved.lies_by_grips(from, mechanism)
     and (every grip in held.grips {
-      moved.grips.has(grip) or is_fresh(grip, before, span, held.length)
+      moved.grips.has(grip) or is_fresh(grip, from, span, held.length)
     })
     and (every grip in moved.grips {
       if span.has(grip.at) { held.grips.has(grip) }
     })
-    and if moved.grips.all(grip => span.has(grip.at)) {
-      keeps_ends(held.grips, moved.grips, before)
-    }
+    and if moved.grips.all(grip => span.has(grip.at)) { keeps_ends(held.grips, moved.grips, from) }
 
   claim if is_handed_over {
     held.grips.is_empty() or places_edges(held.grips, span, held.length)
   }
 
   claim if is_handed_over
-      and span.meets(before)
-      and passes_no_stop(before, span, legs, moved.grips, held.length, held.slack, mechanism) {
-    held.heeds_stopped_rollers(before, mechanism)
+      and span.meets(from)
+      and passes_no_stop(from, span, legs, moved.grips, held.length, held.slack, mechanism) {
+    held.heeds_stopped_rollers(from, mechanism)
   }
 
   claim every grip in held.grips {
@@ -87,6 +85,20 @@ proof fn extending_keeps_nips(route: Route, longer: Route, span: Span, layout: L
         and route.surrounds(span)
         and span.has(nip.at) {
       is_on_route(nip, longer.legs, layout) == is_on_route(nip, route.legs, layout)
+    }
+  }
+}
+
+// Trimming a route loses no stopped roller that's under the paper.
+proof fn keeps_stops(route: Route, trimmed: Route, span: Span, mechanism: Mechanism) {
+  require every leg in trimmed.legs { route.legs.has(leg) }
+  require every leg in route.legs {
+    if leg.meets(span) { trimmed.legs.has(leg) }
+  }
+
+  claim every at: Int {
+    if route.is_on(mechanism.layout) and span.has(at) {
+      has_stop_at(at, trimmed.legs, mechanism) == has_stop_at(at, route.legs, mechanism)
     }
   }
 }
