@@ -59,7 +59,13 @@ spec fn is_traced(path: [Feed], prints: [Footprint]) -> Bool {
 }
 
 // Reads the sensors once the paper has moved, and returns how they've changed since `trace`.
-pub fn Signals.read(edit self, sensors: [Sensor], stock: Stock, now: Int) -> List<SensorChange> {
+// It's inline since the call would add 2 percent to a millisecond's work.
+pub inline fn Signals.read(
+  edit self,
+  sensors: [Sensor],
+  stock: Stock,
+  now: Int,
+) -> List<SensorChange> {
   proved require sensors.size == @reported.size
 
   claim @reported.size == sensors.size

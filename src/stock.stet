@@ -299,8 +299,12 @@ pub fn Stock.put_back(edit self, tray: Int, pile: [Int], is_turned_over: Bool) f
   @check_pile(pile)
 
   set_removed(edit @is_removed, pile, false)
-  if is_turned_over { turn_over(edit @sheets, pile) }
-  @trays[tray].extend(if is_turned_over { pile.reversed() } else { pile })
+  below = @trays[tray].size
+  @trays[tray].extend(pile)
+  if is_turned_over {
+    @trays[tray][below..].reverse()
+    turn_over(edit @sheets, pile)
+  }
 }
 
 // Refuses a pile that would put a sheet in two places, or that has one that was never loaded.
