@@ -30,9 +30,6 @@
     that millisecond's bow. Being caught never damages a sheet in that millisecond.
 
 ## Other rules
-- **Slack.** One slack limits both pushing and pulling.
-- **What keeps moving.** A jam doesn't stop the motors, since noticing it is the driver's job. An
-  open door doesn't stop the gates.
 - **Picks.** A sheet is in the path from the moment that it's picked, even if the pick roller slips
   and it doesn't move. A second double feed that's injected for a sheet replaces the first.
 - **Junctions.** A gate that swings while a sheet lies across it doesn't disturb that sheet, and a
@@ -45,32 +42,32 @@
   sheet that no other holds, the head stays and the tail springs out.
 - **Caught edges.** The slack can take a caught edge's bow if the stopped roller would agree, to
   within it, with every other that holds the sheet. If not, the edge goes all its way, even through
-  a second stopped one. If one edge is caught as the other leaves its last roller, that one rests
-  against the roller that fed it out, or lies flat if the sheet is too short for that. A stopped
-  roller that's right at a wall or a swinging gate doesn't keep an edge from hitting that.
+  a second stopped one. A stopped roller that's right at a wall or a swinging gate doesn't keep an
+  edge from hitting that.
 - **Joints.** Of two rollers that share a joint between tracks, the one on the track nearer a
   sheet's head is toward the head. Both hold an edge that rests there, and once both have fed it
   out, they let go of it together.
-- **Slips.** A slipping roller still holds the sheet, so a long slip makes it disagree with its
-  neighbors and jam, and a short one only makes the sheet late. A slip keeps its sum when it's
-  interrupted, even if its sheet is removed and put back, and adds to it while it runs but another
-  counts. In a double feed, it only runs while its roller is between its own sheet's edges, as
-  `locate` gives them, and it then slows all the sheets. If a sheet is in one roller twice, as it can
-  be in a ring of tracks, a slip takes the same from both layers, and lasts no less long.
+- **Slips.** A slip keeps its sum when it's interrupted, even if its sheet is removed and put back,
+  and adds to it while it runs but another counts. In a double feed, it only runs while its roller
+  is between its own sheet's edges, as `locate` gives them, and it then slows all the sheets. If a
+  sheet is in one roller twice, as it can be in a ring of tracks, a slip takes the same from both
+  layers, and lasts no less long.
 - **Gears.** A one-way or pick roller's total travel counts backward turns too, though they drive
   nothing. A roller that's geared so low that it has no speed in some millisecond neither picks nor
   uses up a slip in it.
-- **Touching.** Sheets touch if some spot on a track is under both. One that has been removed by hand
-  no longer counts as having covered a sensor, or as touching another.
+- **Touching.** Sheets touch if some spot on a track is under both. One that has been removed by
+  hand no longer counts as having covered a sensor, or as touching another.
 - **Pile-ups.** A jam spreads along a row of overlapping sheets within its millisecond, and each
   names the one that stopped it. A sheet that's stopped by several at once names the one that was
   picked first.
-- **Trays.** Trays never fill up. Sheets that land in one tray in the same millisecond are stacked in
-  the order of their picks, and a sheet that lands in a tray with a pick roller can be picked again.
-- **Doors.** A sheet's doors are those of the tracks that it lies on, so trays have none. It lies on
-  a track even if only an edge is at that track's very end.
-- **Removed double feeds.** Their removal turns all of their sheets over or none, going by the tracks
-  under the whole feed. The sheets then no longer cling, so they can be put back in any order.
+- **Trays.** Trays never fill up. Sheets that land in one tray in the same millisecond are stacked
+  in the order of their picks, and a sheet that lands in a tray with a pick roller can be picked
+  again.
+- **Doors.** Trays have no doors. A sheet is behind a track's door even if only an edge is at that
+  track's very end.
+- **Removed double feeds.** Their removal turns all of their sheets over or none, going by the
+  tracks under the whole feed. The sheets then no longer cling, so they can be put back in any
+  order.
 - **Piles.** A pile that's put back doesn't disturb paper that hangs over its tray. If there's no
   such tray, it's refused for that, even if it's empty, and otherwise for the first wrong sheet
   that's listed.

@@ -1,5 +1,5 @@
 #!/bin/sh
-# Builds the library for C, and runs the caller's demo and tests. It runs in the package's folder.
+# Builds the library for C, and runs the samples and their tests. It runs in the package's folder.
 set -eu
 
 stet build --lib c paper.stet -o dist/c
@@ -30,6 +30,11 @@ int main(void) {
 END
 compile dist/compact/*.c -o dist/compact/main
 dist/compact/main
+
+# README.md's first program has to print what README.md says that it does.
+awk '/^```c$/ { inside = 1; next } inside && /^```$/ { exit } inside' README.md > dist/first.c
+compile dist/first.c -o dist/first
+grep -qxF "dist/first   # $(dist/first)" README.md
 
 compile caller/tests.c caller/common.c caller/office*.c caller/compact*.c -o dist/tests
 dist/tests
