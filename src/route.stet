@@ -159,9 +159,9 @@ pub spec fn Route.is_trimmed_to(self, span: Span) -> Bool {
     or (span.tail <= @legs[0].start + @legs[0].length and @legs[@legs.size - 1].start <= span.head)
 }
 
-spec data Extent { tail: Int, head: Int }
+pub spec data Extent { tail: Int, head: Int }
 
-spec fn Route.extent(self) -> Extent {
+pub spec fn Route.extent(self) -> Extent {
   last = @legs[@legs.size - 1]
   Extent { tail: @legs[0].start, head: last.start + last.length }
 }

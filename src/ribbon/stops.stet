@@ -165,8 +165,8 @@ fn stop_at_obstacle(from: Span, goal: Span, limit: Span, route: Route) -> Span {
   proved require limit.head == goal.head or from.head < limit.head < goal.head
   proved require route.carries(from)
 
-  claim (is_tail_free or result.tail == route.start())
-    and (is_head_free or result.head == route.end())
+  claim (is_tail_free or result.tail == route.extent().tail)
+    and (is_head_free or result.head == route.extent().head)
   claim if is_tail_free {
     (gone, way) = (from.tail - result.tail, from.tail - goal.tail)
     is_share(gone, way, result.head - from.head, goal.head - from.head)
