@@ -90,8 +90,12 @@ fn close_rollers(edit grips: List<Grip>, mechanism: Mechanism, leg: Leg, span: S
     holds(grips, nip) == (holds(old grips, nip) or is_holding)
   }
 
-  for_closed_rollers(mechanism, leg, span, span.head - length, grip => {
-    close_grip(edit grips, grip, is_head_side: grip.at == leg.start)
+  for_closed_rollers(mechanism, leg, span, skipped: none, offer: grip => {
+    close_grip(
+      edit grips,
+      Grip { ..grip, account: span.head - length },
+      is_head_side: grip.at == leg.start,
+    )
   })
 }
 
@@ -171,30 +175,29 @@ fn take_hold(
     holds(grips, nip) == (holds(old grips, nip) or is_reached)
   }
 
-  for_closed_rollers(mechanism, leg, span, span.head - length, grip => {
-    if grip.at > from.head {
-      add_grip(edit grips, grip)
-    } else if grip.at < from.tail {
-      add_grip(edit grips, Grip { ..grip, account: span.tail })
-    }
+  for_closed_rollers(mechanism, leg, span, skipped: from, offer: grip => {
+    account = if grip.at > from.head { span.head - length } else { span.tail }
+    add_grip(edit grips, Grip { ..grip, account })
   })
 }
 
-// Offers a new grip for each of a leg's rollers that's within a span and isn't open.
+// Offers a grip for each of a leg's closed rollers that's within one span, and not within another
+// that's skipped. The caller gives it its account.
 inline fn for_closed_rollers(
   mechanism: Mechanism,
   leg: Leg,
   span: Span,
-  account: Int,
+  skipped: Span?,
   offer: fn(Grip),
 ) {
   for number, roller in mechanism.layout.rollers {
     if roller.track != leg.track { continue }
 
     at = leg.to_line(roller.at)
+    if skipped is some(other) and other.tail <= at <= other.head { continue }
     if span.tail <= at <= span.head and not mechanism.is_open(number) {
       is_one_way = roller.kind is not :plain
-      offer(Grip { roller: number, at, account, is_forward: leg.is_forward, is_one_way })
+      offer(Grip { roller: number, at, account: 0, is_forward: leg.is_forward, is_one_way })
     }
   }
 }
